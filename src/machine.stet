@@ -1,0 +1,87 @@
+// Describes a machine, by the size of each of its parts.
+
+// A machine needs a physical register for each of the instruction set's, and one to rename into.
+// The upper limits are far beyond any real processor, and only keep a slip of the finger from
+// filling the host's memory.
+pub table Part   | least: Int | most: Int | meaning: Str {
+  width          | 1          | 256       | "instructions fetched, renamed and retired each cycle"
+  reorder_buffer | 1          | 65_536    | "instructions between rename and retirement"
+  stations       | 1          | 65_536    | "reservation stations, where instructions wait to issue"
+  registers      | 33         | 65_536    | "physical registers, of which 32 are always in use"
+  store_queue    | 1          | 65_536    | "stores between rename and retirement"
+  alus           | 1          | 256       | "units for simple arithmetic and branches"
+  multipliers    | 1          | 256       | "units that multiply and divide"
+  memory_ports   | 1          | 256       | "loads and stores issued each cycle"
+  cache_kb       | 1          | 65_536    | "kilobytes of data cache"
+  miss_slots     | 1          | 65_536    | "cache misses that can be under way at once"
+  predictor      | 1          | 1_048_576 | "two-bit counters in the branch predictor"
+  memory_latency | 1          | 10_000    | "cycles that a cache miss adds"
+}
+
+const part_count = Part.all.size
+
+// The sizes are in the order of Part's rows.
+pub table Preset | sizes: [Int; part_count] {
+  tiny           | [1, 8, 4, 40, 2, 1, 1, 1, 4, 1, 64, 60]
+  small          | [2, 32, 12, 56, 8, 2, 1, 1, 8, 2, 512, 60]
+  medium         | [4, 96, 32, 112, 16, 3, 1, 2, 32, 4, 4096, 60]
+  large          | [8, 256, 96, 256, 48, 6, 3, 3, 64, 12, 16_384, 60]
+}
+
+pub fn Part.allows(self, size: Int) -> Bool { @least <= size <= @most }
+
+pub type Machine { sizes: [Int; part_count] }
+  // Every part's size is within its limits.
+  claim every part: Part { part.least <= @sizes[Int(part)] <= part.most }
+
+pub type DescriptionError = unknown_preset(Text) | unknown_part(Text) | bad_size(Part)
+
+pub DescriptionError is Shown {
+  fn text(self) -> Text {
+    match self {
+      :unknown_preset(name) => {
+        "a machine starts with {Preset.all.map(each => each.name).join(", ")}, and not \"{name}\""
+      }
+      :unknown_part(name) => "there's no part called \"{name}\""
+      :bad_size(part) => "{part.name} has to be a whole number from {part.least} to {part.most}"
+    }
+  }
+}
+
+pub fn Machine.of(preset: Preset) -> Machine { Machine { sizes: preset.sizes } }
+
+pub fn Machine.size(self, part: Part) -> Int {
+  claim part.least <= result <= part.most
+
+  @sizes[Int(part)]
+}
+
+pub fn Machine.resized(self, part: Part, size: Int) -> Machine {
+  claim succeeds == (part.least <= size <= part.most)
+  claim if succeeds {
+    every other: Part {
+      result.size(other) == if other == part { size } else { @size(other) }
+    }
+  }
+
+  if not part.allows(size) { fail DescriptionError.bad_size(part) }
+  var sizes = @sizes
+  sizes[Int(part)] = size
+  Machine { sizes }
+}
+
+// Reads a preset's name and any changes to it, as in "medium,alus=4,cache_kb=64".
+pub fn Machine.parse(description: Str) -> Machine {
+  (preset_name, rest) = description.cut(',')
+  preset = Preset.from_name(preset_name) else fail DescriptionError.unknown_preset(preset_name)
+  var machine = Machine.of(preset)
+  changes = rest else return machine
+  for change in changes.split(',') {
+    (part_name, digits) = change.cut('=')
+    part = Part.from_name(part_name) else fail DescriptionError.unknown_part(part_name)
+    size = digits?.to_int() else fail DescriptionError.bad_size(part)
+    machine = machine.resized(part, size)
+  }
+
+  machine
+}

@@ -1,0 +1,26 @@
+test "a description is a preset, and then any changes" {
+  expect Machine.parse("small") == Machine.of(:small)
+  changed = Machine.parse("medium,alus=4,cache_kb=3,alus=5")
+  expect changed.size(:alus) == 5 and changed.size(:cache_kb) == 3 and changed.size(:width) == 4
+}
+
+test "a bad description is refused" {
+  expect Machine.parse("") fails :unknown_preset("")
+  expect Machine.parse("alus=4") fails :unknown_preset("alus=4")
+  expect Machine.parse("small,") fails :unknown_part("")
+  expect Machine.parse("small,fins=2") fails :unknown_part("fins")
+  for size in ["", "=", "=two", "=1.5", "=99999999999999999999"] {
+    expect Machine.parse("small,alus{size}") fails :bad_size(:alus)
+  }
+}
+
+test "each part can be any size within its limits, and no other" {
+  part = each(Part.all)
+  for size in [part.least, part.most] {
+    expect Machine.parse("tiny,{part.name}={size}").size(part) == size
+  }
+
+  for size in [part.least - 1, part.most + 1] {
+    expect Machine.parse("tiny,{part.name}={size}") fails :bad_size(_)
+  }
+}
