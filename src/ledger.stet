@@ -1,0 +1,58 @@
+// Accounts for every retirement slot: each is either useful, or charged to one cause.
+import ./machine { Part }
+
+// `remedy` is the part that a designer could add to, where there's one.
+pub table Cause  | remedy: Part?   | meaning: Str {
+  fetch          | none            | "the pipeline was filling, or a taken branch cut a fetch short"
+  misprediction  | :predictor      | "a branch or a return was guessed wrong"
+  reorder_buffer | :reorder_buffer | "the reorder buffer was full"
+  stations       | :stations       | "every reservation station was taken"
+  registers      | :registers      | "no physical register was free"
+  store_queue    | :store_queue    | "the store queue was full"
+  alus           | :alus           | "every ALU was busy"
+  multipliers    | :multipliers    | "every multiplier was busy"
+  memory_ports   | :memory_ports   | "every memory port was busy"
+  miss_slots     | :miss_slots     | "a cache miss had to wait for others to end"
+  cache_miss     | :cache_kb       | "a load was waiting for memory"
+  store_order    | none            | "a load was waiting for an older store's address or value"
+  dependency     | none            | "each result was needed for the next, and no part was short"
+  finished       | none            | "the program ended partway through its last cycle"
+}
+
+const cause_count = Cause.all.size
+
+pub type Ledger {
+  pub readonly width: Size,
+  pub readonly cycles: Size,
+  pub readonly useful: Size,
+  stalls: [Size; cause_count],
+}
+  // Useful slots and charged stalls add up exactly to the slots available.
+  claim @useful + @stalls.sum() == @width * @cycles
+
+pub fn Ledger.new(width: Size) -> Ledger {
+  claim result.width == width and result.cycles == 0
+
+  Ledger { width, cycles: 0, useful: 0, stalls: [0; cause_count] }
+}
+
+pub fn Ledger.slots(self) -> Int {
+  claim result == @useful + Cause.all.sum(cause => @charged_to(cause))
+
+  @width * @cycles
+}
+
+pub fn Ledger.charged_to(self, cause: Cause) -> Size { @stalls[Int(cause)] }
+
+// Ends a cycle, and charges the slots that it didn't use to `cause`.
+pub fn Ledger.record_cycle(edit self, retired: Size, cause: Cause) {
+  require retired <= @width
+  claim @cycles == old @cycles + 1 and @useful == old @useful + retired and @width == old @width
+  claim every other: Cause {
+    other == cause or @charged_to(other) == (old self).charged_to(other)
+  }
+
+  @cycles += 1
+  @useful += retired
+  @stalls[Int(cause)] += @width - retired
+}

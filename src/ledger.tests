@@ -1,0 +1,10 @@
+test "a cycle's unused slots go to its cause" {
+  var ledger = Ledger.new(4)
+  ledger.record_cycle(0, :fetch)
+  ledger.record_cycle(4, :dependency)
+  ledger.record_cycle(1, :alus)
+  ledger.record_cycle(3, :alus)
+  expect ledger.slots() == 16 and ledger.useful == 8
+  expect ledger.charged_to(:fetch) == 4 and ledger.charged_to(:alus) == 4
+  expect ledger.charged_to(:dependency) == 0
+}
