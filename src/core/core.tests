@@ -1,0 +1,160 @@
+import random
+import ../builder { Builder }
+import ../interpreter
+import ../isa { Instruction, Operand }
+import ../machine { Part, Preset }
+
+// Runs a program, checks the core's bookkeeping in every cycle, and compares the outcome with the
+// interpreter's.
+fn checked_run(machine: Machine, program: Program, max_instructions: Int = 100_000) -> Simulation {
+  var core = Core.new(machine, program, max_instructions), cycles = 0, idle_cycles = 0
+  while core.is_running() {
+    retired_before = core.retired
+    core.step()
+    cycles += 1
+    core.audit()
+
+    // The oldest instruction never waits for long, so the machine can't deadlock.
+    idle_cycles = if core.retired == retired_before { idle_cycles + 1 } else { 0 }
+    expect idle_cycles <= 2 * machine.size(:memory_latency) + 40
+  }
+
+  simulation = core.finish()
+  expected = interpreter.run(program, max_instructions)
+  expect simulation.outcome == expected
+  stalls = Cause.all.sum(cause => simulation.ledger.charged_to(cause))
+  expect simulation.ledger.useful == expected.instructions
+  expect expected.instructions + stalls == cycles * machine.size(:width)
+  simulation
+}
+
+// Counts everything again from the reorder buffer.
+fn Core.audit(self) {
+  var targets = List<Physical>(), unissued = 0
+  for sequence in @retired..@renamed {
+    entry = @entries[@slot(sequence)]
+    unissued += Int(entry.done_at == not_yet)
+    if entry.op.target != isa.zero {
+      expect not targets.has(entry.target)
+      targets.push(entry.target)
+    }
+  }
+
+  expect @renamer.in_flight == targets.size
+  expect @stations_used == unissued and unissued <= @machine.size(:stations)
+  expect @renamed - @retired <= @machine.size(:reorder_buffer)
+  expect @fetched - @retired <= @entries.size
+}
+
+// Each part is often at its smallest, and otherwise any size up to the large preset's.
+fn random_machine(edit rng: random.Rng) -> Machine {
+  var machine = Machine.of(:large)
+  for part in Part.all {
+    extra = if rng.below(4) == 0 {
+      rng.below(2)
+    } else {
+      rng.below(machine.size(part) - part.least + 1)
+    }
+
+    machine = machine.resized(part, part.least + extra)
+  }
+
+  machine
+}
+
+// With so few registers, most instructions depend on others.
+fn random_register(edit rng: random.Rng) -> Register { Register(rng.below(6)) }
+
+fn random_operand(edit rng: random.Rng) -> Operand {
+  match rng.below(8) {
+    0 => :constant([Int.min_value(), Int.max_value(), -1, 64][rng.below(4)])
+    1..=3 => :constant(rng.between(-3, 9))
+    else => :register(random_register(edit rng))
+  }
+}
+
+fn random_instruction(edit rng: random.Rng) -> Instruction {
+  first = random_register(edit rng)
+  second = random_register(edit rng)
+  :compute(Operation.all[rng.below(Operation.all.size)], first, second, random_operand(edit rng))
+}
+
+fn random_program(edit rng: random.Rng) -> Program {
+  var code = List<Instruction>()
+  for index in 1..6 {
+    code.push(:compute(:add, Register(index), 0, :constant(rng.between(1, 9))))
+  }
+
+  for _ in 0..40 { code.push(random_instruction(edit rng)) }
+  if rng.below(2) == 0 { code.push(:halt) }
+  Program { code, memory: [] }
+}
+
+test "a random program on a random machine matches the interpreter" (seed: u64) {
+  var rng = random.new(seed)
+  _ = checked_run(random_machine(edit rng), random_program(edit rng), rng.below(400))
+}
+
+test "each operation matches the interpreter at the ends of its range" {
+  edges = [Int.min_value(), -65, -1, 0, 1, 63, 64, Int.max_value()]
+  for operation in Operation.all {
+    for left in edges {
+      for right in edges {
+        var code = Builder.new()
+        code.set(1, left)
+        code.compute_constant(operation, 2, 1, right)
+        _ = checked_run(Machine.of(:tiny), code.finish())
+      }
+    }
+  }
+}
+
+// Runs some code that's written out many times, and then halts.
+fn repeated(machine: Str, times: Int, body: fn(edit Builder)) -> Simulation {
+  var code = Builder.new()
+  for _ in 0..times { body(edit code) }
+  code.halt()
+  checked_run(Machine.parse(machine), code.finish())
+}
+
+// Returns how many cycles 12 more copies of some code take, once the pipeline is full.
+fn cycles_for_12(machine: Str, body: fn(edit Builder)) -> Int {
+  repeated(machine, 24, body).ledger.cycles - repeated(machine, 12, body).ledger.cycles
+}
+
+test "an instruction is fetched, renamed, issued and retired" {
+  expect repeated("tiny", 0, (edit _) => {}).ledger.cycles == 7
+}
+
+test "a chain of results takes the sum of their latencies" {
+  expect cycles_for_12("large", (edit code) => code.increase(1, 1)) == 12
+  expect cycles_for_12("large", (edit code) => code.compute(:multiply, 1, 1, 1)) == 36
+  expect cycles_for_12("large", (edit code) => code.compute_constant(:divide, 1, 1, 3)) == 144
+}
+
+test "renaming lets writes to one register overlap, as far as the units and the width allow" {
+  expect cycles_for_12("large,alus=3", (edit code) => code.set(1, 1)) == 4
+  expect cycles_for_12("large,width=2", (edit code) => code.set(1, 1)) == 6
+  expect cycles_for_12("large,multipliers=2", (edit code) => code.compute(:multiply, 1, 2, 2)) == 6
+  expect cycles_for_12("large", (edit code) => code.compute_constant(:divide, 1, 2, 3)) == 48
+}
+
+test "younger instructions issue while an older one waits" {
+  cycles = cycles_for_12("large,alus=1", (edit code) => {
+    code.compute_constant(:divide, 1, 1, 3)
+    code.move(2, 1)
+    for _ in 0..8 { code.set(3, 1) }
+  })
+
+  expect cycles == 144
+}
+
+test "a fault undoes the younger instructions that had already run" {
+  outcome = repeated("large", 1, (edit code) => {
+    code.compute_constant(:divide, 1, 1, 3)
+    code.compute(:divide, 2, 2, 1)
+    code.set(3, 99)
+  }).outcome
+
+  expect outcome.ending == :faulted(:division_by_zero, 1) and outcome.registers[3] == 0
+}

@@ -1,0 +1,87 @@
+// Issues instructions from the reservation stations to the units, oldest first.
+//
+// An instruction's result and its latency are both known when it issues, so its dependents are
+// told then which cycle to wait for, and nothing has to happen when it completes.
+part of core
+
+// What's left of the units that are all free again each cycle.
+type FreeUnits { alus: Int }
+
+fn Core.issue(edit self) {
+  var free = FreeUnits { alus: @machine.size(:alus) }, from = @retired
+  while @ready.first_in(from, @renamed) is some(sequence) {
+    from = sequence + 1
+    if @entries[@slot(sequence)].ready_at > @now() { continue }
+    _ = @try_issue(sequence, edit free)
+  }
+}
+
+// Issues an instruction whose sources are ready, or else returns what's in its way.
+fn Core.try_issue(edit self, sequence: Size, edit free: FreeUnits) -> Cause? {
+  match @entries[@slot(sequence)].op.kind {
+    :compute(:multiply) => {
+      if not @take_multiplier(1) { return :multipliers }
+      @issue_compute(sequence, :multiply, multiply_latency)
+    }
+    :compute(:divide) => {
+      if not @take_multiplier(divide_latency) { return :multipliers }
+      @issue_compute(sequence, :divide, divide_latency)
+    }
+    :compute(operation) => {
+      if free.alus == 0 { return :alus }
+      free.alus -= 1
+      @issue_compute(sequence, operation, alu_latency)
+    }
+    :halt => @complete(sequence, 0, alu_latency)
+    :outside_code => @complete_with_fault(sequence, :bad_code_address)
+  }
+
+  none
+}
+
+fn Core.take_multiplier(edit self, cycles: Int) -> Bool {
+  now = @now()
+  unit = @multipliers_free_at.find_where(free_at => free_at <= now) else return false
+  @multipliers_free_at[unit] = now + cycles
+  true
+}
+
+fn Core.issue_compute(edit self, sequence: Size, operation: Operation, latency: Int) {
+  entry = @entries[@slot(sequence)]
+  right = @source_value(entry, 1) +% entry.op.constant
+  match micro_op.compute(operation, @source_value(entry, 0), right) {
+    some(value) => @complete(sequence, value, latency)
+    none => @complete_with_fault(sequence, :division_by_zero)
+  }
+}
+
+fn Core.source_value(self, entry: Entry, source: Int) -> Int {
+  @registers[entry.sources[source]].value
+}
+
+// A fault only counts if its instruction comes to retire. Either way its dependents are discarded,
+// so it doesn't matter what value they get.
+fn Core.complete_with_fault(edit self, sequence: Size, fault: Fault) {
+  @entries[@slot(sequence)].fault = fault
+  @complete(sequence, 0, alu_latency)
+}
+
+// Frees an instruction's station, writes its result, and tells those that wait for it.
+fn Core.complete(edit self, sequence: Size, value: Int, latency: Int) {
+  done_at = @now() + latency
+  @ready.remove(sequence)
+  @stations_used -= 1
+  edit entry = @entries[@slot(sequence)]
+  entry.done_at = done_at
+  if entry.op.target == isa.zero { return }
+
+  written = PhysicalRegister { value, ready_at: done_at }
+  var next = replace(edit @registers[entry.target], written).first_waiter
+  while next is some(waiter) {
+    edit dependent = @entries[@slot(waiter.sequence)]
+    dependent.wait_for(written)
+    dependent.unknown_sources -= 1
+    if dependent.unknown_sources == 0 { @ready.add(waiter.sequence) }
+    next = dependent.next_waiters[waiter.source]
+  }
+}

@@ -1,0 +1,72 @@
+// Moves instructions, in order, from the front end into the reorder buffer and the reservation
+// stations, and takes them out again if they're discarded.
+part of core
+
+fn Core.rename(edit self) {
+  for _ in 0..@machine.size(:width) {
+    if @rename_obstacle() is not none { return }
+    @rename_next()
+  }
+}
+
+// Says why the next instruction can't be renamed in this cycle, if it can't.
+fn Core.rename_obstacle(self) -> Cause? {
+  entry = @entries[@slot(@renamed)]
+  if @renamed == @fetched or entry.ready_at > @now() { return :fetch }
+  if @renamed - @retired == @machine.size(:reorder_buffer) { return :reorder_buffer }
+  if @stations_used == @machine.size(:stations) { return :stations }
+  if entry.op.target != isa.zero and not @renamer.has_free() { return :registers }
+  none
+}
+
+fn Core.rename_next(edit self) {
+  sequence = @renamed
+  next_cycle = @now() + 1
+  edit entry = @entries[@slot(sequence)]
+  entry.ready_at = next_cycle
+  entry.sources = [@renamer.lookup(entry.op.left), @renamer.lookup(entry.op.right)]
+  for source in 0..2 {
+    edit register = @registers[entry.sources[source]]
+    if register.ready_at == not_yet {
+      entry.next_waiters[source] = register.first_waiter
+      register.first_waiter = Waiter { sequence, source: u8(source) }
+      entry.unknown_sources += 1
+    } else {
+      entry.wait_for(register)
+    }
+  }
+
+  if entry.op.target != isa.zero {
+    entry.target = @renamer.rename(entry.op.target)
+    @registers[entry.target].ready_at = not_yet
+  }
+
+  if entry.unknown_sources == 0 { @ready.add(sequence) }
+  @stations_used += 1
+  @renamed += 1
+}
+
+fn Entry.wait_for(edit self, register: PhysicalRegister) {
+  @ready_at = max(@ready_at, register.ready_at)
+}
+
+// Discards this instruction and all that are younger.
+fn Core.discard_from(edit self, first: Size) {
+  while @renamed > first { @undo_rename() }
+  @fetched = first
+}
+
+// The youngest instruction is at the head of each list that it waits in, so it's easy to take out.
+fn Core.undo_rename(edit self) {
+  @renamed -= 1
+  entry = @entries[@slot(@renamed)]
+  if entry.op.target != isa.zero { @renamer.undo_newest() }
+  if entry.done_at != not_yet { return }
+
+  @stations_used -= 1
+  @ready.remove(@renamed)
+  for source in reverse 0..2 {
+    edit register = @registers[entry.sources[source]]
+    if register.ready_at == not_yet { register.first_waiter = entry.next_waiters[source] }
+  }
+}
