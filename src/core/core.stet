@@ -5,9 +5,10 @@
 // to `fetched` are still in the front end.
 part fetch, rename, issue, retire
 
-import ../isa { Ending, Fault, Operation, Outcome, Program, Register }
+import ../isa { Condition, Ending, Fault, Operation, Outcome, Program, Register }
 import ../ledger { Cause, Ledger }
 import ../machine { Machine }
+import ../predictor { Checkpoint, Predictor }
 import ../renamer { Physical, Renamer }
 import ./micro_op { MicroOp }
 import ./ready_set { ReadySet }
@@ -24,6 +25,9 @@ const not_yet = Int.max_value()
 type Entry {
   op: MicroOp,
   address: Int,
+  guessed_next: Int? = none,                  // Fetch went on from this address.
+  checkpoint: Checkpoint = Checkpoint.new(),  // This is from just before it was fetched.
+  is_taken: Bool = false,
 
   // The first cycle in which it could be renamed, and after that, in which it could issue.
   ready_at: Int,
@@ -57,6 +61,9 @@ type Core {
   fetched: Size = 0,
 
   fetch_address: Int? = 0,  // It's none once fetch has come to the end of its path.
+  predictor: Predictor,
+  is_refilling: Bool = false,  // Nothing has been renamed since the last recovery.
+  speculation: Speculation = Speculation {},
 
   renamer: Renamer,
   registers: List<PhysicalRegister>,
@@ -65,7 +72,10 @@ type Core {
   multipliers_free_at: List<Int>,
 }
 
-pub data Simulation { outcome: Outcome, ledger: Ledger }
+// `discarded` counts the instructions that had been renamed when a recovery threw them away.
+pub data Speculation { recoveries: Int = 0, discarded: Int = 0 }
+
+pub data Simulation { outcome: Outcome, ledger: Ledger, speculation: Speculation }
 
 // Runs a program until it halts, faults or has retired `max_instructions`.
 pub fn run(
@@ -92,6 +102,7 @@ fn Core.new(machine: Machine, program: Program, max_instructions: Int) -> Core {
       address: 0,
       ready_at: 0,
     }),
+    predictor: Predictor.new(machine.size(:predictor)),
     renamer: Renamer.new(machine.size(:registers)),
     registers: List.filled(machine.size(:registers), PhysicalRegister {}),
     ready: ReadySet.new(slot_count),
@@ -125,6 +136,7 @@ fn Core.finish(take self) -> Simulation {
   Simulation {
     outcome: Outcome { ending, instructions: @retired, registers, memory: take @memory },
     ledger: @ledger,
+    speculation: @speculation,
   }
 }
 

@@ -73,20 +73,37 @@ fn random_operand(edit rng: random.Rng) -> Operand {
   }
 }
 
-fn random_instruction(edit rng: random.Rng) -> Instruction {
+const random_program_size = 40
+
+fn random_instruction(edit rng: random.Rng, address: Int) -> Instruction {
   first = random_register(edit rng)
   second = random_register(edit rng)
-  :compute(Operation.all[rng.below(Operation.all.size)], first, second, random_operand(edit rng))
+  nearby = max(address + rng.between(-4, 8), 0)
+  match rng.below(40) {
+    0 => :jump(nearby)
+    1..=2 => :call(builder.link, nearby)
+    3 => :return_to(if rng.below(3) == 0 { first } else { builder.link })
+    4..=11 => :branch(Condition.all[rng.below(Condition.all.size)], first, second, nearby)
+    12..=15 => :compute(:add, first, first, :constant(1))
+    else => {
+      operation = Operation.all[rng.below(Operation.all.size)]
+      :compute(operation, first, second, random_operand(edit rng))
+    }
+  }
 }
 
+// It may loop forever, or fault in any way.
 fn random_program(edit rng: random.Rng) -> Program {
   var code = List<Instruction>()
   for index in 1..6 {
     code.push(:compute(:add, Register(index), 0, :constant(rng.between(1, 9))))
   }
 
-  for _ in 0..40 { code.push(random_instruction(edit rng)) }
-  if rng.below(2) == 0 { code.push(:halt) }
+  while code.size < random_program_size { code.push(random_instruction(edit rng, code.size)) }
+  for _ in 0..rng.below(9) {
+    code.push(if rng.below(4) == 0 { :halt } else { :jump(5) })
+  }
+
   Program { code, memory: [] }
 }
 
@@ -157,4 +174,57 @@ test "a fault undoes the younger instructions that had already run" {
   }).outcome
 
   expect outcome.ending == :faulted(:division_by_zero, 1) and outcome.registers[3] == 0
+}
+
+// Runs a branch that's first guessed to be taken, and takes a long division to find that it isn't.
+fn with_wrong_path(machine: Str, wrong_path: fn(edit Builder)) -> Simulation {
+  var code = Builder.new()
+  _ = code.zeros(4)
+  wrong = code.label()
+  code.compute_constant(:divide, 1, 1, 3)
+  code.branch(:not_equal, 1, isa.zero, wrong)
+  code.halt()
+  code.place(wrong)
+  wrong_path(edit code)
+  checked_run(Machine.parse(machine), code.finish())
+}
+
+test "a wrong path leaves no result, fault or halt behind" {
+  simulation = with_wrong_path("large", (edit code) => {
+    code.set(2, 99)
+    code.compute(:divide, 3, 2, isa.zero)
+    code.halt()
+  })
+
+  expect simulation.speculation == Speculation { recoveries: 1, discarded: 3 }
+  expect simulation.outcome.ending == :halted and simulation.outcome.instructions == 3
+  expect simulation.outcome.registers.all(value => value == 0)
+}
+
+test "a wrong path that takes every physical register gives them all back" {
+  simulation = with_wrong_path("large,registers=40", (edit code) => {
+    for _ in 0..20 { code.increase(1, 1) }
+  })
+
+  // The division had the eighth spare register.
+  expect simulation.speculation == Speculation { recoveries: 1, discarded: 7 }
+}
+
+test "a loop with a call in it is only guessed wrong when it ends" {
+  var code = Builder.new()
+  count_down = code.label()
+  code.set(1, 100)
+  again = code.here()
+  code.call(count_down)
+  code.branch(:less, isa.zero, 1, again)
+  code.halt()
+  code.place(count_down)
+  code.increase(1, -1)
+  code.return_to_caller()
+
+  simulation = checked_run(Machine.of(:medium), code.finish())
+  expect simulation.speculation.recoveries == 1
+
+  // Each pass has three jumps, and each jump ends a cycle's fetch.
+  expect 300 <= simulation.ledger.cycles <= 315
 }

@@ -1,4 +1,4 @@
-// The front end, which fetches instructions and holds them until they can be renamed.
+// The front end, which fetches along the guessed path, and starts again after a wrong guess.
 part of core
 
 // This is enough to keep rename busy, with one cycle's worth to spare.
@@ -9,8 +9,55 @@ fn Core.fetch(edit self) {
   for _ in 0..min(@machine.size(:width), room) {
     address = @fetch_address else return
     op = @code.get(address) else MicroOp { kind: :outside_code }
-    @fetch_address = if op.kind is :compute(_) { address + 1 } else { none }
-    @entries[@slot(@fetched)] = Entry { op, address, ready_at: @now() + fetch_latency }
+    checkpoint = @predictor.checkpoint
+    guessed_next = @guess_next(op, address)
+    ready_at = @now() + fetch_latency
+    @entries[@slot(@fetched)] = Entry { op, address, guessed_next, checkpoint, ready_at }
     @fetched += 1
+    @fetch_address = guessed_next
+
+    // One cycle's instructions have to be consecutive.
+    if guessed_next is none or guessed_next != address + 1 { return }
   }
+}
+
+fn Core.guess_next(edit self, op: MicroOp, address: Int) -> Int? {
+  match op.kind {
+    :compute(_) => address + 1
+    :branch(_) => {
+      is_taken = @predictor.guesses_taken(address)
+      @predictor.follow_branch(is_taken)
+      if is_taken { op.constant } else { address + 1 }
+    }
+    :jump => op.constant
+    :call => {
+      @predictor.follow_call(address + 1)
+      op.constant
+    }
+    :return_to => @predictor.follow_return()
+    :halt | :outside_code => none
+  }
+}
+
+// Discards all that came after a branch or a return that was guessed wrong, and fetches from
+// `next`.
+fn Core.recover(edit self, sequence: Size, next: Int) {
+  @speculation.recoveries += 1
+  @speculation.discarded += @renamed - (sequence + 1)
+  @discard_from(sequence + 1)
+  @fetch_address = next
+  @is_refilling = true
+
+  entry = @entries[@slot(sequence)]
+  @predictor.rewind(entry.checkpoint)
+  if entry.op.kind is :return_to {
+    _ = @predictor.follow_return()
+  } else {
+    @predictor.follow_branch(entry.is_taken)
+  }
+}
+
+// Says why the front end has nothing to rename.
+fn Core.front_end_cause(self) -> Cause {
+  if @is_refilling { :misprediction } else { :fetch }
 }

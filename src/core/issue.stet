@@ -28,15 +28,31 @@ fn Core.try_issue(edit self, sequence: Size, edit free: FreeUnits) -> Cause? {
       @issue_compute(sequence, :divide, divide_latency)
     }
     :compute(operation) => {
-      if free.alus == 0 { return :alus }
-      free.alus -= 1
+      if not free.take_alu() { return :alus }
       @issue_compute(sequence, operation, alu_latency)
     }
-    :halt => @complete(sequence, 0, alu_latency)
+    :branch(condition) => {
+      if not free.take_alu() { return :alus }
+      @issue_branch(sequence, condition)
+    }
+    :return_to => {
+      if not free.take_alu() { return :alus }
+      @resolve(sequence, @source_value(@entries[@slot(sequence)], 0))
+    }
+
+    // The front end has already done all that these need, so they take no unit.
+    :call => @complete(sequence, @entries[@slot(sequence)].address + 1, alu_latency)
+    :jump | :halt => @complete(sequence, 0, alu_latency)
     :outside_code => @complete_with_fault(sequence, :bad_code_address)
   }
 
   none
+}
+
+fn FreeUnits.take_alu(edit self) -> Bool {
+  if @alus == 0 { return false }
+  @alus -= 1
+  true
 }
 
 fn Core.take_multiplier(edit self, cycles: Int) -> Bool {
@@ -53,6 +69,20 @@ fn Core.issue_compute(edit self, sequence: Size, operation: Operation, latency: 
     some(value) => @complete(sequence, value, latency)
     none => @complete_with_fault(sequence, :division_by_zero)
   }
+}
+
+fn Core.issue_branch(edit self, sequence: Size, condition: Condition) {
+  entry = @entries[@slot(sequence)]
+  is_taken = micro_op.is_taken(condition, @source_value(entry, 0), @source_value(entry, 1))
+  next = if is_taken { entry.op.constant } else { entry.address + 1 }
+  @entries[@slot(sequence)].is_taken = is_taken
+  @resolve(sequence, next)
+}
+
+// Completes a branch or a return, now that the next instruction's address is known.
+fn Core.resolve(edit self, sequence: Size, next: Int) {
+  @complete(sequence, 0, alu_latency)
+  if @entries[@slot(sequence)].guessed_next != next { @recover(sequence, next) }
 }
 
 fn Core.source_value(self, entry: Entry, source: Int) -> Int {

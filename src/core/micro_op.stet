@@ -1,11 +1,18 @@
 // Instructions in the one shape that the pipeline handles, and the arithmetic of its units.
-import ../isa { Instruction, Operation, Register }
+import ../isa { Condition, Instruction, Operation, Register }
 
 // `outside_code` is what fetch finds at an address that has no instruction.
-pub type Kind = compute(Operation) | halt | outside_code
+pub type Kind =
+  | compute(Operation)
+  | branch(Condition)
+  | jump
+  | call
+  | return_to
+  | halt
+  | outside_code
 
 // A register that the instruction doesn't use is register 0. An operation's second operand is the
-// sum of `right` and `constant`.
+// sum of `right` and `constant`. In a branch, a jump or a call, `constant` is the destination.
 pub data MicroOp {
   kind: Kind,
   target: Register = isa.zero,
@@ -22,8 +29,14 @@ pub fn decode(instruction: Instruction) -> MicroOp {
     :compute(operation, target, left, :constant(constant)) => {
       MicroOp { kind: :compute(operation), target, left, constant }
     }
+    :branch(condition, left, right, to) => {
+      MicroOp { kind: :branch(condition), left, right, constant: to }
+    }
+    :jump(to) => MicroOp { kind: :jump, constant: to }
+    :call(link, to) => MicroOp { kind: :call, target: link, constant: to }
+    :return_to(link) => MicroOp { kind: :return_to, left: link }
     :halt => MicroOp { kind: :halt }
-    else => panic("the core only does arithmetic so far")
+    else => panic("the core has no loads or stores yet")
   }
 }
 
@@ -40,5 +53,14 @@ pub inline fn compute(operation: Operation, left: Int, right: Int) -> Int? {
     :less_than => Int(left < right)
     :multiply => left *% right
     :divide => if right == -1 { 0 -% left } else { left.checked_div(right) }
+  }
+}
+
+pub fn is_taken(condition: Condition, left: Int, right: Int) -> Bool {
+  match condition {
+    :equal => left == right
+    :not_equal => left != right
+    :less => left < right
+    :at_least => left >= right
   }
 }

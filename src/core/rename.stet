@@ -12,7 +12,7 @@ fn Core.rename(edit self) {
 // Says why the next instruction can't be renamed in this cycle, if it can't.
 fn Core.rename_obstacle(self) -> Cause? {
   entry = @entries[@slot(@renamed)]
-  if @renamed == @fetched or entry.ready_at > @now() { return :fetch }
+  if @renamed == @fetched or entry.ready_at > @now() { return @front_end_cause() }
   if @renamed - @retired == @machine.size(:reorder_buffer) { return :reorder_buffer }
   if @stations_used == @machine.size(:stations) { return :stations }
   if entry.op.target != isa.zero and not @renamer.has_free() { return :registers }
@@ -44,6 +44,7 @@ fn Core.rename_next(edit self) {
   if entry.unknown_sources == 0 { @ready.add(sequence) }
   @stations_used += 1
   @renamed += 1
+  @is_refilling = false
 }
 
 fn Entry.wait_for(edit self, register: PhysicalRegister) {

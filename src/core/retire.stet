@@ -13,7 +13,7 @@ fn Core.retire(edit self) -> Cause {
 
 // Retires the oldest instruction, or else returns why it can't.
 fn Core.try_retire(edit self) -> Cause? {
-  if @retired == @renamed { return :fetch }
+  if @retired == @renamed { return @front_end_cause() }
   entry = @entries[@slot(@retired)]
   if entry.done_at > @now() { return :dependency }
   if entry.fault is some(fault) {
@@ -21,7 +21,12 @@ fn Core.try_retire(edit self) -> Cause? {
     return :finished
   }
 
-  if entry.op.kind is :halt { @ending = :halted }
+  match entry.op.kind {
+    :branch(_) => @predictor.train(entry.address, entry.checkpoint, entry.is_taken)
+    :halt => @ending = :halted
+    :compute(_) | :jump | :call | :return_to | :outside_code => {}
+  }
+
   if entry.op.target != isa.zero { @renamer.retire_oldest() }
   @retired += 1
   none
