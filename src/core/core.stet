@@ -5,6 +5,7 @@
 // to `fetched` are still in the front end.
 part fetch, rename, issue, retire
 
+import ../cache { Cache }
 import ../isa { Condition, Ending, Fault, Operation, Outcome, Program, Register }
 import ../ledger { Cause, Ledger }
 import ../machine { Machine }
@@ -12,12 +13,14 @@ import ../predictor { Checkpoint, Predictor }
 import ../renamer { Physical, Renamer }
 import ./micro_op { MicroOp }
 import ./ready_set { ReadySet }
+import ./store_queue { StoreQueue }
 
 // These are in cycles. A multiplier can start a product every cycle, but a division ties it up.
 const fetch_latency = 4
 const alu_latency = 1
 const multiply_latency = 3
 const divide_latency = 12
+const load_latency = 3
 
 // This stands for a cycle that isn't known yet.
 const not_yet = Int.max_value()
@@ -38,6 +41,9 @@ type Entry {
   target: Physical = 0,
   unknown_sources: Int = 0,  // This counts the sources whose producers haven't issued.
   next_waiters: [Waiter?; 2] = [none, none],
+
+  older_stores: Size = 0,  // For a store, this is also its own number in the store queue.
+  has_missed: Bool = false,
 }
 
 // A source of an instruction in a reservation station. Those that wait for one physical register
@@ -70,6 +76,8 @@ type Core {
   stations_used: Size = 0,
   ready: ReadySet,  // This has the stations' instructions that have no unknown sources.
   multipliers_free_at: List<Int>,
+  stores: StoreQueue,
+  cache: Cache,
 }
 
 // `discarded` counts the instructions that had been renamed when a recovery threw them away.
@@ -107,6 +115,12 @@ fn Core.new(machine: Machine, program: Program, max_instructions: Int) -> Core {
     registers: List.filled(machine.size(:registers), PhysicalRegister {}),
     ready: ReadySet.new(slot_count),
     multipliers_free_at: List.filled(machine.size(:multipliers), 0),
+    stores: StoreQueue.new(machine.size(:store_queue)),
+    cache: Cache.new(
+      machine.size(:cache_kb),
+      machine.size(:miss_slots),
+      machine.size(:memory_latency),
+    ),
   }
 }
 

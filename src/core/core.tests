@@ -3,6 +3,9 @@ import ../builder { Builder }
 import ../interpreter
 import ../isa { Instruction, Operand }
 import ../machine { Part, Preset }
+import ../workloads/filter
+import ../workloads/grid
+import ../workloads/sort
 
 // Runs a program, checks the core's bookkeeping in every cycle, and compares the outcome with the
 // interpreter's.
@@ -30,10 +33,11 @@ fn checked_run(machine: Machine, program: Program, max_instructions: Int = 100_0
 
 // Counts everything again from the reorder buffer.
 fn Core.audit(self) {
-  var targets = List<Physical>(), unissued = 0
+  var targets = List<Physical>(), unissued = 0, stores = 0
   for sequence in @retired..@renamed {
     entry = @entries[@slot(sequence)]
     unissued += Int(entry.done_at == not_yet)
+    stores += Int(entry.op.kind is :store)
     if entry.op.target != isa.zero {
       expect not targets.has(entry.target)
       targets.push(entry.target)
@@ -42,6 +46,7 @@ fn Core.audit(self) {
 
   expect @renamer.in_flight == targets.size
   expect @stations_used == unissued and unissued <= @machine.size(:stations)
+  expect @stores.size() == stores and stores <= @machine.size(:store_queue)
   expect @renamed - @retired <= @machine.size(:reorder_buffer)
   expect @fetched - @retired <= @entries.size
 }
@@ -79,12 +84,18 @@ fn random_instruction(edit rng: random.Rng, address: Int) -> Instruction {
   first = random_register(edit rng)
   second = random_register(edit rng)
   nearby = max(address + rng.between(-4, 8), 0)
+
+  // Most accesses share a few words, in lines that compete for one set of a small cache.
+  base = if rng.below(4) == 0 { second } else { isa.zero }
+  offset = 32 * rng.below(1 + rng.below(6)) + rng.below(2)
   match rng.below(40) {
     0 => :jump(nearby)
     1..=2 => :call(builder.link, nearby)
     3 => :return_to(if rng.below(3) == 0 { first } else { builder.link })
     4..=11 => :branch(Condition.all[rng.below(Condition.all.size)], first, second, nearby)
     12..=15 => :compute(:add, first, first, :constant(1))
+    16..=21 => :load(first, base, offset)
+    22..=27 => :store(first, base, offset)
     else => {
       operation = Operation.all[rng.below(Operation.all.size)]
       :compute(operation, first, second, random_operand(edit rng))
@@ -104,7 +115,7 @@ fn random_program(edit rng: random.Rng) -> Program {
     code.push(if rng.below(4) == 0 { :halt } else { :jump(5) })
   }
 
-  Program { code, memory: [] }
+  Program { code, memory: List.filled_by(200, _ => rng.between(0, 33)) }
 }
 
 test "a random program on a random machine matches the interpreter" (seed: u64) {
@@ -129,6 +140,7 @@ test "each operation matches the interpreter at the ends of its range" {
 // Runs some code that's written out many times, and then halts.
 fn repeated(machine: Str, times: Int, body: fn(edit Builder)) -> Simulation {
   var code = Builder.new()
+  _ = code.zeros(1000)
   for _ in 0..times { body(edit code) }
   code.halt()
   checked_run(Machine.parse(machine), code.finish())
@@ -227,4 +239,77 @@ test "a loop with a call in it is only guessed wrong when it ends" {
 
   // Each pass has three jumps, and each jump ends a cycle's fetch.
   expect 300 <= simulation.ledger.cycles <= 315
+}
+
+test "a wrong path's stores never reach memory, though its own loads see them" {
+  simulation = with_wrong_path("large", (edit code) => {
+    code.set(2, 99)
+    code.store(2, isa.zero, 1)
+    code.load(3, isa.zero, 1)
+    code.load(4, 3, 0)
+    code.store(2, isa.zero, -1)
+    code.halt()
+  })
+
+  expect simulation.speculation.discarded == 6
+  expect simulation.outcome.ending == :halted and simulation.outcome.memory == [0, 0, 0, 0]
+}
+
+test "a load waits for an older store whose address comes late" {
+  outcome = repeated("large", 1, (edit code) => {
+    code.set(1, 15)
+    code.compute_constant(:divide, 2, 1, 3)
+    code.store(1, 2, 0)
+    code.load(3, isa.zero, 5)
+  }).outcome
+
+  expect outcome.registers[3] == 15
+}
+
+test "a load doesn't see a younger store that issues before it" {
+  outcome = repeated("large", 1, (edit code) => {
+    code.set(1, 15)
+    code.compute_constant(:divide, 2, 1, 3)
+    code.load(3, 2, 0)
+    code.store(1, isa.zero, 5)
+  }).outcome
+
+  expect outcome.registers[3] == 0 and outcome.memory[5] == 15
+}
+
+fn load_next_line(edit code: Builder) {
+  code.increase(1, 8)
+  code.load(2, 1, 0)
+}
+
+test "a hit takes three cycles, and misses overlap as far as the miss slots allow" {
+  expect cycles_for_12("large", (edit code) => code.load(1, 1, 0)) == 12 * 3
+  expect cycles_for_12("large,miss_slots=1", load_next_line) == 12 * 60
+  expect cycles_for_12("large,miss_slots=4,memory_latency=100", load_next_line) == 3 * 100
+}
+
+test "the survey programs match the interpreter on every preset" {
+  set_time_limit(120s)
+  for program in [filter.program(1), sort.program(1), grid.program(1)] {
+    for preset in Preset.all {
+      simulation = checked_run(Machine.of(preset), program)
+      expect simulation.outcome.ending == :halted and simulation.speculation.recoveries > 0
+    }
+  }
+}
+
+test "the random programs reach every ending, and recover often" {
+  var rng = random.new(1), endings = Set<Text>(), recoveries = 0, instructions = 0
+  for _ in 0..300 {
+    simulation = checked_run(random_machine(edit rng), random_program(edit rng), 300)
+    recoveries += simulation.speculation.recoveries
+    instructions += simulation.outcome.instructions
+    endings.add(match simulation.outcome.ending {
+      :faulted(fault, _) => fault.name
+      :halted => "halted"
+      :reached_limit => "reached_limit"
+    })
+  }
+
+  expect endings.size == 5 and recoveries > 1000 and instructions > 30_000
 }

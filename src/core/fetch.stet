@@ -23,7 +23,7 @@ fn Core.fetch(edit self) {
 
 fn Core.guess_next(edit self, op: MicroOp, address: Int) -> Int? {
   match op.kind {
-    :compute(_) => address + 1
+    :compute(_) | :load | :store => address + 1
     :branch(_) => {
       is_taken = @predictor.guesses_taken(address)
       @predictor.follow_branch(is_taken)

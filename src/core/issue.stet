@@ -5,10 +5,11 @@
 part of core
 
 // What's left of the units that are all free again each cycle.
-type FreeUnits { alus: Int }
+type FreeUnits { alus: Int, memory_ports: Int }
 
 fn Core.issue(edit self) {
-  var free = FreeUnits { alus: @machine.size(:alus) }, from = @retired
+  var free = FreeUnits { alus: @machine.size(:alus), memory_ports: @machine.size(:memory_ports) }
+  var from = @retired
   while @ready.first_in(from, @renamed) is some(sequence) {
     from = sequence + 1
     if @entries[@slot(sequence)].ready_at > @now() { continue }
@@ -30,6 +31,16 @@ fn Core.try_issue(edit self, sequence: Size, edit free: FreeUnits) -> Cause? {
     :compute(operation) => {
       if not free.take_alu() { return :alus }
       @issue_compute(sequence, operation, alu_latency)
+    }
+    :load => {
+      if free.memory_ports == 0 { return :memory_ports }
+      if @try_issue_load(sequence) is some(obstacle) { return obstacle }
+      free.memory_ports -= 1
+    }
+    :store => {
+      if free.memory_ports == 0 { return :memory_ports }
+      @issue_store(sequence)
+      free.memory_ports -= 1
     }
     :branch(condition) => {
       if not free.take_alu() { return :alus }
@@ -70,6 +81,43 @@ fn Core.issue_compute(edit self, sequence: Size, operation: Operation, latency: 
     none => @complete_with_fault(sequence, :division_by_zero)
   }
 }
+
+fn Core.try_issue_load(edit self, sequence: Size) -> Cause? {
+  entry = @entries[@slot(sequence)]
+  address = @data_address(entry)
+  if not 0 <= address < @memory.size {
+    @complete_with_fault(sequence, :bad_data_address)
+    return none
+  }
+
+  match @stores.origin_of(address, before: entry.older_stores) {
+    :not_known_yet => return :store_order
+    :register(source) => {
+      if @registers[source].ready_at > @now() { return :store_order }
+      @complete(sequence, @registers[source].value, load_latency)
+    }
+    :memory => {
+      wait = @cache.access(address, @now()) else return :miss_slots
+      @entries[@slot(sequence)].has_missed = wait > 0
+      @complete(sequence, @memory[address], load_latency + wait)
+    }
+  }
+
+  none
+}
+
+fn Core.issue_store(edit self, sequence: Size) {
+  entry = @entries[@slot(sequence)]
+  address = @data_address(entry)
+  @stores.set_address(entry.older_stores, address)
+  if 0 <= address < @memory.size {
+    @complete(sequence, 0, alu_latency)
+  } else {
+    @complete_with_fault(sequence, :bad_data_address)
+  }
+}
+
+fn Core.data_address(self, entry: Entry) -> Int { @source_value(entry, 0) +% entry.op.constant }
 
 fn Core.issue_branch(edit self, sequence: Size, condition: Condition) {
   entry = @entries[@slot(sequence)]

@@ -4,6 +4,8 @@ import ../isa { Condition, Instruction, Operation, Register }
 // `outside_code` is what fetch finds at an address that has no instruction.
 pub type Kind =
   | compute(Operation)
+  | load
+  | store
   | branch(Condition)
   | jump
   | call
@@ -21,6 +23,12 @@ pub data MicroOp {
   constant: Int = 0,
 }
 
+// Counts the sources that it needs in order to issue. A store only works out its address then, so
+// that younger loads don't have to wait for its value.
+pub fn MicroOp.issue_source_count(self) -> Int {
+  if @kind is :store { 1 } else { 2 }
+}
+
 pub fn decode(instruction: Instruction) -> MicroOp {
   match instruction {
     :compute(operation, target, left, :register(right)) => {
@@ -29,6 +37,10 @@ pub fn decode(instruction: Instruction) -> MicroOp {
     :compute(operation, target, left, :constant(constant)) => {
       MicroOp { kind: :compute(operation), target, left, constant }
     }
+    :load(target, base, offset) => MicroOp { kind: :load, target, left: base, constant: offset }
+    :store(source, base, offset) => {
+      MicroOp { kind: :store, left: base, right: source, constant: offset }
+    }
     :branch(condition, left, right, to) => {
       MicroOp { kind: :branch(condition), left, right, constant: to }
     }
@@ -36,7 +48,6 @@ pub fn decode(instruction: Instruction) -> MicroOp {
     :call(link, to) => MicroOp { kind: :call, target: link, constant: to }
     :return_to(link) => MicroOp { kind: :return_to, left: link }
     :halt => MicroOp { kind: :halt }
-    else => panic("the core has no loads or stores yet")
   }
 }
 

@@ -16,6 +16,7 @@ fn Core.rename_obstacle(self) -> Cause? {
   if @renamed - @retired == @machine.size(:reorder_buffer) { return :reorder_buffer }
   if @stations_used == @machine.size(:stations) { return :stations }
   if entry.op.target != isa.zero and not @renamer.has_free() { return :registers }
+  if entry.op.kind is :store and @stores.is_full() { return :store_queue }
   none
 }
 
@@ -25,7 +26,7 @@ fn Core.rename_next(edit self) {
   edit entry = @entries[@slot(sequence)]
   entry.ready_at = next_cycle
   entry.sources = [@renamer.lookup(entry.op.left), @renamer.lookup(entry.op.right)]
-  for source in 0..2 {
+  for source in 0..entry.op.issue_source_count() {
     edit register = @registers[entry.sources[source]]
     if register.ready_at == not_yet {
       entry.next_waiters[source] = register.first_waiter
@@ -41,6 +42,8 @@ fn Core.rename_next(edit self) {
     @registers[entry.target].ready_at = not_yet
   }
 
+  entry.older_stores = @stores.end
+  if entry.op.kind is :store { @stores.push(entry.sources[1]) }
   if entry.unknown_sources == 0 { @ready.add(sequence) }
   @stations_used += 1
   @renamed += 1
@@ -62,11 +65,12 @@ fn Core.undo_rename(edit self) {
   @renamed -= 1
   entry = @entries[@slot(@renamed)]
   if entry.op.target != isa.zero { @renamer.undo_newest() }
+  if entry.op.kind is :store { @stores.remove_newest() }
   if entry.done_at != not_yet { return }
 
   @stations_used -= 1
   @ready.remove(@renamed)
-  for source in reverse 0..2 {
+  for source in reverse 0..entry.op.issue_source_count() {
     edit register = @registers[entry.sources[source]]
     if register.ready_at == not_yet { register.first_waiter = entry.next_waiters[source] }
   }

@@ -15,16 +15,27 @@ fn Core.retire(edit self) -> Cause {
 fn Core.try_retire(edit self) -> Cause? {
   if @retired == @renamed { return @front_end_cause() }
   entry = @entries[@slot(@retired)]
-  if entry.done_at > @now() { return :dependency }
+  if entry.done_at > @now() {
+    return if entry.has_missed { :cache_miss } else { :dependency }
+  }
+
   if entry.fault is some(fault) {
     @ending = :faulted(fault, entry.address)
     return :finished
   }
 
   match entry.op.kind {
+    :store => {
+      // Its sources still hold their values, since only a younger instruction can free them. A
+      // store that misses takes a slot to bring its line in, but doesn't wait for the line.
+      address = @data_address(entry)
+      if @cache.access(address, @now()) is none { return :miss_slots }
+      @memory[address] = @source_value(entry, 1)
+      @stores.remove_oldest()
+    }
     :branch(_) => @predictor.train(entry.address, entry.checkpoint, entry.is_taken)
     :halt => @ending = :halted
-    :compute(_) | :jump | :call | :return_to | :outside_code => {}
+    :compute(_) | :load | :jump | :call | :return_to | :outside_code => {}
   }
 
   if entry.op.target != isa.zero { @renamer.retire_oldest() }

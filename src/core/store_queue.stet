@@ -1,0 +1,64 @@
+// The stores that have been renamed and haven't retired, in program order. Memory isn't written
+// until a store retires, so a load has to look here first.
+import ../renamer { Physical }
+
+// `source` is the register that has the value to store, or will have.
+type Store { address: Int? = none, source: Physical = 0 }
+
+// Stores are numbered in order, and those from `oldest` to `end` are in the queue.
+pub type StoreQueue {
+  capacity: Size,
+  ring: List<Store>,
+  oldest: Size = 0,
+  pub readonly end: Size = 0,
+}
+
+// Where a load's value has to come from.
+pub type Origin = memory | register(Physical) | not_known_yet
+
+pub fn StoreQueue.new(capacity: Size) -> StoreQueue {
+  StoreQueue { capacity, ring: List.filled(1 << capacity.bit_width(), Store {}) }
+}
+
+pub fn StoreQueue.size(self) -> Size { @end - @oldest }
+
+pub fn StoreQueue.is_full(self) -> Bool { @size() == @capacity }
+
+pub fn StoreQueue.push(edit self, source: Physical) {
+  require not @is_full()
+
+  @ring[@slot(@end)] = Store { source }
+  @end += 1
+}
+
+pub fn StoreQueue.set_address(edit self, number: Size, address: Int) {
+  require @oldest <= number < @end
+
+  @ring[@slot(number)].address = address
+}
+
+pub fn StoreQueue.remove_oldest(edit self) {
+  require @size() > 0
+
+  @oldest += 1
+}
+
+pub fn StoreQueue.remove_newest(edit self) {
+  require @size() > 0
+
+  @end -= 1
+}
+
+// Looks for the last store to this address, among those whose numbers are less than `before`. A
+// load never guesses, so a store whose address isn't known yet stops the search.
+pub fn StoreQueue.origin_of(self, address: Int, before: Size) -> Origin {
+  for number in reverse @oldest..before {
+    store = @ring[@slot(number)]
+    if store.address is none { return :not_known_yet }
+    if store.address == address { return :register(store.source) }
+  }
+
+  :memory
+}
+
+fn StoreQueue.slot(self, number: Size) -> Int { number & (@ring.size - 1) }
