@@ -56,3 +56,10 @@ pub fn Ledger.record_cycle(edit self, retired: Size, cause: Cause) {
   @useful += retired
   @stalls[Int(cause)] += @width - retired
 }
+
+// Of the causes that a bigger part could cure, finds the one with the most slots, and returns its
+// part.
+pub fn Ledger.most_blamed_part(self) -> Part? {
+  curable = Cause.all.filter(cause => cause.remedy is not none and @charged_to(cause) > 0)
+  curable.max_by(cause => @charged_to(cause))?.remedy
+}

@@ -8,3 +8,12 @@ test "a cycle's unused slots go to its cause" {
   expect ledger.charged_to(:fetch) == 4 and ledger.charged_to(:alus) == 4
   expect ledger.charged_to(:dependency) == 0
 }
+
+test "the most blamed part passes over causes that no part would cure" {
+  var ledger = Ledger.new(4)
+  ledger.record_cycle(0, :dependency)
+  expect ledger.most_blamed_part() is none
+  ledger.record_cycle(3, :alus)
+  ledger.record_cycle(2, :cache_miss)
+  expect ledger.most_blamed_part() == :cache_kb
+}

@@ -1,0 +1,67 @@
+// Lays out a study as a table.
+import unicode
+import ./ledger { Cause, Ledger }
+import ./study { Measurement, Study }
+
+pub type SlotUnit = percent | count
+
+// Gives each machine a column, with its speed and then where its retirement slots went.
+pub fn comparison(study: Study, unit: SlotUnit) -> Text {
+  runs = study.measurements
+  var rows: List<List<Text>> = [
+    row("", runs, run => run.name),
+    row("cycles", runs, run => run.ledger.cycles.with_commas()),
+    row("cycles per ping", runs, run => run.ledger.cycles.ceil_div(study.pings).with_commas()),
+    row("instructions per cycle", runs, run => ratio(run.ledger.useful, run.ledger.cycles)),
+    row("speedup", runs, run => speedup(runs[0], run)),
+    row("recoveries", runs, run => run.speculation.recoveries.with_commas()),
+    row("instructions discarded", runs, run => run.speculation.discarded.with_commas()),
+    [],
+    row("retirement slots", runs, run => run.ledger.slots().with_commas()),
+    row("  useful", runs, run => share(run.ledger.useful, run.ledger, unit)),
+  ]
+
+  for cause in Cause.all {
+    rows.push(
+      row("  {cause.name}", runs, run => share(run.ledger.charged_to(cause), run.ledger, unit))
+    )
+  }
+
+  rows.push([])
+  rows.push(row("most blamed part", runs, run => run.ledger.most_blamed_part()?.name else "-"))
+  heading(study) + aligned(rows)
+}
+
+fn heading(study: Study) -> Text {
+  instructions = study.instructions.with_noun("instruction")
+  "{study.workload.title}: {study.pings.with_noun("ping")}, {instructions}\n\n"
+}
+
+fn row(label: Str, runs: [Measurement], cell: fn(Measurement) -> Text) -> List<Text> {
+  var cells: List<Text> = [label]
+  for run in runs { cells.push(cell(run)) }
+  cells
+}
+
+// The first column has labels, and the others have numbers.
+fn aligned(rows: [List<Text>]) -> Text {
+  var alignments = List.filled(rows[0].size, unicode.Align.right)
+  alignments[0] = :left
+  unicode.format_table(rows, alignments)
+}
+
+fn share(slots: Int, ledger: Ledger, unit: SlotUnit) -> Text {
+  match unit {
+    _ if slots == 0 => "-"
+    :count => slots.with_commas()
+    :percent => "{(100.0 * F64(slots) / F64(ledger.slots())).to_fixed(1)}%"
+  }
+}
+
+fn speedup(baseline: Measurement, run: Measurement) -> Text {
+  "{ratio(baseline.ledger.cycles, run.ledger.cycles)}x"
+}
+
+fn ratio(numerator: Int, denominator: Int) -> Text {
+  (F64(numerator) / F64(denominator)).to_fixed(2)
+}
