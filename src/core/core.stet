@@ -3,7 +3,7 @@
 // Instructions get consecutive sequence numbers as they're fetched, and stay in one slot of a ring
 // until they retire. Those from `retired` to `renamed` are the reorder buffer, and those from there
 // to `fetched` are still in the front end.
-part fetch, rename, issue, retire
+part fetch, rename, issue, retire, blame
 
 import ../cache { Cache }
 import ../isa { Condition, Ending, Fault, Operation, Outcome, Program, Register }
@@ -43,7 +43,9 @@ type Entry {
   next_waiters: [Waiter?; 2] = [none, none],
 
   older_stores: Size = 0,  // For a store, this is also its own number in the store queue.
-  has_missed: Bool = false,
+
+  holdup: Holdup = no_holdup,
+  miss: Miss? = none,
 }
 
 // A source of an instruction in a reservation station. Those that wait for one physical register
@@ -51,7 +53,12 @@ type Entry {
 type Waiter { sequence: Size, source: u8 }
 
 // A value is written when its producer issues, and can be read from `ready_at` on.
-type PhysicalRegister { value: Int = 0, ready_at: Int = 0, first_waiter: Waiter? = none }
+type PhysicalRegister {
+  value: Int = 0,
+  ready_at: Int = 0,
+  holdup: Holdup = no_holdup,
+  first_waiter: Waiter? = none,
+}
 
 type Core {
   machine: Machine,
@@ -72,6 +79,7 @@ type Core {
   speculation: Speculation = Speculation {},
 
   renamer: Renamer,
+  rename_holdup: Holdup = Holdup { cause: :fetch, limit: 0 },  // Why rename last fell short.
   registers: List<PhysicalRegister>,
   stations_used: Size = 0,
   ready: ReadySet,  // This has the stations' instructions that have no unknown sources.

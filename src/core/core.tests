@@ -313,3 +313,101 @@ test "the random programs reach every ending, and recover often" {
 
   expect endings.size == 5 and recoveries > 1000 and instructions > 30_000
 }
+
+fn main_cause(simulation: Simulation) -> Cause? {
+  Cause.all.max_by(cause => simulation.ledger.charged_to(cause))
+}
+
+// This needs some of every part, and runs at nearly full width on the large preset.
+fn mixed_work(edit code: Builder) {
+  code.load(1, isa.zero, 0)
+  code.compute_constant(:multiply, 2, 1, 3)
+  code.compute_constant(:multiply, 3, 1, 5)
+  code.compute(:add, 4, 2, 3)
+  code.increase(4, 1)
+  code.increase(4, 1)
+  code.store(4, isa.zero, 1)
+  code.store(2, isa.zero, 2)
+}
+
+table Shortage   | change: Str        | cause: Cause {
+  reorder_buffer | "reorder_buffer=8" | :reorder_buffer
+  stations       | "stations=4"       | :stations
+  registers      | "registers=38"     | :registers
+  store_queue    | "store_queue=2"    | :store_queue
+  alus           | "alus=1"           | :alus
+  multipliers    | "multipliers=1"    | :multipliers
+  memory_ports   | "memory_ports=1"   | :memory_ports
+}
+
+test "a machine that's starved of one part is slower, and that part is blamed" {
+  shortage = each(Shortage.all)
+  ample = repeated("large", 300, mixed_work)
+  starved = repeated("large,{shortage.change}", 300, mixed_work)
+  expect starved.ledger.cycles > ample.ledger.cycles * 3 / 2
+  expect main_cause(starved) == shortage.cause
+
+  // It's charged for most of what it cost.
+  lost_slots = starved.ledger.slots() - ample.ledger.slots()
+  expect starved.ledger.charged_to(shortage.cause) >= lost_slots * 3 / 4
+}
+
+test "a chain of results fills the window, but the window isn't blamed for it" {
+  simulation = repeated("small", 500, (edit code) => code.compute(:multiply, 1, 1, 1))
+  expect simulation.ledger.charged_to(:dependency) > simulation.ledger.slots() * 4 / 5
+  expect simulation.ledger.most_blamed_part() is none
+}
+
+test "a miss at the start of a chain is only charged what it cost" {
+  var code = Builder.new()
+  word = code.zeros(1)
+  code.load(1, isa.zero, word)
+  for _ in 0..500 { code.increase(1, 1) }
+  expect checked_run(Machine.of(:medium), code.finish()).ledger.charged_to(:cache_miss) == 60 * 4
+}
+
+test "misses are blamed on the miss slots if they had to wait for one" {
+  expect main_cause(repeated("large,miss_slots=1", 100, load_next_line)) == :miss_slots
+  expect main_cause(repeated("large,miss_slots=100", 10, load_next_line)) == :cache_miss
+  stores = repeated("large,miss_slots=1", 100, (edit code) => {
+    code.increase(1, 8)
+    code.store(1, 1, 0)
+  })
+
+  expect main_cause(stores) == :miss_slots
+}
+
+test "a load that waits for a store is blamed on their order" {
+  simulation = repeated("large", 100, (edit code) => {
+    code.load(1, isa.zero, 0)
+    code.increase(1, 1)
+    code.store(1, isa.zero, 0)
+  })
+
+  expect main_cause(simulation) == :store_order
+}
+
+test "jumps are blamed on fetch, and sorting on wrong guesses" {
+  jumps = repeated("large", 100, (edit code) => {
+    next = code.label()
+    code.jump(next)
+    code.halt()
+    code.place(next)
+  })
+
+  expect main_cause(jumps) == :fetch
+  expect main_cause(run(Machine.of(:medium), sort.program(2))) == :misprediction
+}
+
+test "a part that can't have run out is never blamed" (seed: u64) {
+  var rng = random.new(seed)
+  ample = "medium,reorder_buffer=40,stations=41,registers=73,store_queue=41,alus=40,memory_ports=40"
+  simulation = checked_run(Machine.parse(ample), random_program(edit rng), 300)
+  for cause in [Cause.stations, :registers, :store_queue, :alus, :memory_ports] {
+    expect simulation.ledger.charged_to(cause) == 0
+  }
+
+  if simulation.speculation.recoveries == 0 {
+    expect simulation.ledger.charged_to(:misprediction) == 0
+  }
+}

@@ -43,7 +43,9 @@ fn Core.guess_next(edit self, op: MicroOp, address: Int) -> Int? {
 // `next`.
 fn Core.recover(edit self, sequence: Size, next: Int) {
   @speculation.recoveries += 1
-  @speculation.discarded += @renamed - (sequence + 1)
+  discarded = @renamed - (sequence + 1)
+  @speculation.discarded += discarded
+  @rename_holdup.add(:misprediction, discarded, @ledger)
   @discard_from(sequence + 1)
   @fetch_address = next
   @is_refilling = true

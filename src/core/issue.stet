@@ -13,7 +13,7 @@ fn Core.issue(edit self) {
   while @ready.first_in(from, @renamed) is some(sequence) {
     from = sequence + 1
     if @entries[@slot(sequence)].ready_at > @now() { continue }
-    _ = @try_issue(sequence, edit free)
+    if @try_issue(sequence, edit free) is some(cause) { @delay(sequence, cause, 1) }
   }
 }
 
@@ -98,7 +98,7 @@ fn Core.try_issue_load(edit self, sequence: Size) -> Cause? {
     }
     :memory => {
       wait = @cache.access(address, @now()) else return :miss_slots
-      @entries[@slot(sequence)].has_missed = wait > 0
+      if wait > 0 { @delay_by_miss(sequence, wait) }
       @complete(sequence, @memory[address], load_latency + wait)
     }
   }
@@ -153,7 +153,7 @@ fn Core.complete(edit self, sequence: Size, value: Int, latency: Int) {
   entry.done_at = done_at
   if entry.op.target == isa.zero { return }
 
-  written = PhysicalRegister { value, ready_at: done_at }
+  written = PhysicalRegister { value, ready_at: done_at, holdup: entry.holdup }
   var next = replace(edit @registers[entry.target], written).first_waiter
   while next is some(waiter) {
     edit dependent = @entries[@slot(waiter.sequence)]

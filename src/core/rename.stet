@@ -3,8 +3,13 @@
 part of core
 
 fn Core.rename(edit self) {
-  for _ in 0..@machine.size(:width) {
-    if @rename_obstacle() is not none { return }
+  width = @machine.size(:width)
+  for count in 0..width {
+    if @rename_obstacle() is some(cause) {
+      @rename_holdup.add(cause, width - count, @ledger)
+      return
+    }
+
     @rename_next()
   }
 }
@@ -25,6 +30,7 @@ fn Core.rename_next(edit self) {
   next_cycle = @now() + 1
   edit entry = @entries[@slot(sequence)]
   entry.ready_at = next_cycle
+  entry.holdup = @rename_holdup
   entry.sources = [@renamer.lookup(entry.op.left), @renamer.lookup(entry.op.right)]
   for source in 0..entry.op.issue_source_count() {
     edit register = @registers[entry.sources[source]]
@@ -50,8 +56,12 @@ fn Core.rename_next(edit self) {
   @is_refilling = false
 }
 
+// The source that comes last decides when an instruction can issue, and so what held it up.
 fn Entry.wait_for(edit self, register: PhysicalRegister) {
-  @ready_at = max(@ready_at, register.ready_at)
+  if register.ready_at > @ready_at {
+    @ready_at = register.ready_at
+    @holdup = register.holdup
+  }
 }
 
 // Discards this instruction and all that are younger.

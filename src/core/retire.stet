@@ -13,12 +13,8 @@ fn Core.retire(edit self) -> Cause {
 
 // Retires the oldest instruction, or else returns why it can't.
 fn Core.try_retire(edit self) -> Cause? {
-  if @retired == @renamed { return @front_end_cause() }
   entry = @entries[@slot(@retired)]
-  if entry.done_at > @now() {
-    return if entry.has_missed { :cache_miss } else { :dependency }
-  }
-
+  if @retired == @renamed or entry.done_at > @now() { return @cause_of_stall() }
   if entry.fault is some(fault) {
     @ending = :faulted(fault, entry.address)
     return :finished

@@ -1,0 +1,43 @@
+// Decides which cause an unused retirement slot is charged to.
+//
+// The oldest instruction is what blocks retirement, but by then it's usually just executing, and
+// the reason that it's late lies in the past. So each instruction carries the last thing that held
+// it up, and passes that on to those that wait for its result. A holdup can only be charged as many
+// slots as it cost, or one early delay would take the blame for a whole long chain.
+part of core
+
+// It's used up once the ledger has charged `limit` slots to its cause.
+type Holdup { cause: Cause, limit: Int }
+
+type Miss { cause: Cause, last_cycle: Int }
+
+const no_holdup = Holdup { cause: :dependency, limit: 0 }
+
+fn Holdup.is_used_up(self, ledger: Ledger) -> Bool { ledger.charged_to(@cause) >= @limit }
+
+// Records a delay. It adds to an earlier one with the same cause, and replaces any other.
+fn Holdup.add(edit self, cause: Cause, lost_slots: Int, ledger: Ledger) {
+  is_continued = cause == @cause and not @is_used_up(ledger)
+  @limit = lost_slots + if is_continued { @limit } else { ledger.charged_to(cause) }
+  @cause = cause
+}
+
+fn Core.delay(edit self, sequence: Size, cause: Cause, cycles: Int) {
+  @entries[@slot(sequence)].holdup.add(cause, cycles * @ledger.width, @ledger)
+}
+
+// A load that had to wait for a miss slot would be further on if it hadn't, so that stays first.
+fn Core.delay_by_miss(edit self, sequence: Size, cycles: Int) {
+  miss = Miss { cause: :cache_miss, last_cycle: @now() + cycles }
+  edit entry = @entries[@slot(sequence)]
+  entry.miss = miss
+  if entry.holdup.cause != :miss_slots { @delay(sequence, :cache_miss, cycles) }
+}
+
+// Says why the oldest instruction hasn't finished, or why there's none.
+fn Core.cause_of_stall(self) -> Cause {
+  if @retired == @renamed { return @rename_holdup.cause }
+  oldest = @entries[@slot(@retired)]
+  if not oldest.holdup.is_used_up(@ledger) { return oldest.holdup.cause }
+  if oldest.miss is some(miss) and @now() <= miss.last_cycle { miss.cause } else { :dependency }
+}
