@@ -1,18 +1,18 @@
 test "a miss brings in a whole line, and others on that line wait for the rest of it" {
   var cache = Cache.new(kilobytes: 1, miss_slots: 1, memory_latency: 60)
-  expect cache.access(8, now: 100) == 60
-  expect cache.access(15, now: 110) == 50
-  expect cache.access(9, now: 500) == 0
-  expect cache.access(16, now: 500) == 60
+  expect cache.access(8, now: 100)?.wait == 60
+  expect cache.access(15, now: 110)?.wait == 50
+  expect cache.access(9, now: 500)?.wait == 0
+  expect cache.access(16, now: 500)?.wait == 60
 }
 
 test "a miss needs a free slot" {
   var cache = Cache.new(kilobytes: 1, miss_slots: 2, memory_latency: 60)
-  expect cache.access(0, now: 0) == 60 and cache.access(8, now: 5) == 60
+  expect cache.access(0, now: 0)?.wait == 60 and cache.access(8, now: 5)?.wait == 60
   expect cache.access(16, now: 59) is none
-  expect cache.access(16, now: 60) == 60
+  expect cache.access(16, now: 60)?.wait == 60
   expect cache.access(24, now: 64) is none
-  expect cache.access(0, now: 64) == 0
+  expect cache.access(0, now: 64)?.wait == 0
 }
 
 test "it evicts the line of a set that was used longest ago" (lines: List<u8>) {
@@ -21,8 +21,19 @@ test "it evicts the line of a set that was used longest ago" (lines: List<u8>) {
   for step, byte in lines {
     line = Int(byte) % 6 * 4 + Int(byte) / 128
     is_hit = recent.filter(other => other % 4 == line % 4).last_items(4).has(line)
-    expect cache.access(8 * line, now: 10 * step) == if is_hit { 0 } else { 5 }
+    expect cache.access(8 * line, now: 10 * step)?.wait == if is_hit { 0 } else { 5 }
     recent.retain(other => other != line)
     recent.push(line)
+  }
+}
+
+test "it tells a miss that twice the cache would avoid from one that it wouldn't" {
+  // One kilobyte has 16 lines, and each loop goes over its lines twice.
+  for (line_count, is_avoidable) in [(32, true), (64, false)] {
+    var cache = Cache.new(kilobytes: 1, miss_slots: 1, memory_latency: 5)
+    for step in 0..2 * line_count {
+      expect cache.access(8 * (step % line_count), now: 10 * step)
+        == Access { wait: 5, hits_if_doubled: is_avoidable and step >= line_count }
+    }
   }
 }

@@ -1,7 +1,7 @@
 // Accounts for every retirement slot: each is either useful, or charged to one cause.
 import ./machine { Part }
 
-// `remedy` is the part that a designer could add to, where there's one.
+// `remedy` is the part that a designer could improve, where there's one.
 pub table Cause  | remedy: Part?   | meaning: Str {
   fetch          | none            | "the pipeline was filling, or a taken branch cut a fetch short"
   misprediction  | :predictor      | "a branch or a return was guessed wrong"
@@ -13,7 +13,8 @@ pub table Cause  | remedy: Part?   | meaning: Str {
   multipliers    | :multipliers    | "every multiplier was busy"
   memory_ports   | :memory_ports   | "every memory port was busy"
   miss_slots     | :miss_slots     | "a cache miss had to wait for others to end"
-  cache_miss     | :cache_kb       | "a load was waiting for memory"
+  cache_size     | :cache_kb       | "a load missed, and would have hit in twice the cache"
+  memory_latency | :memory_latency | "a load missed, and would have missed in twice the cache too"
   store_order    | none            | "a load was waiting for an older store's address or value"
   dependency     | none            | "each result was needed for the next, and no part was short"
   finished       | none            | "the program ended partway through its last cycle"
@@ -57,7 +58,7 @@ pub fn Ledger.record_cycle(edit self, retired: Size, cause: Cause) {
   @stalls[Int(cause)] += @width - retired
 }
 
-// Of the causes that a bigger part could cure, finds the one with the most slots, and returns its
+// Of the causes that a better part could cure, finds the one with the most slots, and returns its
 // part.
 pub fn Ledger.most_blamed_part(self) -> Part? {
   curable = Cause.all.filter(cause => cause.remedy is not none and @charged_to(cause) > 0)

@@ -14,6 +14,6 @@ test "the most blamed part passes over causes that no part would cure" {
   ledger.record_cycle(0, :dependency)
   expect ledger.most_blamed_part() is none
   ledger.record_cycle(3, :alus)
-  ledger.record_cycle(2, :cache_miss)
+  ledger.record_cycle(2, :cache_size)
   expect ledger.most_blamed_part() == :cache_kb
 }

@@ -27,11 +27,12 @@ fn Core.delay(edit self, sequence: Size, cause: Cause, cycles: Int) {
 }
 
 // A load that had to wait for a miss slot would be further on if it hadn't, so that stays first.
-fn Core.delay_by_miss(edit self, sequence: Size, cycles: Int) {
-  miss = Miss { cause: :cache_miss, last_cycle: @now() + cycles }
+fn Core.delay_by_miss(edit self, sequence: Size, access: Access) {
+  cause: Cause = if access.hits_if_doubled { :cache_size } else { :memory_latency }
+  miss = Miss { cause, last_cycle: @now() + access.wait }
   edit entry = @entries[@slot(sequence)]
   entry.miss = miss
-  if entry.holdup.cause != :miss_slots { @delay(sequence, :cache_miss, cycles) }
+  if entry.holdup.cause != :miss_slots { @delay(sequence, cause, access.wait) }
 }
 
 // Says why the oldest instruction hasn't finished, or why there's none.

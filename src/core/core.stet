@@ -5,7 +5,7 @@
 // to `fetched` are still in the front end.
 part fetch, rename, issue, retire, blame
 
-import ../cache { Cache }
+import ../cache { Access, Cache }
 import ../isa { Condition, Ending, Fault, Operation, Outcome, Program, Register }
 import ../ledger { Cause, Ledger }
 import ../machine { Machine }

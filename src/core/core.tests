@@ -363,12 +363,13 @@ test "a miss at the start of a chain is only charged what it cost" {
   word = code.zeros(1)
   code.load(1, isa.zero, word)
   for _ in 0..500 { code.increase(1, 1) }
-  expect checked_run(Machine.of(:medium), code.finish()).ledger.charged_to(:cache_miss) == 60 * 4
+  expect checked_run(Machine.of(:medium), code.finish()).ledger.charged_to(:memory_latency)
+    == 60 * 4
 }
 
 test "misses are blamed on the miss slots if they had to wait for one" {
   expect main_cause(repeated("large,miss_slots=1", 100, load_next_line)) == :miss_slots
-  expect main_cause(repeated("large,miss_slots=100", 10, load_next_line)) == :cache_miss
+  expect main_cause(repeated("large,miss_slots=100", 10, load_next_line)) == :memory_latency
   stores = repeated("large,miss_slots=1", 100, (edit code) => {
     code.increase(1, 8)
     code.store(1, 1, 0)
@@ -410,4 +411,14 @@ test "a part that can't have run out is never blamed" (seed: u64) {
   if simulation.speculation.recoveries == 0 {
     expect simulation.ledger.charged_to(:misprediction) == 0
   }
+}
+
+test "the cache's size is blamed for lines that nearly fit, and not for a stream" {
+  var code = Builder.new()
+  words = code.zeros(256)
+  for step in 0..320 { code.load(1, 1, words + 8 * (step % 32)) }
+  expect main_cause(checked_run(Machine.parse("large,cache_kb=1"), code.finish())) == :cache_size
+
+  stream = run(Machine.parse("large,cache_kb=1"), filter.program(2))
+  expect main_cause(stream) == :memory_latency and stream.ledger.charged_to(:cache_size) == 0
 }

@@ -97,9 +97,9 @@ fn Core.try_issue_load(edit self, sequence: Size) -> Cause? {
       @complete(sequence, @registers[source].value, load_latency)
     }
     :memory => {
-      wait = @cache.access(address, @now()) else return :miss_slots
-      if wait > 0 { @delay_by_miss(sequence, wait) }
-      @complete(sequence, @memory[address], load_latency + wait)
+      access = @cache.access(address, @now()) else return :miss_slots
+      if access.wait > 0 { @delay_by_miss(sequence, access) }
+      @complete(sequence, @memory[address], load_latency + access.wait)
     }
   }
 
