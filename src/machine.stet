@@ -48,6 +48,10 @@ pub DescriptionError is Shown {
   }
 }
 
+pub fn Part.parse(name: Str) -> Part {
+  Part.from_name(name) else fail DescriptionError.unknown_part(name)
+}
+
 pub fn Machine.of(preset: Preset) -> Machine { Machine { sizes: preset.sizes } }
 
 pub fn Machine.size(self, part: Part) -> Int {
@@ -78,7 +82,7 @@ pub fn Machine.parse(description: Str) -> Machine {
   changes = rest else return machine
   for change in changes.split(',') {
     (part_name, digits) = change.cut('=')
-    part = Part.from_name(part_name) else fail DescriptionError.unknown_part(part_name)
+    part = Part.parse(part_name)
     size = digits?.to_int() else fail DescriptionError.bad_size(part)
     machine = machine.resized(part, size)
   }

@@ -2,7 +2,7 @@
 import cli
 import io
 import system
-import ./machine { Machine, Preset }
+import ./machine { Machine, Part, Preset }
 import ./report
 import ./study { Candidate, Workload }
 import ./workloads/survey { Pings }
@@ -17,22 +17,19 @@ data Options {
 
 type Command =
   | compare(machines: List<Text>)  // compare machines, such as small or medium,alus=4
+  | sweep(machine: Text, part: Text, sizes: Sizes)  // try several sizes of one part
+
+type Sizes = List<Int> where it.size > 0
 
 Options is cli.Cli { programs as "--program", command as "COMMAND" }
 
 fn run(options: Options) {
   match options.command {
-    :compare(descriptions) => {
-      names = if descriptions.is_empty() {
-        Preset.all.map(preset => Text(preset.name))
-      } else {
-        descriptions
-      }
-
-      print_comparisons(options, names.map(name => Candidate {
-        name,
-        machine: Machine.parse(name),
-      }))
+    :compare([]) =>
+      print_comparisons(options, Preset.all.map(preset => Candidate.parse(preset.name)))
+    :compare(descriptions) => print_comparisons(options, descriptions.map(Candidate.parse))
+    :sweep(description, part, sizes) => {
+      print_comparisons(options, study.sweep(Machine.parse(description), Part.parse(part), sizes))
     }
   }
 }

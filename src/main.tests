@@ -66,3 +66,21 @@ test "a reader that goes away ends the tool with 141" with scenarios {
     expect process.wait_for_exit(1m) == 141
   })
 }
+
+test "a sweep changes one part, and leaves the rest of the machine as it was" with scenarios {
+  with_tool(() => {
+    options = "--program filter --pings 1"
+    swept = run_command("sweep large,multipliers=2 alus 1 3 {options}").stdout
+    compared =
+      run_command("compare large,multipliers=2,alus=1 large,multipliers=2,alus=3 {options}").stdout
+    expect swept.lines()[2].words().list() == ["alus=1", "alus=3"]
+    expect numbers(swept, "cycles") == numbers(compared, "cycles")
+    expect numbers(swept, "cycles")[0] > numbers(swept, "cycles")[1]
+    expect cells(swept, "most blamed part")[0] == "alus"
+
+    expect run_command("sweep small alus 1 0")
+      == refused("alus has to be a whole number from 1 to 256")
+    expect run_command("sweep small fins 1") == refused("there's no part called \"fins\"")
+    expect run_command("sweep small alus").exit_code == 2
+  })
+}

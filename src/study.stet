@@ -4,7 +4,7 @@ import ./core/core { Speculation }
 import ./interpreter
 import ./isa { Program }
 import ./ledger { Ledger }
-import ./machine { Machine }
+import ./machine { Machine, Part }
 import ./workloads/filter
 import ./workloads/grid
 import ./workloads/sort
@@ -25,6 +25,15 @@ fn Workload.program(self, pings: Pings) -> Program {
 }
 
 pub data Candidate { name: Text, machine: Machine }
+
+pub fn Candidate.parse(description: Str) -> Candidate {
+  Candidate { name: description, machine: Machine.parse(description) }
+}
+
+// Makes a copy of the machine for each size of one part.
+pub fn sweep(machine: Machine, part: Part, sizes: [Int]) -> List<Candidate> {
+  sizes.map(size => Candidate { name: "{part.name}={size}", machine: machine.resized(part, size) })
+}
 
 pub data Measurement { name: Text, ledger: Ledger, speculation: Speculation }
 
