@@ -64,3 +64,7 @@ pub fn Ledger.most_blamed_part(self) -> Part? {
   curable = Cause.all.filter(cause => cause.remedy is not none and @charged_to(cause) > 0)
   curable.max_by(cause => @charged_to(cause))?.remedy
 }
+
+pub fn Ledger.blamed_on(self, part: Part) -> Int {
+  Cause.all.filter(cause => cause.remedy == part).sum(cause => @charged_to(cause))
+}

@@ -89,3 +89,18 @@ pub fn Machine.parse(description: Str) -> Machine {
 
   machine
 }
+
+// `machine` is the whole machine after the change.
+pub data Upgrade { part: Part, from: Int, to: Int, machine: Machine }
+
+// Doubles each part in turn, or halves it if it's a latency. A part stops at its limit, and one
+// that's already there is left out.
+pub fn Machine.upgrades(self) -> List<Upgrade> {
+  Part.all.filter_map(part => {
+    from = @size(part)
+    to = if part is :memory_latency { from.ceil_div(2) } else { min(2 * from, part.most) }
+    var sizes = @sizes
+    sizes[Int(part)] = to
+    if to == from { none } else { Upgrade { part, from, to, machine: Machine { sizes } } }
+  })
+}

@@ -24,3 +24,12 @@ test "each part can be any size within its limits, and no other" {
     expect Machine.parse("tiny,{part.name}={size}") fails :bad_size(_)
   }
 }
+
+test "an upgrade doubles one part, or halves the memory's latency, within the limits" {
+  machine = Machine.parse("tiny,width=256,alus=200")
+  upgrades = machine.upgrades()
+  expect upgrades.map(upgrade => upgrade.to) == [16, 8, 80, 4, 256, 2, 2, 8, 2, 128, 30]
+  for upgrade in upgrades {
+    expect upgrade.machine == machine.resized(upgrade.part, upgrade.to)
+  }
+}

@@ -18,6 +18,7 @@ data Options {
 type Command =
   | compare(machines: List<Text>)  // compare machines, such as small or medium,alus=4
   | sweep(machine: Text, part: Text, sizes: Sizes)  // try several sizes of one part
+  | upgrades(machine: Text)  // double each part in turn, and rank the gains
 
 type Sizes = List<Int> where it.size > 0
 
@@ -31,15 +32,31 @@ fn run(options: Options) {
     :sweep(description, part, sizes) => {
       print_comparisons(options, study.sweep(Machine.parse(description), Part.parse(part), sizes))
     }
+    :upgrades(description) => print_upgrades(options, Candidate.parse(description))
   }
 }
 
 fn print_comparisons(options: Options, candidates: [Candidate]) {
-  unit: report.SlotUnit = if options.counts { :count } else { :percent }
   print_each(
     options,
-    workload => report.comparison(study.measure(workload, options.pings, candidates), unit),
+    workload => report.comparison(
+      study.measure(workload, options.pings, candidates),
+      options.unit(),
+    ),
   )
+}
+
+fn print_upgrades(options: Options, baseline: Candidate) {
+  upgrades = baseline.machine.upgrades()
+  candidates = [baseline]
+    + upgrades.map(upgrade => Candidate { name: upgrade.part.name, machine: upgrade.machine })
+  print_each(options, workload => {
+    report.ranking(study.measure(workload, options.pings, candidates), upgrades, options.unit())
+  })
+}
+
+fn Options.unit(self) -> report.SlotUnit {
+  if @counts { :count } else { :percent }
 }
 
 // Prints each chosen program's report as soon as it's ready.

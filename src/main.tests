@@ -84,3 +84,16 @@ test "a sweep changes one part, and leaves the rest of the machine as it was" wi
     expect run_command("sweep small alus").exit_code == 2
   })
 }
+
+test "the best upgrade for a starved machine is the part that it lacks" with scenarios {
+  with_tool(() => {
+    options = "--program filter --pings 1 --counts"
+    ranking = run_command("upgrades large,stations=3 {options}").stdout
+    compared = run_command("compare large,stations=3 large,stations=6 {options}").stdout
+    cycles = cells(compared, "cycles")
+    expect ranking.lines()[3].words().list() == ["large,stations=3", cycles[0]]
+    expect ranking.lines()[4].trim().starts_with("stations")
+    expect cells(ranking, "stations")
+      == ["3", "6", cycles[1], cells(compared, "speedup")[1], cells(compared, "stations")[0]]
+  })
+}

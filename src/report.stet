@@ -1,6 +1,7 @@
 // Lays out a study as a table.
 import unicode
 import ./ledger { Cause, Ledger }
+import ./machine { Upgrade }
 import ./study { Measurement, Study }
 
 pub type SlotUnit = percent | count
@@ -29,6 +30,32 @@ pub fn comparison(study: Study, unit: SlotUnit) -> Text {
 
   rows.push([])
   rows.push(row("most blamed part", runs, run => run.ledger.most_blamed_part()?.name else "-"))
+  heading(study) + aligned(rows)
+}
+
+// Gives each upgrade a row, best first, and sets what it gained beside what its part was blamed
+// for. The study's first machine is the baseline, and the rest are the upgrades'.
+pub fn ranking(study: Study, upgrades: [Upgrade], unit: SlotUnit) -> Text {
+  require study.measurements.size == upgrades.size + 1
+
+  baseline = study.measurements[0]
+  var rows: List<List<Text>> = [
+    ["", "from", "to", "cycles", "speedup", "slots blamed"],
+    [baseline.name, "", "", baseline.ledger.cycles.with_commas()],
+  ]
+
+  results = List.filled_by(upgrades.size, at => (upgrades[at], study.measurements[at + 1]))
+  for (upgrade, run) in results.sorted_by(((_, each)) => each.ledger.cycles) {
+    rows.push([
+      "  {upgrade.part.name}",
+      upgrade.from.with_commas(),
+      upgrade.to.with_commas(),
+      run.ledger.cycles.with_commas(),
+      speedup(baseline, run),
+      share(baseline.ledger.blamed_on(upgrade.part), baseline.ledger, unit),
+    ])
+  }
+
   heading(study) + aligned(rows)
 }
 
