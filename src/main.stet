@@ -19,6 +19,7 @@ type Command =
   | compare(machines: List<Text>)  // compare machines, such as small or medium,alus=4
   | sweep(machine: Text, part: Text, sizes: Sizes)  // try several sizes of one part
   | upgrades(machine: Text)  // double each part in turn, and rank the gains
+  | legend  // list the parts, the preset machines and the causes of stalls
 
 type Sizes = List<Int> where it.size > 0
 
@@ -33,6 +34,7 @@ fn run(options: Options) {
       print_comparisons(options, study.sweep(Machine.parse(description), Part.parse(part), sizes))
     }
     :upgrades(description) => print_upgrades(options, Candidate.parse(description))
+    :legend => io.write_stdout(report.legend())
   }
 }
 

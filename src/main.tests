@@ -97,3 +97,11 @@ test "the best upgrade for a starved machine is the part that it lacks" with sce
       == ["3", "6", cycles[1], cells(compared, "speedup")[1], cells(compared, "stations")[0]]
   })
 }
+
+test "the legend has the presets' sizes, and explains every cause" with scenarios {
+  with_tool(() => {
+    output = run_command("legend").stdout
+    expect cells(output, "width")[..4] == ["1", "2", "4", "8"]
+    expect Cause.all.all(cause => output.contains(cause.meaning))
+  })
+}

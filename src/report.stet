@@ -1,7 +1,7 @@
 // Lays out a study as a table.
 import unicode
 import ./ledger { Cause, Ledger }
-import ./machine { Upgrade }
+import ./machine { Machine, Part, Preset, Upgrade }
 import ./study { Measurement, Study }
 
 pub type SlotUnit = percent | count
@@ -57,6 +57,25 @@ pub fn ranking(study: Study, upgrades: [Upgrade], unit: SlotUnit) -> Text {
   }
 
   heading(study) + aligned(rows)
+}
+
+// Explains the names that the commands and the other reports use.
+pub fn legend() -> Text {
+  var parts: List<List<Text>> = [
+    ["part"] + Preset.all.map(preset => Text(preset.name)) + ["meaning"],
+  ]
+  for part in Part.all {
+    sizes = Preset.all.map(preset => "{Machine.of(preset).size(part)}")
+    parts.push([Text(part.name)] + sizes + [Text(part.meaning)])
+  }
+
+  var causes: List<List<Text>> = [["cause", "part blamed", "meaning"]]
+  for cause in Cause.all {
+    causes.push([cause.name, cause.remedy?.name else "-", cause.meaning])
+  }
+
+  alignments = [unicode.Align.left] + List.filled(Preset.all.size, unicode.Align.right)
+  unicode.format_table(parts, alignments) + "\n" + unicode.format_table(causes, [])
 }
 
 fn heading(study: Study) -> Text {
