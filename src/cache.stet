@@ -40,12 +40,16 @@ pub fn Cache.new(kilobytes: Size, miss_slots: Size, memory_latency: Int) -> Cach
   }
 }
 
+// Returns the first cycle in which a new miss can start.
+pub fn Cache.slot_free_at(self) -> Int { @slots_free_at[@next_slot] }
+
 // Returns none, and changes nothing, if it would be a new miss and no slot is free.
 pub fn Cache.access(edit self, address: Size, now: Int) -> Access? {
   number = address / words_per_line
+  has_free_slot = @slot_free_at() <= now
   edit set = @sets[number % @sets.size]
   is_hit = set.any(line => line.number == number)
-  if not is_hit and @slots_free_at[@next_slot] > now { return none }
+  if not is_hit and not has_free_slot { return none }
 
   hits_if_doubled = move_to_front(edit @doubled_sets[number % @doubled_sets.size], number)
   if not move_to_front(edit set, number) {

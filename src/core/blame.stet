@@ -22,8 +22,17 @@ fn Holdup.add(edit self, cause: Cause, lost_slots: Int, ledger: Ledger) {
   @cause = cause
 }
 
-fn Core.delay(edit self, sequence: Size, cause: Cause, cycles: Int) {
-  @entries[@slot(sequence)].holdup.add(cause, cycles * @ledger.width, @ledger)
+// Notes that an instruction with all its sources can't issue. The cost is added when that ends.
+fn Entry.block(edit self, cause: Cause, ledger: Ledger) {
+  if @blocked_since is not none and @holdup.cause == cause { return }
+  @holdup.add(cause, 0, ledger)
+  @blocked_since = ledger.cycles
+}
+
+fn Entry.unblock(edit self, ledger: Ledger) {
+  if @blocked_since.take() is some(since) {
+    @holdup.limit += (ledger.cycles - since) * ledger.width
+  }
 }
 
 // A load that had to wait for a miss slot would be further on if it hadn't, so that stays first.
@@ -32,13 +41,19 @@ fn Core.delay_by_miss(edit self, sequence: Size, access: Access) {
   miss = Miss { cause, last_cycle: @now() + access.wait }
   edit entry = @entries[@slot(sequence)]
   entry.miss = miss
-  if entry.holdup.cause != :miss_slots { @delay(sequence, cause, access.wait) }
+  entry.unblock(@ledger)
+  if entry.holdup.cause != :miss_slots {
+    entry.holdup.add(cause, access.wait * @ledger.width, @ledger)
+  }
 }
 
 // Says why the oldest instruction hasn't finished, or why there's none.
 fn Core.cause_of_stall(self) -> Cause {
   if @retired == @renamed { return @rename_holdup.cause }
   oldest = @entries[@slot(@retired)]
-  if not oldest.holdup.is_used_up(@ledger) { return oldest.holdup.cause }
+  if oldest.blocked_since is not none or not oldest.holdup.is_used_up(@ledger) {
+    return oldest.holdup.cause
+  }
+
   if oldest.miss is some(miss) and @now() <= miss.last_cycle { miss.cause } else { :dependency }
 }

@@ -13,7 +13,7 @@ import ../predictor { Checkpoint, Predictor }
 import ../renamer { Physical, Renamer }
 import ./micro_op { MicroOp }
 import ./ready_set { ReadySet }
-import ./store_queue { StoreQueue }
+import ./store_queue { Origin, StoreQueue }
 
 // These are in cycles. A multiplier can start a product every cycle, but a division ties it up.
 const fetch_latency = 4
@@ -42,9 +42,11 @@ type Entry {
   unknown_sources: Int = 0,  // This counts the sources whose producers haven't issued.
   next_waiters: [Waiter?; 2] = [none, none],
 
-  older_stores: Size = 0,  // For a store, this is also its own number in the store queue.
+  older_stores: Size = 0,            // For a store, this is also its own number in the store queue.
+  is_clear_of_stores: Bool = false,  // For a load, no older store in the queue has its address.
 
   holdup: Holdup = no_holdup,
+  blocked_since: Int? = none,  // From this cycle on, its holdup's cause has kept it from issuing.
   miss: Miss? = none,
 }
 
@@ -82,7 +84,8 @@ type Core {
   rename_holdup: Holdup = Holdup { cause: :fetch, limit: 0 },  // Why rename last fell short.
   registers: List<PhysicalRegister>,
   stations_used: Size = 0,
-  ready: ReadySet,  // This has the stations' instructions that have no unknown sources.
+  ready: ReadySet,         // This has the stations' instructions that have no unknown sources.
+  next_issue_at: Int = 0,  // Nothing can issue before this cycle, so there's no need to look.
   multipliers_free_at: List<Int>,
   stores: StoreQueue,
   cache: Cache,

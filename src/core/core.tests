@@ -422,3 +422,35 @@ test "the cache's size is blamed for lines that nearly fit, and not for a stream
   stream = run(Machine.parse("large,cache_kb=1"), filter.program(2))
   expect main_cause(stream) == :memory_latency and stream.ledger.charged_to(:cache_size) == 0
 }
+
+// The plain way to issue: look at every ready instruction, and every older store, in every cycle.
+fn run_without_shortcuts(machine: Machine, program: Program, max_instructions: Int) -> Simulation {
+  var core = Core.new(machine, program, max_instructions)
+  while core.is_running() {
+    core.next_issue_at = 0
+    for sequence in core.retired..core.renamed {
+      core.entries[core.slot(sequence)].is_clear_of_stores = false
+    }
+
+    core.step()
+  }
+
+  core.finish()
+}
+
+test "the issue stage's shortcuts change no timing and no blame" (seed: u64) {
+  var rng = random.new(seed)
+  machine = random_machine(edit rng)
+  program = random_program(edit rng)
+  expect run(machine, program, 300) == run_without_shortcuts(machine, program, 300)
+}
+
+test "nor do they on the survey programs" {
+  var rng = random.new(2)
+  for program in [filter.program(1), sort.program(1), grid.program(1)] {
+    for _ in 0..4 {
+      machine = random_machine(edit rng)
+      expect run(machine, program, 6000) == run_without_shortcuts(machine, program, 6000)
+    }
+  }
+}

@@ -7,47 +7,61 @@ part of core
 // What's left of the units that are all free again each cycle.
 type FreeUnits { alus: Int, memory_ports: Int }
 
+// The obstacle lasts at least until the cycle `until`, unless an older instruction issues.
+type Obstacle { cause: Cause, until: Int }
+
+// An instruction only ever clears the way for younger ones, which the same pass comes to later. So
+// a pass learns when the next could be of use, and a long miss isn't spent searching a full window.
 fn Core.issue(edit self) {
+  if @now() < @next_issue_at { return }
+  @next_issue_at = not_yet
   var free = FreeUnits { alus: @machine.size(:alus), memory_ports: @machine.size(:memory_ports) }
   var from = @retired
   while @ready.first_in(from, @renamed) is some(sequence) {
     from = sequence + 1
-    if @entries[@slot(sequence)].ready_at > @now() { continue }
-    if @try_issue(sequence, edit free) is some(cause) { @delay(sequence, cause, 1) }
+    slot = @slot(sequence)
+    if @entries[slot].ready_at > @now() {
+      @next_issue_at = min(@next_issue_at, @entries[slot].ready_at)
+    } else if @try_issue(sequence, edit free) is some(obstacle) {
+      @entries[slot].block(obstacle.cause, @ledger)
+      @next_issue_at = min(@next_issue_at, obstacle.until)
+    }
   }
 }
 
+fn Core.busy(self, units: Cause) -> Obstacle { Obstacle { cause: units, until: @now() + 1 } }
+
 // Issues an instruction whose sources are ready, or else returns what's in its way.
-fn Core.try_issue(edit self, sequence: Size, edit free: FreeUnits) -> Cause? {
+fn Core.try_issue(edit self, sequence: Size, edit free: FreeUnits) -> Obstacle? {
   match @entries[@slot(sequence)].op.kind {
     :compute(:multiply) => {
-      if not @take_multiplier(1) { return :multipliers }
+      if not @take_multiplier(1) { return @busy(:multipliers) }
       @issue_compute(sequence, :multiply, multiply_latency)
     }
     :compute(:divide) => {
-      if not @take_multiplier(divide_latency) { return :multipliers }
+      if not @take_multiplier(divide_latency) { return @busy(:multipliers) }
       @issue_compute(sequence, :divide, divide_latency)
     }
     :compute(operation) => {
-      if not free.take_alu() { return :alus }
+      if not free.take_alu() { return @busy(:alus) }
       @issue_compute(sequence, operation, alu_latency)
     }
     :load => {
-      if free.memory_ports == 0 { return :memory_ports }
+      if free.memory_ports == 0 { return @busy(:memory_ports) }
       if @try_issue_load(sequence) is some(obstacle) { return obstacle }
       free.memory_ports -= 1
     }
     :store => {
-      if free.memory_ports == 0 { return :memory_ports }
+      if free.memory_ports == 0 { return @busy(:memory_ports) }
       @issue_store(sequence)
       free.memory_ports -= 1
     }
     :branch(condition) => {
-      if not free.take_alu() { return :alus }
+      if not free.take_alu() { return @busy(:alus) }
       @issue_branch(sequence, condition)
     }
     :return_to => {
-      if not free.take_alu() { return :alus }
+      if not free.take_alu() { return @busy(:alus) }
       @resolve(sequence, @source_value(@entries[@slot(sequence)], 0))
     }
 
@@ -82,7 +96,7 @@ fn Core.issue_compute(edit self, sequence: Size, operation: Operation, latency: 
   }
 }
 
-fn Core.try_issue_load(edit self, sequence: Size) -> Cause? {
+fn Core.try_issue_load(edit self, sequence: Size) -> Obstacle? {
   entry = @entries[@slot(sequence)]
   address = @data_address(entry)
   if not 0 <= address < @memory.size {
@@ -90,14 +104,25 @@ fn Core.try_issue_load(edit self, sequence: Size) -> Cause? {
     return none
   }
 
-  match @stores.origin_of(address, before: entry.older_stores) {
-    :not_known_yet => return :store_order
+  origin = if entry.is_clear_of_stores {
+    Origin.memory
+  } else {
+    @stores.origin_of(address, before: entry.older_stores)
+  }
+
+  match origin {
+    :not_known_yet => return Obstacle { cause: :store_order, until: not_yet }
     :register(source) => {
-      if @registers[source].ready_at > @now() { return :store_order }
+      until = @registers[source].ready_at
+      if until > @now() { return Obstacle { cause: :store_order, until } }
       @complete(sequence, @registers[source].value, load_latency)
     }
     :memory => {
-      access = @cache.access(address, @now()) else return :miss_slots
+      access = @cache.access(address, @now()) else {
+        @entries[@slot(sequence)].is_clear_of_stores = true
+        return Obstacle { cause: :miss_slots, until: @cache.slot_free_at() }
+      }
+
       if access.wait > 0 { @delay_by_miss(sequence, access) }
       @complete(sequence, @memory[address], load_latency + access.wait)
     }
@@ -151,6 +176,7 @@ fn Core.complete(edit self, sequence: Size, value: Int, latency: Int) {
   @stations_used -= 1
   edit entry = @entries[@slot(sequence)]
   entry.done_at = done_at
+  entry.unblock(@ledger)
   if entry.op.target == isa.zero { return }
 
   written = PhysicalRegister { value, ready_at: done_at, holdup: entry.holdup }

@@ -50,7 +50,11 @@ fn Core.rename_next(edit self) {
 
   entry.older_stores = @stores.end
   if entry.op.kind is :store { @stores.push(entry.sources[1]) }
-  if entry.unknown_sources == 0 { @ready.add(sequence) }
+  if entry.unknown_sources == 0 {
+    @ready.add(sequence)
+    @next_issue_at = min(@next_issue_at, entry.ready_at)
+  }
+
   @stations_used += 1
   @renamed += 1
   @is_refilling = false
