@@ -139,6 +139,13 @@ fn Core.is_running(self) -> Bool { @ending is none and @retired < @max_instructi
 
 // Simulates one cycle. The stages go last to first, so an instruction moves on by one at most.
 fn Core.step(edit self) {
+  // However long a run is, it takes no more memory than it started with.
+  claim never allocates
+
+  // The cycle goes in the ledger once, and its useful slots are the instructions that retired.
+  claim @ledger.cycles == old @ledger.cycles + 1 and @ledger.width == old @ledger.width
+  claim @ledger.useful - old @ledger.useful == @retired - old @retired
+
   retired_before = @retired
   stall = @retire()
   retired_now = @retired - retired_before
