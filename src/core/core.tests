@@ -33,10 +33,11 @@ fn checked_run(machine: Machine, program: Program, max_instructions: Int = 100_0
 
 // Counts everything again from the reorder buffer.
 fn Core.audit(self) {
-  var targets = List<Physical>(), unissued = 0, stores = 0
+  var targets = List<Physical>(), unissued = 0, stores = 0, unknown_sources = 0
   for sequence in @retired..@renamed {
     entry = @entries[@slot(sequence)]
     unissued += Int(entry.done_at == not_yet)
+    unknown_sources += entry.unknown_sources
     stores += Int(entry.op.kind is :store)
     if entry.op.target != isa.zero {
       expect not targets.has(entry.target)
@@ -45,10 +46,23 @@ fn Core.audit(self) {
   }
 
   expect @renamer.in_flight == targets.size
+  expect targets.sum(target => @count_waiters(target)) == unknown_sources
   expect @stations_used == unissued and unissued <= @machine.size(:stations)
   expect @stores.size() == stores and stores <= @machine.size(:store_queue)
   expect @renamed - @retired <= @machine.size(:reorder_buffer)
   expect @fetched - @retired <= @entries.size
+}
+
+fn Core.count_waiters(self, physical: Physical) -> Int {
+  var next = @registers[physical].first_waiter, count = 0
+  while next is some(waiter) {
+    entry = @entries[@slot(waiter.sequence)]
+    expect waiter.sequence < @renamed and entry.sources[waiter.source] == physical
+    next = entry.next_waiters[waiter.source]
+    count += 1
+  }
+
+  count
 }
 
 // Each part is often at its smallest, and otherwise any size up to the large preset's.
@@ -120,7 +134,9 @@ fn random_program(edit rng: random.Rng) -> Program {
 
 test "a random program on a random machine matches the interpreter" (seed: u64) {
   var rng = random.new(seed)
-  _ = checked_run(random_machine(edit rng), random_program(edit rng), rng.below(400))
+  for _ in 0..10 {
+    _ = checked_run(random_machine(edit rng), random_program(edit rng), rng.below(400))
+  }
 }
 
 test "each operation matches the interpreter at the ends of its range" {
@@ -222,6 +238,49 @@ test "a wrong path that takes every physical register gives them all back" {
   expect simulation.speculation == Speculation { recoveries: 1, discarded: 7 }
 }
 
+test "a discarded instruction stops waiting, even if both its sources are the same register" {
+  var code = Builder.new()
+  wrong = code.label()
+  code.compute_constant(:divide, 1, 1, 3)
+  code.compute_constant(:divide, 2, 1, 3)
+  code.increase(2, 5)
+  code.branch(:not_equal, 1, isa.zero, wrong)
+  code.move(3, 2)
+  code.halt()
+  code.place(wrong)
+  code.compute(:add, 3, 2, 2)
+  expect checked_run(Machine.of(:large), code.finish()).outcome.registers[3] == 5
+}
+
+test "the predictor learns a branch that alternates, and is put back after each wrong guess" {
+  var code = Builder.new()
+  is_odd = code.label()
+  code.set(1, 400)
+  again = code.here()
+  code.compute_constant(:bit_and, 2, 1, 1)
+  code.branch(:not_equal, 2, isa.zero, is_odd)
+  code.increase(3, 1)
+  code.place(is_odd)
+  code.increase(1, -1)
+  code.branch(:less, isa.zero, 1, again)
+  code.halt()
+  expect checked_run(Machine.of(:medium), code.finish()).speculation.recoveries < 15
+}
+
+test "a call on a wrong path doesn't spoil the guess for a return" {
+  var code = Builder.new()
+  subroutine = code.label()
+  wrong = code.label()
+  code.call(subroutine)
+  code.halt()
+  code.place(subroutine)
+  code.branch(:not_equal, 1, isa.zero, wrong)
+  code.return_to_caller()
+  code.place(wrong)
+  code.call(wrong)
+  expect checked_run(Machine.of(:tiny), code.finish()).speculation.recoveries == 1
+}
+
 test "a loop with a call in it is only guessed wrong when it ends" {
   var code = Builder.new()
   count_down = code.label()
@@ -275,6 +334,16 @@ test "a load doesn't see a younger store that issues before it" {
   }).outcome
 
   expect outcome.registers[3] == 0 and outcome.memory[5] == 15
+}
+
+test "a store's value can't be forwarded before it's ready" {
+  cycles = cycles_for_12("large", (edit code) => {
+    code.load(1, isa.zero, 0)
+    code.compute_constant(:divide, 1, 1, 3)
+    code.store(1, isa.zero, 0)
+  })
+
+  expect cycles == 12 * (3 + 12)
 }
 
 fn load_next_line(edit code: Builder) {
