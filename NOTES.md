@@ -13,3 +13,17 @@
 4. When a machine is starved of one part, the report blames that part.
 5. Every machine that I'm allowed to describe finishes the program, however small it is.
 6. A longer run takes no more memory, and several million cycles take seconds.
+
+## Other rules that a user would notice
+- Each program's input is a made-up recording of 128 pings, which is the same on every run. A longer
+  run plays it again, so a cache of 256 KB or more can come to hold what a vehicle would get afresh.
+- Every run starts with an empty cache and an untrained predictor.
+- Each part's size has limits, which a refusal names. They only protect the host's memory.
+- If a description changes a part twice, the later change wins.
+- Speedup is against the first machine in the report.
+- `recoveries` includes those of branches that were themselves on a wrong path.
+- A bigger machine can be slightly slower, since a wrong path may happen to fetch useful cache lines.
+- `upgrades` halves `memory_latency` and doesn't double it. It stops a part at its limit, and leaves
+  out one that's already there.
+- In a report, `-` means no slots at all, and `0.0%` means a few.
+- A bad command line exits with 2 before anything runs, lost output with 3, and a closed pipe with 141.
