@@ -61,6 +61,23 @@ pub fn Ledger.record_cycle(edit self, retired: Size, cause: Cause) {
 // Of the causes that a better part could cure, finds the one with the most slots, and returns its
 // part.
 pub fn Ledger.most_blamed_part(self) -> Part? {
+  // The width is blamed just when there are useful slots, at least two for each that stalled.
+  claim (result == :width) == (@useful > 0 and @useful >= 2 * @stalls.sum())
+
+  // No other part is named if it was charged nothing, or less than another part was.
+  claim if result is some(part) and part != :width {
+    any named in Cause.all {
+      named.remedy == part and @charged_to(named) > 0 and every cause in Cause.all {
+        cause.remedy is none or @charged_to(cause) <= @charged_to(named)
+      }
+    }
+  }
+
+  // If any part was charged, one is named.
+  claim if result is none {
+    every cause in Cause.all { cause.remedy is none or @charged_to(cause) == 0 }
+  }
+
   curable = Cause.all.filter(cause => cause.remedy is not none and @charged_to(cause) > 0)
   curable.max_by(cause => @charged_to(cause))?.remedy
 }

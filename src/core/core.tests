@@ -421,6 +421,28 @@ test "a machine that's starved of one part is slower, and that part is blamed" {
   expect starved.ledger.charged_to(shortage.cause) >= lost_slots * 3 / 4
 }
 
+// Goes round 32 lines, which is twice what the smallest cache holds.
+fn load_around_2_kb(edit code: Builder) {
+  for line in 0..32 { code.load(1, 1, 8 * line) }
+}
+
+// Runs work that needs the part, on a machine that has plenty of everything else.
+fn starved_of(part: Part) -> Simulation {
+  machine = "large,{part.name}={if part is :memory_latency { 500 } else { part.least }}"
+  match part {
+    :width | :reorder_buffer | :stations | :registers | :store_queue | :alus | :multipliers
+      | :memory_ports => repeated(machine, 300, mixed_work)
+    :cache_kb => repeated(machine, 10, load_around_2_kb)
+    :miss_slots | :memory_latency => repeated(machine, 10, load_next_line)
+    :predictor => run(Machine.parse(machine), sort.program(1))
+  }
+}
+
+test "every part is named when it alone holds the work back" {
+  part = each(Part.all)
+  expect starved_of(part).ledger.most_blamed_part() == part
+}
+
 test "a chain of results fills the window, but the window isn't blamed for it" {
   simulation = repeated("small", 500, (edit code) => code.compute(:multiply, 1, 1, 1))
   expect simulation.ledger.charged_to(:dependency) > simulation.ledger.slots() * 4 / 5
