@@ -58,8 +58,9 @@ pub fn Ledger.record_cycle(edit self, retired: Size, cause: Cause) {
   @stalls[Int(cause)] += @width - retired
 }
 
-// Of the causes that a better part could cure, finds the one with the most slots, and returns its
-// part.
+// A machine that's too narrow hardly stalls, so the width is blamed if at least two thirds of the
+// slots are useful. Otherwise, of the causes that a better part could cure, this finds the one with
+// the most slots, and returns its part.
 pub fn Ledger.most_blamed_part(self) -> Part? {
   // The width is blamed just when there are useful slots, at least two for each that stalled.
   claim (result == :width) == (@useful > 0 and @useful >= 2 * @stalls.sum())
@@ -78,6 +79,7 @@ pub fn Ledger.most_blamed_part(self) -> Part? {
     every cause in Cause.all { cause.remedy is none or @charged_to(cause) == 0 }
   }
 
+  if @useful > 0 and 3 * @useful >= 2 * @slots() { return :width }
   curable = Cause.all.filter(cause => cause.remedy is not none and @charged_to(cause) > 0)
   curable.max_by(cause => @charged_to(cause))?.remedy
 }

@@ -17,3 +17,14 @@ test "the most blamed part passes over causes that no part would cure" {
   ledger.record_cycle(2, :cache_size)
   expect ledger.most_blamed_part() == :cache_kb
 }
+
+test "the width is blamed from two thirds up, even if no other part was charged" {
+  var ledger = Ledger.new(3)
+  expect ledger.most_blamed_part() is none
+  ledger.record_cycle(3, :finished)
+  expect ledger.most_blamed_part() == :width
+  ledger.record_cycle(1, :dependency)
+  expect ledger.most_blamed_part() == :width
+  ledger.record_cycle(1, :dependency)
+  expect ledger.most_blamed_part() is none
+}
