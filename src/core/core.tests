@@ -6,6 +6,7 @@ import ../machine { Part, Preset }
 import ../workloads/filter
 import ../workloads/grid
 import ../workloads/sort
+import ./plain
 
 // Runs a program, checks the core's bookkeeping in every cycle, and compares the outcome with the
 // interpreter's.
@@ -514,34 +515,86 @@ test "the cache's size is blamed for lines that nearly fit, and not for a stream
   expect main_cause(stream) == :memory_latency and stream.ledger.charged_to(:cache_size) == 0
 }
 
-// The plain way to issue: look at every ready instruction, and every older store, in every cycle.
-fn run_without_shortcuts(machine: Machine, program: Program, max_instructions: Int) -> Simulation {
-  var core = Core.new(machine, program, max_instructions)
-  while core.is_running() {
-    core.next_issue_at = 0
-    for sequence in core.retired..core.renamed {
-      core.entries[core.slot(sequence)].is_clear_of_stores = false
-    }
-
-    core.step()
-  }
-
-  core.finish()
-}
-
-test "the issue stage's shortcuts change no timing and no blame" (seed: u64) {
+test "a random program has the plain core's timing and blame" (seed: u64) {
   var rng = random.new(seed)
-  machine = random_machine(edit rng)
-  program = random_program(edit rng)
-  expect run(machine, program, 300) == run_without_shortcuts(machine, program, 300)
+  for _ in 0..10 {
+    machine = random_machine(edit rng)
+    program = random_program(edit rng)
+    expect run(machine, program, 300) == plain.run(machine, program, 300)
+  }
 }
 
-test "nor do they on the survey programs" {
+test "so do the survey programs" {
   var rng = random.new(2)
   for program in [filter.program(1), sort.program(1), grid.program(1)] {
     for _ in 0..4 {
       machine = random_machine(edit rng)
-      expect run(machine, program, 6000) == run_without_shortcuts(machine, program, 6000)
+      expect run(machine, program, 6000) == plain.run_without_shortcuts(machine, program, 6000)
     }
   }
+}
+
+// Hundreds of instructions wait at once in it, and its units are still few enough to run out.
+fn random_deep_machine(edit rng: random.Rng) -> Machine {
+  var machine = random_machine(edit rng).resized(:width, rng.between(2, 20))
+  window = [60, 130, 450, 1100][rng.below(4)]
+  for part in [Part.reorder_buffer, :stations, :registers, :store_queue] {
+    machine = machine.resized(part, window + rng.below(window))
+  }
+
+  machine.resized(:memory_latency, rng.between(1, 300)).resized(:cache_kb, rng.between(1, 3))
+}
+
+// A loop that never faults. Some of its registers are seldom written, so results are awaited from
+// far away, and it reads and writes more lines than a small cache holds.
+fn random_long_loop(edit rng: random.Rng) -> Program {
+  var code = Builder.new()
+  _ = code.words(List.filled_by(1024, _ => rng.below(1024)))
+  branch_odds = [8, 40, 400][rng.below(3)]
+  again = code.here()
+  for _ in 0..rng.between(5, 150) {
+    target = Register(1 + rng.below(1 + rng.below(12)))
+    source = Register(rng.below(13))
+    match rng.below(10) {
+      0..=2 => code.load(target, Register(20 + rng.below(4)), rng.below(1 + rng.below(512)))
+      3 => code.store(source, Register(20 + rng.below(4)), rng.below(1 + rng.below(512)))
+      4 => code.compute_constant(:bit_and, Register(21 + rng.below(3)), source, 511)
+      5 => code.compute_constant([Operation.multiply, :divide][rng.below(2)], target, source, 3)
+      else => code.compute(:add, target, source, Register(rng.below(13)))
+    }
+
+    if rng.below(branch_odds) == 0 {
+      skipped = code.label()
+      code.branch(:less, target, source, skipped)
+      code.increase(target, 1)
+      code.place(skipped)
+    }
+  }
+
+  code.jump(again)
+  code.finish()
+}
+
+test "so does a long loop that fills a deep window" (seed: u64) {
+  var rng = random.new(seed)
+  machine = random_deep_machine(edit rng)
+  program = random_long_loop(edit rng)
+  expect run(machine, program, 1000) == plain.run(machine, program, 1000)
+}
+
+test "so do the survey programs in a deep window" {
+  set_time_limit(120s)
+  program = each(filter.program(1), sort.program(1), grid.program(1))
+  var rng = random.new(3)
+  for _ in 0..4 {
+    machine = random_deep_machine(edit rng)
+    expect run(machine, program, 4000) == plain.run(machine, program, 4000)
+  }
+}
+
+test "the plain core's own shortcuts change no timing and no blame" (seed: u64) {
+  var rng = random.new(seed)
+  machine = random_machine(edit rng)
+  program = random_program(edit rng)
+  expect plain.run(machine, program, 300) == plain.run_without_shortcuts(machine, program, 300)
 }
