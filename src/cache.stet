@@ -2,6 +2,8 @@
 //
 // It's four-way set associative, with lines of eight words, and evicts the line that was used
 // longest ago. A miss takes one of a few slots until its line arrives.
+import hint
+import ./remainder { remainder }
 
 const ways = 4
 const words_per_line = 8
@@ -15,7 +17,7 @@ type Ways = [Line; ways]
 
 pub type Cache {
   sets: List<Ways>,
-  doubled_sets: List<Ways>,  // This follows what a cache of twice the size would hold.
+  doubled_sets: List<[Int; ways]>,  // The numbers of the lines that twice the cache would hold.
   memory_latency: Int,
 
   // Every miss takes as long as any other, so the slots come free in the order they were taken.
@@ -33,7 +35,7 @@ pub fn Cache.new(kilobytes: Size, miss_slots: Size, memory_latency: Int) -> Cach
   set_count = kilobytes * 1024 / (ways * words_per_line * bytes_per_word)
   Cache {
     sets: List.filled(set_count, [Line {}; ways]),
-    doubled_sets: List.filled(2 * set_count, [Line {}; ways]),
+    doubled_sets: List.filled(2 * set_count, [-1; ways]),
     memory_latency,
     slots_free_at: List.filled(miss_slots, 0),
     next_slot: 0,
@@ -44,27 +46,45 @@ pub fn Cache.new(kilobytes: Size, miss_slots: Size, memory_latency: Int) -> Cach
 pub fn Cache.slot_free_at(self) -> Int { @slots_free_at[@next_slot] }
 
 // Returns none, and changes nothing, if it would be a new miss and no slot is free.
-pub fn Cache.access(edit self, address: Size, now: Int) -> Access? {
+pub inline fn Cache.access(edit self, address: Size, now: Int) -> Access? {
   number = address / words_per_line
-  has_free_slot = @slot_free_at() <= now
-  edit set = @sets[number % @sets.size]
-  is_hit = set.any(line => line.number == number)
-  if not is_hit and not has_free_slot { return none }
+  index = remainder(number, @sets.size)
 
-  hits_if_doubled = move_to_front(edit @doubled_sets[number % @doubled_sets.size], number)
-  if not move_to_front(edit set, number) {
-    set[0] = Line { number, arrives_at: now + @memory_latency, hits_if_doubled }
-    @slots_free_at[@next_slot] = set[0].arrives_at
-    @next_slot = (@next_slot + 1) % @slots_free_at.size
-  }
-
-  Access { wait: max(set[0].arrives_at - now, 0), hits_if_doubled: set[0].hits_if_doubled }
+  // The line that's first in its set is first in the doubled cache's too, so nothing has to move.
+  if @sets[index][0].number != number and not @bring_to_front(index, number, now) { return none }
+  line = @sets[index][0]
+  Access { wait: max(line.arrives_at - now, 0), hits_if_doubled: line.hits_if_doubled }
 }
 
-// Makes this line the set's first, evicting its last if need be, and says if it was already there.
-fn move_to_front(edit set: Ways, number: Int) -> Bool {
+// Makes this line its set's first, evicting the last if need be. Returns false if it can't.
+fn Cache.bring_to_front(edit self, index: Size, number: Size, now: Int) -> Bool {
+  hint.no_inline()
+  has_free_slot = @slot_free_at() <= now
+  edit set = @sets[index]
   found = set.find_where(line => line.number == number)
-  if found is none { set[ways - 1] = Line { number } }
-  for later in reverse 1..(found else ways - 1) + 1 { set.swap(later - 1, later) }
-  found is not none
+  if found is none and not has_free_slot { return false }
+
+  edit doubled_set = @doubled_sets[remainder(number, @doubled_sets.size)]
+  found_if_doubled = doubled_set.find(number)
+  put_first(edit doubled_set, found_if_doubled else ways - 1, number)
+  if found is some(way) {
+    put_first(edit set, way, set[way])
+    return true
+  }
+
+  arrives_at = now + @memory_latency
+  hits_if_doubled = found_if_doubled is not none
+  put_first(edit set, ways - 1, Line { number, arrives_at, hits_if_doubled })
+  @slots_free_at[@next_slot] = arrives_at
+  @next_slot = if @next_slot + 1 == @slots_free_at.size { 0 } else { @next_slot + 1 }
+  true
+}
+
+// Moves the ways before `dropped` along by one, to make room at the front.
+inline fn put_first<T: Plain>(edit set: [T; ways], dropped: Int, take first: T) {
+  for way in reverse 1..ways {
+    if way <= dropped { set[way] = set[way - 1] }
+  }
+
+  set[0] = first
 }

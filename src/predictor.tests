@@ -4,8 +4,9 @@ fn wrong_guesses(counter_count: Size, pattern: [Bool]) -> Int {
   for _ in 0..50 {
     wrong = 0
     for taken in pattern {
-      wrong += Int(predictor.guesses_taken(7) != taken)
-      predictor.train(7, predictor.checkpoint, taken)
+      counter = predictor.counter_for(7)
+      wrong += Int(predictor.guesses_taken(counter) != taken)
+      predictor.train(counter, taken)
       predictor.follow_branch(taken)
     }
   }

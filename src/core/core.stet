@@ -9,7 +9,7 @@ import ../cache { Access, Cache }
 import ../isa { Condition, Ending, Fault, Operation, Outcome, Program, Register }
 import ../ledger { Cause, Ledger }
 import ../machine { Machine }
-import ../predictor { Checkpoint, Predictor }
+import ../predictor { Checkpoint, CounterIndex, Predictor }
 import ../renamer { Physical, Renamer }
 import ./micro_op { MicroOp }
 import ./ready_set { ReadySet }
@@ -30,6 +30,7 @@ type Entry {
   address: Int,
   guessed_next: Int? = none,                  // Fetch went on from this address.
   checkpoint: Checkpoint = Checkpoint.new(),  // This is from just before it was fetched.
+  counter: CounterIndex = 0,
   is_taken: Bool = false,
 
   // The first cycle in which it could be renamed, and after that, in which it could issue.

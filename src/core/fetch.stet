@@ -10,9 +10,15 @@ fn Core.fetch(edit self) {
     address = @fetch_address else return
     op = @code.get(address) else MicroOp { kind: :outside_code }
     checkpoint = @predictor.checkpoint
-    guessed_next = @guess_next(op, address)
+    counter = if op.kind is :branch(_) {
+      @predictor.counter_for(u32(address))
+    } else {
+      CounterIndex(0)
+    }
+
+    guessed_next = @guess_next(op, address, counter)
     ready_at = @now() + fetch_latency
-    @entries[@slot(@fetched)] = Entry { op, address, guessed_next, checkpoint, ready_at }
+    @entries[@slot(@fetched)] = Entry { op, address, guessed_next, checkpoint, counter, ready_at }
     @fetched += 1
     @fetch_address = guessed_next
 
@@ -21,11 +27,11 @@ fn Core.fetch(edit self) {
   }
 }
 
-fn Core.guess_next(edit self, op: MicroOp, address: Int) -> Int? {
+fn Core.guess_next(edit self, op: MicroOp, address: Int, counter: CounterIndex) -> Int? {
   match op.kind {
     :compute(_) | :load | :store => address + 1
     :branch(_) => {
-      is_taken = @predictor.guesses_taken(address)
+      is_taken = @predictor.guesses_taken(counter)
       @predictor.follow_branch(is_taken)
       if is_taken { op.constant } else { address + 1 }
     }

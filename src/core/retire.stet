@@ -29,7 +29,7 @@ fn Core.try_retire(edit self) -> Cause? {
       @memory[address] = @source_value(entry, 1)
       @stores.remove_oldest()
     }
-    :branch(_) => @predictor.train(entry.address, entry.checkpoint, entry.is_taken)
+    :branch(_) => @predictor.train(entry.counter, entry.is_taken)
     :halt => @ending = :halted
     :compute(_) | :load | :jump | :call | :return_to | :outside_code => {}
   }
