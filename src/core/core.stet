@@ -6,12 +6,12 @@
 part fetch, rename, issue, retire, blame
 
 import ../cache { Access, Cache }
-import ../isa { Condition, Ending, Fault, Operation, Outcome, Program, Register }
+import ../isa { Ending, Fault, Outcome, Program, Register }
 import ../ledger { Cause, Ledger }
 import ../machine { Machine }
 import ../predictor { Checkpoint, CounterIndex, Predictor }
 import ../renamer { Physical, Renamer }
-import ./micro_op { MicroOp }
+import ./micro_op { Decoded, MicroOp }
 import ./ready_set { ReadySet }
 import ./store_queue { Origin, StoreQueue }
 
@@ -27,13 +27,8 @@ const not_yet = Int.max_value()
 
 type Entry {
   op: MicroOp,
-  address: Int,
-  guessed_next: Int? = none,                  // Fetch went on from this address.
-  checkpoint: Checkpoint = Checkpoint.new(),  // This is from just before it was fetched.
-  counter: CounterIndex = 0,
-  is_taken: Bool = false,
 
-  // The first cycle in which it could be renamed, and after that, in which it could issue.
+  // The first cycle in which it could issue.
   ready_at: Int,
   done_at: Int = not_yet,
   fault: Fault? = none,
@@ -65,7 +60,7 @@ type PhysicalRegister {
 
 type Core {
   machine: Machine,
-  code: List<MicroOp>,
+  code: List<Decoded>,
   memory: List<Int>,
   max_instructions: Int,
   ledger: Ledger,
@@ -76,11 +71,15 @@ type Core {
   renamed: Size = 0,
   fetched: Size = 0,
 
-  fetch_address: Int? = 0,  // It's none once fetch has come to the end of its path.
+  fetch_address: Int = 0,
+  is_fetching: Bool = true,  // It stops once it has come to the end of its path.
+  fetched_by: [Size; fetch_latency] = [0; fetch_latency],  // A ring of `fetched` in recent cycles.
+  guesses: List<Guess>,
   predictor: Predictor,
   is_refilling: Bool = false,  // Nothing has been renamed since the last recovery.
   speculation: Speculation = Speculation {},
 
+  rename_address: Int = 0,
   renamer: Renamer,
   rename_holdup: Holdup = Holdup { cause: :fetch, limit: 0 },  // Why rename last fell short.
   registers: List<PhysicalRegister>,
@@ -113,15 +112,12 @@ fn Core.new(machine: Machine, program: Program, max_instructions: Int) -> Core {
   slot_count = max(1 << (most_in_flight - 1).bit_width(), 64)
   Core {
     machine,
-    code: program.code.map(micro_op.decode),
+    code: micro_op.decode(program.code),
     memory: program.memory,
     max_instructions,
     ledger: Ledger.new(machine.size(:width)),
-    entries: List.filled(slot_count, Entry {
-      op: MicroOp { kind: :halt },
-      address: 0,
-      ready_at: 0,
-    }),
+    entries: List.filled(slot_count, Entry { op: MicroOp { kind: :halt }, ready_at: 0 }),
+    guesses: List.filled(slot_count, Guess {}),
     predictor: Predictor.new(machine.size(:predictor)),
     renamer: Renamer.new(machine.size(:registers)),
     registers: List.filled(machine.size(:registers), PhysicalRegister {}),

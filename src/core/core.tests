@@ -1,7 +1,7 @@
 import random
 import ../builder { Builder }
 import ../interpreter
-import ../isa { Instruction, Operand }
+import ../isa { Condition, Instruction, Operand, Operation }
 import ../machine { Part, Preset }
 import ../workloads/filter
 import ../workloads/grid

@@ -1,49 +1,68 @@
 // The front end, which fetches along the guessed path, and starts again after a wrong guess.
+//
+// Fetch only counts the instructions that go straight on, and notes its guess at each of the
+// others. Rename then follows those guesses through the code.
 part of core
+
+// What fetch chose at a branch, a jump, a call or a return.
+type Guess {
+  next: Int = 0,
+  checkpoint: Checkpoint = Checkpoint.new(),  // This is from just before it was fetched.
+  counter: CounterIndex = 0,
+  is_taken: Bool = false,  // This is put right when the branch issues.
+}
 
 // This is enough to keep rename busy, with one cycle's worth to spare.
 fn front_end_capacity(machine: Machine) -> Int { machine.size(:width) * (fetch_latency + 1) }
 
-fn Core.fetch(edit self) {
-  room = front_end_capacity(@machine) - (@fetched - @renamed)
-  for _ in 0..min(@machine.size(:width), room) {
-    address = @fetch_address else return
-    op = @code.get(address) else MicroOp { kind: :outside_code }
-    checkpoint = @predictor.checkpoint
-    counter = if op.kind is :branch(_) {
-      @predictor.counter_for(u32(address))
+inline fn Core.fetch(edit self) {
+  if @is_fetching { @fetch_group() }
+  @fetched_by[@now() % fetch_latency] = @fetched
+}
+
+// One cycle's instructions have to be consecutive.
+inline fn Core.fetch_group(edit self) {
+  end = min(@fetched + @machine.size(:width), @renamed + front_end_capacity(@machine))
+  while @fetched < end {
+    decoded = @code.get(@fetch_address) else {
+      @fetched += 1
+      @is_fetching = false
+      return
+    }
+
+    if @fetched + decoded.straight_count >= end {
+      @fetch_address += end - @fetched
+      @fetched = end
+      return
+    }
+
+    address = @fetch_address + decoded.straight_count
+    sequence = @fetched + decoded.straight_count
+    @fetched = sequence + 1
+    edit guess = @guesses[@slot(sequence)]
+    guess.checkpoint = @predictor.checkpoint
+    if decoded.next_kind is :branch {
+      guess.counter = @predictor.counter_for(u32(address))
+      guess.is_taken = @predictor.guesses_taken(guess.counter)
+      @predictor.follow_branch(guess.is_taken)
+      guess.next = if guess.is_taken { decoded.next_destination } else { address + 1 }
+    } else if decoded.next_kind is :return_to {
+      guess.next = @predictor.follow_return()
+    } else if decoded.next_kind is :jump | :call {
+      if decoded.next_kind is :call { @predictor.follow_call(address + 1) }
+      guess.next = decoded.next_destination
     } else {
-      CounterIndex(0)
+      @is_fetching = false
+      return
     }
 
-    guessed_next = @guess_next(op, address, counter)
-    ready_at = @now() + fetch_latency
-    @entries[@slot(@fetched)] = Entry { op, address, guessed_next, checkpoint, counter, ready_at }
-    @fetched += 1
-    @fetch_address = guessed_next
-
-    // One cycle's instructions have to be consecutive.
-    if guessed_next is none or guessed_next != address + 1 { return }
+    @fetch_address = guess.next
+    if guess.next != address + 1 { return }
   }
 }
 
-fn Core.guess_next(edit self, op: MicroOp, address: Int, counter: CounterIndex) -> Int? {
-  match op.kind {
-    :compute(_) | :load | :store => address + 1
-    :branch(_) => {
-      is_taken = @predictor.guesses_taken(counter)
-      @predictor.follow_branch(is_taken)
-      if is_taken { op.constant } else { address + 1 }
-    }
-    :jump => op.constant
-    :call => {
-      @predictor.follow_call(address + 1)
-      op.constant
-    }
-    :return_to => @predictor.follow_return()
-    :halt | :outside_code => none
-  }
-}
+// The instructions before this one have been through the front end, and can be renamed.
+inline fn Core.arrived(self) -> Size { @fetched_by[@now() % fetch_latency] }
 
 // Discards all that came after a branch or a return that was guessed wrong, and fetches from
 // `next`.
@@ -53,15 +72,18 @@ fn Core.recover(edit self, sequence: Size, next: Int) {
   @speculation.discarded += discarded
   @rename_holdup.add(:misprediction, discarded, @ledger)
   @discard_from(sequence + 1)
+  @fetched_by = [@fetched; fetch_latency]
   @fetch_address = next
+  @rename_address = next
+  @is_fetching = true
   @is_refilling = true
 
-  entry = @entries[@slot(sequence)]
-  @predictor.rewind(entry.checkpoint)
-  if entry.op.kind is :return_to {
+  guess = @guesses[@slot(sequence)]
+  @predictor.rewind(guess.checkpoint)
+  if @entries[@slot(sequence)].op.kind is :return_to {
     _ = @predictor.follow_return()
   } else {
-    @predictor.follow_branch(entry.is_taken)
+    @predictor.follow_branch(guess.is_taken)
   }
 }
 

@@ -33,18 +33,24 @@ fn Core.busy(self, units: Cause) -> Obstacle { Obstacle { cause: units, until: @
 
 // Issues an instruction whose sources are ready, or else returns what's in its way.
 fn Core.try_issue(edit self, sequence: Size, edit free: FreeUnits) -> Obstacle? {
-  match @entries[@slot(sequence)].op.kind {
-    :compute(:multiply) => {
+  op = @entries[@slot(sequence)].op
+  left = @source_value(@entries[@slot(sequence)], 0)
+  right = @source_value(@entries[@slot(sequence)], 1) +% op.constant
+  match op.kind {
+    :multiply => {
       if not @take_multiplier(1) { return @busy(:multipliers) }
-      @issue_compute(sequence, :multiply, multiply_latency)
+      @complete(sequence, left *% right, multiply_latency)
     }
-    :compute(:divide) => {
+    :divide => {
       if not @take_multiplier(divide_latency) { return @busy(:multipliers) }
-      @issue_compute(sequence, :divide, divide_latency)
+      match micro_op.quotient(left, right) {
+        some(value) => @complete(sequence, value, divide_latency)
+        none => @complete_with_fault(sequence, :division_by_zero)
+      }
     }
-    :compute(operation) => {
+    :add | :subtract | :bit_and | :bit_or | :bit_xor | :shift_left | :shift_right | :less_than => {
       if not free.take_alu() { return @busy(:alus) }
-      @issue_compute(sequence, operation, alu_latency)
+      @complete(sequence, micro_op.alu_result(op.kind, left, right), alu_latency)
     }
     :load => {
       if free.memory_ports == 0 { return @busy(:memory_ports) }
@@ -56,17 +62,17 @@ fn Core.try_issue(edit self, sequence: Size, edit free: FreeUnits) -> Obstacle? 
       @issue_store(sequence)
       free.memory_ports -= 1
     }
-    :branch(condition) => {
+    :branch => {
       if not free.take_alu() { return @busy(:alus) }
-      @issue_branch(sequence, condition)
+      @issue_branch(sequence)
     }
     :return_to => {
       if not free.take_alu() { return @busy(:alus) }
-      @resolve(sequence, @source_value(@entries[@slot(sequence)], 0))
+      @resolve(sequence, left)
     }
 
     // The front end has already done all that these need, so they take no unit.
-    :call => @complete(sequence, @entries[@slot(sequence)].address + 1, alu_latency)
+    :call => @complete(sequence, Int(op.address) + 1, alu_latency)
     :jump | :halt => @complete(sequence, 0, alu_latency)
     :outside_code => @complete_with_fault(sequence, :bad_code_address)
   }
@@ -85,15 +91,6 @@ fn Core.take_multiplier(edit self, cycles: Int) -> Bool {
   unit = @multipliers_free_at.find_where(free_at => free_at <= now) else return false
   @multipliers_free_at[unit] = now + cycles
   true
-}
-
-fn Core.issue_compute(edit self, sequence: Size, operation: Operation, latency: Int) {
-  entry = @entries[@slot(sequence)]
-  right = @source_value(entry, 1) +% entry.op.constant
-  match micro_op.compute(operation, @source_value(entry, 0), right) {
-    some(value) => @complete(sequence, value, latency)
-    none => @complete_with_fault(sequence, :division_by_zero)
-  }
 }
 
 fn Core.try_issue_load(edit self, sequence: Size) -> Obstacle? {
@@ -144,18 +141,18 @@ fn Core.issue_store(edit self, sequence: Size) {
 
 fn Core.data_address(self, entry: Entry) -> Int { @source_value(entry, 0) +% entry.op.constant }
 
-fn Core.issue_branch(edit self, sequence: Size, condition: Condition) {
+fn Core.issue_branch(edit self, sequence: Size) {
   entry = @entries[@slot(sequence)]
-  is_taken = micro_op.is_taken(condition, @source_value(entry, 0), @source_value(entry, 1))
-  next = if is_taken { entry.op.constant } else { entry.address + 1 }
-  @entries[@slot(sequence)].is_taken = is_taken
+  is_taken = entry.op.is_taken(@source_value(entry, 0), @source_value(entry, 1))
+  next = if is_taken { @code[entry.op.address].next_destination } else { Int(entry.op.address) + 1 }
+  @guesses[@slot(sequence)].is_taken = is_taken
   @resolve(sequence, next)
 }
 
 // Completes a branch or a return, now that the next instruction's address is known.
 fn Core.resolve(edit self, sequence: Size, next: Int) {
   @complete(sequence, 0, alu_latency)
-  if @entries[@slot(sequence)].guessed_next != next { @recover(sequence, next) }
+  if @guesses[@slot(sequence)].next != next { @recover(sequence, next) }
 }
 
 fn Core.source_value(self, entry: Entry, source: Int) -> Int {

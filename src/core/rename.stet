@@ -5,34 +5,33 @@ part of core
 fn Core.rename(edit self) {
   width = @machine.size(:width)
   for count in 0..width {
-    if @rename_obstacle() is some(cause) {
+    op = @code.get(@rename_address)?.op else micro_op.outside_code(@rename_address)
+    if @rename_obstacle(op) is some(cause) {
       @rename_holdup.add(cause, width - count, @ledger)
       return
     }
 
-    @rename_next()
+    @rename_next(op)
   }
 }
 
 // Says why the next instruction can't be renamed in this cycle, if it can't.
-fn Core.rename_obstacle(self) -> Cause? {
-  entry = @entries[@slot(@renamed)]
-  if @renamed == @fetched or entry.ready_at > @now() { return @front_end_cause() }
+fn Core.rename_obstacle(self, op: MicroOp) -> Cause? {
+  if @renamed == @arrived() { return @front_end_cause() }
   if @renamed - @retired == @machine.size(:reorder_buffer) { return :reorder_buffer }
   if @stations_used == @machine.size(:stations) { return :stations }
-  if entry.op.target != isa.zero and not @renamer.has_free() { return :registers }
-  if entry.op.kind is :store and @stores.is_full() { return :store_queue }
+  if op.target != isa.zero and not @renamer.has_free() { return :registers }
+  if op.kind is :store and @stores.is_full() { return :store_queue }
   none
 }
 
-fn Core.rename_next(edit self) {
+fn Core.rename_next(edit self, op: MicroOp) {
   sequence = @renamed
   next_cycle = @now() + 1
   edit entry = @entries[@slot(sequence)]
-  entry.ready_at = next_cycle
-  entry.holdup = @rename_holdup
+  entry = Entry { op, ready_at: next_cycle, holdup: @rename_holdup }
   entry.sources = [@renamer.lookup(entry.op.left), @renamer.lookup(entry.op.right)]
-  for source in 0..entry.op.issue_source_count() {
+  for source in 0..issue_source_count(entry.op) {
     edit register = @registers[entry.sources[source]]
     if register.ready_at == not_yet {
       entry.next_waiters[source] = register.first_waiter
@@ -55,9 +54,21 @@ fn Core.rename_next(edit self) {
     @next_issue_at = min(@next_issue_at, entry.ready_at)
   }
 
+  @rename_address = if op.kind.steers_fetch() {
+    @guesses[@slot(sequence)].next
+  } else {
+    @rename_address + 1
+  }
+
   @stations_used += 1
   @renamed += 1
   @is_refilling = false
+}
+
+// A store only works out its address when it issues, so that younger loads don't have to wait for
+// its value.
+fn issue_source_count(op: MicroOp) -> Int {
+  if op.kind is :store { 1 } else { 2 }
 }
 
 // The source that comes last decides when an instruction can issue, and so what held it up.
@@ -84,7 +95,7 @@ fn Core.undo_rename(edit self) {
 
   @stations_used -= 1
   @ready.remove(@renamed)
-  for source in reverse 0..entry.op.issue_source_count() {
+  for source in reverse 0..issue_source_count(entry.op) {
     edit register = @registers[entry.sources[source]]
     if register.ready_at == not_yet { register.first_waiter = entry.next_waiters[source] }
   }

@@ -16,7 +16,7 @@ fn Core.try_retire(edit self) -> Cause? {
   entry = @entries[@slot(@retired)]
   if @retired == @renamed or entry.done_at > @now() { return @cause_of_stall() }
   if entry.fault is some(fault) {
-    @ending = :faulted(fault, entry.address)
+    @ending = :faulted(fault, entry.op.fault_address())
     return :finished
   }
 
@@ -29,9 +29,12 @@ fn Core.try_retire(edit self) -> Cause? {
       @memory[address] = @source_value(entry, 1)
       @stores.remove_oldest()
     }
-    :branch(_) => @predictor.train(entry.counter, entry.is_taken)
+    :branch => {
+      guess = @guesses[@slot(@retired)]
+      @predictor.train(guess.counter, guess.is_taken)
+    }
     :halt => @ending = :halted
-    :compute(_) | :load | :jump | :call | :return_to | :outside_code => {}
+    else => {}
   }
 
   if entry.op.target != isa.zero { @renamer.retire_oldest() }
