@@ -65,15 +65,15 @@ pub fn Renamer.rename(edit self, target: Register) -> Physical {
   @lookup(target)
 }
 
-// Frees the register that the oldest rename displaced.
-pub fn Renamer.retire_oldest(edit self) {
-  require @in_flight > 0
+// Frees the registers that the oldest renames displaced.
+pub fn Renamer.retire_oldest(edit self, count: Size = 1) {
+  require count <= @in_flight
   claim @places == old @places
-  claim @in_flight == old @in_flight - 1 and @places.size == old @places.size
-  claim every age in 0..@in_flight { @held(age) == (old self).held(age + 1) }
+  claim @in_flight == old @in_flight - count and @places.size == old @places.size
+  claim every age in 0..@in_flight { @held(age) == (old self).held(age + count) }
 
-  @oldest = @slot(1)
-  @in_flight -= 1
+  @oldest = @slot(count)
+  @in_flight -= count
 }
 
 // Takes back the newest rename, and frees the register that it handed out.

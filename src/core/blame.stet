@@ -6,54 +6,83 @@
 // slots as it cost, or one early delay would take the blame for a whole long chain.
 part of core
 
-// It's used up once the ledger has charged `limit` slots to its cause.
-type Holdup { cause: Cause, limit: Int }
+// A cause and a limit, in one word so that it's cheap to pass on. It's used up once the ledger has
+// charged `limit` slots to its cause.
+type Holdup { word: Int }
 
-type Miss { cause: Cause, last_cycle: Int }
+const cause_bits = 4
 
-const no_holdup = Holdup { cause: :dependency, limit: 0 }
+inline fn Holdup.new(cause: Cause, limit: Int) -> Holdup {
+  Holdup { word: (limit << cause_bits) + Int(cause) }
+}
 
-fn Holdup.is_used_up(self, ledger: Ledger) -> Bool { ledger.charged_to(@cause) >= @limit }
+inline fn Holdup.cause(self) -> Cause { Cause.all[@word & ((1 << cause_bits) - 1)] }
+
+inline fn Holdup.limit(self) -> Int { @word >> cause_bits }
+
+const no_holdup = Holdup.new(:dependency, 0)
 
 // Records a delay. It adds to an earlier one with the same cause, and replaces any other.
-fn Holdup.add(edit self, cause: Cause, lost_slots: Int, ledger: Ledger) {
-  is_continued = cause == @cause and not @is_used_up(ledger)
-  @limit = lost_slots + if is_continued { @limit } else { ledger.charged_to(cause) }
-  @cause = cause
+inline fn Holdup.plus(self, cause: Cause, lost_slots: Int, ledger: Ledger) -> Holdup {
+  earlier_limit = if @cause() == cause { @limit() } else { 0 }
+  Holdup.new(cause, max(earlier_limit, ledger.charged_to(cause)) + lost_slots)
+}
+
+// The source that comes last decides when an instruction can issue, and so what held it up. This is
+// for the cycle in which it first could.
+inline fn Core.inherited_holdup(self, entry: Entry) -> Holdup {
+  left = @registers[entry.left]
+  right = @registers[entry.right]
+  if min(left.ready_at, right.ready_at) == @now() { return @holdup_after_tie(entry) }
+  of_last = if left.ready_at > right.ready_at { left.holdup } else { right.holdup }
+  if @now() > entry.since { of_last } else { entry.holdup }
+}
+
+// Of two sources that come together, the one that it learned of first counts. It learns of them as
+// their producers issue, or from left to right as it's renamed.
+inline fn Core.holdup_after_tie(self, entry: Entry) -> Holdup {
+  if @now() == entry.since { return entry.holdup }
+  left = @registers[entry.left]
+  right = @registers[entry.right]
+  left_issued_at = @entries[@slot(left.producer)].since
+  right_issued_at = @entries[@slot(right.producer)].since
+  is_left_first = left_issued_at < entry.since
+    or (left_issued_at, left.producer) < (right_issued_at, right.producer)
+  if is_left_first { left.holdup } else { right.holdup }
 }
 
 // Notes that an instruction with all its sources can't issue. The cost is added when that ends.
-fn Entry.block(edit self, cause: Cause, ledger: Ledger) {
-  if @blocked_since is not none and @holdup.cause == cause { return }
-  @holdup.add(cause, 0, ledger)
-  @blocked_since = ledger.cycles
+// `inherited` is only used if it wasn't blocked already.
+inline fn Core.block(edit self, sequence: Size, inherited: Holdup, cause: Cause) {
+  edit entry = @entries[@slot(sequence)]
+  if entry.is_blocked and entry.holdup.cause() == cause { return }
+  earlier = if entry.is_blocked { no_holdup } else { inherited }
+  entry.holdup = earlier.plus(cause, 0, @ledger)
+  entry.since = @ledger.cycles
+  entry.is_blocked = true
 }
 
-fn Entry.unblock(edit self, ledger: Ledger) {
-  if @blocked_since.take() is some(since) {
-    @holdup.limit += (ledger.cycles - since) * ledger.width
-  }
+inline fn Entry.holdup_if_unblocked(self, ledger: Ledger) -> Holdup {
+  Holdup { word: @holdup.word + (((ledger.cycles - @since) * ledger.width) << cause_bits) }
 }
 
 // A load that had to wait for a miss slot would be further on if it hadn't, so that stays first.
-fn Core.delay_by_miss(edit self, sequence: Size, access: Access) {
+inline fn Core.delay_by_miss(edit self, sequence: Size, holdup: Holdup, access: Access) -> Holdup {
   cause: Cause = if access.hits_if_doubled { :cache_size } else { :memory_latency }
-  miss = Miss { cause, last_cycle: @now() + access.wait }
-  edit entry = @entries[@slot(sequence)]
-  entry.miss = miss
-  entry.unblock(@ledger)
-  if entry.holdup.cause != :miss_slots {
-    entry.holdup.add(cause, access.wait * @ledger.width, @ledger)
-  }
+  @entries[@slot(sequence)].miss_cause = cause
+  if holdup.cause() is :miss_slots { return holdup }
+  holdup.plus(cause, access.wait * @ledger.width, @ledger)
 }
 
 // Says why the oldest instruction hasn't finished, or why there's none.
-fn Core.cause_of_stall(self) -> Cause {
-  if @retired == @renamed { return @rename_holdup.cause }
+inline fn Core.cause_of_stall(self) -> Cause {
+  if @retired == @renamed { return @rename_holdup.cause() }
   oldest = @entries[@slot(@retired)]
-  if oldest.blocked_since is not none or not oldest.holdup.is_used_up(@ledger) {
-    return oldest.holdup.cause
-  }
+  is_unissued = oldest.done_at == not_yet
+  if is_unissued and oldest.is_blocked { return oldest.holdup.cause() }
 
-  if oldest.miss is some(miss) and @now() <= miss.last_cycle { miss.cause } else { :dependency }
+  // Its producers have all retired, so if it hasn't been tried yet, it will be in this cycle.
+  holdup = if is_unissued { @inherited_holdup(oldest) } else { oldest.holdup }
+  if @ledger.charged_to(holdup.cause()) < holdup.limit() { return holdup.cause() }
+  if @now() <= oldest.done_at - load_latency { oldest.miss_cause } else { :dependency }
 }

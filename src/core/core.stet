@@ -3,17 +3,17 @@
 // Instructions get consecutive sequence numbers as they're fetched, and stay in one slot of a ring
 // until they retire. Those from `retired` to `renamed` are the reorder buffer, and those from there
 // to `fetched` are still in the front end.
-part fetch, rename, issue, retire, blame
+part fetch, rename, wakeup, issue, retire, blame
 
+import hint
 import ../cache { Access, Cache }
-import ../isa { Ending, Fault, Outcome, Program, Register }
+import ../isa { Ending, Outcome, Program, Register }
 import ../ledger { Cause, Ledger }
 import ../machine { Machine }
 import ../predictor { Checkpoint, CounterIndex, Predictor }
 import ../renamer { Physical, Renamer }
-import ./micro_op { Decoded, MicroOp }
-import ./ready_set { ReadySet }
-import ./store_queue { Origin, StoreQueue }
+import ./micro_op { Decoded, Kind, MicroOp }
+import ./store_queue { StoreQueue }
 
 // These are in cycles. A multiplier can start a product every cycle, but a division ties it up.
 const fetch_latency = 4
@@ -25,37 +25,33 @@ const load_latency = 3
 // This stands for a cycle that isn't known yet.
 const not_yet = Int.max_value()
 
+// It takes 64 bytes, which is one of the host's cache lines.
 type Entry {
   op: MicroOp,
-
-  // The first cycle in which it could issue.
-  ready_at: Int,
-  done_at: Int = not_yet,
-  fault: Fault? = none,
-
-  sources: [Physical; 2] = [0, 0],
-  target: Physical = 0,
-  unknown_sources: Int = 0,  // This counts the sources whose producers haven't issued.
-  next_waiters: [Waiter?; 2] = [none, none],
-
-  older_stores: Size = 0,            // For a store, this is also its own number in the store queue.
-  is_clear_of_stores: Bool = false,  // For a load, no older store in the queue has its address.
-
+  dependents: u64 = 0,  // Those that wait for it, which are less than a block's size after it.
   holdup: Holdup = no_holdup,
-  blocked_since: Int? = none,  // From this cycle on, its holdup's cause has kept it from issuing.
-  miss: Miss? = none,
-}
 
-// A source of an instruction in a reservation station. Those that wait for one physical register
-// are in a linked list, youngest first.
-type Waiter { sequence: Size, source: u8 }
+  // At first, this is the cycle after it was renamed. While it's blocked, it's the cycle from which
+  // its holdup's cause has been in the way. In the end, it's the cycle in which it issued.
+  since: Int = 0,
+  done_at: Int = not_yet,
+  older_stores: Size = 0,  // For a store, this is also its own number in the store queue.
+
+  // These are physical registers. Number 0 is never renamed, so it also stands for none.
+  left: u16 = 0,
+  right: u16 = 0,
+  target: u16 = 0,
+
+  is_blocked: Bool = false,         // It has had its sources, and found something else in the way.
+  miss_cause: Cause = :dependency,  // This is only something else in a load that has missed.
+}
 
 // A value is written when its producer issues, and can be read from `ready_at` on.
 type PhysicalRegister {
   value: Int = 0,
   ready_at: Int = 0,
   holdup: Holdup = no_holdup,
-  first_waiter: Waiter? = none,
+  producer: Size = 0,
 }
 
 type Core {
@@ -81,12 +77,14 @@ type Core {
 
   rename_address: Int = 0,
   renamer: Renamer,
-  rename_holdup: Holdup = Holdup { cause: :fetch, limit: 0 },  // Why rename last fell short.
+  retired_results: Size = 0,                      // This counts the renames that have retired.
+  rename_holdup: Holdup = Holdup.new(:fetch, 0),  // Why rename last fell short.
   registers: List<PhysicalRegister>,
   stations_used: Size = 0,
-  ready: ReadySet,         // This has the stations' instructions that have no unknown sources.
-  next_issue_at: Int = 0,  // Nothing can issue before this cycle, so there's no need to look.
-  multipliers_free_at: List<Int>,
+  blocks: List<Block>,
+  alarm_at: Int = not_yet,  // No late load finishes before this cycle.
+  free_multipliers: Int,
+  multipliers_freed: [Int; horizon] = [0; horizon],  // A ring of how many come free in each cycle.
   stores: StoreQueue,
   cache: Cache,
 }
@@ -97,7 +95,7 @@ pub data Speculation { recoveries: Int = 0, discarded: Int = 0 }
 pub data Simulation { outcome: Outcome, ledger: Ledger, speculation: Speculation }
 
 // Runs a program until it halts, faults or has retired `max_instructions`.
-pub fn run(
+pub simd fn run(
   machine: Machine,
   program: Program,
   max_instructions: Int = Int.max_value(),
@@ -108,21 +106,22 @@ pub fn run(
 }
 
 fn Core.new(machine: Machine, program: Program, max_instructions: Int) -> Core {
-  most_in_flight = machine.size(:reorder_buffer) + front_end_capacity(machine)
-  slot_count = max(1 << (most_in_flight - 1).bit_width(), 64)
+  // The oldest and the youngest in the reorder buffer mustn't come round to share a block.
+  slots_needed = machine.size(:reorder_buffer) + max(front_end_capacity(machine), block_size)
+  slot_count = 1 << (slots_needed - 1).bit_width()
   Core {
     machine,
     code: micro_op.decode(program.code),
     memory: program.memory,
     max_instructions,
     ledger: Ledger.new(machine.size(:width)),
-    entries: List.filled(slot_count, Entry { op: MicroOp { kind: :halt }, ready_at: 0 }),
+    entries: List.filled(slot_count, Entry { op: MicroOp { kind: :halt } }),
     guesses: List.filled(slot_count, Guess {}),
     predictor: Predictor.new(machine.size(:predictor)),
     renamer: Renamer.new(machine.size(:registers)),
     registers: List.filled(machine.size(:registers), PhysicalRegister {}),
-    ready: ReadySet.new(slot_count),
-    multipliers_free_at: List.filled(machine.size(:multipliers), 0),
+    blocks: List.filled(slot_count / block_size, Block {}),
+    free_multipliers: machine.size(:multipliers),
     stores: StoreQueue.new(machine.size(:store_queue)),
     cache: Cache.new(
       machine.size(:cache_kb),
@@ -135,14 +134,15 @@ fn Core.new(machine: Machine, program: Program, max_instructions: Int) -> Core {
 fn Core.is_running(self) -> Bool { @ending is none and @retired < @max_instructions }
 
 // Simulates one cycle. The stages go last to first, so an instruction moves on by one at most.
-fn Core.step(edit self) {
+inline fn Core.step(edit self) {
   // However long a run is, it takes no more memory than it started with.
   claim never allocates
 
   // The cycle goes in the ledger once, and its useful slots are the instructions that retired.
-  claim @ledger.cycles == old @ledger.cycles + 1 and @ledger.width == old @ledger.width
-  claim @ledger.useful - old @ledger.useful == @retired - old @retired
+  tested claim @ledger.cycles == old @ledger.cycles + 1 and @ledger.width == old @ledger.width
+  tested claim @ledger.useful - old @ledger.useful == @retired - old @retired
 
+  if @now() >= @alarm_at { @announce_late_loads() }
   retired_before = @retired
   stall = @retire()
   retired_now = @retired - retired_before
@@ -156,7 +156,10 @@ fn Core.step(edit self) {
 }
 
 fn Core.finish(take self) -> Simulation {
-  @discard_from(@retired)
+  for sequence in @retired..@renamed {
+    if @entries[@slot(sequence)].target != 0 { @renamer.undo_newest() }
+  }
+
   if @renamer.in_flight != 0 { panic("a physical register was never given back") }
 
   var registers = [0; isa.register_count]

@@ -34,12 +34,14 @@ fn checked_run(machine: Machine, program: Program, max_instructions: Int = 100_0
 
 // Counts everything again from the reorder buffer.
 fn Core.audit(self) {
-  var targets = List<Physical>(), unissued = 0, stores = 0, unknown_sources = 0
+  var targets = List<Physical>(), unissued = 0, stores = 0
   for sequence in @retired..@renamed {
     entry = @entries[@slot(sequence)]
-    unissued += Int(entry.done_at == not_yet)
-    unknown_sources += entry.unknown_sources
-    stores += Int(entry.op.kind is :store)
+    is_unissued = entry.done_at == not_yet
+    expect is_unissued == (@blocks[@block_index(sequence)].unissued & bit_of(sequence) != 0)
+    expect not is_unissued or @will_be_woken(sequence)
+    unissued += Int(is_unissued)
+    stores += Int(@code.get(entry.op.address)?.op.kind == :store and entry.op.kind != :outside_code)
     if entry.op.target != isa.zero {
       expect not targets.has(entry.target)
       targets.push(entry.target)
@@ -47,23 +49,25 @@ fn Core.audit(self) {
   }
 
   expect @renamer.in_flight == targets.size
-  expect targets.sum(target => @count_waiters(target)) == unknown_sources
+  expect @blocks.sum(block => block.unissued.count_ones()) == unissued
   expect @stations_used == unissued and unissued <= @machine.size(:stations)
   expect @stores.size() == stores and stores <= @machine.size(:store_queue)
   expect @renamed - @retired <= @machine.size(:reorder_buffer)
   expect @fetched - @retired <= @entries.size
 }
 
-fn Core.count_waiters(self, physical: Physical) -> Int {
-  var next = @registers[physical].first_waiter, count = 0
-  while next is some(waiter) {
-    entry = @entries[@slot(waiter.sequence)]
-    expect waiter.sequence < @renamed and entry.sources[waiter.source] == physical
-    next = entry.next_waiters[waiter.source]
-    count += 1
+fn Core.will_be_woken(self, sequence: Size) -> Bool {
+  block = @blocks[@block_index(sequence)]
+  var booked = block.polled | block.need_alu | block.need_multiplier | block.need_port
+  for woken in block.wake_ups { booked |= woken }
+  if booked & bit_of(sequence) != 0 { return true }
+
+  for older in reverse max(@retired, sequence - block_size + 1)..sequence {
+    producer = @entries[@slot(older)]
+    if producer.dependents & bit_of(sequence) != 0 and producer.done_at >= @now() { return true }
   }
 
-  count
+  false
 }
 
 // Each part is often at its smallest, and otherwise any size up to the large preset's.

@@ -7,6 +7,7 @@ part of core
 // What fetch chose at a branch, a jump, a call or a return.
 type Guess {
   next: Int = 0,
+  older_results: Size = 0,  // Rename notes how many results it had renamed by then.
   checkpoint: Checkpoint = Checkpoint.new(),  // This is from just before it was fetched.
   counter: CounterIndex = 0,
   is_taken: Bool = false,  // This is put right when the branch issues.
@@ -66,12 +67,12 @@ inline fn Core.arrived(self) -> Size { @fetched_by[@now() % fetch_latency] }
 
 // Discards all that came after a branch or a return that was guessed wrong, and fetches from
 // `next`.
-fn Core.recover(edit self, sequence: Size, next: Int) {
+inline fn Core.recover(edit self, sequence: Size, next: Int) {
   @speculation.recoveries += 1
   discarded = @renamed - (sequence + 1)
   @speculation.discarded += discarded
-  @rename_holdup.add(:misprediction, discarded, @ledger)
-  @discard_from(sequence + 1)
+  @rename_holdup = @rename_holdup.plus(:misprediction, discarded, @ledger)
+  @discard_after(sequence)
   @fetched_by = [@fetched; fetch_latency]
   @fetch_address = next
   @rename_address = next

@@ -1,188 +1,262 @@
 // Issues instructions from the reservation stations to the units, oldest first.
 //
 // An instruction's result and its latency are both known when it issues, so its dependents are
-// told then which cycle to wait for, and nothing has to happen when it completes.
+// booked then for the cycle in which they can read it.
 part of core
 
 // What's left of the units that are all free again each cycle.
 type FreeUnits { alus: Int, memory_ports: Int }
 
-// The obstacle lasts at least until the cycle `until`, unless an older instruction issues.
-type Obstacle { cause: Cause, until: Int }
-
-// An instruction only ever clears the way for younger ones, which the same pass comes to later. So
-// a pass learns when the next could be of use, and a long miss isn't spent searching a full window.
-fn Core.issue(edit self) {
-  if @now() < @next_issue_at { return }
-  @next_issue_at = not_yet
+inline fn Core.issue(edit self) {
+  now = @now()
+  @free_multipliers += replace(edit @multipliers_freed[now % horizon], 0)
   var free = FreeUnits { alus: @machine.size(:alus), memory_ports: @machine.size(:memory_ports) }
-  var from = @retired
-  while @ready.first_in(from, @renamed) is some(sequence) {
-    from = sequence + 1
-    slot = @slot(sequence)
-    if @entries[slot].ready_at > @now() {
-      @next_issue_at = min(@next_issue_at, @entries[slot].ready_at)
-    } else if @try_issue(sequence, edit free) is some(obstacle) {
-      @entries[slot].block(obstacle.cause, @ledger)
-      @next_issue_at = min(@next_issue_at, obstacle.until)
+  var first = @retired.round_down(block_size)
+  while first < @renamed {
+    edit block = @blocks[@block_index(first)]
+    var woken = replace(edit block.wake_ups[now % horizon], 0)
+    if block.polled | block.need_alu | block.need_multiplier | block.need_port != 0 {
+      woken |= replace(edit block.polled, 0)
+      if free.alus > 0 { woken |= block.need_alu }
+      if @free_multipliers > 0 { woken |= block.need_multiplier }
+      if free.memory_ports > 0 { woken |= block.need_port }
     }
-  }
-}
 
-fn Core.busy(self, units: Cause) -> Obstacle { Obstacle { cause: units, until: @now() + 1 } }
-
-// Issues an instruction whose sources are ready, or else returns what's in its way.
-fn Core.try_issue(edit self, sequence: Size, edit free: FreeUnits) -> Obstacle? {
-  op = @entries[@slot(sequence)].op
-  left = @source_value(@entries[@slot(sequence)], 0)
-  right = @source_value(@entries[@slot(sequence)], 1) +% op.constant
-  match op.kind {
-    :multiply => {
-      if not @take_multiplier(1) { return @busy(:multipliers) }
-      @complete(sequence, left *% right, multiply_latency)
-    }
-    :divide => {
-      if not @take_multiplier(divide_latency) { return @busy(:multipliers) }
-      match micro_op.quotient(left, right) {
-        some(value) => @complete(sequence, value, divide_latency)
-        none => @complete_with_fault(sequence, :division_by_zero)
+    woken &= block.unissued
+    while woken != 0 {
+      sequence = first + woken.trailing_zeros()
+      woken &= woken - 1
+      if @try_issue(sequence, edit free, edit woken) is some(next) {
+        @recover(sequence, next)
+        return
       }
     }
-    :add | :subtract | :bit_and | :bit_or | :bit_xor | :shift_left | :shift_right | :less_than => {
-      if not free.take_alu() { return @busy(:alus) }
-      @complete(sequence, micro_op.alu_result(op.kind, left, right), alu_latency)
-    }
-    :load => {
-      if free.memory_ports == 0 { return @busy(:memory_ports) }
-      if @try_issue_load(sequence) is some(obstacle) { return obstacle }
-      free.memory_ports -= 1
-    }
-    :store => {
-      if free.memory_ports == 0 { return @busy(:memory_ports) }
-      @issue_store(sequence)
-      free.memory_ports -= 1
-    }
-    :branch => {
-      if not free.take_alu() { return @busy(:alus) }
-      @issue_branch(sequence)
-    }
-    :return_to => {
-      if not free.take_alu() { return @busy(:alus) }
-      @resolve(sequence, left)
-    }
 
-    // The front end has already done all that these need, so they take no unit.
-    :call => @complete(sequence, Int(op.address) + 1, alu_latency)
-    :jump | :halt => @complete(sequence, 0, alu_latency)
-    :outside_code => @complete_with_fault(sequence, :bad_code_address)
+    first += block_size
   }
-
-  none
 }
 
-fn FreeUnits.take_alu(edit self) -> Bool {
-  if @alus == 0 { return false }
-  @alus -= 1
-  true
-}
-
-fn Core.take_multiplier(edit self, cycles: Int) -> Bool {
-  now = @now()
-  unit = @multipliers_free_at.find_where(free_at => free_at <= now) else return false
-  @multipliers_free_at[unit] = now + cycles
-  true
-}
-
-fn Core.try_issue_load(edit self, sequence: Size) -> Obstacle? {
+// Issues an instruction if it can, or else leaves it to be woken again. `woken` has the younger
+// ones in its block that are still to be tried. If it was guessed wrong, this returns where it
+// goes.
+inline fn Core.try_issue(edit self, sequence: Size, edit free: FreeUnits, edit woken: u64) -> Int? {
   entry = @entries[@slot(sequence)]
-  address = @data_address(entry)
-  if not 0 <= address < @memory.size {
-    @complete_with_fault(sequence, :bad_data_address)
+  ready_at = max(@registers[entry.left].ready_at, @registers[entry.right].ready_at)
+  if ready_at > @now() {
+    @wait_for(sequence, ready_at)
     return none
   }
 
-  origin = if entry.is_clear_of_stores {
-    Origin.memory
-  } else {
-    @stores.origin_of(address, before: entry.older_stores)
-  }
-
-  match origin {
-    :not_known_yet => return Obstacle { cause: :store_order, until: not_yet }
-    :register(source) => {
-      until = @registers[source].ready_at
-      if until > @now() { return Obstacle { cause: :store_order, until } }
-      @complete(sequence, @registers[source].value, load_latency)
+  kind = entry.op.kind
+  left = @registers[entry.left].value
+  right = @registers[entry.right].value
+  constant = entry.op.constant
+  holdup = if entry.is_blocked { @retry(sequence) } else { @inherited_holdup(entry) }
+  if kind is :add {
+    if @take_alu(sequence, holdup, edit free, edit woken) {
+      @complete(sequence, holdup, left +% right +% constant, alu_latency)
     }
-    :memory => {
-      access = @cache.access(address, @now()) else {
-        @entries[@slot(sequence)].is_clear_of_stores = true
-        return Obstacle { cause: :miss_slots, until: @cache.slot_free_at() }
+  } else if kind is :branch {
+    if @take_alu(sequence, holdup, edit free, edit woken) {
+      return @issue_branch(sequence, holdup, left, right)
+    }
+  } else if kind is :load | :store {
+    if free.memory_ports == 0 {
+      edit block = @blocks[@block_index(sequence)]
+      block.need_port |= bit_of(sequence)
+      woken &= ~block.need_port
+      @block(sequence, holdup, :memory_ports)
+    } else if kind is :store {
+      @issue_store(sequence, holdup, left +% constant)
+      free.memory_ports -= 1
+    } else if @try_issue_load(sequence, holdup, left +% constant) {
+      free.memory_ports -= 1
+    }
+  } else if kind is :multiply {
+    if @take_multiplier(sequence, holdup, 1, edit woken) {
+      @complete(sequence, holdup, left *% (right +% constant), multiply_latency)
+    }
+  } else if kind is :divide {
+    if @take_multiplier(sequence, holdup, divide_latency, edit woken) {
+      match micro_op.quotient(left, right +% constant) {
+        some(value) => @complete(sequence, holdup, value, divide_latency)
+        none => @complete_with_fault(sequence, holdup, :bad_division)
       }
-
-      if access.wait > 0 { @delay_by_miss(sequence, access) }
-      @complete(sequence, @memory[address], load_latency + access.wait)
+    }
+  } else if kind is :call | :jump | :halt | :outside_code {
+    // The front end has already done all that these need, so they take no unit.
+    @complete(sequence, holdup, Int(@entries[@slot(sequence)].op.address) + 1, alu_latency)
+  } else if @take_alu(sequence, holdup, edit free, edit woken) {
+    if kind is :return_to {
+      @leave_station(sequence, holdup, alu_latency)
+      if left != @guesses[@slot(sequence)].next { return left }
+    } else {
+      @complete(sequence, holdup, micro_op.alu_result(kind, left, right +% constant), alu_latency)
     }
   }
 
   none
 }
 
-fn Core.issue_store(edit self, sequence: Size) {
-  entry = @entries[@slot(sequence)]
-  address = @data_address(entry)
-  @stores.set_address(entry.older_stores, address)
-  if 0 <= address < @memory.size {
-    @complete(sequence, 0, alu_latency)
+// Takes a blocked instruction out of its queue, and returns its holdup if it were to issue now.
+inline fn Core.retry(edit self, sequence: Size) -> Holdup {
+  edit block = @blocks[@block_index(sequence)]
+  block.need_alu &= ~bit_of(sequence)
+  block.need_multiplier &= ~bit_of(sequence)
+  block.need_port &= ~bit_of(sequence)
+  @entries[@slot(sequence)].holdup_if_unblocked(@ledger)
+}
+
+// Once the units have run out, those that were already waiting for one needn't be tried.
+inline fn Core.take_alu(
+  edit self,
+  sequence: Size,
+  holdup: Holdup,
+  edit free: FreeUnits,
+  edit woken: u64,
+) -> Bool {
+  if free.alus > 0 {
+    free.alus -= 1
+    return true
+  }
+
+  edit block = @blocks[@block_index(sequence)]
+  block.need_alu |= bit_of(sequence)
+  woken &= ~block.need_alu
+  @block(sequence, holdup, :alus)
+  false
+}
+
+inline fn Core.take_multiplier(
+  edit self,
+  sequence: Size,
+  holdup: Holdup,
+  cycles: Size,
+  edit woken: u64,
+) -> Bool {
+  if @free_multipliers > 0 {
+    @free_multipliers -= 1
+    @multipliers_freed[(@now() + cycles) % horizon] += 1
+    return true
+  }
+
+  edit block = @blocks[@block_index(sequence)]
+  block.need_multiplier |= bit_of(sequence)
+  woken &= ~block.need_multiplier
+  @block(sequence, holdup, :multipliers)
+  false
+}
+
+// Returns where it goes, if that isn't where fetch went.
+inline fn Core.issue_branch(
+  edit self,
+  sequence: Size,
+  holdup: Holdup,
+  left: Int,
+  right: Int,
+) -> Int? {
+  @leave_station(sequence, holdup, alu_latency)
+  op = @entries[@slot(sequence)].op
+  is_taken = op.is_taken(left, right)
+  edit guess = @guesses[@slot(sequence)]
+  if is_taken == guess.is_taken { return none }
+
+  guess.is_taken = is_taken
+  next = if is_taken { @code[op.address].next_destination } else { Int(op.address) + 1 }
+  if next == guess.next { none } else { next }
+}
+
+inline fn Core.try_issue_load(edit self, sequence: Size, holdup: Holdup, address: Int) -> Bool {
+  if not 0 <= address < @memory.size {
+    @complete_with_fault(sequence, holdup, :bad_access)
+    return true
+  }
+
+  match @stores.origin_of(address, before: @entries[@slot(sequence)].older_stores) {
+    :not_known_yet => @park(sequence, holdup, :store_order)
+    :register(source) if @registers[source].ready_at > @now() =>
+      @park(sequence, holdup, :store_order)
+    :register(source) => {
+      @complete(sequence, holdup, @registers[source].value, load_latency)
+      return true
+    }
+    :memory => if @cache.access(address, @now()) is some(access) {
+      if access.wait == 0 {
+        @complete(sequence, holdup, @memory[address], load_latency)
+      } else {
+        @complete_miss(sequence, holdup, @memory[address], access)
+      }
+
+      return true
+    } else {
+      @park(sequence, holdup, :miss_slots)
+    }
+  }
+
+  false
+}
+
+fn Core.park(edit self, sequence: Size, holdup: Holdup, cause: Cause) {
+  @blocks[@block_index(sequence)].polled |= bit_of(sequence)
+  @block(sequence, holdup, cause)
+}
+
+inline fn Core.complete_miss(
+  edit self,
+  sequence: Size,
+  holdup: Holdup,
+  value: Int,
+  access: Access,
+) {
+  delayed = @delay_by_miss(sequence, holdup, access)
+  latency = load_latency + access.wait
+  target = @entries[@slot(sequence)].target
+  if latency < horizon or target == 0 {
+    @complete(sequence, delayed, value, latency)
   } else {
-    @complete_with_fault(sequence, :bad_data_address)
+    @leave_station(sequence, delayed, latency)
+    @registers[target] = PhysicalRegister {
+      ..@registers[target],
+      value,
+      holdup: delayed,
+      producer: sequence,
+    }
+
+    @announce_later(sequence, @now() + latency)
   }
 }
 
-fn Core.data_address(self, entry: Entry) -> Int { @source_value(entry, 0) +% entry.op.constant }
-
-fn Core.issue_branch(edit self, sequence: Size) {
-  entry = @entries[@slot(sequence)]
-  is_taken = entry.op.is_taken(@source_value(entry, 0), @source_value(entry, 1))
-  next = if is_taken { @code[entry.op.address].next_destination } else { Int(entry.op.address) + 1 }
-  @guesses[@slot(sequence)].is_taken = is_taken
-  @resolve(sequence, next)
-}
-
-// Completes a branch or a return, now that the next instruction's address is known.
-fn Core.resolve(edit self, sequence: Size, next: Int) {
-  @complete(sequence, 0, alu_latency)
-  if @guesses[@slot(sequence)].next != next { @recover(sequence, next) }
-}
-
-fn Core.source_value(self, entry: Entry, source: Int) -> Int {
-  @registers[entry.sources[source]].value
+inline fn Core.issue_store(edit self, sequence: Size, holdup: Holdup, address: Int) {
+  @stores.set_address(@entries[@slot(sequence)].older_stores, address)
+  if not 0 <= address < @memory.size { @entries[@slot(sequence)].op.kind = :bad_access }
+  @leave_station(sequence, holdup, alu_latency)
 }
 
 // A fault only counts if its instruction comes to retire. Either way its dependents are discarded,
-// so it doesn't matter what value they get.
-fn Core.complete_with_fault(edit self, sequence: Size, fault: Fault) {
-  @entries[@slot(sequence)].fault = fault
-  @complete(sequence, 0, alu_latency)
+// but until then they run on a value of 0.
+fn Core.complete_with_fault(edit self, sequence: Size, holdup: Holdup, kind: Kind) {
+  hint.no_inline()
+  @entries[@slot(sequence)].op.kind = kind
+  @complete(sequence, holdup, 0, alu_latency)
 }
 
-// Frees an instruction's station, writes its result, and tells those that wait for it.
-fn Core.complete(edit self, sequence: Size, value: Int, latency: Int) {
-  done_at = @now() + latency
-  @ready.remove(sequence)
+// Issues an instruction, writes its result, and books those that wait for it.
+inline fn Core.complete(edit self, sequence: Size, holdup: Holdup, value: Int, latency: Size) {
+  ready_at = @now() + latency
+  @leave_station(sequence, holdup, latency)
+  target = @entries[@slot(sequence)].target
+  if target == 0 { return }
+
+  @registers[target] = PhysicalRegister { value, ready_at, holdup, producer: sequence }
+  @wake_dependents(sequence, ready_at)
+}
+
+inline fn Core.leave_station(edit self, sequence: Size, holdup: Holdup, latency: Size) {
+  now = @now()
+  @blocks[@block_index(sequence)].unissued &= ~bit_of(sequence)
   @stations_used -= 1
   edit entry = @entries[@slot(sequence)]
-  entry.done_at = done_at
-  entry.unblock(@ledger)
-  if entry.op.target == isa.zero { return }
-
-  written = PhysicalRegister { value, ready_at: done_at, holdup: entry.holdup }
-  var next = replace(edit @registers[entry.target], written).first_waiter
-  while next is some(waiter) {
-    edit dependent = @entries[@slot(waiter.sequence)]
-    dependent.wait_for(written)
-    dependent.unknown_sources -= 1
-    if dependent.unknown_sources == 0 { @ready.add(waiter.sequence) }
-    next = dependent.next_waiters[waiter.source]
-  }
+  entry.holdup = holdup
+  entry.since = now
+  entry.done_at = now + latency
 }

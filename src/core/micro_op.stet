@@ -1,7 +1,8 @@
 // Instructions in the one shape that the pipeline handles, and the arithmetic of its units.
-import ../isa { Condition, Instruction, Operation, Register }
+import ../isa { Condition, Ending, Instruction, Operation, Register }
 
-// `outside_code` is what fetch finds at an address that has no instruction.
+// `outside_code` is what fetch finds at an address that has no instruction. An instruction that
+// faults as it issues becomes a `bad_access` or a `bad_division`.
 pub type Kind =
   | add
   | load
@@ -21,6 +22,8 @@ pub type Kind =
   | return_to
   | halt
   | outside_code
+  | bad_access
+  | bad_division
 
 // A register that the instruction doesn't use is register 0. An operation's second operand is the
 // sum of `right` and `constant`. A branch's `constant` has a bit for each order of its operands in
@@ -45,8 +48,15 @@ pub data Decoded {
 
 pub fn outside_code(address: Int) -> MicroOp { MicroOp { kind: :outside_code, constant: address } }
 
-pub fn MicroOp.fault_address(self) -> Int {
-  if @kind is :outside_code { @constant } else { @address }
+// Says how the program ends if this comes to retire.
+pub fn MicroOp.ending(self) -> Ending? {
+  match @kind {
+    :halt => :halted
+    :outside_code => :faulted(:bad_code_address, @constant)
+    :bad_access => :faulted(:bad_data_address, @address)
+    :bad_division => :faulted(:division_by_zero, @address)
+    else => none
+  }
 }
 
 // Says whether fetch has to choose what comes after it.

@@ -2,101 +2,93 @@
 // stations, and takes them out again if they're discarded.
 part of core
 
-fn Core.rename(edit self) {
-  width = @machine.size(:width)
-  for count in 0..width {
-    op = @code.get(@rename_address)?.op else micro_op.outside_code(@rename_address)
-    if @rename_obstacle(op) is some(cause) {
-      @rename_holdup.add(cause, width - count, @ledger)
-      return
+inline fn Core.rename(edit self) {
+  first = @renamed
+  full_width = first + @machine.size(:width)
+  arrived = @arrived()
+  buffer_end = @retired + @machine.size(:reorder_buffer)
+  stations_end = first + @machine.size(:stations) - @stations_used
+  end = min(min(full_width, arrived), min(buffer_end, stations_end))
+
+  var cause: Cause = if end == arrived {
+    @front_end_cause()
+  } else if end == buffer_end {
+    :reorder_buffer
+  } else {
+    :stations
+  }
+
+  var sequence = first, address = @rename_address
+  while sequence < end {
+    if @try_rename(sequence, edit address) is some(shortage) {
+      cause = shortage
+      break
     }
 
-    @rename_next(op)
+    sequence += 1
+  }
+
+  @rename_address = address
+  @renamed = sequence
+  @stations_used += sequence - first
+  if sequence > first {
+    @is_refilling = false
+    if cause is :misprediction { cause = :fetch }
+  }
+
+  if sequence < full_width {
+    @rename_holdup = @rename_holdup.plus(cause, full_width - sequence, @ledger)
   }
 }
 
-// Says why the next instruction can't be renamed in this cycle, if it can't.
-fn Core.rename_obstacle(self, op: MicroOp) -> Cause? {
-  if @renamed == @arrived() { return @front_end_cause() }
-  if @renamed - @retired == @machine.size(:reorder_buffer) { return :reorder_buffer }
-  if @stations_used == @machine.size(:stations) { return :stations }
-  if op.target != isa.zero and not @renamer.has_free() { return :registers }
-  if op.kind is :store and @stores.is_full() { return :store_queue }
+// Renames the instruction at `address` and moves on to the next, or else says what it lacks.
+inline fn Core.try_rename(edit self, sequence: Size, edit address: Int) -> Cause? {
+  op = @code.get(address)?.op else micro_op.outside_code(address)
+  left = @renamer.lookup(op.left)
+  var right = @renamer.lookup(op.right), target: Physical = 0
+  older_stores = @stores.end
+  if op.target != isa.zero {
+    if not @renamer.has_free() { return :registers }
+    target = @renamer.rename(op.target)
+    @registers[target].ready_at = unannounced + sequence
+  } else if op.kind is :store {
+    if @stores.is_full() { return :store_queue }
+
+    // It only works out its address when it issues, so younger loads needn't wait for its value.
+    @stores.push(right)
+    right = 0
+  }
+
+  if op.kind.steers_fetch() {
+    edit guess = @guesses[@slot(sequence)]
+    guess.older_results = @retired_results + @renamer.in_flight
+    address = guess.next
+  } else {
+    address += 1
+  }
+
+  since = @now() + 1
+  @entries[@slot(sequence)] = Entry {
+    op,
+    holdup: @rename_holdup,
+    since,
+    older_stores,
+    left: u16(left),
+    right: u16(right),
+    target: u16(target),
+  }
+
+  @blocks[@block_index(sequence)].unissued |= bit_of(sequence)
+  @wait_for(sequence, max(since, max(@registers[left].ready_at, @registers[right].ready_at)))
   none
 }
 
-fn Core.rename_next(edit self, op: MicroOp) {
-  sequence = @renamed
-  next_cycle = @now() + 1
-  edit entry = @entries[@slot(sequence)]
-  entry = Entry { op, ready_at: next_cycle, holdup: @rename_holdup }
-  entry.sources = [@renamer.lookup(entry.op.left), @renamer.lookup(entry.op.right)]
-  for source in 0..issue_source_count(entry.op) {
-    edit register = @registers[entry.sources[source]]
-    if register.ready_at == not_yet {
-      entry.next_waiters[source] = register.first_waiter
-      register.first_waiter = Waiter { sequence, source: u8(source) }
-      entry.unknown_sources += 1
-    } else {
-      entry.wait_for(register)
-    }
-  }
-
-  if entry.op.target != isa.zero {
-    entry.target = @renamer.rename(entry.op.target)
-    @registers[entry.target].ready_at = not_yet
-  }
-
-  entry.older_stores = @stores.end
-  if entry.op.kind is :store { @stores.push(entry.sources[1]) }
-  if entry.unknown_sources == 0 {
-    @ready.add(sequence)
-    @next_issue_at = min(@next_issue_at, entry.ready_at)
-  }
-
-  @rename_address = if op.kind.steers_fetch() {
-    @guesses[@slot(sequence)].next
-  } else {
-    @rename_address + 1
-  }
-
-  @stations_used += 1
-  @renamed += 1
-  @is_refilling = false
-}
-
-// A store only works out its address when it issues, so that younger loads don't have to wait for
-// its value.
-fn issue_source_count(op: MicroOp) -> Int {
-  if op.kind is :store { 1 } else { 2 }
-}
-
-// The source that comes last decides when an instruction can issue, and so what held it up.
-fn Entry.wait_for(edit self, register: PhysicalRegister) {
-  if register.ready_at > @ready_at {
-    @ready_at = register.ready_at
-    @holdup = register.holdup
-  }
-}
-
-// Discards this instruction and all that are younger.
-fn Core.discard_from(edit self, first: Size) {
-  while @renamed > first { @undo_rename() }
-  @fetched = first
-}
-
-// The youngest instruction is at the head of each list that it waits in, so it's easy to take out.
-fn Core.undo_rename(edit self) {
-  @renamed -= 1
-  entry = @entries[@slot(@renamed)]
-  if entry.op.target != isa.zero { @renamer.undo_newest() }
-  if entry.op.kind is :store { @stores.remove_newest() }
-  if entry.done_at != not_yet { return }
-
-  @stations_used -= 1
-  @ready.remove(@renamed)
-  for source in reverse 0..issue_source_count(entry.op) {
-    edit register = @registers[entry.sources[source]]
-    if register.ready_at == not_yet { register.first_waiter = entry.next_waiters[source] }
-  }
+// Discards all that's younger than a branch or a return.
+inline fn Core.discard_after(edit self, sequence: Size) {
+  kept_results = @guesses[@slot(sequence)].older_results - @retired_results
+  while @renamer.in_flight > kept_results { @renamer.undo_newest() }
+  @stores.remove_from(@entries[@slot(sequence)].older_stores)
+  @clear_stations_from(sequence + 1)
+  @renamed = sequence + 1
+  @fetched = sequence + 1
 }

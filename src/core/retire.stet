@@ -2,42 +2,47 @@
 part of core
 
 // Returns the cause to charge for any slots that are left over.
-fn Core.retire(edit self) -> Cause {
-  for _ in 0..@machine.size(:width) {
-    if not @is_running() { break }
-    if @try_retire() is some(cause) { return cause }
+inline fn Core.retire(edit self) -> Cause {
+  now = @now()
+  full_width = min(@retired + @machine.size(:width), @max_instructions)
+  end = min(full_width, @renamed)
+  var sequence = @retired, results = 0, stall: Cause? = none
+  while sequence < end {
+    entry = @entries[@slot(sequence)]
+    if entry.done_at > now { break }
+    if entry.op.kind is :branch {
+      guess = @guesses[@slot(sequence)]
+      @predictor.train(guess.counter, guess.is_taken)
+    } else if entry.op.kind is :store {
+      if not @try_write_store() {
+        stall = :miss_slots
+        break
+      }
+    } else if entry.op.kind is :halt | :outside_code | :bad_access | :bad_division {
+      @ending = entry.op.ending()
+      sequence += Int(entry.op.kind is :halt)
+      stall = :finished
+      break
+    } else {
+      results += Int(entry.target != 0)
+    }
+
+    sequence += 1
   }
 
-  :finished
+  @retired = sequence
+  @renamer.retire_oldest(results)
+  @retired_results += results
+  if stall is some(cause) { return cause }
+  if sequence == full_width { :finished } else { @cause_of_stall() }
 }
 
-// Retires the oldest instruction, or else returns why it can't.
-fn Core.try_retire(edit self) -> Cause? {
-  entry = @entries[@slot(@retired)]
-  if @retired == @renamed or entry.done_at > @now() { return @cause_of_stall() }
-  if entry.fault is some(fault) {
-    @ending = :faulted(fault, entry.op.fault_address())
-    return :finished
-  }
-
-  match entry.op.kind {
-    :store => {
-      // Its sources still hold their values, since only a younger instruction can free them. A
-      // store that misses takes a slot to bring its line in, but doesn't wait for the line.
-      address = @data_address(entry)
-      if @cache.access(address, @now()) is none { return :miss_slots }
-      @memory[address] = @source_value(entry, 1)
-      @stores.remove_oldest()
-    }
-    :branch => {
-      guess = @guesses[@slot(@retired)]
-      @predictor.train(guess.counter, guess.is_taken)
-    }
-    :halt => @ending = :halted
-    else => {}
-  }
-
-  if entry.op.target != isa.zero { @renamer.retire_oldest() }
-  @retired += 1
-  none
+// The register still holds the value, since only a younger instruction can free it. A store that
+// misses takes a slot to bring its line in, but doesn't wait for the line.
+inline fn Core.try_write_store(edit self) -> Bool {
+  (address, source) = @stores.oldest_write()
+  if @cache.access(address, @now()) is none { return false }
+  @memory[address] = @registers[source].value
+  @stores.remove_oldest()
+  true
 }

@@ -43,10 +43,17 @@ pub fn StoreQueue.remove_oldest(edit self) {
   @oldest += 1
 }
 
-pub fn StoreQueue.remove_newest(edit self) {
-  require @size() > 0
+// Discards the store with this number, if there is one, and all that are younger.
+pub fn StoreQueue.remove_from(edit self, number: Size) {
+  require @oldest <= number <= @end
 
-  @end -= 1
+  @end = number
+}
+
+// Returns the oldest store's address, and the register that has its value.
+pub inline fn StoreQueue.oldest_write(self) -> (Int, Physical) {
+  store = @ring[@slot(@oldest)]
+  (store.address else panic("a store retired before it issued"), store.source)
 }
 
 // Looks for the last store to this address, among those whose numbers are less than `before`. A

@@ -19,7 +19,7 @@ test "a discarded store's address is forgotten" {
   var queue = StoreQueue.new(1)
   queue.push(40)
   queue.set_address(0, 7)
-  queue.remove_newest()
+  queue.remove_from(0)
   queue.push(41)
   expect queue.origin_of(7, before: 1) == :not_known_yet
 }

@@ -1,0 +1,108 @@
+// Tells the issue stage which instructions to look at in each cycle.
+//
+// Sets of instructions are masks, with a bit for each slot of a block. An instruction waits for one
+// thing at a time, and issue checks its sources when it's woken. So waking one too often does no
+// harm, and a recovery needn't take discarded instructions out of the masks that wake them.
+part of core
+
+const block_size = 64
+
+// A wake-up can be booked for less than this many cycles ahead.
+const horizon = 16
+
+// While a register's cycle isn't known, its `ready_at` is this plus its producer's sequence number.
+// So the larger of two is that of the source that's likelier to come last.
+const unannounced = 1 << 62
+
+type Block {
+  wake_ups: [u64; horizon] = [0; horizon],  // This is a ring, by cycle.
+  unissued: u64 = 0,
+
+  // These are looked at whenever the issue stage runs, since nothing else would wake them.
+  polled: u64 = 0,
+
+  // These have everything but a unit.
+  need_alu: u64 = 0,
+  need_multiplier: u64 = 0,
+  need_port: u64 = 0,
+
+  // These loads will finish beyond the horizon, and none of them before `first_late_at`.
+  late: u64 = 0,
+  first_late_at: Int = not_yet,
+}
+
+inline fn bit_of(sequence: Size) -> u64 { u64(1) << (sequence % block_size) }
+
+inline fn Core.block_index(self, sequence: Size) -> Int { @slot(sequence) / block_size }
+
+// Has the instruction woken when a register with this `ready_at` can be read.
+inline fn Core.wait_for(edit self, sequence: Size, ready_at: Int) {
+  edit block = @blocks[@block_index(sequence)]
+  if ready_at < unannounced {
+    block.wake_ups[ready_at & (horizon - 1)] |= bit_of(sequence)
+  } else if sequence - (ready_at - unannounced) < block_size {
+    @entries[@slot(ready_at - unannounced)].dependents |= bit_of(sequence)
+  } else {
+    block.polled |= bit_of(sequence)
+  }
+}
+
+// The dependents whose bits are below the producer's own are in the next block.
+inline fn Core.wake_dependents(edit self, sequence: Size, at: Size) {
+  dependents = @entries[@slot(sequence)].dependents
+  in_next_block = dependents & (bit_of(sequence) - 1)
+  @blocks[@block_index(sequence)].wake_ups[at % horizon] |= dependents ^ in_next_block
+  @blocks[@block_index(sequence + block_size)].wake_ups[at % horizon] |= in_next_block
+}
+
+// Puts off announcing a load's result until the cycle in which it comes.
+fn Core.announce_later(edit self, sequence: Size, done_at: Int) {
+  edit block = @blocks[@block_index(sequence)]
+  block.late |= bit_of(sequence)
+  block.first_late_at = min(block.first_late_at, done_at)
+  @alarm_at = min(@alarm_at, done_at)
+}
+
+fn Core.announce_late_loads(edit self) {
+  hint.no_inline()
+  now = @now()
+  @alarm_at = not_yet
+  for first in @retired.round_down(block_size)..@renamed by block_size {
+    index = @block_index(first)
+    if @blocks[index].first_late_at <= now {
+      var rest = @blocks[index].late, first_late_at = not_yet
+      while rest != 0 {
+        sequence = first + rest.trailing_zeros()
+        rest &= rest - 1
+        entry = @entries[@slot(sequence)]
+        if entry.done_at > now {
+          first_late_at = min(first_late_at, entry.done_at)
+        } else {
+          @registers[entry.target].ready_at = now
+          @wake_dependents(sequence, now)
+          @blocks[index].late ^= bit_of(sequence)
+        }
+      }
+
+      @blocks[index].first_late_at = first_late_at
+    }
+
+    @alarm_at = min(@alarm_at, @blocks[index].first_late_at)
+  }
+}
+
+// Frees the stations of this instruction and all that are younger.
+inline fn Core.clear_stations_from(edit self, first: Size) {
+  var kept = bit_of(first) - 1
+  for start in first.round_down(block_size)..@renamed by block_size {
+    edit block = @blocks[@block_index(start)]
+    @stations_used -= (block.unissued & ~kept).count_ones()
+    block.unissued &= kept
+    block.need_alu &= kept
+    block.need_multiplier &= kept
+    block.need_port &= kept
+    block.late &= kept
+    if block.late == 0 { block.first_late_at = not_yet }
+    kept = 0
+  }
+}
