@@ -58,6 +58,17 @@ pub fn Ledger.record_cycle(edit self, retired: Size, cause: Cause) {
   @stalls[Int(cause)] += @width - retired
 }
 
+// Ends several cycles in which nothing retired, and charges all their slots to `cause`.
+pub fn Ledger.record_idle(edit self, cycles: Size, cause: Cause) {
+  claim @cycles == old @cycles + cycles and @useful == old @useful and @width == old @width
+  claim every other: Cause {
+    other == cause or @charged_to(other) == (old self).charged_to(other)
+  }
+
+  @cycles += cycles
+  @stalls[Int(cause)] += @width * cycles
+}
+
 // A machine that's too narrow hardly stalls, so the width is blamed if at least two thirds of the
 // slots are useful. Otherwise, of the causes that a better part could cure, this finds the one with
 // the most slots, and returns its part.

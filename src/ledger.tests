@@ -28,3 +28,10 @@ test "the width is blamed from two thirds up, even if no other part was charged"
   ledger.record_cycle(1, :dependency)
   expect ledger.most_blamed_part() is none
 }
+
+test "idle cycles are charged as they would be one by one" (cycles: u8, cause: Cause) {
+  var at_once = Ledger.new(3), one_by_one = Ledger.new(3)
+  at_once.record_idle(cycles, cause)
+  for _ in 0..cycles { one_by_one.record_cycle(0, cause) }
+  expect at_once == one_by_one
+}

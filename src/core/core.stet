@@ -3,7 +3,7 @@
 // Instructions get consecutive sequence numbers as they're fetched, and stay in one slot of a ring
 // until they retire. Those from `retired` to `renamed` are the reorder buffer, and those from there
 // to `fetched` are still in the front end.
-part fetch, rename, wakeup, issue, retire, blame
+part fetch, rename, wakeup, issue, retire, blame, idle
 
 import hint
 import ../cache { Access, Cache }
@@ -83,6 +83,7 @@ type Core {
   stations_used: Size = 0,
   blocks: List<Block>,
   alarm_at: Int = not_yet,  // No late load finishes before this cycle.
+  events_due: u64 = 0,      // Bit n is set if a slow result or a divider comes n cycles from now.
   free_multipliers: Int,
   multipliers_freed: [Int; horizon] = [0; horizon],  // A ring of how many come free in each cycle.
   stores: StoreQueue,
@@ -101,7 +102,7 @@ pub simd fn run(
   max_instructions: Int = Int.max_value(),
 ) -> Simulation {
   var core = Core.new(machine, program, max_instructions)
-  while core.is_running() { core.step() }
+  while core.is_running() { core.advance() }
   core.finish()
 }
 
@@ -133,11 +134,18 @@ fn Core.new(machine: Machine, program: Program, max_instructions: Int) -> Core {
 
 fn Core.is_running(self) -> Bool { @ending is none and @retired < @max_instructions }
 
-// Simulates one cycle. The stages go last to first, so an instruction moves on by one at most.
-inline fn Core.step(edit self) {
+// Simulates a cycle, and any idle ones that follow it.
+inline fn Core.advance(edit self) {
   // However long a run is, it takes no more memory than it started with.
   claim never allocates
 
+  before = @progress()
+  @step()
+  if @progress() == before and @is_running() { @pass_idle_cycles() }
+}
+
+// Simulates one cycle. The stages go last to first, so an instruction moves on by one at most.
+inline fn Core.step(edit self) {
   // The cycle goes in the ledger once, and its useful slots are the instructions that retired.
   tested claim @ledger.cycles == old @ledger.cycles + 1 and @ledger.width == old @ledger.width
   tested claim @ledger.useful - old @ledger.useful == @retired - old @retired
@@ -152,6 +160,7 @@ inline fn Core.step(edit self) {
     @fetch()
   }
 
+  @events_due >>= 1
   @ledger.record_cycle(retired_now, stall)
 }
 

@@ -26,6 +26,9 @@ fn checked_run(machine: Machine, program: Program, max_instructions: Int = 100_0
   simulation = core.finish()
   expected = interpreter.run(program, max_instructions)
   expect simulation.outcome == expected
+
+  // A real run passes over the idle cycles that this one stepped through.
+  expect run(machine, program, max_instructions) == simulation
   stalls = Cause.all.sum(cause => simulation.ledger.charged_to(cause))
   expect simulation.ledger.useful == expected.instructions
   expect expected.instructions + stalls == cycles * machine.size(:width)
@@ -601,4 +604,17 @@ test "the plain core's own shortcuts change no timing and no blame" (seed: u64) 
   machine = random_machine(edit rng)
   program = random_program(edit rng)
   expect plain.run(machine, program, 300) == plain.run_without_shortcuts(machine, program, 300)
+}
+
+test "a division by zero on a wrong path ties up its multiplier after it has finished" {
+  var code = Builder.new()
+  wrong = code.label()
+  code.compute(:multiply, 1, 1, 1)
+  code.branch(:not_equal, 1, 1, wrong)
+  code.compute(:multiply, 2, 1, 1)
+  code.halt()
+  code.place(wrong)
+  code.compute(:divide, 2, isa.zero, isa.zero)
+  simulation = checked_run(Machine.of(:medium), code.finish())
+  expect simulation.ledger.charged_to(:multipliers) > 0
 }

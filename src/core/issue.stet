@@ -137,6 +137,7 @@ inline fn Core.take_multiplier(
   if @free_multipliers > 0 {
     @free_multipliers -= 1
     @multipliers_freed[(@now() + cycles) % horizon] += 1
+    if cycles > 1 { @events_due |= u64(1) << cycles }
     return true
   }
 
@@ -211,15 +212,13 @@ inline fn Core.complete_miss(
   delayed = @delay_by_miss(sequence, holdup, access)
   latency = load_latency + access.wait
   target = @entries[@slot(sequence)].target
-  if latency < horizon or target == 0 {
+  if latency < horizon {
     @complete(sequence, delayed, value, latency)
   } else {
     @leave_station(sequence, delayed, latency)
-    @registers[target] = PhysicalRegister {
-      ..@registers[target],
-      value,
-      holdup: delayed,
-      producer: sequence,
+    if target != 0 {
+      edit register = @registers[target]
+      register = PhysicalRegister { ..register, value, holdup: delayed, producer: sequence }
     }
 
     @announce_later(sequence, @now() + latency)
@@ -259,4 +258,5 @@ inline fn Core.leave_station(edit self, sequence: Size, holdup: Holdup, latency:
   entry.holdup = holdup
   entry.since = now
   entry.done_at = now + latency
+  if 1 < latency < horizon { @events_due |= u64(1) << latency }
 }

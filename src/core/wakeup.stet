@@ -78,7 +78,7 @@ fn Core.announce_late_loads(edit self) {
         if entry.done_at > now {
           first_late_at = min(first_late_at, entry.done_at)
         } else {
-          @registers[entry.target].ready_at = now
+          if entry.target != 0 { @registers[entry.target].ready_at = now }
           @wake_dependents(sequence, now)
           @blocks[index].late ^= bit_of(sequence)
         }
