@@ -79,7 +79,7 @@ inline fn Core.cause_of_stall(self) -> Cause {
   if @retired == @renamed { return @rename_holdup.cause() }
   oldest = @entries[@slot(@retired)]
   is_unissued = oldest.done_at == not_yet
-  if is_unissued and oldest.is_blocked { return oldest.holdup.cause() }
+  if is_unissued and oldest.is_blocked { return @last_obstacle(@retired) }
 
   // Its producers have all retired, so if it hasn't been tried yet, it will be in this cycle.
   holdup = if is_unissued { @inherited_holdup(oldest) } else { oldest.holdup }

@@ -3,7 +3,7 @@
 // Instructions get consecutive sequence numbers as they're fetched, and stay in one slot of a ring
 // until they retire. Those from `retired` to `renamed` are the reorder buffer, and those from there
 // to `fetched` are still in the front end.
-part fetch, rename, wakeup, issue, retire, blame, idle
+part fetch, rename, wakeup, issue, parking, retire, blame, idle
 
 import hint
 import ../cache { Access, Cache }
@@ -82,10 +82,14 @@ type Core {
   registers: List<PhysicalRegister>,
   stations_used: Size = 0,
   blocks: List<Block>,
-  alarm_at: Int = not_yet,  // No late load finishes before this cycle.
-  events_due: u64 = 0,      // Bit n is set if a slow result or a divider comes n cycles from now.
+  // Before this cycle, no late load finishes and no awaited miss slot comes free.
+  alarm_at: Int = not_yet,
+  events_due: u64 = 0,  // Bit n is set if a slow result or a divider comes n cycles from now.
   free_multipliers: Int,
   multipliers_freed: [Int; horizon] = [0; horizon],  // A ring of how many come free in each cycle.
+  youngest_parked: Size = 0,                         // No load that's parked is younger than this.
+  shortages: [PortShortage; shortage_log_size] = [PortShortage {}; shortage_log_size],
+  shortage_count: Size = 0,
   stores: StoreQueue,
   cache: Cache,
 }
@@ -150,18 +154,22 @@ inline fn Core.step(edit self) {
   tested claim @ledger.cycles == old @ledger.cycles + 1 and @ledger.width == old @ledger.width
   tested claim @ledger.useful - old @ledger.useful == @retired - old @retired
 
-  if @now() >= @alarm_at { @announce_late_loads() }
+  if @now() >= @alarm_at { @answer_alarm() }
   retired_before = @retired
   stall = @retire()
   retired_now = @retired - retired_before
+  var last_served = not_yet
   if @is_running() {
-    @issue()
+    last_served = @issue()
     @rename()
     @fetch()
   }
 
   @events_due >>= 1
   @ledger.record_cycle(retired_now, stall)
+  if last_served < @youngest_parked {
+    @log_port_shortage(last_served, stall, @ledger.width - retired_now)
+  }
 }
 
 fn Core.finish(take self) -> Simulation {

@@ -62,6 +62,7 @@ fn Core.audit(self) {
 fn Core.will_be_woken(self, sequence: Size) -> Bool {
   block = @blocks[@block_index(sequence)]
   var booked = block.polled | block.need_alu | block.need_multiplier | block.need_port
+  booked |= block.need_miss_slot
   for woken in block.wake_ups { booked |= woken }
   if booked & bit_of(sequence) != 0 { return true }
 

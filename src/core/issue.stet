@@ -4,10 +4,11 @@
 // booked then for the cycle in which they can read it.
 part of core
 
-// What's left of the units that are all free again each cycle.
-type FreeUnits { alus: Int, memory_ports: Int }
+// What's left of the units that are all free again each cycle, and the last to take a memory port.
+type FreeUnits { alus: Int, memory_ports: Int, last_served: Int = 0 }
 
-inline fn Core.issue(edit self) {
+// If the memory ports ran out, this returns the instruction that took the last, and else `not_yet`.
+inline fn Core.issue(edit self) -> Int {
   now = @now()
   @free_multipliers += replace(edit @multipliers_freed[now % horizon], 0)
   var free = FreeUnits { alus: @machine.size(:alus), memory_ports: @machine.size(:memory_ports) }
@@ -28,12 +29,14 @@ inline fn Core.issue(edit self) {
       woken &= woken - 1
       if @try_issue(sequence, edit free, edit woken) is some(next) {
         @recover(sequence, next)
-        return
+        break
       }
     }
 
     first += block_size
   }
+
+  if free.memory_ports == 0 { free.last_served } else { not_yet }
 }
 
 // Issues an instruction if it can, or else leaves it to be woken again. `woken` has the younger
@@ -67,10 +70,12 @@ inline fn Core.try_issue(edit self, sequence: Size, edit free: FreeUnits, edit w
       woken &= ~block.need_port
       @block(sequence, holdup, :memory_ports)
     } else if kind is :store {
-      @issue_store(sequence, holdup, left +% constant)
+      @issue_store(sequence, holdup, left +% constant, edit woken)
       free.memory_ports -= 1
+      free.last_served = sequence
     } else if @try_issue_load(sequence, holdup, left +% constant) {
       free.memory_ports -= 1
+      free.last_served = sequence
     }
   } else if kind is :multiply {
     if @take_multiplier(sequence, holdup, 1, edit woken) {
@@ -100,7 +105,9 @@ inline fn Core.try_issue(edit self, sequence: Size, edit free: FreeUnits, edit w
 
 // Takes a blocked instruction out of its queue, and returns its holdup if it were to issue now.
 inline fn Core.retry(edit self, sequence: Size) -> Holdup {
+  if @blocks[@block_index(sequence)].parked & bit_of(sequence) != 0 { @catch_up(sequence) }
   edit block = @blocks[@block_index(sequence)]
+  block.parked &= ~bit_of(sequence)
   block.need_alu &= ~bit_of(sequence)
   block.need_multiplier &= ~bit_of(sequence)
   block.need_port &= ~bit_of(sequence)
@@ -174,9 +181,9 @@ inline fn Core.try_issue_load(edit self, sequence: Size, holdup: Holdup, address
   }
 
   match @stores.origin_of(address, before: @entries[@slot(sequence)].older_stores) {
-    :not_known_yet => @park(sequence, holdup, :store_order)
+    :not_known_yet(store) => @park_behind_store(sequence, holdup, unannounced + store)
     :register(source) if @registers[source].ready_at > @now() =>
-      @park(sequence, holdup, :store_order)
+      @park_behind_store(sequence, holdup, @registers[source].ready_at)
     :register(source) => {
       @complete(sequence, holdup, @registers[source].value, load_latency)
       return true
@@ -190,16 +197,11 @@ inline fn Core.try_issue_load(edit self, sequence: Size, holdup: Holdup, address
 
       return true
     } else {
-      @park(sequence, holdup, :miss_slots)
+      @park_for_miss_slot(sequence, holdup)
     }
   }
 
   false
-}
-
-fn Core.park(edit self, sequence: Size, holdup: Holdup, cause: Cause) {
-  @blocks[@block_index(sequence)].polled |= bit_of(sequence)
-  @block(sequence, holdup, cause)
 }
 
 inline fn Core.complete_miss(
@@ -225,10 +227,24 @@ inline fn Core.complete_miss(
   }
 }
 
-inline fn Core.issue_store(edit self, sequence: Size, holdup: Holdup, address: Int) {
+inline fn Core.issue_store(
+  edit self,
+  sequence: Size,
+  holdup: Holdup,
+  address: Int,
+  edit woken: u64,
+) {
   @stores.set_address(@entries[@slot(sequence)].older_stores, address)
   if not 0 <= address < @memory.size { @entries[@slot(sequence)].op.kind = :bad_access }
   @leave_station(sequence, holdup, alu_latency)
+
+  // The loads that were waiting for its address can issue in the same cycle.
+  if @entries[@slot(sequence)].dependents != 0 {
+    now = @now()
+    @wake_dependents(sequence, now)
+    edit block = @blocks[@block_index(sequence)]
+    woken |= replace(edit block.wake_ups[now % horizon], 0) & block.unissued
+  }
 }
 
 // A fault only counts if its instruction comes to retire. Either way its dependents are discarded,

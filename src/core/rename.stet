@@ -55,7 +55,7 @@ inline fn Core.try_rename(edit self, sequence: Size, edit address: Int) -> Cause
     if @stores.is_full() { return :store_queue }
 
     // It only works out its address when it issues, so younger loads needn't wait for its value.
-    @stores.push(right)
+    @stores.push(sequence, right)
     right = 0
   }
 

@@ -3,7 +3,7 @@
 import ../renamer { Physical }
 
 // `source` is the register that has the value to store, or will have.
-type Store { address: Int? = none, source: Physical = 0 }
+type Store { address: Int? = none, source: Physical = 0, sequence: Size = 0 }
 
 // Stores are numbered in order, and those from `oldest` to `end` are in the queue.
 pub type StoreQueue {
@@ -14,7 +14,7 @@ pub type StoreQueue {
 }
 
 // Where a load's value has to come from.
-pub type Origin = memory | register(Physical) | not_known_yet
+pub type Origin = memory | register(Physical) | not_known_yet(store_sequence: Size)
 
 pub fn StoreQueue.new(capacity: Size) -> StoreQueue {
   StoreQueue { capacity, ring: List.filled(1 << capacity.bit_width(), Store {}) }
@@ -24,10 +24,10 @@ pub fn StoreQueue.size(self) -> Size { @end - @oldest }
 
 pub fn StoreQueue.is_full(self) -> Bool { @size() == @capacity }
 
-pub fn StoreQueue.push(edit self, source: Physical) {
+pub fn StoreQueue.push(edit self, sequence: Size, source: Physical) {
   require not @is_full()
 
-  @ring[@slot(@end)] = Store { source }
+  @ring[@slot(@end)] = Store { source, sequence }
   @end += 1
 }
 
@@ -61,7 +61,7 @@ pub inline fn StoreQueue.oldest_write(self) -> (Int, Physical) {
 pub fn StoreQueue.origin_of(self, address: Int, before: Size) -> Origin {
   for number in reverse @oldest..before {
     store = @ring[@slot(number)]
-    if store.address is none { return :not_known_yet }
+    if store.address is none { return :not_known_yet(store.sequence) }
     if store.address == address { return :register(store.source) }
   }
 

@@ -26,6 +26,10 @@ type Block {
   need_multiplier: u64 = 0,
   need_port: u64 = 0,
 
+  // These loads wait for an older store or for a miss slot, and these for the second.
+  parked: u64 = 0,
+  need_miss_slot: u64 = 0,
+
   // These loads will finish beyond the horizon, and none of them before `first_late_at`.
   late: u64 = 0,
   first_late_at: Int = not_yet,
@@ -63,36 +67,51 @@ fn Core.announce_later(edit self, sequence: Size, done_at: Int) {
   @alarm_at = min(@alarm_at, done_at)
 }
 
-fn Core.announce_late_loads(edit self) {
+// Wakes what was waiting for memory, and sets the next alarm. It comes first in its cycle.
+fn Core.answer_alarm(edit self) {
   hint.no_inline()
   now = @now()
-  @alarm_at = not_yet
+  slot_free_at = @cache.slot_free_at()
+  var alarm_at = not_yet
   for first in @retired.round_down(block_size)..@renamed by block_size {
-    index = @block_index(first)
-    if @blocks[index].first_late_at <= now {
-      var rest = @blocks[index].late, first_late_at = not_yet
-      while rest != 0 {
-        sequence = first + rest.trailing_zeros()
-        rest &= rest - 1
-        entry = @entries[@slot(sequence)]
-        if entry.done_at > now {
-          first_late_at = min(first_late_at, entry.done_at)
-        } else {
-          if entry.target != 0 { @registers[entry.target].ready_at = now }
-          @wake_dependents(sequence, now)
-          @blocks[index].late ^= bit_of(sequence)
-        }
-      }
-
-      @blocks[index].first_late_at = first_late_at
+    if @blocks[@block_index(first)].first_late_at <= now { @announce_late_loads(first) }
+    edit block = @blocks[@block_index(first)]
+    alarm_at = min(alarm_at, block.first_late_at)
+    if block.need_miss_slot == 0 { continue }
+    if slot_free_at <= now {
+      block.wake_ups[now % horizon] |= replace(edit block.need_miss_slot, 0)
+    } else {
+      alarm_at = min(alarm_at, slot_free_at)
     }
-
-    @alarm_at = min(@alarm_at, @blocks[index].first_late_at)
   }
+
+  @alarm_at = alarm_at
+}
+
+// Announces those that finish now, in the block that starts with `first`.
+inline fn Core.announce_late_loads(edit self, first: Size) {
+  now = @now()
+  index = @block_index(first)
+  var rest = @blocks[index].late, first_late_at = not_yet
+  while rest != 0 {
+    sequence = first + rest.trailing_zeros()
+    rest &= rest - 1
+    entry = @entries[@slot(sequence)]
+    if entry.done_at > now {
+      first_late_at = min(first_late_at, entry.done_at)
+    } else {
+      if entry.target != 0 { @registers[entry.target].ready_at = now }
+      @wake_dependents(sequence, now)
+      @blocks[index].late ^= bit_of(sequence)
+    }
+  }
+
+  @blocks[index].first_late_at = first_late_at
 }
 
 // Frees the stations of this instruction and all that are younger.
 inline fn Core.clear_stations_from(edit self, first: Size) {
+  @youngest_parked = min(@youngest_parked, first)
   var kept = bit_of(first) - 1
   for start in first.round_down(block_size)..@renamed by block_size {
     edit block = @blocks[@block_index(start)]
@@ -101,6 +120,8 @@ inline fn Core.clear_stations_from(edit self, first: Size) {
     block.need_alu &= kept
     block.need_multiplier &= kept
     block.need_port &= kept
+    block.parked &= kept
+    block.need_miss_slot &= kept
     block.late &= kept
     if block.late == 0 { block.first_late_at = not_yet }
     kept = 0
