@@ -30,7 +30,7 @@ inline fn Holdup.plus(self, cause: Cause, lost_slots: Int, ledger: Ledger) -> Ho
 
 // The source that comes last decides when an instruction can issue, and so what held it up. This is
 // for the cycle in which it first could.
-inline fn Core.inherited_holdup(self, entry: Entry) -> Holdup {
+inline fn Core.inherited_holdup<n>(self, entry: Entry) -> Holdup {
   left = @registers[entry.left]
   right = @registers[entry.right]
   if min(left.ready_at, right.ready_at) == @now() { return @holdup_after_tie(entry) }
@@ -40,7 +40,7 @@ inline fn Core.inherited_holdup(self, entry: Entry) -> Holdup {
 
 // Of two sources that come together, the one that it learned of first counts. It learns of them as
 // their producers issue, or from left to right as it's renamed.
-inline fn Core.holdup_after_tie(self, entry: Entry) -> Holdup {
+inline fn Core.holdup_after_tie<n>(self, entry: Entry) -> Holdup {
   if @now() == entry.since { return entry.holdup }
   left = @registers[entry.left]
   right = @registers[entry.right]
@@ -53,7 +53,7 @@ inline fn Core.holdup_after_tie(self, entry: Entry) -> Holdup {
 
 // Notes that an instruction with all its sources can't issue. The cost is added when that ends.
 // `inherited` is only used if it wasn't blocked already.
-inline fn Core.block(edit self, sequence: Size, inherited: Holdup, cause: Cause) {
+inline fn Core.block<n>(edit self, sequence: Int, inherited: Holdup, cause: Cause) {
   edit entry = @entries[@slot(sequence)]
   if entry.is_blocked and entry.holdup.cause() == cause { return }
   earlier = if entry.is_blocked { no_holdup } else { inherited }
@@ -67,7 +67,12 @@ inline fn Entry.holdup_if_unblocked(self, ledger: Ledger) -> Holdup {
 }
 
 // A load that had to wait for a miss slot would be further on if it hadn't, so that stays first.
-inline fn Core.delay_by_miss(edit self, sequence: Size, holdup: Holdup, access: Access) -> Holdup {
+inline fn Core.delay_by_miss<n>(
+  edit self,
+  sequence: Int,
+  holdup: Holdup,
+  access: Access,
+) -> Holdup {
   cause: Cause = if access.hits_if_doubled { :cache_size } else { :memory_latency }
   @entries[@slot(sequence)].miss_cause = cause
   if holdup.cause() is :miss_slots { return holdup }
@@ -75,7 +80,7 @@ inline fn Core.delay_by_miss(edit self, sequence: Size, holdup: Holdup, access: 
 }
 
 // Says why the oldest instruction hasn't finished, or why there's none.
-inline fn Core.cause_of_stall(self) -> Cause {
+inline fn Core.cause_of_stall<n>(self) -> Cause {
   if @retired == @renamed { return @rename_holdup.cause() }
   oldest = @entries[@slot(@retired)]
   is_unissued = oldest.done_at == not_yet

@@ -35,7 +35,7 @@ type Entry {
   // its holdup's cause has been in the way. In the end, it's the cycle in which it issued.
   since: Int = 0,
   done_at: Int = not_yet,
-  older_stores: Size = 0,  // For a store, this is also its own number in the store queue.
+  older_stores: Int = 0,  // For a store, this is also its own number in the store queue.
 
   // These are physical registers. Number 0 is never renamed, so it also stands for none.
   left: u16 = 0,
@@ -51,10 +51,12 @@ type PhysicalRegister {
   value: Int = 0,
   ready_at: Int = 0,
   holdup: Holdup = no_holdup,
-  producer: Size = 0,
+  producer: Int = 0,
 }
 
-type Core {
+// It has `n` slots, which is a power of two. With its tables inside it, one pointer reaches them
+// all.
+type Core<n> {
   machine: Machine,
   code: List<Decoded>,
   memory: List<Int>,
@@ -62,34 +64,34 @@ type Core {
   ledger: Ledger,
   ending: Ending? = none,
 
-  entries: List<Entry>,
-  retired: Size = 0,
-  renamed: Size = 0,
-  fetched: Size = 0,
+  entries: [Entry; n],
+  retired: Int = 0,
+  renamed: Int = 0,
+  fetched: Int = 0,
 
   fetch_address: Int = 0,
   is_fetching: Bool = true,  // It stops once it has come to the end of its path.
-  fetched_by: [Size; fetch_latency] = [0; fetch_latency],  // A ring of `fetched` in recent cycles.
-  guesses: List<Guess>,
+  fetched_by: [Int; fetch_latency] = [0; fetch_latency],  // A ring of `fetched` in recent cycles.
+  guesses: [Guess; n],
   predictor: Predictor,
   is_refilling: Bool = false,  // Nothing has been renamed since the last recovery.
   speculation: Speculation = Speculation {},
 
   rename_address: Int = 0,
   renamer: Renamer,
-  retired_results: Size = 0,                      // This counts the renames that have retired.
+  retired_results: Int = 0,                       // This counts the renames that have retired.
   rename_holdup: Holdup = Holdup.new(:fetch, 0),  // Why rename last fell short.
-  registers: List<PhysicalRegister>,
-  stations_used: Size = 0,
-  blocks: List<Block>,
+  registers: [PhysicalRegister; n],
+  stations_used: Int = 0,
+  blocks: [Block; n / block_size],
   // Before this cycle, no late load finishes and no awaited miss slot comes free.
   alarm_at: Int = not_yet,
   events_due: u64 = 0,  // Bit n is set if a slow result or a divider comes n cycles from now.
   free_multipliers: Int,
   multipliers_freed: [Int; horizon] = [0; horizon],  // A ring of how many come free in each cycle.
-  youngest_parked: Size = 0,                         // No load that's parked is younger than this.
+  youngest_parked: Int = 0,                          // No load that's parked is younger than this.
   shortages: [PortShortage; shortage_log_size] = [PortShortage {}; shortage_log_size],
-  shortage_count: Size = 0,
+  shortage_count: Int = 0,
   stores: StoreQueue,
   cache: Cache,
 }
@@ -100,32 +102,45 @@ pub data Speculation { recoveries: Int = 0, discarded: Int = 0 }
 pub data Simulation { outcome: Outcome, ledger: Ledger, speculation: Speculation }
 
 // Runs a program until it halts, faults or has retired `max_instructions`.
-pub simd fn run(
+pub fn run(
   machine: Machine,
   program: Program,
   max_instructions: Int = Int.max_value(),
 ) -> Simulation {
-  var core = Core.new(machine, program, max_instructions)
-  while core.is_running() { core.advance() }
-  core.finish()
-}
-
-fn Core.new(machine: Machine, program: Program, max_instructions: Int) -> Core {
   // The oldest and the youngest in the reorder buffer mustn't come round to share a block.
   slots_needed = machine.size(:reorder_buffer) + max(front_end_capacity(machine), block_size)
-  slot_count = 1 << (slots_needed - 1).bit_width()
+  match slots_needed {
+    ..=256 => run_with_slots<256>(machine, program, max_instructions)
+    ..=512 => run_with_slots<512>(machine, program, max_instructions)
+    ..=8192 => run_with_slots<8192>(machine, program, max_instructions)
+    else => run_with_slots<131_072>(machine, program, max_instructions)
+  }
+}
+
+fn run_with_slots<n>(machine: Machine, program: Program, max_instructions: Int) -> Simulation {
+  var core = Box.of(Core<n>.new(machine, program, max_instructions))
+  core.value.run_to_end()
+  core.value.finish()
+}
+
+simd fn Core.run_to_end<n>(edit self) {
+  while @is_running() { @advance() }
+}
+
+inline fn Core.new<n>(machine: Machine, program: Program, max_instructions: Int) -> Core<n> {
   Core {
     machine,
     code: micro_op.decode(program.code),
     memory: program.memory,
     max_instructions,
     ledger: Ledger.new(machine.size(:width)),
-    entries: List.filled(slot_count, Entry { op: MicroOp { kind: :halt } }),
-    guesses: List.filled(slot_count, Guess {}),
+    entries: [Entry { op: MicroOp { kind: :halt } }; n],
+    guesses: [Guess {}; n],
     predictor: Predictor.new(machine.size(:predictor)),
-    renamer: Renamer.new(machine.size(:registers)),
-    registers: List.filled(machine.size(:registers), PhysicalRegister {}),
-    blocks: List.filled(slot_count / block_size, Block {}),
+    // The reorder buffer would fill before more than `n` registers were in use.
+    renamer: Renamer.new(min(machine.size(:registers), n)),
+    registers: [PhysicalRegister {}; n],
+    blocks: [Block {}; n / block_size],
     free_multipliers: machine.size(:multipliers),
     stores: StoreQueue.new(machine.size(:store_queue)),
     cache: Cache.new(
@@ -136,10 +151,10 @@ fn Core.new(machine: Machine, program: Program, max_instructions: Int) -> Core {
   }
 }
 
-fn Core.is_running(self) -> Bool { @ending is none and @retired < @max_instructions }
+fn Core.is_running<n>(self) -> Bool { @ending is none and @retired < @max_instructions }
 
 // Simulates a cycle, and any idle ones that follow it.
-inline fn Core.advance(edit self) {
+inline fn Core.advance<n>(edit self) {
   // However long a run is, it takes no more memory than it started with.
   claim never allocates
 
@@ -149,7 +164,7 @@ inline fn Core.advance(edit self) {
 }
 
 // Simulates one cycle. The stages go last to first, so an instruction moves on by one at most.
-inline fn Core.step(edit self) {
+inline fn Core.step<n>(edit self) {
   // The cycle goes in the ledger once, and its useful slots are the instructions that retired.
   tested claim @ledger.cycles == old @ledger.cycles + 1 and @ledger.width == old @ledger.width
   tested claim @ledger.useful - old @ledger.useful == @retired - old @retired
@@ -172,7 +187,7 @@ inline fn Core.step(edit self) {
   }
 }
 
-fn Core.finish(take self) -> Simulation {
+fn Core.finish<n>(edit self) -> Simulation {
   for sequence in @retired..@renamed {
     if @entries[@slot(sequence)].target != 0 { @renamer.undo_newest() }
   }
@@ -183,13 +198,18 @@ fn Core.finish(take self) -> Simulation {
   for index, edit value in registers { value = @registers[@renamer.lookup(Register(index))].value }
   ending = @ending else :reached_limit
   Simulation {
-    outcome: Outcome { ending, instructions: @retired, registers, memory: take @memory },
+    outcome: Outcome {
+      ending,
+      instructions: @retired,
+      registers,
+      memory: replace(edit @memory, []),
+    },
     ledger: @ledger,
     speculation: @speculation,
   }
 }
 
 // The ledger is the only clock, so no cycle can pass without being accounted for.
-fn Core.now(self) -> Size { @ledger.cycles }
+fn Core.now<n>(self) -> Size { @ledger.cycles }
 
-fn Core.slot(self, sequence: Size) -> Int { sequence & (@entries.size - 1) }
+fn Core.slot<n>(self, sequence: Int) -> Int { sequence & (n - 1) }

@@ -11,7 +11,7 @@ import ./plain
 // Runs a program, checks the core's bookkeeping in every cycle, and compares the outcome with the
 // interpreter's.
 fn checked_run(machine: Machine, program: Program, max_instructions: Int = 100_000) -> Simulation {
-  var core = Core.new(machine, program, max_instructions), cycles = 0, idle_cycles = 0
+  var core = Core<512>.new(machine, program, max_instructions), cycles = 0, idle_cycles = 0
   while core.is_running() {
     retired_before = core.retired
     core.step()
@@ -36,7 +36,7 @@ fn checked_run(machine: Machine, program: Program, max_instructions: Int = 100_0
 }
 
 // Counts everything again from the reorder buffer.
-fn Core.audit(self) {
+fn Core.audit<n>(self) {
   var targets = List<Physical>(), unissued = 0, stores = 0
   for sequence in @retired..@renamed {
     entry = @entries[@slot(sequence)]
@@ -59,7 +59,7 @@ fn Core.audit(self) {
   expect @fetched - @retired <= @entries.size
 }
 
-fn Core.will_be_woken(self, sequence: Size) -> Bool {
+fn Core.will_be_woken<n>(self, sequence: Size) -> Bool {
   block = @blocks[@block_index(sequence)]
   var booked = block.polled | block.need_alu | block.need_multiplier | block.need_port
   booked |= block.need_miss_slot

@@ -7,7 +7,7 @@ part of core
 // What fetch chose at a branch, a jump, a call or a return.
 type Guess {
   next: Int = 0,
-  older_results: Size = 0,  // Rename notes how many results it had renamed by then.
+  older_results: Int = 0,  // Rename notes how many results it had renamed by then.
   checkpoint: Checkpoint = Checkpoint.new(),  // This is from just before it was fetched.
   counter: CounterIndex = 0,
   is_taken: Bool = false,  // This is put right when the branch issues.
@@ -16,13 +16,13 @@ type Guess {
 // This is enough to keep rename busy, with one cycle's worth to spare.
 fn front_end_capacity(machine: Machine) -> Int { machine.size(:width) * (fetch_latency + 1) }
 
-inline fn Core.fetch(edit self) {
+inline fn Core.fetch<n>(edit self) {
   if @is_fetching { @fetch_group() }
-  @fetched_by[@now() % fetch_latency] = @fetched
+  @fetched_by[@now() & (fetch_latency - 1)] = @fetched
 }
 
 // One cycle's instructions have to be consecutive.
-inline fn Core.fetch_group(edit self) {
+inline fn Core.fetch_group<n>(edit self) {
   end = min(@fetched + @machine.size(:width), @renamed + front_end_capacity(@machine))
   while @fetched < end {
     decoded = @code.get(@fetch_address) else {
@@ -63,11 +63,11 @@ inline fn Core.fetch_group(edit self) {
 }
 
 // The instructions before this one have been through the front end, and can be renamed.
-inline fn Core.arrived(self) -> Size { @fetched_by[@now() % fetch_latency] }
+inline fn Core.arrived<n>(self) -> Int { @fetched_by[@now() & (fetch_latency - 1)] }
 
 // Discards all that came after a branch or a return that was guessed wrong, and fetches from
 // `next`.
-inline fn Core.recover(edit self, sequence: Size, next: Int) {
+inline fn Core.recover<n>(edit self, sequence: Int, next: Int) {
   @speculation.recoveries += 1
   discarded = @renamed - (sequence + 1)
   @speculation.discarded += discarded
@@ -89,6 +89,6 @@ inline fn Core.recover(edit self, sequence: Size, next: Int) {
 }
 
 // Says why the front end has nothing to rename.
-fn Core.front_end_cause(self) -> Cause {
+fn Core.front_end_cause<n>(self) -> Cause {
   if @is_refilling { :misprediction } else { :fetch }
 }

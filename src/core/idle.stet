@@ -2,13 +2,13 @@
 part of core
 
 // These are all the same after a cycle just if no stage got anything done.
-inline fn Core.progress(self) -> (Size, Size, Size, Size) {
+inline fn Core.progress<n>(self) -> (Int, Int, Int, Int) {
   (@retired, @renamed, @fetched, @stations_used)
 }
 
 // After a cycle in which nothing moved, nothing will until a result comes, a unit or a miss slot
 // comes free, or an instruction arrives from the front end. This charges the cycles before that.
-inline fn Core.pass_idle_cycles(edit self) {
+inline fn Core.pass_idle_cycles<n>(edit self) {
   claim @ledger.width == old @ledger.width and @ledger.useful == old @ledger.useful
   claim @retired == old @retired
 
@@ -25,7 +25,7 @@ inline fn Core.pass_idle_cycles(edit self) {
     @rename_holdup.plus(@rename_holdup.cause(), (end - start) * @ledger.width, @ledger)
   @events_due >>= min(end - start, horizon)
   for cycle in start..min(end, start + fetch_latency) {
-    @fetched_by[cycle % fetch_latency] = @fetched
+    @fetched_by[cycle & (fetch_latency - 1)] = @fetched
   }
 
   while @now() < end {
@@ -36,7 +36,7 @@ inline fn Core.pass_idle_cycles(edit self) {
 
 // Says why the oldest instruction doesn't retire, and for how many idle cycles that will be the
 // cause.
-inline fn Core.lasting_stall(self) -> (Cause, Int) {
+inline fn Core.lasting_stall<n>(self) -> (Cause, Int) {
   oldest = @entries[@slot(@retired)]
   if oldest.done_at <= @now() { return (:miss_slots, not_yet) }
   if oldest.done_at == not_yet { return (oldest.holdup.cause(), not_yet) }

@@ -8,14 +8,14 @@ part of core
 type FreeUnits { alus: Int, memory_ports: Int, last_served: Int = 0 }
 
 // If the memory ports ran out, this returns the instruction that took the last, and else `not_yet`.
-inline fn Core.issue(edit self) -> Int {
+inline fn Core.issue<n>(edit self) -> Int {
   now = @now()
-  @free_multipliers += replace(edit @multipliers_freed[now % horizon], 0)
+  @free_multipliers += replace(edit @multipliers_freed[now & (horizon - 1)], 0)
   var free = FreeUnits { alus: @machine.size(:alus), memory_ports: @machine.size(:memory_ports) }
-  var first = @retired.round_down(block_size)
+  var first = block_start(@retired)
   while first < @renamed {
     edit block = @blocks[@block_index(first)]
-    var woken = replace(edit block.wake_ups[now % horizon], 0)
+    var woken = replace(edit block.wake_ups[now & (horizon - 1)], 0)
     if block.polled | block.need_alu | block.need_multiplier | block.need_port != 0 {
       woken |= replace(edit block.polled, 0)
       if free.alus > 0 { woken |= block.need_alu }
@@ -42,7 +42,12 @@ inline fn Core.issue(edit self) -> Int {
 // Issues an instruction if it can, or else leaves it to be woken again. `woken` has the younger
 // ones in its block that are still to be tried. If it was guessed wrong, this returns where it
 // goes.
-inline fn Core.try_issue(edit self, sequence: Size, edit free: FreeUnits, edit woken: u64) -> Int? {
+inline fn Core.try_issue<n>(
+  edit self,
+  sequence: Int,
+  edit free: FreeUnits,
+  edit woken: u64,
+) -> Int? {
   entry = @entries[@slot(sequence)]
   ready_at = max(@registers[entry.left].ready_at, @registers[entry.right].ready_at)
   if ready_at > @now() {
@@ -104,7 +109,7 @@ inline fn Core.try_issue(edit self, sequence: Size, edit free: FreeUnits, edit w
 }
 
 // Takes a blocked instruction out of its queue, and returns its holdup if it were to issue now.
-inline fn Core.retry(edit self, sequence: Size) -> Holdup {
+inline fn Core.retry<n>(edit self, sequence: Int) -> Holdup {
   if @blocks[@block_index(sequence)].parked & bit_of(sequence) != 0 { @catch_up(sequence) }
   edit block = @blocks[@block_index(sequence)]
   block.parked &= ~bit_of(sequence)
@@ -115,9 +120,9 @@ inline fn Core.retry(edit self, sequence: Size) -> Holdup {
 }
 
 // Once the units have run out, those that were already waiting for one needn't be tried.
-inline fn Core.take_alu(
+inline fn Core.take_alu<n>(
   edit self,
-  sequence: Size,
+  sequence: Int,
   holdup: Holdup,
   edit free: FreeUnits,
   edit woken: u64,
@@ -134,16 +139,16 @@ inline fn Core.take_alu(
   false
 }
 
-inline fn Core.take_multiplier(
+inline fn Core.take_multiplier<n>(
   edit self,
-  sequence: Size,
+  sequence: Int,
   holdup: Holdup,
-  cycles: Size,
+  cycles: Int,
   edit woken: u64,
 ) -> Bool {
   if @free_multipliers > 0 {
     @free_multipliers -= 1
-    @multipliers_freed[(@now() + cycles) % horizon] += 1
+    @multipliers_freed[(@now() + cycles) & (horizon - 1)] += 1
     if cycles > 1 { @events_due |= u64(1) << cycles }
     return true
   }
@@ -156,9 +161,9 @@ inline fn Core.take_multiplier(
 }
 
 // Returns where it goes, if that isn't where fetch went.
-inline fn Core.issue_branch(
+inline fn Core.issue_branch<n>(
   edit self,
-  sequence: Size,
+  sequence: Int,
   holdup: Holdup,
   left: Int,
   right: Int,
@@ -174,7 +179,7 @@ inline fn Core.issue_branch(
   if next == guess.next { none } else { next }
 }
 
-inline fn Core.try_issue_load(edit self, sequence: Size, holdup: Holdup, address: Int) -> Bool {
+inline fn Core.try_issue_load<n>(edit self, sequence: Int, holdup: Holdup, address: Int) -> Bool {
   if not 0 <= address < @memory.size {
     @complete_with_fault(sequence, holdup, :bad_access)
     return true
@@ -204,9 +209,9 @@ inline fn Core.try_issue_load(edit self, sequence: Size, holdup: Holdup, address
   false
 }
 
-inline fn Core.complete_miss(
+inline fn Core.complete_miss<n>(
   edit self,
-  sequence: Size,
+  sequence: Int,
   holdup: Holdup,
   value: Int,
   access: Access,
@@ -227,9 +232,9 @@ inline fn Core.complete_miss(
   }
 }
 
-inline fn Core.issue_store(
+inline fn Core.issue_store<n>(
   edit self,
-  sequence: Size,
+  sequence: Int,
   holdup: Holdup,
   address: Int,
   edit woken: u64,
@@ -243,20 +248,20 @@ inline fn Core.issue_store(
     now = @now()
     @wake_dependents(sequence, now)
     edit block = @blocks[@block_index(sequence)]
-    woken |= replace(edit block.wake_ups[now % horizon], 0) & block.unissued
+    woken |= replace(edit block.wake_ups[now & (horizon - 1)], 0) & block.unissued
   }
 }
 
 // A fault only counts if its instruction comes to retire. Either way its dependents are discarded,
 // but until then they run on a value of 0.
-fn Core.complete_with_fault(edit self, sequence: Size, holdup: Holdup, kind: Kind) {
+fn Core.complete_with_fault<n>(edit self, sequence: Int, holdup: Holdup, kind: Kind) {
   hint.no_inline()
   @entries[@slot(sequence)].op.kind = kind
   @complete(sequence, holdup, 0, alu_latency)
 }
 
 // Issues an instruction, writes its result, and books those that wait for it.
-inline fn Core.complete(edit self, sequence: Size, holdup: Holdup, value: Int, latency: Size) {
+inline fn Core.complete<n>(edit self, sequence: Int, holdup: Holdup, value: Int, latency: Int) {
   ready_at = @now() + latency
   @leave_station(sequence, holdup, latency)
   target = @entries[@slot(sequence)].target
@@ -266,7 +271,7 @@ inline fn Core.complete(edit self, sequence: Size, holdup: Holdup, value: Int, l
   @wake_dependents(sequence, ready_at)
 }
 
-inline fn Core.leave_station(edit self, sequence: Size, holdup: Holdup, latency: Size) {
+inline fn Core.leave_station<n>(edit self, sequence: Int, holdup: Holdup, latency: Int) {
   now = @now()
   @blocks[@block_index(sequence)].unissued &= ~bit_of(sequence)
   @stations_used -= 1

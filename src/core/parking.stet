@@ -11,33 +11,33 @@ const shortage_log_size = 64
 // slots charged to the ports as it began, and to a parked load's own causes as it ended.
 type PortShortage {
   cycle: Int = 0,
-  last_served: Size = 0,
-  memory_ports: Size = 0,
-  store_order: Size = 0,
-  miss_slots: Size = 0,
+  last_served: Int = 0,
+  memory_ports: Int = 0,
+  store_order: Int = 0,
+  miss_slots: Int = 0,
 }
 
 // The store's address or its value will be there when a register with this `ready_at` would be.
-inline fn Core.park_behind_store(edit self, sequence: Size, holdup: Holdup, ready_at: Int) {
+inline fn Core.park_behind_store<n>(edit self, sequence: Int, holdup: Holdup, ready_at: Int) {
   @park(sequence, holdup, :store_order)
   @wait_for(sequence, ready_at)
 }
 
 // Nor can another access bring its line in before a slot is free.
-inline fn Core.park_for_miss_slot(edit self, sequence: Size, holdup: Holdup) {
+inline fn Core.park_for_miss_slot<n>(edit self, sequence: Int, holdup: Holdup) {
   @park(sequence, holdup, :miss_slots)
   @blocks[@block_index(sequence)].need_miss_slot |= bit_of(sequence)
   @alarm_at = min(@alarm_at, @cache.slot_free_at())
 }
 
-inline fn Core.park(edit self, sequence: Size, holdup: Holdup, cause: Cause) {
+inline fn Core.park<n>(edit self, sequence: Int, holdup: Holdup, cause: Cause) {
   @block(sequence, holdup, cause)
   @blocks[@block_index(sequence)].parked |= bit_of(sequence)
   @youngest_parked = max(@youngest_parked, sequence)
 }
 
 // Logs the cycle that has just ended, which charged `stalled_slots` to `stall`.
-fn Core.log_port_shortage(edit self, last_served: Size, stall: Cause, stalled_slots: Int) {
+fn Core.log_port_shortage<n>(edit self, last_served: Int, stall: Cause, stalled_slots: Int) {
   hint.no_inline()
   @shortages[@shortage_count] = PortShortage {
     cycle: @now() - 1,
@@ -52,8 +52,8 @@ fn Core.log_port_shortage(edit self, last_served: Size, stall: Cause, stalled_sl
   if @shortage_count == shortage_log_size { @empty_shortage_log() }
 }
 
-fn Core.empty_shortage_log(edit self) {
-  for first in @retired.round_down(block_size)..@renamed by block_size {
+fn Core.empty_shortage_log<n>(edit self) {
+  for first in block_start(@retired)..@renamed by block_size {
     var rest = @blocks[@block_index(first)].parked
     while rest != 0 {
       sequence = first + rest.trailing_zeros()
@@ -68,7 +68,7 @@ fn Core.empty_shortage_log(edit self) {
 
 // Gives a parked load the holdup that it would have if it had been tried in every cycle before this
 // one. A change of cause starts a holdup afresh, so only the last change matters.
-inline fn Core.catch_up(edit self, sequence: Size) {
+inline fn Core.catch_up<n>(edit self, sequence: Int) {
   now = @now()
   edit entry = @entries[@slot(sequence)]
   var index = @shortage_count - 1
@@ -96,12 +96,12 @@ inline fn Core.catch_up(edit self, sequence: Size) {
   entry.since = @shortages[index].cycle
 }
 
-inline fn PortShortage.is_for(self, sequence: Size, cycle: Int) -> Bool {
+inline fn PortShortage.is_for(self, sequence: Int, cycle: Int) -> Bool {
   @cycle == cycle and @last_served < sequence
 }
 
 // Says what was in a blocked instruction's way in the last cycle.
-inline fn Core.last_obstacle(self, sequence: Size) -> Cause {
+inline fn Core.last_obstacle<n>(self, sequence: Int) -> Cause {
   is_parked = @blocks[@block_index(sequence)].parked & bit_of(sequence) != 0
   if is_parked
       and @shortage_count > 0

@@ -2,7 +2,7 @@
 // stations, and takes them out again if they're discarded.
 part of core
 
-inline fn Core.rename(edit self) {
+inline fn Core.rename<n>(edit self) {
   first = @renamed
   full_width = first + @machine.size(:width)
   arrived = @arrived()
@@ -42,7 +42,7 @@ inline fn Core.rename(edit self) {
 }
 
 // Renames the instruction at `address` and moves on to the next, or else says what it lacks.
-inline fn Core.try_rename(edit self, sequence: Size, edit address: Int) -> Cause? {
+inline fn Core.try_rename<n>(edit self, sequence: Int, edit address: Int) -> Cause? {
   op = @code.get(address)?.op else micro_op.outside_code(address)
   left = @renamer.lookup(op.left)
   var right = @renamer.lookup(op.right), target: Physical = 0
@@ -84,7 +84,7 @@ inline fn Core.try_rename(edit self, sequence: Size, edit address: Int) -> Cause
 }
 
 // Discards all that's younger than a branch or a return.
-inline fn Core.discard_after(edit self, sequence: Size) {
+inline fn Core.discard_after<n>(edit self, sequence: Int) {
   kept_results = @guesses[@slot(sequence)].older_results - @retired_results
   while @renamer.in_flight > kept_results { @renamer.undo_newest() }
   @stores.remove_from(@entries[@slot(sequence)].older_stores)

@@ -2,7 +2,7 @@
 part of core
 
 // Returns the cause to charge for any slots that are left over.
-inline fn Core.retire(edit self) -> Cause {
+inline fn Core.retire<n>(edit self) -> Cause {
   now = @now()
   full_width = min(@retired + @machine.size(:width), @max_instructions)
   end = min(full_width, @renamed)
@@ -39,7 +39,7 @@ inline fn Core.retire(edit self) -> Cause {
 
 // The register still holds the value, since only a younger instruction can free it. A store that
 // misses takes a slot to bring its line in, but doesn't wait for the line.
-inline fn Core.try_write_store(edit self) -> Bool {
+inline fn Core.try_write_store<n>(edit self) -> Bool {
   (address, source) = @stores.oldest_write()
   if @cache.access(address, @now()) is none { return false }
   @memory[address] = @registers[source].value

@@ -35,12 +35,14 @@ type Block {
   first_late_at: Int = not_yet,
 }
 
-inline fn bit_of(sequence: Size) -> u64 { u64(1) << (sequence % block_size) }
+inline fn block_start(sequence: Int) -> Int { sequence & ~(block_size - 1) }
 
-inline fn Core.block_index(self, sequence: Size) -> Int { @slot(sequence) / block_size }
+inline fn bit_of(sequence: Int) -> u64 { u64(1) << (sequence & (block_size - 1)) }
+
+inline fn Core.block_index<n>(self, sequence: Int) -> Int { @slot(sequence) / block_size }
 
 // Has the instruction woken when a register with this `ready_at` can be read.
-inline fn Core.wait_for(edit self, sequence: Size, ready_at: Int) {
+inline fn Core.wait_for<n>(edit self, sequence: Int, ready_at: Int) {
   edit block = @blocks[@block_index(sequence)]
   if ready_at < unannounced {
     block.wake_ups[ready_at & (horizon - 1)] |= bit_of(sequence)
@@ -52,15 +54,15 @@ inline fn Core.wait_for(edit self, sequence: Size, ready_at: Int) {
 }
 
 // The dependents whose bits are below the producer's own are in the next block.
-inline fn Core.wake_dependents(edit self, sequence: Size, at: Size) {
+inline fn Core.wake_dependents<n>(edit self, sequence: Int, at: Int) {
   dependents = @entries[@slot(sequence)].dependents
   in_next_block = dependents & (bit_of(sequence) - 1)
-  @blocks[@block_index(sequence)].wake_ups[at % horizon] |= dependents ^ in_next_block
-  @blocks[@block_index(sequence + block_size)].wake_ups[at % horizon] |= in_next_block
+  @blocks[@block_index(sequence)].wake_ups[at & (horizon - 1)] |= dependents ^ in_next_block
+  @blocks[@block_index(sequence + block_size)].wake_ups[at & (horizon - 1)] |= in_next_block
 }
 
 // Puts off announcing a load's result until the cycle in which it comes.
-fn Core.announce_later(edit self, sequence: Size, done_at: Int) {
+fn Core.announce_later<n>(edit self, sequence: Int, done_at: Int) {
   edit block = @blocks[@block_index(sequence)]
   block.late |= bit_of(sequence)
   block.first_late_at = min(block.first_late_at, done_at)
@@ -68,18 +70,18 @@ fn Core.announce_later(edit self, sequence: Size, done_at: Int) {
 }
 
 // Wakes what was waiting for memory, and sets the next alarm. It comes first in its cycle.
-fn Core.answer_alarm(edit self) {
+fn Core.answer_alarm<n>(edit self) {
   hint.no_inline()
   now = @now()
   slot_free_at = @cache.slot_free_at()
   var alarm_at = not_yet
-  for first in @retired.round_down(block_size)..@renamed by block_size {
+  for first in block_start(@retired)..@renamed by block_size {
     if @blocks[@block_index(first)].first_late_at <= now { @announce_late_loads(first) }
     edit block = @blocks[@block_index(first)]
     alarm_at = min(alarm_at, block.first_late_at)
     if block.need_miss_slot == 0 { continue }
     if slot_free_at <= now {
-      block.wake_ups[now % horizon] |= replace(edit block.need_miss_slot, 0)
+      block.wake_ups[now & (horizon - 1)] |= replace(edit block.need_miss_slot, 0)
     } else {
       alarm_at = min(alarm_at, slot_free_at)
     }
@@ -89,7 +91,7 @@ fn Core.answer_alarm(edit self) {
 }
 
 // Announces those that finish now, in the block that starts with `first`.
-inline fn Core.announce_late_loads(edit self, first: Size) {
+inline fn Core.announce_late_loads<n>(edit self, first: Int) {
   now = @now()
   index = @block_index(first)
   var rest = @blocks[index].late, first_late_at = not_yet
@@ -110,10 +112,10 @@ inline fn Core.announce_late_loads(edit self, first: Size) {
 }
 
 // Frees the stations of this instruction and all that are younger.
-inline fn Core.clear_stations_from(edit self, first: Size) {
+inline fn Core.clear_stations_from<n>(edit self, first: Int) {
   @youngest_parked = min(@youngest_parked, first)
   var kept = bit_of(first) - 1
-  for start in first.round_down(block_size)..@renamed by block_size {
+  for start in block_start(first)..@renamed by block_size {
     edit block = @blocks[@block_index(start)]
     @stations_used -= (block.unissued & ~kept).count_ones()
     block.unissued &= kept
