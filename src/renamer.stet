@@ -5,45 +5,52 @@
 // register where it lies, and undoing swaps it back. Nothing but swaps ever moves a register.
 import ./isa { Register, register_count }
 
-pub type Physical = Int where 0 <= it < 1 << 16
+pub type Physical<n> = u16 where it < n
 
-pub type Renamer {
-  places: List<Physical>,   // The map comes first, and the rest is the ring.
-  targets: List<Register>,  // This says which register each held one was displaced from.
+// It has room for `n` physical registers, of which it uses those up to `last`.
+pub type Renamer<n> {
+  places: [Physical<n>; n],  // The map comes first, and the ring is the rest, up to `last`.
+  targets: [Register; n],    // This says which register each held one was displaced from.
+  last: Physical<n>,
+  spare_count: u16,
 
-  // The ring holds `in_flight` registers from `oldest` on, and the rest of it is free.
-  oldest: Size,
-  pub readonly in_flight: Size,
+  // The ring holds the `in_flight` registers before `next`, and the rest of it is free.
+  next: Physical<n>,
+  pub readonly in_flight: u16,
 }
-  claim @places.size == register_count + @targets.size and @places.size <= 1 << 16
-  claim @oldest < @targets.size and @in_flight <= @targets.size
+  claim @last + 1 == register_count + @spare_count
+  claim register_count <= @next <= @last and @in_flight <= @spare_count
 
   // No physical register is lost, and none is in two places.
-  claim is_permutation(@places, range_list(0, @places.size))
+  claim every physical in 0..=@last { @places[..=@last].count(each => each == physical) == 1 }
 
 // At first, each register is mapped to the physical one with the same number.
-pub fn Renamer.new(physical_count: Int) -> Renamer {
-  require register_count < physical_count <= 1 << 16
-  claim result.in_flight == 0 and result.places.size == physical_count
+pub inline fn Renamer.new<n>(physical_count: Int) -> Renamer<n> {
+  require register_count < physical_count <= min(n, 1 << 16)
+  claim result.in_flight == 0 and result.size() == physical_count
 
+  var places: [Physical<n>; n] = [0; n]
+  for index in 0..physical_count { places[index] = Physical<n>(index) }
   Renamer {
-    places: List.filled_by(physical_count, index => Physical(index)),
-    targets: List.filled(physical_count - register_count, isa.zero),
-    oldest: 0,
+    places,
+    targets: [isa.zero; n],
+    last: Physical<n>(physical_count - 1),
+    spare_count: u16(physical_count - register_count),
+    next: register_count,
     in_flight: 0,
   }
 }
 
-pub fn Renamer.lookup(self, register: Register) -> Physical { @places[Int(register)] }
+pub inline fn Renamer.lookup<n>(self, register: Register) -> Physical<n> { @places[Int(register)] }
 
-pub fn Renamer.has_free(self) -> Bool {
-  claim result == (register_count + @in_flight < @places.size)
+pub inline fn Renamer.has_free<n>(self) -> Bool {
+  claim result == (register_count + @in_flight < @size())
 
-  @in_flight < @targets.size
+  @in_flight < @spare_count
 }
 
 // Gives the target a free physical register, and holds on to its old one.
-pub fn Renamer.rename(edit self, target: Register) -> Physical {
+pub inline fn Renamer.rename<n>(edit self, target: Register) -> Physical<n> {
   require @has_free()
 
   // The register that's handed out wasn't in use.
@@ -54,30 +61,31 @@ pub fn Renamer.rename(edit self, target: Register) -> Physical {
     @lookup(register) == if register == target { result } else { (old self).lookup(register) }
   }
 
-  claim @in_flight == old @in_flight + 1 and @places.size == old @places.size
+  claim @in_flight == old @in_flight + 1 and @size() == (old self).size()
   claim @held(old @in_flight) == Held { target, physical: (old self).lookup(target) }
   claim every age in 0..old @in_flight { @held(age) == (old self).held(age) }
 
-  slot = @slot(@in_flight)
-  @places.swap(Int(target), register_count + slot)
-  @targets[slot] = target
+  place = @next
+  physical = @places[place]
   @in_flight += 1
-  @lookup(target)
+  @next = if place < @last { place + 1 } else { register_count }
+  @places.swap(Int(target), place)
+  @targets[place] = target
+  physical
 }
 
 // Frees the registers that the oldest renames displaced.
-pub fn Renamer.retire_oldest(edit self, count: Size = 1) {
-  require count <= @in_flight
+pub inline fn Renamer.retire_oldest<n>(edit self, count: Int = 1) {
+  require 0 <= count <= @in_flight
   claim @places == old @places
-  claim @in_flight == old @in_flight - count and @places.size == old @places.size
+  claim @in_flight == old @in_flight - count and @size() == (old self).size()
   claim every age in 0..@in_flight { @held(age) == (old self).held(age + count) }
 
-  @oldest = @slot(count)
-  @in_flight -= count
+  @in_flight = u16(@in_flight - count)
 }
 
 // Takes back the newest rename, and frees the register that it handed out.
-pub fn Renamer.undo_newest(edit self) {
+pub inline fn Renamer.undo_newest<n>(edit self) {
   require @in_flight > 0
   claim every register: Register {
     newest = (old self).held(@in_flight)
@@ -85,23 +93,22 @@ pub fn Renamer.undo_newest(edit self) {
       == if register == newest.target { newest.physical } else { (old self).lookup(register) }
   }
 
-  claim @in_flight == old @in_flight - 1 and @places.size == old @places.size
+  claim @in_flight == old @in_flight - 1 and @size() == (old self).size()
   claim every age in 0..@in_flight { @held(age) == (old self).held(age) }
 
-  slot = @slot(@in_flight - 1)
-  @places.swap(Int(@targets[slot]), register_count + slot)
+  place = if @next > register_count { @next - 1 } else { @last }
   @in_flight -= 1
+  @next = place
+  @places.swap(Int(@targets[place]), place)
 }
 
-fn Renamer.slot(self, age: Size) -> Size {
-  ahead = @oldest + age
-  if ahead < @targets.size { ahead } else { ahead - @targets.size }
-}
+spec fn Renamer.size<n>(self) -> Int { @last + 1 }
 
 spec data Held { target: Register, physical: Int }
 
 // What a rename in flight displaced, where the oldest has age 0.
-spec fn Renamer.held(self, age: Int) -> Held {
-  slot = (@oldest + age) % @targets.size
-  Held { target: @targets[slot], physical: @places[register_count + slot] }
+spec fn Renamer.held<n>(self, age: Int) -> Held {
+  behind = @next - @in_flight + age
+  place = if behind < register_count { behind + @spare_count } else { behind }
+  Held { target: @targets[place], physical: @places[place] }
 }

@@ -6,7 +6,7 @@ test "it agrees with a model that saves the whole map at each rename" (
   spares: Spares,
   steps: List<Step>,
 ) {
-  var renamer = Renamer.new(register_count + spares)
+  var renamer = Renamer<64>.new(register_count + spares)
   var maps: List<List<Int>> = [List.filled_by(register_count, index => index)]
   for step in steps {
     match step {

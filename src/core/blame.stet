@@ -30,7 +30,7 @@ inline fn Holdup.plus(self, cause: Cause, lost_slots: Int, ledger: Ledger) -> Ho
 
 // The source that comes last decides when an instruction can issue, and so what held it up. This is
 // for the cycle in which it first could.
-inline fn Core.inherited_holdup<n>(self, entry: Entry) -> Holdup {
+inline fn Core.inherited_holdup<n>(self, entry: Entry<n>) -> Holdup {
   left = @registers[entry.left]
   right = @registers[entry.right]
   if min(left.ready_at, right.ready_at) == @now() { return @holdup_after_tie(entry) }
@@ -40,7 +40,7 @@ inline fn Core.inherited_holdup<n>(self, entry: Entry) -> Holdup {
 
 // Of two sources that come together, the one that it learned of first counts. It learns of them as
 // their producers issue, or from left to right as it's renamed.
-inline fn Core.holdup_after_tie<n>(self, entry: Entry) -> Holdup {
+inline fn Core.holdup_after_tie<n>(self, entry: Entry<n>) -> Holdup {
   if @now() == entry.since { return entry.holdup }
   left = @registers[entry.left]
   right = @registers[entry.right]
@@ -62,7 +62,7 @@ inline fn Core.block<n>(edit self, sequence: Int, inherited: Holdup, cause: Caus
   entry.is_blocked = true
 }
 
-inline fn Entry.holdup_if_unblocked(self, ledger: Ledger) -> Holdup {
+inline fn Entry.holdup_if_unblocked<n>(self, ledger: Ledger) -> Holdup {
   Holdup { word: @holdup.word + (((ledger.cycles - @since) * ledger.width) << cause_bits) }
 }
 

@@ -13,7 +13,7 @@ import ../machine { Machine }
 import ../predictor { Checkpoint, CounterIndex, Predictor }
 import ../renamer { Physical, Renamer }
 import ./micro_op { Decoded, Kind, MicroOp }
-import ./store_queue { StoreQueue }
+import ./store_queue { Origin, StoreQueue }
 
 // These are in cycles. A multiplier can start a product every cycle, but a division ties it up.
 const fetch_latency = 4
@@ -26,7 +26,7 @@ const load_latency = 3
 const not_yet = Int.max_value()
 
 // It takes 64 bytes, which is one of the host's cache lines.
-type Entry {
+type Entry<n> {
   op: MicroOp,
   dependents: u64 = 0,  // Those that wait for it, which are less than a block's size after it.
   holdup: Holdup = no_holdup,
@@ -38,9 +38,9 @@ type Entry {
   older_stores: Int = 0,  // For a store, this is also its own number in the store queue.
 
   // These are physical registers. Number 0 is never renamed, so it also stands for none.
-  left: u16 = 0,
-  right: u16 = 0,
-  target: u16 = 0,
+  left: Physical<n> = 0,
+  right: Physical<n> = 0,
+  target: Physical<n> = 0,
 
   is_blocked: Bool = false,         // It has had its sources, and found something else in the way.
   miss_cause: Cause = :dependency,  // This is only something else in a load that has missed.
@@ -64,7 +64,7 @@ type Core<n> {
   ledger: Ledger,
   ending: Ending? = none,
 
-  entries: [Entry; n],
+  entries: [Entry<n>; n],
   retired: Int = 0,
   renamed: Int = 0,
   fetched: Int = 0,
@@ -78,7 +78,7 @@ type Core<n> {
   speculation: Speculation = Speculation {},
 
   rename_address: Int = 0,
-  renamer: Renamer,
+  renamer: Renamer<n>,
   retired_results: Int = 0,                       // This counts the renames that have retired.
   rename_holdup: Holdup = Holdup.new(:fetch, 0),  // Why rename last fell short.
   registers: [PhysicalRegister; n],
@@ -92,7 +92,7 @@ type Core<n> {
   youngest_parked: Int = 0,                          // No load that's parked is younger than this.
   shortages: [PortShortage; shortage_log_size] = [PortShortage {}; shortage_log_size],
   shortage_count: Int = 0,
-  stores: StoreQueue,
+  stores: StoreQueue<n>,
   cache: Cache,
 }
 
@@ -134,15 +134,15 @@ inline fn Core.new<n>(machine: Machine, program: Program, max_instructions: Int)
     memory: program.memory,
     max_instructions,
     ledger: Ledger.new(machine.size(:width)),
-    entries: [Entry { op: MicroOp { kind: :halt } }; n],
+    entries: [Entry<n> { op: MicroOp { kind: :halt } }; n],
     guesses: [Guess {}; n],
     predictor: Predictor.new(machine.size(:predictor)),
     // The reorder buffer would fill before more than `n` registers were in use.
-    renamer: Renamer.new(min(machine.size(:registers), n)),
+    renamer: Renamer<n>.new(min(machine.size(:registers), n)),
     registers: [PhysicalRegister {}; n],
     blocks: [Block {}; n / block_size],
     free_multipliers: machine.size(:multipliers),
-    stores: StoreQueue.new(machine.size(:store_queue)),
+    stores: StoreQueue<n>.new(machine.size(:store_queue)),
     cache: Cache.new(
       machine.size(:cache_kb),
       machine.size(:miss_slots),

@@ -37,7 +37,7 @@ fn checked_run(machine: Machine, program: Program, max_instructions: Int = 100_0
 
 // Counts everything again from the reorder buffer.
 fn Core.audit<n>(self) {
-  var targets = List<Physical>(), unissued = 0, stores = 0
+  var targets = List<Int>(), unissued = 0, stores = 0
   for sequence in @retired..@renamed {
     entry = @entries[@slot(sequence)]
     is_unissued = entry.done_at == not_yet

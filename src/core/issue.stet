@@ -185,7 +185,14 @@ inline fn Core.try_issue_load<n>(edit self, sequence: Int, holdup: Holdup, addre
     return true
   }
 
-  match @stores.origin_of(address, before: @entries[@slot(sequence)].older_stores) {
+  before = @entries[@slot(sequence)].older_stores
+  origin: Origin<n> = if @stores.is_plainly_clear(address, before) {
+    :memory
+  } else {
+    @stores.origin_of(address, before)
+  }
+
+  match origin {
     :not_known_yet(store) => @park_behind_store(sequence, holdup, unannounced + store)
     :register(source) if @registers[source].ready_at > @now() =>
       @park_behind_store(sequence, holdup, @registers[source].ready_at)
@@ -239,8 +246,12 @@ inline fn Core.issue_store<n>(
   address: Int,
   edit woken: u64,
 ) {
-  @stores.set_address(@entries[@slot(sequence)].older_stores, address)
-  if not 0 <= address < @memory.size { @entries[@slot(sequence)].op.kind = :bad_access }
+  is_in_memory = 0 <= address < @memory.size
+  @stores.set_address(
+    @entries[@slot(sequence)].older_stores,
+    if is_in_memory { address } else { none },
+  )
+  if not is_in_memory { @entries[@slot(sequence)].op.kind = :bad_access }
   @leave_station(sequence, holdup, alu_latency)
 
   // The loads that were waiting for its address can issue in the same cycle.

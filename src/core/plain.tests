@@ -1,10 +1,9 @@
 // The plain core, which the tests hold the fast one to, cycle for cycle and slot for slot. It's the
-// core as it was before it was tuned, with its own decoder, cache and predictor. A change to the
-// machine's rules goes here first.
+// core as it was before it was tuned, with its own decoder, renamer, cache and predictor. A change
+// to the machine's rules goes here first.
 import ../isa { Condition, Ending, Fault, Instruction, Operation, Outcome, Program, Register }
 import ../ledger { Cause, Ledger }
 import ../machine { Machine }
-import ../renamer { Physical, Renamer }
 import ./core { Simulation, Speculation }
 
 // The out-of-order core.
@@ -779,6 +778,66 @@ fn StoreQueue.origin_of(self, address: Int, before: Size) -> Origin {
 }
 
 fn StoreQueue.slot(self, number: Size) -> Int { number & (@ring.size - 1) }
+
+type Physical = Int where 0 <= it < 1 << 16
+
+type Renamer {
+  places: List<Physical>,   // The map comes first, and the rest is the ring.
+  targets: List<Register>,  // This says which register each held one was displaced from.
+
+  // The ring holds `in_flight` registers from `oldest` on, and the rest of it is free.
+  oldest: Size,
+  in_flight: Size,
+}
+
+// At first, each register is mapped to the physical one with the same number.
+fn Renamer.new(physical_count: Int) -> Renamer {
+  require isa.register_count < physical_count <= 1 << 16
+
+  Renamer {
+    places: List.filled_by(physical_count, index => Physical(index)),
+    targets: List.filled(physical_count - isa.register_count, isa.zero),
+    oldest: 0,
+    in_flight: 0,
+  }
+}
+
+fn Renamer.lookup(self, register: Register) -> Physical { @places[Int(register)] }
+
+fn Renamer.has_free(self) -> Bool { @in_flight < @targets.size }
+
+// Gives the target a free physical register, and holds on to its old one.
+fn Renamer.rename(edit self, target: Register) -> Physical {
+  require @has_free()
+
+  slot = @slot(@in_flight)
+  @places.swap(Int(target), isa.register_count + slot)
+  @targets[slot] = target
+  @in_flight += 1
+  @lookup(target)
+}
+
+// Frees the registers that the oldest renames displaced.
+fn Renamer.retire_oldest(edit self, count: Size = 1) {
+  require count <= @in_flight
+
+  @oldest = @slot(count)
+  @in_flight -= count
+}
+
+// Takes back the newest rename, and frees the register that it handed out.
+fn Renamer.undo_newest(edit self) {
+  require @in_flight > 0
+
+  slot = @slot(@in_flight - 1)
+  @places.swap(Int(@targets[slot]), isa.register_count + slot)
+  @in_flight -= 1
+}
+
+fn Renamer.slot(self, age: Size) -> Size {
+  ahead = @oldest + age
+  if ahead < @targets.size { ahead } else { ahead - @targets.size }
+}
 
 // The timing of the data cache. It holds no data, so it can't change what a program computes.
 //

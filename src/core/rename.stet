@@ -45,7 +45,7 @@ inline fn Core.rename<n>(edit self) {
 inline fn Core.try_rename<n>(edit self, sequence: Int, edit address: Int) -> Cause? {
   op = @code.get(address)?.op else micro_op.outside_code(address)
   left = @renamer.lookup(op.left)
-  var right = @renamer.lookup(op.right), target: Physical = 0
+  var right = @renamer.lookup(op.right), target: Physical<n> = 0
   older_stores = @stores.end
   if op.target != isa.zero {
     if not @renamer.has_free() { return :registers }
@@ -73,9 +73,9 @@ inline fn Core.try_rename<n>(edit self, sequence: Int, edit address: Int) -> Cau
     holdup: @rename_holdup,
     since,
     older_stores,
-    left: u16(left),
-    right: u16(right),
-    target: u16(target),
+    left,
+    right,
+    target,
   }
 
   @blocks[@block_index(sequence)].unissued |= bit_of(sequence)

@@ -40,9 +40,9 @@ inline fn Core.retire<n>(edit self) -> Cause {
 // The register still holds the value, since only a younger instruction can free it. A store that
 // misses takes a slot to bring its line in, but doesn't wait for the line.
 inline fn Core.try_write_store<n>(edit self) -> Bool {
-  (address, source) = @stores.oldest_write()
-  if @cache.access(address, @now()) is none { return false }
-  @memory[address] = @registers[source].value
+  store = @stores.oldest_store()
+  if @cache.access(store.address, @now()) is none { return false }
+  @memory[store.address] = @registers[store.source].value
   @stores.remove_oldest()
   true
 }

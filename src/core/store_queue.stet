@@ -2,70 +2,97 @@
 // until a store retires, so a load has to look here first.
 import ../renamer { Physical }
 
-// `source` is the register that has the value to store, or will have.
-type Store { address: Int? = none, source: Physical = 0, sequence: Size = 0 }
+// No load asks for a negative address, so these two never match one.
+const unknown_address = -1
+const bad_address = -2
 
-// Stores are numbered in order, and those from `oldest` to `end` are in the queue.
-pub type StoreQueue {
-  capacity: Size,
-  ring: List<Store>,
-  oldest: Size = 0,
-  pub readonly end: Size = 0,
+const bucket_count = 256
+
+// `source` is the register that has the value to store, or will have.
+pub data Store<n> { address: Int = unknown_address, sequence: Int = 0, source: Physical<n> = 0 }
+
+// Stores are numbered in order, and those from `oldest` to `end` are in the queue. It can't hold
+// more than `n`, which is a power of two.
+pub type StoreQueue<n> {
+  ring: [Store<n>; n],
+  oldest: Int = 0,
+  pub readonly end: Int = 0,
+  full_end: Int,  // It's full when `end` comes to this.
+
+  // These two spare most loads the search. Every store before `known_end` has its address, and no
+  // store from a bucket's end on has an address with the bucket's low bits.
+  known_end: Int = 0,
+  bucket_ends: [Int; bucket_count] = [0; bucket_count],
 }
 
 // Where a load's value has to come from.
-pub type Origin = memory | register(Physical) | not_known_yet(store_sequence: Size)
+pub type Origin<n> = memory | register(Physical<n>) | not_known_yet(store_sequence: Int)
 
-pub fn StoreQueue.new(capacity: Size) -> StoreQueue {
-  StoreQueue { capacity, ring: List.filled(1 << capacity.bit_width(), Store {}) }
+pub inline fn StoreQueue.new<n>(capacity: Size) -> StoreQueue<n> {
+  StoreQueue { ring: [Store<n> {}; n], full_end: min(capacity, n) }
 }
 
-pub fn StoreQueue.size(self) -> Size { @end - @oldest }
+pub inline fn StoreQueue.size<n>(self) -> Int { @end - @oldest }
 
-pub fn StoreQueue.is_full(self) -> Bool { @size() == @capacity }
+pub inline fn StoreQueue.is_full<n>(self) -> Bool { @end >= @full_end }
 
-pub fn StoreQueue.push(edit self, sequence: Size, source: Physical) {
+pub inline fn StoreQueue.push<n>(edit self, sequence: Int, source: Physical<n>) {
   require not @is_full()
 
-  @ring[@slot(@end)] = Store { source, sequence }
+  @ring[@end & (n - 1)] = Store { sequence, source }
   @end += 1
 }
 
-pub fn StoreQueue.set_address(edit self, number: Size, address: Int) {
+// The address is none if it's outside memory.
+pub inline fn StoreQueue.set_address<n>(edit self, number: Int, address: Int?) {
   require @oldest <= number < @end
 
-  @ring[@slot(number)].address = address
+  known = address else bad_address
+  @ring[number & (n - 1)].address = known
+  edit bucket_end = @bucket_ends[known & (bucket_count - 1)]
+  bucket_end = max(bucket_end, number + 1)
+  @known_end = if number == @known_end { number + 1 } else { @known_end }
 }
 
-pub fn StoreQueue.remove_oldest(edit self) {
-  require @size() > 0
+pub inline fn StoreQueue.oldest_store<n>(self) -> Store<n> { @ring[@oldest & (n - 1)] }
+
+pub inline fn StoreQueue.remove_oldest<n>(edit self) {
+  require @oldest < @end
 
   @oldest += 1
+  @full_end += 1
 }
 
 // Discards the store with this number, if there is one, and all that are younger.
-pub fn StoreQueue.remove_from(edit self, number: Size) {
+pub inline fn StoreQueue.remove_from<n>(edit self, number: Int) {
   require @oldest <= number <= @end
 
   @end = number
+  @known_end = min(@known_end, number)
 }
 
-// Returns the oldest store's address, and the register that has its value.
-pub inline fn StoreQueue.oldest_write(self) -> (Int, Physical) {
-  store = @ring[@slot(@oldest)]
-  (store.address else panic("a store retired before it issued"), store.source)
+// Says that a load's origin is memory, in most cases when it is.
+pub inline fn StoreQueue.is_plainly_clear<n>(self, address: Int, before: Int) -> Bool {
+  before <= @known_end and @bucket_ends[address & (bucket_count - 1)] <= @oldest
 }
 
 // Looks for the last store to this address, among those whose numbers are less than `before`. A
 // load never guesses, so a store whose address isn't known yet stops the search.
-pub fn StoreQueue.origin_of(self, address: Int, before: Size) -> Origin {
-  for number in reverse @oldest..before {
-    store = @ring[@slot(number)]
-    if store.address is none { return :not_known_yet(store.sequence) }
+pub inline fn StoreQueue.origin_of<n>(edit self, address: Int, before: Int) -> Origin<n> {
+  var known_end = max(@known_end, @oldest)
+  while known_end < before and @ring[known_end & (n - 1)].address != unknown_address {
+    known_end += 1
+  }
+
+  @known_end = known_end
+
+  bucket_end = @bucket_ends[address & (bucket_count - 1)]
+  end = if before <= known_end { min(before, bucket_end) } else { before }
+  for number in reverse @oldest..end {
+    store = @ring[number & (n - 1)]
+    if store.address == unknown_address { return :not_known_yet(store.sequence) }
     if store.address == address { return :register(store.source) }
   }
 
   :memory
 }
-
-fn StoreQueue.slot(self, number: Size) -> Int { number & (@ring.size - 1) }
