@@ -45,6 +45,14 @@ pub fn Cache.new(kilobytes: Size, miss_slots: Size, memory_latency: Int) -> Cach
 // Returns the first cycle in which a new miss can start.
 pub fn Cache.slot_free_at(self) -> Int { @slots_free_at[@next_slot] }
 
+// Says that an access would find the word there and change nothing, in most cases when it would. A
+// line is only ever in its own set, so it does no harm that the mask picks another for some sizes.
+pub inline fn Cache.is_plain_hit(self, address: Size, now: Int) -> Bool {
+  number = address / words_per_line
+  line = @sets[number & (@sets.size - 1)][0]
+  line.number == number and line.arrives_at <= now
+}
+
 // Returns none, and changes nothing, if it would be a new miss and no slot is free.
 pub inline fn Cache.access(edit self, address: Size, now: Int) -> Access? {
   number = address / words_per_line

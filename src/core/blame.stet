@@ -55,11 +55,11 @@ inline fn Core.holdup_after_tie<n>(self, entry: Entry<n>) -> Holdup {
 // `inherited` is only used if it wasn't blocked already.
 inline fn Core.block<n>(edit self, sequence: Int, inherited: Holdup, cause: Cause) {
   edit entry = @entries[@slot(sequence)]
-  if entry.is_blocked and entry.holdup.cause() == cause { return }
-  earlier = if entry.is_blocked { no_holdup } else { inherited }
+  if entry.state is :blocked and entry.holdup.cause() == cause { return }
+  earlier = if entry.state is :blocked { no_holdup } else { inherited }
   entry.holdup = earlier.plus(cause, 0, @ledger)
   entry.since = @ledger.cycles
-  entry.is_blocked = true
+  entry.state = :blocked
 }
 
 inline fn Entry.holdup_if_unblocked<n>(self, ledger: Ledger) -> Holdup {
@@ -79,15 +79,13 @@ inline fn Core.delay_by_miss<n>(
   holdup.plus(cause, access.wait * @ledger.width, @ledger)
 }
 
-// Says why the oldest instruction hasn't finished, or why there's none.
+// Says why the oldest instruction hasn't finished.
 inline fn Core.cause_of_stall<n>(self) -> Cause {
-  if @retired == @renamed { return @rename_holdup.cause() }
   oldest = @entries[@slot(@retired)]
-  is_unissued = oldest.done_at == not_yet
-  if is_unissued and oldest.is_blocked { return @last_obstacle(@retired) }
+  if oldest.state is :blocked { return @last_obstacle(@retired) }
 
   // Its producers have all retired, so if it hasn't been tried yet, it will be in this cycle.
-  holdup = if is_unissued { @inherited_holdup(oldest) } else { oldest.holdup }
+  holdup = if oldest.state is :waiting { @inherited_holdup(oldest) } else { oldest.holdup }
   if @ledger.charged_to(holdup.cause()) < holdup.limit() { return holdup.cause() }
   if @now() <= oldest.done_at - load_latency { oldest.miss_cause } else { :dependency }
 }

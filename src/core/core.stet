@@ -12,8 +12,9 @@ import ../ledger { Cause, Ledger }
 import ../machine { Machine }
 import ../predictor { Checkpoint, CounterIndex, Predictor }
 import ../renamer { Physical, Renamer }
-import ./micro_op { Decoded, Kind, MicroOp }
-import ./store_queue { Origin, StoreQueue }
+import ./micro_op { Kind, MicroOp, Row }
+import ./dividers { Dividers }
+import ./store_queue { StoreQueue }
 
 // These are in cycles. A multiplier can start a product every cycle, but a division ties it up.
 const fetch_latency = 4
@@ -25,10 +26,13 @@ const load_latency = 3
 // This stands for a cycle that isn't known yet.
 const not_yet = Int.max_value()
 
-// It takes 64 bytes, which is one of the host's cache lines.
+// An instruction is blocked once it has had its sources, and found something else in the way. It's
+// gone from its station once it has issued or been discarded.
+type State = waiting | blocked | gone
+
 type Entry<n> {
-  op: MicroOp,
-  dependents: u64 = 0,  // Those that wait for it, which are less than a block's size after it.
+  constant: Int = 0,
+  dependents: Dependents = [0, 0],
   holdup: Holdup = no_holdup,
 
   // At first, this is the cycle after it was renamed. While it's blocked, it's the cycle from which
@@ -42,7 +46,9 @@ type Entry<n> {
   right: Physical<n> = 0,
   target: Physical<n> = 0,
 
-  is_blocked: Bool = false,         // It has had its sources, and found something else in the way.
+  row: Row = 0,
+  kind: Kind = :halt,
+  state: State = :gone,
   miss_cause: Cause = :dependency,  // This is only something else in a load that has missed.
 }
 
@@ -57,43 +63,51 @@ type PhysicalRegister {
 // It has `n` slots, which is a power of two. With its tables inside it, one pointer reaches them
 // all.
 type Core<n> {
-  machine: Machine,
-  code: List<Decoded>,
+  width: u16,
+  code: List<MicroOp>,
+  instruction_count: Size,
   memory: List<Int>,
-  max_instructions: Int,
+  retire_limit: Int,  // The run stops once this many have retired.
   ledger: Ledger,
-  ending: Ending? = none,
+  ending: Ending = :reached_limit,
 
   entries: [Entry<n>; n],
+  buffer_size: u32,
   retired: Int = 0,
   renamed: Int = 0,
   fetched: Int = 0,
 
-  fetch_address: Int = 0,
+  fetch_row: Row = 0,
   is_fetching: Bool = true,  // It stops once it has come to the end of its path.
+  front_end_capacity: u32,
   fetched_by: [Int; fetch_latency] = [0; fetch_latency],  // A ring of `fetched` in recent cycles.
+  front_end_cause: Cause = :fetch,  // This is charged if rename finds that nothing has arrived.
   guesses: [Guess; n],
   predictor: Predictor,
-  is_refilling: Bool = false,  // Nothing has been renamed since the last recovery.
   speculation: Speculation = Speculation {},
 
-  rename_address: Int = 0,
+  rename_row: Row = 0,
   renamer: Renamer<n>,
-  retired_results: Int = 0,                       // This counts the renames that have retired.
   rename_holdup: Holdup = Holdup.new(:fetch, 0),  // Why rename last fell short.
   registers: [PhysicalRegister; n],
-  stations_used: Int = 0,
+  stations_end: Int,  // Every station is taken when `renamed` comes to this.
+
+  wake_ups: [[Dependents; horizon]; n / block_size],  // Each block has a ring, by cycle.
   blocks: [Block; n / block_size],
-  // Before this cycle, no late load finishes and no awaited miss slot comes free.
-  alarm_at: Int = not_yet,
-  events_due: u64 = 0,  // Bit n is set if a slow result or a divider comes n cycles from now.
-  free_multipliers: Int,
-  multipliers_freed: [Int; horizon] = [0; horizon],  // A ring of how many come free in each cycle.
-  youngest_parked: Int = 0,                          // No load that's parked is younger than this.
-  shortages: [PortShortage; shortage_log_size] = [PortShortage {}; shortage_log_size],
-  shortage_count: Int = 0,
+  units: Units,  // These leave out the multipliers that are dividing.
+  free: Units,   // These haven't been taken yet in this cycle.
+  dividers: Dividers,
   stores: StoreQueue<n>,
   cache: Cache,
+
+  last_served: Int = 0,      // The last instruction to take a memory port.
+  youngest_parked: Int = 0,  // No load that's parked is younger than this.
+  shortages: [PortShortage; shortage_log_size] = [PortShortage {}; shortage_log_size],
+  shortage_count: Int = 0,
+
+  active_at: Int = 0,       // The last cycle in which any stage got something done.
+  settled_at: Int = 0,      // Only divisions and misses can finish after this cycle.
+  alarm_at: Int = not_yet,  // Before it, no miss finishes and no awaited miss slot comes free.
 }
 
 // `discarded` counts the instructions that had been renamed when a recovery threw them away.
@@ -128,20 +142,33 @@ simd fn Core.run_to_end<n>(edit self) {
 }
 
 inline fn Core.new<n>(machine: Machine, program: Program, max_instructions: Int) -> Core<n> {
+  units = Units {
+    alus: u16(machine.size(:alus)),
+    multipliers: u16(machine.size(:multipliers)),
+    memory_ports: u16(machine.size(:memory_ports)),
+  }
+
   Core {
-    machine,
+    width: u16(machine.size(:width)),
     code: micro_op.decode(program.code),
+    instruction_count: program.code.size,
     memory: program.memory,
-    max_instructions,
+    retire_limit: max_instructions,
     ledger: Ledger.new(machine.size(:width)),
-    entries: [Entry<n> { op: MicroOp { kind: :halt } }; n],
+    entries: [Entry<n> {}; n],
+    buffer_size: u32(machine.size(:reorder_buffer)),
+    front_end_capacity: u32(front_end_capacity(machine)),
     guesses: [Guess {}; n],
     predictor: Predictor.new(machine.size(:predictor)),
     // The reorder buffer would fill before more than `n` registers were in use.
     renamer: Renamer<n>.new(min(machine.size(:registers), n)),
     registers: [PhysicalRegister {}; n],
     blocks: [Block {}; n / block_size],
-    free_multipliers: machine.size(:multipliers),
+    stations_end: machine.size(:stations),
+    wake_ups: [[[0, 0]; horizon]; n / block_size],
+    units,
+    free: units,
+    dividers: Dividers.new(),
     stores: StoreQueue<n>.new(machine.size(:store_queue)),
     cache: Cache.new(
       machine.size(:cache_kb),
@@ -151,16 +178,15 @@ inline fn Core.new<n>(machine: Machine, program: Program, max_instructions: Int)
   }
 }
 
-fn Core.is_running<n>(self) -> Bool { @ending is none and @retired < @max_instructions }
+fn Core.is_running<n>(self) -> Bool { @retired < @retire_limit }
 
 // Simulates a cycle, and any idle ones that follow it.
 inline fn Core.advance<n>(edit self) {
   // However long a run is, it takes no more memory than it started with.
   claim never allocates
 
-  before = @progress()
   @step()
-  if @progress() == before and @is_running() { @pass_idle_cycles() }
+  if @active_at < @now() - 1 and @is_running() { @pass_idle_cycles() }
 }
 
 // Simulates one cycle. The stages go last to first, so an instruction moves on by one at most.
@@ -173,17 +199,17 @@ inline fn Core.step<n>(edit self) {
   retired_before = @retired
   stall = @retire()
   retired_now = @retired - retired_before
-  var last_served = not_yet
-  if @is_running() {
-    last_served = @issue()
-    @rename()
-    @fetch()
+  if not @is_running() {
+    @ledger.record_cycle(retired_now, stall)
+    return
   }
 
-  @events_due >>= 1
+  @issue(retired_before)
+  @rename()
+  @fetch()
   @ledger.record_cycle(retired_now, stall)
-  if last_served < @youngest_parked {
-    @log_port_shortage(last_served, stall, @ledger.width - retired_now)
+  if @last_served < @youngest_parked and @free.memory_ports == 0 {
+    @log_port_shortage(@last_served, stall, @ledger.width - retired_now)
   }
 }
 
@@ -196,10 +222,9 @@ fn Core.finish<n>(edit self) -> Simulation {
 
   var registers = [0; isa.register_count]
   for index, edit value in registers { value = @registers[@renamer.lookup(Register(index))].value }
-  ending = @ending else :reached_limit
   Simulation {
     outcome: Outcome {
-      ending,
+      ending: @ending,
       instructions: @retired,
       registers,
       memory: replace(edit @memory, []),

@@ -16,7 +16,7 @@ fn checked_run(machine: Machine, program: Program, max_instructions: Int = 100_0
     retired_before = core.retired
     core.step()
     cycles += 1
-    core.audit()
+    core.audit(machine)
 
     // The oldest instruction never waits for long, so the machine can't deadlock.
     idle_cycles = if core.retired == retired_before { idle_cycles + 1 } else { 0 }
@@ -36,39 +36,50 @@ fn checked_run(machine: Machine, program: Program, max_instructions: Int = 100_0
 }
 
 // Counts everything again from the reorder buffer.
-fn Core.audit<n>(self) {
+fn Core.audit<n>(self, machine: Machine) {
   var targets = List<Int>(), unissued = 0, stores = 0
   for sequence in @retired..@renamed {
     entry = @entries[@slot(sequence)]
     is_unissued = entry.done_at == not_yet
-    expect is_unissued == (@blocks[@block_index(sequence)].unissued & bit_of(sequence) != 0)
+    expect is_unissued == (entry.state is not :gone)
     expect not is_unissued or @will_be_woken(sequence)
     unissued += Int(is_unissued)
-    stores += Int(@code.get(entry.op.address)?.op.kind == :store and entry.op.kind != :outside_code)
-    if entry.op.target != isa.zero {
+    stores += Int(@code[entry.row].kind is :store)
+    if @code[entry.row].target != isa.zero {
       expect not targets.has(entry.target)
       targets.push(entry.target)
     }
   }
 
   expect @renamer.in_flight == targets.size
-  expect @blocks.sum(block => block.unissued.count_ones()) == unissued
-  expect @stations_used == unissued and unissued <= @machine.size(:stations)
-  expect @stores.size() == stores and stores <= @machine.size(:store_queue)
-  expect @renamed - @retired <= @machine.size(:reorder_buffer)
+  for unused in @renamed..block_start(@renamed) + block_size {
+    expect @entries[@slot(unused)].state is :gone
+  }
+
+  expect @stations_end - @renamed == machine.size(:stations) - unissued
+    and unissued <= machine.size(:stations)
+  expect @stores.size() == stores and stores <= machine.size(:store_queue)
+  expect @renamed - @retired <= machine.size(:reorder_buffer)
   expect @fetched - @retired <= @entries.size
 }
 
 fn Core.will_be_woken<n>(self, sequence: Size) -> Bool {
   block = @blocks[@block_index(sequence)]
-  var booked = block.polled | block.need_alu | block.need_multiplier | block.need_port
-  booked |= block.need_miss_slot
-  for woken in block.wake_ups { booked |= woken }
+  var booked = block.need_miss_slot
+  if block.has_queue {
+    booked |= block.polled | block.need_alu | block.need_multiplier | block.need_port
+  }
+
+  for cycle in 0..horizon {
+    booked |= @wake_ups_at(sequence, cycle)[0] | @wake_ups_at(sequence - block_size, cycle)[1]
+  }
+
   if booked & bit_of(sequence) != 0 { return true }
 
-  for older in reverse max(@retired, sequence - block_size + 1)..sequence {
+  for older in reverse max(@retired, block_start(sequence) - block_size)..sequence {
     producer = @entries[@slot(older)]
-    if producer.dependents & bit_of(sequence) != 0 and producer.done_at >= @now() { return true }
+    dependents = producer.dependents[sequence / block_size - older / block_size]
+    if dependents & bit_of(sequence) != 0 and producer.done_at >= @now() { return true }
   }
 
   false

@@ -6,8 +6,8 @@ part of core
 
 // What fetch chose at a branch, a jump, a call or a return.
 type Guess {
-  next: Int = 0,
-  older_results: Int = 0,  // Rename notes how many results it had renamed by then.
+  next: Row = 0,
+  other: Row = 0,                             // For a branch, this is the way that fetch didn't go.
   checkpoint: Checkpoint = Checkpoint.new(),  // This is from just before it was fetched.
   counter: CounterIndex = 0,
   is_taken: Bool = false,  // This is put right when the branch issues.
@@ -23,43 +23,67 @@ inline fn Core.fetch<n>(edit self) {
 
 // One cycle's instructions have to be consecutive.
 inline fn Core.fetch_group<n>(edit self) {
-  end = min(@fetched + @machine.size(:width), @renamed + front_end_capacity(@machine))
-  while @fetched < end {
-    decoded = @code.get(@fetch_address) else {
-      @fetched += 1
-      @is_fetching = false
-      return
-    }
-
-    if @fetched + decoded.straight_count >= end {
-      @fetch_address += end - @fetched
+  end = min(@fetched + @width, @renamed + @front_end_capacity)
+  if @fetched >= end { return }
+  @active_at = @now()
+  loop {
+    op = @code[@fetch_row]
+    sequence = @fetched + op.straight_count
+    if sequence >= end {
+      @fetch_row = Row(@fetch_row + end - @fetched)
       @fetched = end
       return
     }
 
-    address = @fetch_address + decoded.straight_count
-    sequence = @fetched + decoded.straight_count
+    address = @fetch_row + op.straight_count
     @fetched = sequence + 1
-    edit guess = @guesses[@slot(sequence)]
-    guess.checkpoint = @predictor.checkpoint
-    if decoded.next_kind is :branch {
-      guess.counter = @predictor.counter_for(u32(address))
-      guess.is_taken = @predictor.guesses_taken(guess.counter)
-      @predictor.follow_branch(guess.is_taken)
-      guess.next = if guess.is_taken { decoded.next_destination } else { address + 1 }
-    } else if decoded.next_kind is :return_to {
-      guess.next = @predictor.follow_return()
-    } else if decoded.next_kind is :jump | :call {
-      if decoded.next_kind is :call { @predictor.follow_call(address + 1) }
-      guess.next = decoded.next_destination
+    next = if op.next_kind is :branch {
+      @guess_branch(sequence, address, op.next_destination)
     } else {
-      @is_fetching = false
-      return
+      @guess_other(sequence, address, op.next_kind, op.next_destination) else return
     }
 
-    @fetch_address = guess.next
-    if guess.next != address + 1 { return }
+    @fetch_row = next
+    if next != address + 1 { return }
   }
+}
+
+inline fn Core.guess_branch<n>(edit self, sequence: Int, address: Row, destination: Row) -> Row {
+  checkpoint = @predictor.checkpoint
+  counter = @predictor.counter_for(address)
+  is_taken = @predictor.guesses_taken(counter)
+  @predictor.follow_branch(is_taken)
+  (next, other) = if is_taken { (destination, address + 1) } else { (address + 1, destination) }
+  @guesses[@slot(sequence)] = Guess { next, other, checkpoint, counter, is_taken }
+  next
+}
+
+// Returns none, and stops fetch, at the end of its path.
+inline fn Core.guess_other<n>(
+  edit self,
+  sequence: Int,
+  address: Row,
+  kind: Kind,
+  destination: Row,
+) -> Row? {
+  if kind.ends_program() {
+    @is_fetching = false
+    return none
+  }
+
+  checkpoint = @predictor.checkpoint
+  if kind is :call { @predictor.follow_call(address + 1) }
+  next = if kind is :return_to { Row(@predictor.follow_return()) } else { destination }
+  @guesses[@slot(sequence)] = Guess { next, checkpoint }
+  next
+}
+
+// Finds the row for the address that a return goes to. Only one can be on its way to rename.
+fn Core.row_for<n>(edit self, address: Int) -> Row {
+  if 0 <= address <= @instruction_count { return Row(address) }
+  spare = @code.size - 1
+  @code[spare].constant = address
+  Row(spare)
 }
 
 // The instructions before this one have been through the front end, and can be renamed.
@@ -67,28 +91,24 @@ inline fn Core.arrived<n>(self) -> Int { @fetched_by[@now() & (fetch_latency - 1
 
 // Discards all that came after a branch or a return that was guessed wrong, and fetches from
 // `next`.
-inline fn Core.recover<n>(edit self, sequence: Int, next: Int) {
+fn Core.recover<n>(edit self, sequence: Int, next: Row) {
+  hint.no_inline()
   @speculation.recoveries += 1
   discarded = @renamed - (sequence + 1)
   @speculation.discarded += discarded
   @rename_holdup = @rename_holdup.plus(:misprediction, discarded, @ledger)
   @discard_after(sequence)
   @fetched_by = [@fetched; fetch_latency]
-  @fetch_address = next
-  @rename_address = next
+  @fetch_row = next
+  @rename_row = next
   @is_fetching = true
-  @is_refilling = true
+  @front_end_cause = :misprediction
 
   guess = @guesses[@slot(sequence)]
   @predictor.rewind(guess.checkpoint)
-  if @entries[@slot(sequence)].op.kind is :return_to {
+  if @entries[@slot(sequence)].kind is :return_to {
     _ = @predictor.follow_return()
   } else {
     @predictor.follow_branch(guess.is_taken)
   }
-}
-
-// Says why the front end has nothing to rename.
-fn Core.front_end_cause<n>(self) -> Cause {
-  if @is_refilling { :misprediction } else { :fetch }
 }

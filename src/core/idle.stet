@@ -1,29 +1,23 @@
 // Passes over the cycles in which the whole core waits, as it does for most of a cache miss.
 part of core
 
-// These are all the same after a cycle just if no stage got anything done.
-inline fn Core.progress<n>(self) -> (Int, Int, Int, Int) {
-  (@retired, @renamed, @fetched, @stations_used)
-}
-
 // After a cycle in which nothing moved, nothing will until a result comes, a unit or a miss slot
 // comes free, or an instruction arrives from the front end. This charges the cycles before that.
-inline fn Core.pass_idle_cycles<n>(edit self) {
+fn Core.pass_idle_cycles<n>(edit self) {
   claim @ledger.width == old @ledger.width and @ledger.useful == old @ledger.useful
   claim @retired == old @retired
 
+  hint.no_inline()
   start = @now()
   is_arriving = @rename_holdup.cause() is :fetch | :misprediction and @fetched > @renamed
-  if is_arriving or @retired == @renamed { return }
+  if is_arriving or @retired == @renamed or start <= @settled_at { return }
 
-  var end = @alarm_at
-  if @events_due != 0 { end = min(end, start + @events_due.trailing_zeros()) }
+  var end = min(@alarm_at, @dividers.first_end)
   if @cache.slot_free_at() >= start { end = min(end, @cache.slot_free_at()) }
   if end <= start { return }
 
   @rename_holdup =
     @rename_holdup.plus(@rename_holdup.cause(), (end - start) * @ledger.width, @ledger)
-  @events_due >>= min(end - start, horizon)
   for cycle in start..min(end, start + fetch_latency) {
     @fetched_by[cycle & (fetch_latency - 1)] = @fetched
   }

@@ -4,218 +4,299 @@
 // booked then for the cycle in which they can read it.
 part of core
 
-// What's left of the units that are all free again each cycle, and the last to take a memory port.
-type FreeUnits { alus: Int, memory_ports: Int, last_served: Int = 0 }
+// The units that can start an instruction in each cycle.
+type Units { alus: u16, multipliers: u16, memory_ports: u16 }
 
-// If the memory ports ran out, this returns the instruction that took the last, and else `not_yet`.
-inline fn Core.issue<n>(edit self) -> Int {
-  now = @now()
-  @free_multipliers += replace(edit @multipliers_freed[now & (horizon - 1)], 0)
-  var free = FreeUnits { alus: @machine.size(:alus), memory_ports: @machine.size(:memory_ports) }
-  var first = block_start(@retired)
+// A producer that has just retired can still have dependents to wake, so the search starts from the
+// oldest instruction that there was as the cycle began.
+inline fn Core.issue<n>(edit self, oldest: Int) {
+  if @now() >= @dividers.first_end { @units.multipliers += @dividers.finish(@now()) }
+  @free = @units
+  var first = block_start(oldest), carried: u64 = 0
   while first < @renamed {
-    edit block = @blocks[@block_index(first)]
-    var woken = replace(edit block.wake_ups[now & (horizon - 1)], 0)
-    if block.polled | block.need_alu | block.need_multiplier | block.need_port != 0 {
-      woken |= replace(edit block.polled, 0)
-      if free.alus > 0 { woken |= block.need_alu }
-      if @free_multipliers > 0 { woken |= block.need_multiplier }
-      if free.memory_ports > 0 { woken |= block.need_port }
-    }
-
-    woken &= block.unissued
+    var woken = carried | replace(edit @wake_ups_at(first, @now())[0], 0)
+    if @blocks[@block_index(first)].has_queue { woken |= @queued_in(first) }
     while woken != 0 {
-      sequence = first + woken.trailing_zeros()
-      woken &= woken - 1
-      if @try_issue(sequence, edit free, edit woken) is some(next) {
-        @recover(sequence, next)
-        break
-      }
+      sequence = first | woken.trailing_zeros()
+      woken = @try_issue(sequence, woken & (woken - 1))
     }
 
+    carried = replace(edit @wake_ups_at(first, @now())[1], 0)
     first += block_size
   }
-
-  if free.memory_ports == 0 { free.last_served } else { not_yet }
 }
 
-// Issues an instruction if it can, or else leaves it to be woken again. `woken` has the younger
-// ones in its block that are still to be tried. If it was guessed wrong, this returns where it
-// goes.
-inline fn Core.try_issue<n>(
-  edit self,
-  sequence: Int,
-  edit free: FreeUnits,
-  edit woken: u64,
-) -> Int? {
+// Issues an instruction if it can, or else leaves it to be woken again.
+//
+// Here and below, `woken` has the younger ones in its block that are still to be tried, and the
+// result is what becomes of that set. The commonest kinds take short cuts round `issue_any`.
+inline fn Core.try_issue<n>(edit self, sequence: Int, woken: u64) -> u64 {
   entry = @entries[@slot(sequence)]
-  ready_at = max(@registers[entry.left].ready_at, @registers[entry.right].ready_at)
-  if ready_at > @now() {
-    @wait_for(sequence, ready_at)
-    return none
+  if entry.state is not :waiting {
+    return if entry.state is :blocked { @retry(sequence, woken) } else { woken }
   }
 
-  kind = entry.op.kind
-  left = @registers[entry.left].value
-  right = @registers[entry.right].value
-  constant = entry.op.constant
-  holdup = if entry.is_blocked { @retry(sequence) } else { @inherited_holdup(entry) }
-  if kind is :add {
-    if @take_alu(sequence, holdup, edit free, edit woken) {
-      @complete(sequence, holdup, left +% right +% constant, alu_latency)
+  left = @registers[entry.left]
+  if entry.kind.has_one_source() {
+    if left.ready_at > @now() { return @wait_again(sequence, woken) }
+    holdup = if @now() > entry.since { left.holdup } else { entry.holdup }
+    if entry.kind is :multiply_constant {
+      return @issue_multiply(sequence, woken, holdup, left.value *% entry.constant)
     }
-  } else if kind is :branch {
-    if @take_alu(sequence, holdup, edit free, edit woken) {
-      return @issue_branch(sequence, holdup, left, right)
-    }
-  } else if kind is :load | :store {
-    if free.memory_ports == 0 {
-      edit block = @blocks[@block_index(sequence)]
-      block.need_port |= bit_of(sequence)
-      woken &= ~block.need_port
-      @block(sequence, holdup, :memory_ports)
-    } else if kind is :store {
-      @issue_store(sequence, holdup, left +% constant, edit woken)
-      free.memory_ports -= 1
-      free.last_served = sequence
-    } else if @try_issue_load(sequence, holdup, left +% constant) {
-      free.memory_ports -= 1
-      free.last_served = sequence
-    }
-  } else if kind is :multiply {
-    if @take_multiplier(sequence, holdup, 1, edit woken) {
-      @complete(sequence, holdup, left *% (right +% constant), multiply_latency)
-    }
-  } else if kind is :divide {
-    if @take_multiplier(sequence, holdup, divide_latency, edit woken) {
-      match micro_op.quotient(left, right +% constant) {
-        some(value) => @complete(sequence, holdup, value, divide_latency)
-        none => @complete_with_fault(sequence, holdup, :bad_division)
-      }
-    }
-  } else if kind is :call | :jump | :halt | :outside_code {
-    // The front end has already done all that these need, so they take no unit.
-    @complete(sequence, holdup, Int(@entries[@slot(sequence)].op.address) + 1, alu_latency)
-  } else if @take_alu(sequence, holdup, edit free, edit woken) {
-    if kind is :return_to {
-      @leave_station(sequence, holdup, alu_latency)
-      if left != @guesses[@slot(sequence)].next { return left }
-    } else {
-      @complete(sequence, holdup, micro_op.alu_result(kind, left, right +% constant), alu_latency)
-    }
+
+    sum = left.value +% entry.constant
+    if entry.kind is :add_constant { return @issue_simple(sequence, woken, holdup, sum) }
+    if entry.kind is :load { return @issue_load(sequence, woken, holdup, sum) }
+    return @issue_store(sequence, woken, holdup, sum)
   }
 
-  none
+  right = @registers[entry.right]
+  if max(left.ready_at, right.ready_at) > @now() { return @wait_again(sequence, woken) }
+  holdup = @inherited_holdup(entry)
+  if entry.kind is :branch {
+    return @issue_branch(sequence, woken, holdup, left.value, right.value)
+  }
+
+  if entry.kind is :add {
+    return @issue_simple(sequence, woken, holdup, left.value +% right.value)
+  }
+
+  @issue_any(sequence, woken, holdup)
 }
 
-// Takes a blocked instruction out of its queue, and returns its holdup if it were to issue now.
-inline fn Core.retry<n>(edit self, sequence: Int) -> Holdup {
+inline fn Core.wait_again<n>(edit self, sequence: Int, woken: u64) -> u64 {
+  entry = @entries[@slot(sequence)]
+  @wait_for(sequence, max(@registers[entry.left].ready_at, @registers[entry.right].ready_at))
+  woken
+}
+
+// Takes a blocked instruction out of its queue, and tries it again.
+fn Core.retry<n>(edit self, sequence: Int, woken: u64) -> u64 {
+  hint.no_inline()
   if @blocks[@block_index(sequence)].parked & bit_of(sequence) != 0 { @catch_up(sequence) }
   edit block = @blocks[@block_index(sequence)]
   block.parked &= ~bit_of(sequence)
   block.need_alu &= ~bit_of(sequence)
   block.need_multiplier &= ~bit_of(sequence)
   block.need_port &= ~bit_of(sequence)
-  @entries[@slot(sequence)].holdup_if_unblocked(@ledger)
+  @issue_any(sequence, woken, @entries[@slot(sequence)].holdup_if_unblocked(@ledger))
+}
+
+// The instruction has its sources, and will have this holdup if it issues now.
+fn Core.issue_any<n>(edit self, sequence: Int, woken: u64, holdup: Holdup) -> u64 {
+  hint.no_inline()
+  entry = @entries[@slot(sequence)]
+  left = @registers[entry.left].value
+  right = @registers[entry.right].value
+  operand = right +% entry.constant
+  match entry.kind {
+    :load => @issue_load(sequence, woken, holdup, left +% operand)
+    :store => @issue_store(sequence, woken, holdup, left +% operand)
+    :branch => @issue_branch(sequence, woken, holdup, left, right)
+    :return_to => @issue_return(sequence, woken, holdup, left)
+    :multiply | :multiply_constant => @issue_multiply(sequence, woken, holdup, left *% operand)
+    :divide => @issue_divide(sequence, woken, holdup, left, operand)
+
+    // The front end has already done all that these need, so they take no unit.
+    :call | :jump | :halt | :outside_code => {
+      @complete(sequence, holdup, operand, alu_latency)
+      woken
+    }
+    else => @issue_simple(sequence, woken, holdup, micro_op.alu_result(entry.kind, left, operand))
+  }
 }
 
 // Once the units have run out, those that were already waiting for one needn't be tried.
-inline fn Core.take_alu<n>(
+fn Core.wait_for_unit<n>(
   edit self,
   sequence: Int,
+  woken: u64,
   holdup: Holdup,
-  edit free: FreeUnits,
-  edit woken: u64,
-) -> Bool {
-  if free.alus > 0 {
-    free.alus -= 1
-    return true
+  units: Cause,
+) -> u64 {
+  hint.no_inline()
+  @block(sequence, holdup, units)
+  edit block = @blocks[@block_index(sequence)]
+  block.has_queue = true
+  edit queue = match units {
+    :alus => block.need_alu
+    :multipliers => block.need_multiplier
+    else => block.need_port
   }
 
-  edit block = @blocks[@block_index(sequence)]
-  block.need_alu |= bit_of(sequence)
-  woken &= ~block.need_alu
-  @block(sequence, holdup, :alus)
-  false
+  queue |= bit_of(sequence)
+  woken & ~queue
 }
 
-inline fn Core.take_multiplier<n>(
+inline fn Core.issue_simple<n>(
   edit self,
   sequence: Int,
+  woken: u64,
   holdup: Holdup,
-  cycles: Int,
-  edit woken: u64,
-) -> Bool {
-  if @free_multipliers > 0 {
-    @free_multipliers -= 1
-    @multipliers_freed[(@now() + cycles) & (horizon - 1)] += 1
-    if cycles > 1 { @events_due |= u64(1) << cycles }
-    return true
-  }
-
-  edit block = @blocks[@block_index(sequence)]
-  block.need_multiplier |= bit_of(sequence)
-  woken &= ~block.need_multiplier
-  @block(sequence, holdup, :multipliers)
-  false
+  value: Int,
+) -> u64 {
+  if @free.alus == 0 { return @wait_for_unit(sequence, woken, holdup, :alus) }
+  @free.alus -= 1
+  @complete(sequence, holdup, value, alu_latency)
+  woken
 }
 
-// Returns where it goes, if that isn't where fetch went.
-inline fn Core.issue_branch<n>(
+inline fn Core.issue_multiply<n>(
   edit self,
   sequence: Int,
+  woken: u64,
+  holdup: Holdup,
+  product: Int,
+) -> u64 {
+  if @free.multipliers == 0 { return @wait_for_unit(sequence, woken, holdup, :multipliers) }
+  @free.multipliers -= 1
+  @settled_at = @now() + multiply_latency
+  @complete(sequence, holdup, product, multiply_latency)
+  woken
+}
+
+inline fn Core.issue_divide<n>(
+  edit self,
+  sequence: Int,
+  woken: u64,
   holdup: Holdup,
   left: Int,
   right: Int,
-) -> Int? {
+) -> u64 {
+  if @free.multipliers == 0 { return @wait_for_unit(sequence, woken, holdup, :multipliers) }
+  @free.multipliers -= 1
+  @units.multipliers -= 1
+  @dividers.start(@now() + divide_latency)
+  match micro_op.quotient(left, right) {
+    some(value) => @complete(sequence, holdup, value, divide_latency)
+    none => @complete_with_fault(sequence, holdup, :bad_division)
+  }
+
+  woken
+}
+
+inline fn Core.issue_branch<n>(
+  edit self,
+  sequence: Int,
+  woken: u64,
+  holdup: Holdup,
+  left: Int,
+  right: Int,
+) -> u64 {
+  if @free.alus == 0 { return @wait_for_unit(sequence, woken, holdup, :alus) }
+  @free.alus -= 1
   @leave_station(sequence, holdup, alu_latency)
-  op = @entries[@slot(sequence)].op
-  is_taken = op.is_taken(left, right)
+  is_taken = micro_op.is_taken(@entries[@slot(sequence)].constant, left, right)
   edit guess = @guesses[@slot(sequence)]
-  if is_taken == guess.is_taken { return none }
+  if is_taken == guess.is_taken { return woken }
 
   guess.is_taken = is_taken
-  next = if is_taken { @code[op.address].next_destination } else { Int(op.address) + 1 }
-  if next == guess.next { none } else { next }
+  next = guess.other
+  if next == guess.next { return woken }
+  @recover(sequence, next)
+  0
 }
 
-inline fn Core.try_issue_load<n>(edit self, sequence: Int, holdup: Holdup, address: Int) -> Bool {
-  if not 0 <= address < @memory.size {
-    @complete_with_fault(sequence, holdup, :bad_access)
-    return true
+inline fn Core.issue_return<n>(
+  edit self,
+  sequence: Int,
+  woken: u64,
+  holdup: Holdup,
+  address: Int,
+) -> u64 {
+  if @free.alus == 0 { return @wait_for_unit(sequence, woken, holdup, :alus) }
+  @free.alus -= 1
+  @leave_station(sequence, holdup, alu_latency)
+  if address == @guesses[@slot(sequence)].next { return woken }
+  next = @row_for(address)
+  @recover(sequence, next)
+  0
+}
+
+inline fn Core.issue_store<n>(
+  edit self,
+  sequence: Int,
+  woken: u64,
+  holdup: Holdup,
+  address: Int,
+) -> u64 {
+  if @free.memory_ports == 0 {
+    return @wait_for_unit(sequence, woken, holdup, :memory_ports)
   }
 
-  before = @entries[@slot(sequence)].older_stores
-  origin: Origin<n> = if @stores.is_plainly_clear(address, before) {
-    :memory
+  @take_port(sequence)
+  @leave_station(sequence, holdup, alu_latency)
+  if 0 <= address < @memory.size {
+    @stores.set_address(@entries[@slot(sequence)].older_stores, address)
   } else {
-    @stores.origin_of(address, before)
+    hint.cold_path()
+    @stores.set_address(@entries[@slot(sequence)].older_stores, none)
+    @entries[@slot(sequence)].kind = :bad_access
   }
 
-  match origin {
-    :not_known_yet(store) => @park_behind_store(sequence, holdup, unannounced + store)
-    :register(source) if @registers[source].ready_at > @now() =>
-      @park_behind_store(sequence, holdup, @registers[source].ready_at)
-    :register(source) => {
-      @complete(sequence, holdup, @registers[source].value, load_latency)
-      return true
-    }
-    :memory => if @cache.access(address, @now()) is some(access) {
-      if access.wait == 0 {
-        @complete(sequence, holdup, @memory[address], load_latency)
-      } else {
-        @complete_miss(sequence, holdup, @memory[address], access)
-      }
-
-      return true
-    } else {
-      @park_for_miss_slot(sequence, holdup)
-    }
-  }
-
-  false
+  // The loads that were waiting for its address can issue in the same cycle.
+  [near, next] = @entries[@slot(sequence)].dependents
+  @wake_ups_at(sequence, @now())[1] |= next
+  woken | near
 }
 
+inline fn Core.take_port<n>(edit self, sequence: Int) {
+  @free.memory_ports -= 1
+  @last_served = sequence
+}
+
+// Most loads are clear of the stores, and want a line that has just been used.
+inline fn Core.issue_load<n>(
+  edit self,
+  sequence: Int,
+  woken: u64,
+  holdup: Holdup,
+  address: Int,
+) -> u64 {
+  if @free.memory_ports == 0 {
+    return @wait_for_unit(sequence, woken, holdup, :memory_ports)
+  }
+
+  if 0 <= address < @memory.size
+      and @stores.is_plainly_clear(address, @entries[@slot(sequence)].older_stores)
+      and @cache.is_plain_hit(address, @now()) {
+    @complete_load(sequence, holdup, @memory[address])
+  } else {
+    @try_any_load(sequence, holdup, address)
+  }
+
+  woken
+}
+
+fn Core.try_any_load<n>(edit self, sequence: Int, holdup: Holdup, address: Int) {
+  hint.no_inline()
+  if not 0 <= address < @memory.size {
+    @take_port(sequence)
+    @complete_with_fault(sequence, holdup, :bad_access)
+    return
+  }
+
+  match @stores.origin_of(address, before: @entries[@slot(sequence)].older_stores) {
+    :not_known_yet(store) => @park_behind_store(sequence, holdup, unannounced + store)
+    :register(source) if @registers[source].ready_at > @now() => {
+      @park_behind_store(sequence, holdup, @registers[source].ready_at)
+    }
+    :register(source) => @complete_load(sequence, holdup, @registers[source].value)
+    :memory => match @cache.access(address, @now()) {
+      none => @park_for_miss_slot(sequence, holdup)
+      some(access) if access.wait == 0 => @complete_load(sequence, holdup, @memory[address])
+      some(access) => @complete_miss(sequence, holdup, @memory[address], access)
+    }
+  }
+}
+
+inline fn Core.complete_load<n>(edit self, sequence: Int, holdup: Holdup, value: Int) {
+  @take_port(sequence)
+  @settled_at = @now() + load_latency
+  @complete(sequence, holdup, value, load_latency)
+}
+
+// Its register stays unannounced until the cycle in which the value comes.
 inline fn Core.complete_miss<n>(
   edit self,
   sequence: Int,
@@ -225,49 +306,21 @@ inline fn Core.complete_miss<n>(
 ) {
   delayed = @delay_by_miss(sequence, holdup, access)
   latency = load_latency + access.wait
+  @take_port(sequence)
+  @leave_station(sequence, delayed, latency)
+  @announce_later(sequence, @now() + latency)
   target = @entries[@slot(sequence)].target
-  if latency < horizon {
-    @complete(sequence, delayed, value, latency)
-  } else {
-    @leave_station(sequence, delayed, latency)
-    if target != 0 {
-      edit register = @registers[target]
-      register = PhysicalRegister { ..register, value, holdup: delayed, producer: sequence }
-    }
+  if target == 0 { return }
 
-    @announce_later(sequence, @now() + latency)
-  }
-}
-
-inline fn Core.issue_store<n>(
-  edit self,
-  sequence: Int,
-  holdup: Holdup,
-  address: Int,
-  edit woken: u64,
-) {
-  is_in_memory = 0 <= address < @memory.size
-  @stores.set_address(
-    @entries[@slot(sequence)].older_stores,
-    if is_in_memory { address } else { none },
-  )
-  if not is_in_memory { @entries[@slot(sequence)].op.kind = :bad_access }
-  @leave_station(sequence, holdup, alu_latency)
-
-  // The loads that were waiting for its address can issue in the same cycle.
-  if @entries[@slot(sequence)].dependents != 0 {
-    now = @now()
-    @wake_dependents(sequence, now)
-    edit block = @blocks[@block_index(sequence)]
-    woken |= replace(edit block.wake_ups[now & (horizon - 1)], 0) & block.unissued
-  }
+  edit register = @registers[target]
+  register = PhysicalRegister { ..register, value, holdup: delayed, producer: sequence }
 }
 
 // A fault only counts if its instruction comes to retire. Either way its dependents are discarded,
 // but until then they run on a value of 0.
 fn Core.complete_with_fault<n>(edit self, sequence: Int, holdup: Holdup, kind: Kind) {
   hint.no_inline()
-  @entries[@slot(sequence)].op.kind = kind
+  @entries[@slot(sequence)].kind = kind
   @complete(sequence, holdup, 0, alu_latency)
 }
 
@@ -284,11 +337,11 @@ inline fn Core.complete<n>(edit self, sequence: Int, holdup: Holdup, value: Int,
 
 inline fn Core.leave_station<n>(edit self, sequence: Int, holdup: Holdup, latency: Int) {
   now = @now()
-  @blocks[@block_index(sequence)].unissued &= ~bit_of(sequence)
-  @stations_used -= 1
+  @stations_end += 1
+  @active_at = now
   edit entry = @entries[@slot(sequence)]
+  entry.state = :gone
   entry.holdup = holdup
   entry.since = now
   entry.done_at = now + latency
-  if 1 < latency < horizon { @events_due |= u64(1) << latency }
 }

@@ -1,13 +1,15 @@
 // Instructions in the one shape that the pipeline handles, and the arithmetic of its units.
-import ../isa { Condition, Ending, Instruction, Operation, Register }
+import ../isa { Condition, Instruction, Operation, Register }
 
-// `outside_code` is what fetch finds at an address that has no instruction. An instruction that
-// faults as it issues becomes a `bad_access` or a `bad_division`.
+// The first four only need their left register in order to issue. `outside_code` is what fetch
+// finds at an address that has no instruction. An instruction that faults as it issues becomes a
+// `bad_access` or a `bad_division`.
 pub type Kind =
-  | add
-  | load
   | store
-  | branch
+  | load
+  | add_constant
+  | multiply_constant
+  | add
   | multiply
   | divide
   | subtract
@@ -20,71 +22,80 @@ pub type Kind =
   | jump
   | call
   | return_to
+  | branch
   | halt
   | outside_code
   | bad_access
   | bad_division
 
+pub inline fn Kind.has_one_source(self) -> Bool { Int(self) <= Int(Kind.multiply_constant) }
+
+// Says whether fetch has to choose what comes after it.
+pub inline fn Kind.steers_fetch(self) -> Bool { Int(self) >= Int(Kind.jump) }
+
+pub inline fn Kind.ends_program(self) -> Bool { Int(self) >= Int(Kind.halt) }
+
+// A row of the decoded code. An instruction's is its address, and so is that of the address just
+// after the last. Later rows stand for addresses that are further outside the code.
+pub type Row = u32
+
 // A register that the instruction doesn't use is register 0. An operation's second operand is the
 // sum of `right` and `constant`. A branch's `constant` has a bit for each order of its operands in
-// which it's taken, and that of `outside_code` is its address, which can be any number.
+// which it's taken, a call's is its return address, and that of `outside_code` is its own address.
 pub data MicroOp {
   constant: Int = 0,
-  address: u32 = 0,
   kind: Kind,
   target: Register = isa.zero,
   left: Register = isa.zero,
   right: Register = isa.zero,
-}
+  is_unary: Bool = false,  // It has one source and a result, which is rename's commonest case.
 
-// What the front end knows about an address. Fetch can pass over `straight_count` instructions from
-// here on, and then comes to one of `next_kind`, which it has to look at.
-pub data Decoded {
-  op: MicroOp,
+  // Fetch can pass over this many instructions from here on, and then has to look at the next.
   straight_count: u32 = 0,
-  next_kind: Kind,
-  next_destination: Int = 0,
+  next_kind: Kind = :outside_code,
+  next_destination: Row = 0,
 }
 
-pub fn outside_code(address: Int) -> MicroOp { MicroOp { kind: :outside_code, constant: address } }
-
-// Says how the program ends if this comes to retire.
-pub fn MicroOp.ending(self) -> Ending? {
-  match @kind {
-    :halt => :halted
-    :outside_code => :faulted(:bad_code_address, @constant)
-    :bad_access => :faulted(:bad_data_address, @address)
-    :bad_division => :faulted(:division_by_zero, @address)
-    else => none
-  }
-}
-
-// Says whether fetch has to choose what comes after it.
-pub inline fn Kind.steers_fetch(self) -> Bool {
-  self is :branch | :jump | :call | :return_to | :halt | :outside_code
-}
-
-pub fn decode(code: [Instruction]) -> List<Decoded> {
-  var later = Decoded { op: outside_code(code.size), next_kind: :outside_code }
-  var decoded = List.filled(code.size, later)
+// The last row is spare, for a return to an address outside the code.
+pub fn decode(code: [Instruction]) -> List<MicroOp> {
+  var ops = code.map(decode_one)
+  ops.push(outside_code(code.size))
   for address, instruction in reverse code {
-    op = MicroOp { ..decode_one(instruction), address: u32(address) }
-    later = if op.kind.steers_fetch() {
-      Decoded { op, next_kind: op.kind, next_destination: destination(instruction) }
+    var op = ops[address]
+    op.is_unary = op.kind.has_one_source() and op.target != isa.zero
+    if op.kind is :call { op.constant = address + 1 }
+    if op.kind.steers_fetch() {
+      to = destination(instruction)
+      is_outside = not 0 <= to <= code.size
+      op.next_kind = op.kind
+      op.next_destination = Row(if is_outside { ops.size } else { to })
+      if is_outside { ops.push(outside_code(to)) }
     } else {
-      Decoded { ..later, op, straight_count: later.straight_count + 1 }
+      later = ops[address + 1]
+      op.straight_count = later.straight_count + 1
+      op.next_kind = later.next_kind
+      op.next_destination = later.next_destination
     }
 
-    decoded[address] = later
+    ops[address] = op
   }
 
-  decoded
+  ops.push(outside_code(-1))
+  ops
 }
+
+fn outside_code(address: Int) -> MicroOp { MicroOp { kind: :outside_code, constant: address } }
 
 fn decode_one(instruction: Instruction) -> MicroOp {
   match instruction {
     :compute(operation, target, left, :register(right)) => {
       MicroOp { kind: kind_of(operation), target, left, right }
+    }
+    :compute(:add, target, left, :constant(constant)) => {
+      MicroOp { kind: :add_constant, target, left, constant }
+    }
+    :compute(:multiply, target, left, :constant(constant)) => {
+      MicroOp { kind: :multiply_constant, target, left, constant }
     }
     :compute(operation, target, left, :constant(constant)) => {
       MicroOp { kind: kind_of(operation), target, left, constant }
@@ -129,13 +140,13 @@ table orders_taken(condition: Condition) -> Int {
 }
 
 // The host can't guess a comparison of noisy data either, so this takes no branch.
-pub inline fn MicroOp.is_taken(self, left: Int, right: Int) -> Bool {
-  (@constant >> (Int(left >= right) + Int(left > right))) & 1 != 0
+pub inline fn is_taken(orders: Int, left: Int, right: Int) -> Bool {
+  (orders >> (Int(left >= right) + Int(left > right))) & 1 != 0
 }
 
 pub inline fn alu_result(kind: Kind, left: Int, right: Int) -> Int {
   match kind {
-    :add => left +% right
+    :add | :add_constant => left +% right
     :subtract => left -% right
     :bit_and => left & right
     :bit_or => left | right

@@ -4,91 +4,118 @@ part of core
 
 inline fn Core.rename<n>(edit self) {
   first = @renamed
-  full_width = first + @machine.size(:width)
+  full_width = first + @width
   arrived = @arrived()
-  buffer_end = @retired + @machine.size(:reorder_buffer)
-  stations_end = first + @machine.size(:stations) - @stations_used
-  end = min(min(full_width, arrived), min(buffer_end, stations_end))
-
-  var cause: Cause = if end == arrived {
-    @front_end_cause()
-  } else if end == buffer_end {
-    :reorder_buffer
-  } else {
-    :stations
+  if first == arrived {
+    @hold_up_rename(@front_end_cause, @width)
+    return
   }
 
-  var sequence = first, address = @rename_address
+  buffer_end = @retired + @buffer_size
+  end = min(min(full_width, arrived), min(buffer_end, @stations_end))
+  var sequence = first, row = @rename_row, shortage: Cause? = none
   while sequence < end {
-    if @try_rename(sequence, edit address) is some(shortage) {
-      cause = shortage
-      break
-    }
-
+    shortage = @try_rename(sequence, edit row)
+    if shortage is not none { break }
     sequence += 1
   }
 
-  @rename_address = address
-  @renamed = sequence
-  @stations_used += sequence - first
   if sequence > first {
-    @is_refilling = false
-    if cause is :misprediction { cause = :fetch }
+    @rename_row = row
+    @renamed = sequence
+    @front_end_cause = :fetch
+    @active_at = @now()
   }
 
-  if sequence < full_width {
-    @rename_holdup = @rename_holdup.plus(cause, full_width - sequence, @ledger)
+  if sequence == full_width { return }
+  if sequence == arrived {
+    @hold_up_rename(:fetch, full_width - sequence)
+  } else {
+    cause: Cause = shortage else if sequence == buffer_end { :reorder_buffer } else { :stations }
+    @hold_up_rename(cause, full_width - sequence)
   }
 }
 
-// Renames the instruction at `address` and moves on to the next, or else says what it lacks.
-inline fn Core.try_rename<n>(edit self, sequence: Int, edit address: Int) -> Cause? {
-  op = @code.get(address)?.op else micro_op.outside_code(address)
-  left = @renamer.lookup(op.left)
-  var right = @renamer.lookup(op.right), target: Physical<n> = 0
-  older_stores = @stores.end
-  if op.target != isa.zero {
+inline fn Core.hold_up_rename<n>(edit self, cause: Cause, lost_slots: Int) {
+  @rename_holdup = @rename_holdup.plus(cause, lost_slots, @ledger)
+}
+
+// Renames the instruction in `row` and moves on to the next, or else says what it lacks.
+inline fn Core.try_rename<n>(edit self, sequence: Int, edit row: Row) -> Cause? {
+  if @code[row].is_unary {
     if not @renamer.has_free() { return :registers }
-    target = @renamer.rename(op.target)
-    @registers[target].ready_at = unannounced + sequence
-  } else if op.kind is :store {
+    left = @renamer.lookup(@code[row].left)
+    @enter(sequence, row, left, 0, @rename_target(sequence, row))
+    @wait_for(sequence, max(@now() + 1, @registers[left].ready_at))
+    row += 1
+  } else if @code[row].kind is :store {
     if @stores.is_full() { return :store_queue }
 
     // It only works out its address when it issues, so younger loads needn't wait for its value.
-    @stores.push(sequence, right)
-    right = 0
-  }
-
-  if op.kind.steers_fetch() {
-    edit guess = @guesses[@slot(sequence)]
-    guess.older_results = @retired_results + @renamer.in_flight
-    address = guess.next
+    left = @renamer.lookup(@code[row].left)
+    @enter(sequence, row, left, 0, 0)
+    @stores.push(sequence, @renamer.lookup(@code[row].right))
+    @wait_for(sequence, max(@now() + 1, @registers[left].ready_at))
+    row += 1
   } else {
-    address += 1
+    left = @renamer.lookup(@code[row].left)
+    right = @renamer.lookup(@code[row].right)
+    var target: Physical<n> = 0
+    if @code[row].target != isa.zero {
+      if not @renamer.has_free() { return :registers }
+      target = @rename_target(sequence, row)
+    }
+
+    @enter(sequence, row, left, right, target)
+    @wait_for(sequence, max(@now() + 1, max(@registers[left].ready_at, @registers[right].ready_at)))
+    row = if @code[row].kind.steers_fetch() { @guesses[@slot(sequence)].next } else { row + 1 }
   }
 
-  since = @now() + 1
+  none
+}
+
+inline fn Core.rename_target<n>(edit self, sequence: Int, row: Row) -> Physical<n> {
+  target = @renamer.rename(@code[row].target)
+  @registers[target].ready_at = unannounced + sequence
+  target
+}
+
+inline fn Core.enter<n>(
+  edit self,
+  sequence: Int,
+  row: Row,
+  left: Physical<n>,
+  right: Physical<n>,
+  target: Physical<n>,
+) {
   @entries[@slot(sequence)] = Entry {
-    op,
+    constant: @code[row].constant,
+    kind: @code[row].kind,
+    row,
     holdup: @rename_holdup,
-    since,
-    older_stores,
+    since: @now() + 1,
+    older_stores: @stores.end,
     left,
     right,
     target,
+    state: :waiting,
   }
-
-  @blocks[@block_index(sequence)].unissued |= bit_of(sequence)
-  @wait_for(sequence, max(since, max(@registers[left].ready_at, @registers[right].ready_at)))
-  none
 }
 
 // Discards all that's younger than a branch or a return.
 inline fn Core.discard_after<n>(edit self, sequence: Int) {
-  kept_results = @guesses[@slot(sequence)].older_results - @retired_results
-  while @renamer.in_flight > kept_results { @renamer.undo_newest() }
+  var results = 0, issued = 0
+  for younger in sequence + 1..@renamed {
+    edit entry = @entries[@slot(younger)]
+    results += Int(entry.target != 0)
+    issued += Int(entry.state is :gone)
+    entry.state = :gone
+  }
+
+  for _ in 0..results { @renamer.undo_newest() }
+  @stations_end -= issued
   @stores.remove_from(@entries[@slot(sequence)].older_stores)
-  @clear_stations_from(sequence + 1)
+  @clear_queues_from(sequence + 1)
   @renamed = sequence + 1
   @fetched = sequence + 1
 }

@@ -3,28 +3,32 @@ part of core
 
 // Returns the cause to charge for any slots that are left over.
 inline fn Core.retire<n>(edit self) -> Cause {
-  now = @now()
-  full_width = min(@retired + @machine.size(:width), @max_instructions)
+  first = @retired
+  if first == @renamed { return @rename_holdup.cause() }
+  if @entries[@slot(first)].done_at > @now() { return @cause_of_stall() }
+
+  full_width = min(first + @width, @retire_limit)
   end = min(full_width, @renamed)
-  var sequence = @retired, results = 0, stall: Cause? = none
+  var sequence = first, results = 0, stall: Cause? = none
   while sequence < end {
     entry = @entries[@slot(sequence)]
-    if entry.done_at > now { break }
-    if entry.op.kind is :branch {
-      guess = @guesses[@slot(sequence)]
-      @predictor.train(guess.counter, guess.is_taken)
-    } else if entry.op.kind is :store {
+    if entry.done_at > @now() { break }
+    if entry.kind is :store {
       if not @try_write_store() {
         stall = :miss_slots
         break
       }
-    } else if entry.op.kind is :halt | :outside_code | :bad_access | :bad_division {
-      @ending = entry.op.ending()
-      sequence += Int(entry.op.kind is :halt)
+    } else if Int(entry.kind) < Int(Kind.branch) {
+      results += Int(entry.target != 0)
+    } else if entry.kind is :branch {
+      guess = @guesses[@slot(sequence)]
+      @predictor.train(guess.counter, guess.is_taken)
+    } else {
+      sequence += Int(entry.kind is :halt)
+      @ending = entry.ending()
+      @retire_limit = sequence
       stall = :finished
       break
-    } else {
-      results += Int(entry.target != 0)
     }
 
     sequence += 1
@@ -32,9 +36,19 @@ inline fn Core.retire<n>(edit self) -> Cause {
 
   @retired = sequence
   @renamer.retire_oldest(results)
-  @retired_results += results
+  if sequence > first { @active_at = @now() }
   if stall is some(cause) { return cause }
-  if sequence == full_width { :finished } else { @cause_of_stall() }
+  if sequence == full_width { return :finished }
+  if sequence == @renamed { @rename_holdup.cause() } else { @cause_of_stall() }
+}
+
+fn Entry.ending<n>(self) -> Ending {
+  match @kind {
+    :outside_code => :faulted(:bad_code_address, @constant)
+    :bad_access => :faulted(:bad_data_address, @row)
+    :bad_division => :faulted(:division_by_zero, @row)
+    else => :halted
+  }
 }
 
 // The register still holds the value, since only a younger instruction can free it. A store that

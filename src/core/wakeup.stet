@@ -5,7 +5,8 @@
 // harm, and a recovery needn't take discarded instructions out of the masks that wake them.
 part of core
 
-const block_size = 64
+const block_bits = 6
+const block_size = 1 << block_bits
 
 // A wake-up can be booked for less than this many cycles ahead.
 const horizon = 16
@@ -14,11 +15,15 @@ const horizon = 16
 // So the larger of two is that of the source that's likelier to come last.
 const unannounced = 1 << 62
 
-type Block {
-  wake_ups: [u64; horizon] = [0; horizon],  // This is a ring, by cycle.
-  unissued: u64 = 0,
+// Some instructions in a block, and some in the one after it.
+type Dependents = [u64; 2]
 
-  // These are looked at whenever the issue stage runs, since nothing else would wake them.
+// The instructions in a block that wait for something other than a nearby source.
+type Block {
+  has_queue: Bool = false,  // If it's false, the next four are empty.
+
+  // These are too far from their producers to be among their dependents, so they're tried in every
+  // cycle that isn't idle.
   polled: u64 = 0,
 
   // These have everything but a unit.
@@ -30,7 +35,7 @@ type Block {
   parked: u64 = 0,
   need_miss_slot: u64 = 0,
 
-  // These loads will finish beyond the horizon, and none of them before `first_late_at`.
+  // These loads have missed, and none of them finishes before `first_late_at`.
   late: u64 = 0,
   first_late_at: Int = not_yet,
 }
@@ -41,28 +46,50 @@ inline fn bit_of(sequence: Int) -> u64 { u64(1) << (sequence & (block_size - 1))
 
 inline fn Core.block_index<n>(self, sequence: Int) -> Int { @slot(sequence) / block_size }
 
+// Those to wake in this cycle, of this instruction's block and the next.
+inline fn Core.wake_ups_at<n>(self, sequence: Int, cycle: Int) -> edit Dependents {
+  @wake_ups[@block_index(sequence)][cycle & (horizon - 1)]
+}
+
 // Has the instruction woken when a register with this `ready_at` can be read.
 inline fn Core.wait_for<n>(edit self, sequence: Int, ready_at: Int) {
-  edit block = @blocks[@block_index(sequence)]
   if ready_at < unannounced {
-    block.wake_ups[ready_at & (horizon - 1)] |= bit_of(sequence)
-  } else if sequence - (ready_at - unannounced) < block_size {
-    @entries[@slot(ready_at - unannounced)].dependents |= bit_of(sequence)
+    @wake_ups_at(sequence, ready_at)[0] |= bit_of(sequence)
+    return
+  }
+
+  producer = ready_at - unannounced
+  blocks_apart = (sequence >> block_bits) - (producer >> block_bits)
+  if blocks_apart & ~1 == 0 {
+    @entries[@slot(producer)].dependents[blocks_apart & 1] |= bit_of(sequence)
   } else {
+    hint.cold_path()
+    edit block = @blocks[@block_index(sequence)]
     block.polled |= bit_of(sequence)
+    block.has_queue = true
   }
 }
 
-// The dependents whose bits are below the producer's own are in the next block.
-inline fn Core.wake_dependents<n>(edit self, sequence: Int, at: Int) {
-  dependents = @entries[@slot(sequence)].dependents
-  in_next_block = dependents & (bit_of(sequence) - 1)
-  @blocks[@block_index(sequence)].wake_ups[at & (horizon - 1)] |= dependents ^ in_next_block
-  @blocks[@block_index(sequence + block_size)].wake_ups[at & (horizon - 1)] |= in_next_block
+inline fn Core.wake_dependents<n>(edit self, sequence: Int, cycle: Int) {
+  [near, next] = @entries[@slot(sequence)].dependents
+  edit woken = @wake_ups_at(sequence, cycle)
+  woken[0] |= near
+  woken[1] |= next
+}
+
+// Returns those in a block's queues that are worth trying with the units that are left.
+inline fn Core.queued_in<n>(edit self, first: Int) -> u64 {
+  edit block = @blocks[@block_index(first)]
+  var queued = replace(edit block.polled, 0)
+  block.has_queue = block.need_alu | block.need_multiplier | block.need_port != 0
+  if @free.alus > 0 { queued |= block.need_alu }
+  if @free.multipliers > 0 { queued |= block.need_multiplier }
+  if @free.memory_ports > 0 { queued |= block.need_port }
+  queued
 }
 
 // Puts off announcing a load's result until the cycle in which it comes.
-fn Core.announce_later<n>(edit self, sequence: Int, done_at: Int) {
+inline fn Core.announce_later<n>(edit self, sequence: Int, done_at: Int) {
   edit block = @blocks[@block_index(sequence)]
   block.late |= bit_of(sequence)
   block.first_late_at = min(block.first_late_at, done_at)
@@ -81,7 +108,8 @@ fn Core.answer_alarm<n>(edit self) {
     alarm_at = min(alarm_at, block.first_late_at)
     if block.need_miss_slot == 0 { continue }
     if slot_free_at <= now {
-      block.wake_ups[now & (horizon - 1)] |= replace(edit block.need_miss_slot, 0)
+      woken = replace(edit block.need_miss_slot, 0)
+      @wake_ups_at(first, now)[0] |= woken
     } else {
       alarm_at = min(alarm_at, slot_free_at)
     }
@@ -111,14 +139,12 @@ inline fn Core.announce_late_loads<n>(edit self, first: Int) {
   @blocks[index].first_late_at = first_late_at
 }
 
-// Frees the stations of this instruction and all that are younger.
-inline fn Core.clear_stations_from<n>(edit self, first: Int) {
+// Takes out this instruction and all that are younger.
+inline fn Core.clear_queues_from<n>(edit self, first: Int) {
   @youngest_parked = min(@youngest_parked, first)
   var kept = bit_of(first) - 1
   for start in block_start(first)..@renamed by block_size {
     edit block = @blocks[@block_index(start)]
-    @stations_used -= (block.unissued & ~kept).count_ones()
-    block.unissued &= kept
     block.need_alu &= kept
     block.need_multiplier &= kept
     block.need_port &= kept
