@@ -46,7 +46,7 @@ pub fn Ledger.slots(self) -> Int {
 pub fn Ledger.charged_to(self, cause: Cause) -> Size { @stalls[Int(cause)] }
 
 // Ends a cycle, and charges the slots that it didn't use to `cause`.
-pub fn Ledger.record_cycle(edit self, retired: Size, cause: Cause) {
+pub inline fn Ledger.record_cycle(edit self, retired: Size, cause: Cause) {
   require retired <= @width
   claim @cycles == old @cycles + 1 and @useful == old @useful + retired and @width == old @width
   claim every other: Cause {

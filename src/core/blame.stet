@@ -11,12 +11,18 @@ part of core
 type Holdup { word: Int }
 
 const cause_bits = 4
+const one_slot = 1 << cause_bits
 
-inline fn Holdup.new(cause: Cause, limit: Int) -> Holdup {
-  Holdup { word: (limit << cause_bits) + Int(cause) }
+// With a row for every value of the bits, a lookup needs no guard.
+const causes: [Cause; one_slot] = arrays.filled_by(index => Cause.all[index % Cause.all.size])
+
+expect Cause.all.size <= one_slot
+
+inline fn Holdup.new(cause: Cause, limit: Size) -> Holdup {
+  Holdup { word: limit * one_slot + Int(cause) }
 }
 
-inline fn Holdup.cause(self) -> Cause { Cause.all[@word & ((1 << cause_bits) - 1)] }
+inline fn Holdup.cause(self) -> Cause { causes[@word & (one_slot - 1)] }
 
 inline fn Holdup.limit(self) -> Int { @word >> cause_bits }
 
@@ -24,8 +30,13 @@ const no_holdup = Holdup.new(:dependency, 0)
 
 // Records a delay. It adds to an earlier one with the same cause, and replaces any other.
 inline fn Holdup.plus(self, cause: Cause, lost_slots: Int, ledger: Ledger) -> Holdup {
-  earlier_limit = if @cause() == cause { @limit() } else { 0 }
-  Holdup.new(cause, max(earlier_limit, ledger.charged_to(cause)) + lost_slots)
+  afresh = Holdup.new(cause, ledger.charged_to(cause))
+  earlier = if @word & (one_slot - 1) == Int(cause) { @word } else { 0 }
+  Holdup { word: max(earlier, afresh.word) }.extended(lost_slots)
+}
+
+inline fn Holdup.extended(self, lost_slots: Int) -> Holdup {
+  Holdup { word: @word + lost_slots * one_slot }
 }
 
 // The source that comes last decides when an instruction can issue, and so what held it up. This is
@@ -63,7 +74,7 @@ inline fn Core.block<n>(edit self, sequence: Int, inherited: Holdup, cause: Caus
 }
 
 inline fn Entry.holdup_if_unblocked<n>(self, ledger: Ledger) -> Holdup {
-  Holdup { word: @holdup.word + (((ledger.cycles - @since) * ledger.width) << cause_bits) }
+  @holdup.extended((ledger.cycles - @since) * ledger.width)
 }
 
 // A load that had to wait for a miss slot would be further on if it hadn't, so that stays first.

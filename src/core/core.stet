@@ -5,6 +5,7 @@
 // to `fetched` are still in the front end.
 part fetch, rename, wakeup, issue, parking, retire, blame, idle
 
+import arrays
 import hint
 import ../cache { Access, Cache }
 import ../isa { Ending, Outcome, Program, Register }
@@ -92,7 +93,8 @@ type Core<n> {
   registers: [PhysicalRegister; n],
   stations_end: Int,  // Every station is taken when `renamed` comes to this.
 
-  wake_ups: [[Dependents; horizon]; n / block_size],  // Each block has a ring, by cycle.
+  wake_ups: [u64; n / block_size * horizon],
+  wake_ups_ahead: [u64; n / block_size * horizon],  // A block books these for the one after it.
   blocks: [Block; n / block_size],
   units: Units,  // These leave out the multipliers that are dividing.
   free: Units,   // These haven't been taken yet in this cycle.
@@ -165,7 +167,8 @@ inline fn Core.new<n>(machine: Machine, program: Program, max_instructions: Int)
     registers: [PhysicalRegister {}; n],
     blocks: [Block {}; n / block_size],
     stations_end: machine.size(:stations),
-    wake_ups: [[[0, 0]; horizon]; n / block_size],
+    wake_ups: [0; n / block_size * horizon],
+    wake_ups_ahead: [0; n / block_size * horizon],
     units,
     free: units,
     dividers: Dividers.new(),

@@ -71,7 +71,8 @@ fn Core.will_be_woken<n>(self, sequence: Size) -> Bool {
   }
 
   for cycle in 0..horizon {
-    booked |= @wake_ups_at(sequence, cycle)[0] | @wake_ups_at(sequence - block_size, cycle)[1]
+    booked |= @wake_ups[@booking(sequence, cycle)]
+      | @wake_ups_ahead[@booking(sequence - block_size, cycle)]
   }
 
   if booked & bit_of(sequence) != 0 { return true }

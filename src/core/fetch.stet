@@ -51,21 +51,24 @@ inline fn Core.fetch_group<n>(edit self) {
 inline fn Core.guess_branch<n>(edit self, sequence: Int, address: Row, destination: Row) -> Row {
   checkpoint = @predictor.checkpoint
   counter = @predictor.counter_for(address)
+  after = address + 1
   is_taken = @predictor.guesses_taken(counter)
   @predictor.follow_branch(is_taken)
-  (next, other) = if is_taken { (destination, address + 1) } else { (address + 1, destination) }
+  next = if is_taken { destination } else { after }
+  other = if is_taken { after } else { destination }
   @guesses[@slot(sequence)] = Guess { next, other, checkpoint, counter, is_taken }
   next
 }
 
 // Returns none, and stops fetch, at the end of its path.
-inline fn Core.guess_other<n>(
+fn Core.guess_other<n>(
   edit self,
   sequence: Int,
   address: Row,
   kind: Kind,
   destination: Row,
 ) -> Row? {
+  hint.no_inline()
   if kind.ends_program() {
     @is_fetching = false
     return none

@@ -14,14 +14,15 @@ inline fn Core.issue<n>(edit self, oldest: Int) {
   @free = @units
   var first = block_start(oldest), carried: u64 = 0
   while first < @renamed {
-    var woken = carried | replace(edit @wake_ups_at(first, @now())[0], 0)
+    booking = @booking(first, @now())
+    var woken = carried | replace(edit @wake_ups[booking], 0)
     if @blocks[@block_index(first)].has_queue { woken |= @queued_in(first) }
     while woken != 0 {
       sequence = first | woken.trailing_zeros()
       woken = @try_issue(sequence, woken & (woken - 1))
     }
 
-    carried = replace(edit @wake_ups_at(first, @now())[1], 0)
+    carried = replace(edit @wake_ups_ahead[booking], 0)
     first += block_size
   }
 }
@@ -61,7 +62,7 @@ inline fn Core.try_issue<n>(edit self, sequence: Int, woken: u64) -> u64 {
     return @issue_simple(sequence, woken, holdup, left.value +% right.value)
   }
 
-  @issue_any(sequence, woken, holdup)
+  @issue_rare(sequence, woken, holdup)
 }
 
 inline fn Core.wait_again<n>(edit self, sequence: Int, woken: u64) -> u64 {
@@ -82,9 +83,13 @@ fn Core.retry<n>(edit self, sequence: Int, woken: u64) -> u64 {
   @issue_any(sequence, woken, @entries[@slot(sequence)].holdup_if_unblocked(@ledger))
 }
 
-// The instruction has its sources, and will have this holdup if it issues now.
-fn Core.issue_any<n>(edit self, sequence: Int, woken: u64, holdup: Holdup) -> u64 {
+fn Core.issue_rare<n>(edit self, sequence: Int, woken: u64, holdup: Holdup) -> u64 {
   hint.no_inline()
+  @issue_any(sequence, woken, holdup)
+}
+
+// The instruction has its sources, and will have this holdup if it issues now.
+inline fn Core.issue_any<n>(edit self, sequence: Int, woken: u64, holdup: Holdup) -> u64 {
   entry = @entries[@slot(sequence)]
   left = @registers[entry.left].value
   right = @registers[entry.right].value
@@ -236,7 +241,7 @@ inline fn Core.issue_store<n>(
 
   // The loads that were waiting for its address can issue in the same cycle.
   [near, next] = @entries[@slot(sequence)].dependents
-  @wake_ups_at(sequence, @now())[1] |= next
+  @wake_ups_ahead[@booking(sequence, @now())] |= next
   woken | near
 }
 

@@ -12,9 +12,9 @@ const shortage_log_size = 64
 type PortShortage {
   cycle: Int = 0,
   last_served: Int = 0,
-  memory_ports: Int = 0,
-  store_order: Int = 0,
-  miss_slots: Int = 0,
+  memory_ports: Size = 0,
+  store_order: Size = 0,
+  miss_slots: Size = 0,
 }
 
 // The store's address or its value will be there when a register with this `ready_at` would be.

@@ -55,8 +55,16 @@ fn Entry.ending<n>(self) -> Ending {
 // misses takes a slot to bring its line in, but doesn't wait for the line.
 inline fn Core.try_write_store<n>(edit self) -> Bool {
   store = @stores.oldest_store()
-  if @cache.access(store.address, @now()) is none { return false }
+  if not @cache.is_plain_hit(store.address, @now()) and not @can_access(store.address) {
+    return false
+  }
+
   @memory[store.address] = @registers[store.source].value
   @stores.remove_oldest()
   true
+}
+
+fn Core.can_access<n>(edit self, address: Size) -> Bool {
+  hint.no_inline()
+  @cache.access(address, @now()) is not none
 }

@@ -46,15 +46,15 @@ inline fn bit_of(sequence: Int) -> u64 { u64(1) << (sequence & (block_size - 1))
 
 inline fn Core.block_index<n>(self, sequence: Int) -> Int { @slot(sequence) / block_size }
 
-// Those to wake in this cycle, of this instruction's block and the next.
-inline fn Core.wake_ups_at<n>(self, sequence: Int, cycle: Int) -> edit Dependents {
-  @wake_ups[@block_index(sequence)][cycle & (horizon - 1)]
+// Each block has a ring of masks, by cycle, in `wake_ups` and in `wake_ups_ahead`.
+inline fn Core.booking<n>(self, sequence: Int, cycle: Int) -> Int {
+  ((sequence & (n - block_size)) / (block_size / horizon)) + (cycle & (horizon - 1))
 }
 
 // Has the instruction woken when a register with this `ready_at` can be read.
 inline fn Core.wait_for<n>(edit self, sequence: Int, ready_at: Int) {
   if ready_at < unannounced {
-    @wake_ups_at(sequence, ready_at)[0] |= bit_of(sequence)
+    @wake_ups[@booking(sequence, ready_at)] |= bit_of(sequence)
     return
   }
 
@@ -63,18 +63,22 @@ inline fn Core.wait_for<n>(edit self, sequence: Int, ready_at: Int) {
   if blocks_apart & ~1 == 0 {
     @entries[@slot(producer)].dependents[blocks_apart & 1] |= bit_of(sequence)
   } else {
-    hint.cold_path()
-    edit block = @blocks[@block_index(sequence)]
-    block.polled |= bit_of(sequence)
-    block.has_queue = true
+    @poll(sequence)
   }
+}
+
+fn Core.poll<n>(edit self, sequence: Int) {
+  hint.no_inline()
+  edit block = @blocks[@block_index(sequence)]
+  block.polled |= bit_of(sequence)
+  block.has_queue = true
 }
 
 inline fn Core.wake_dependents<n>(edit self, sequence: Int, cycle: Int) {
   [near, next] = @entries[@slot(sequence)].dependents
-  edit woken = @wake_ups_at(sequence, cycle)
-  woken[0] |= near
-  woken[1] |= next
+  booking = @booking(sequence, cycle)
+  @wake_ups[booking] |= near
+  @wake_ups_ahead[booking] |= next
 }
 
 // Returns those in a block's queues that are worth trying with the units that are left.
@@ -109,7 +113,7 @@ fn Core.answer_alarm<n>(edit self) {
     if block.need_miss_slot == 0 { continue }
     if slot_free_at <= now {
       woken = replace(edit block.need_miss_slot, 0)
-      @wake_ups_at(first, now)[0] |= woken
+      @wake_ups[@booking(first, now)] |= woken
     } else {
       alarm_at = min(alarm_at, slot_free_at)
     }
