@@ -1,10 +1,11 @@
 // The command line. Only this module uses ports.
 import cli
+import cores
 import io
 import system
 import ./machine { Machine, Part, Preset }
 import ./report
-import ./study { Candidate, Workload }
+import ./study { Candidate, Study, Workload }
 import ./workloads/survey { Pings }
 
 // Simulates out-of-order processors on seabed survey programs, and accounts for every stall.
@@ -39,34 +40,26 @@ fn run(options: Options) {
 }
 
 fn print_comparisons(options: Options, candidates: [Candidate]) {
-  print_each(
-    options,
-    workload => report.comparison(
-      study.measure(workload, options.pings, candidates),
-      options.unit(),
-    ),
-  )
+  print_each(options, candidates, each => report.comparison(each, options.unit()))
 }
 
 fn print_upgrades(options: Options, baseline: Candidate) {
   upgrades = baseline.machine.upgrades()
   candidates = [baseline]
     + upgrades.map(upgrade => Candidate { name: upgrade.part.name, machine: upgrade.machine })
-  print_each(options, workload => {
-    report.ranking(study.measure(workload, options.pings, candidates), upgrades, options.unit())
-  })
+  print_each(options, candidates, each => report.ranking(each, upgrades, options.unit()))
 }
 
 fn Options.unit(self) -> report.SlotUnit {
   if @counts { :count } else { :percent }
 }
 
-// Prints each chosen program's report as soon as it's ready.
-fn print_each(options: Options, report_on: fn(Workload) -> Text) {
+// Prints each chosen program's report.
+fn print_each(options: Options, candidates: [Candidate], report_on: fn(Study) -> Text) {
   chosen = Workload.all.filter(each => options.programs.is_empty() or options.programs.has(each))
-  for index, workload in chosen {
+  for index, each in study.measure(chosen, options.pings, candidates, cores.count()) {
     if index > 0 { io.write_stdout("\n") }
-    io.write_stdout(report_on(workload))
+    io.write_stdout(report_on(each))
   }
 }
 

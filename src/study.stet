@@ -1,7 +1,7 @@
-// Runs a survey program on several machines, and checks each run against the interpreter.
+// Runs the survey programs on several machines.
 import parallel
+import ./agenda { Agenda }
 import ./core/core { Speculation }
-import ./interpreter
 import ./isa { Program }
 import ./ledger { Ledger }
 import ./machine { Machine, Part }
@@ -45,20 +45,35 @@ pub data Study {
   measurements: List<Measurement>,
 }
 
-pub fn measure(workload: Workload, pings: Pings, candidates: [Candidate]) -> Study {
-  program = workload.program(pings)
-  expected = interpreter.run(program)
-  if expected.ending != :halted { panic("a survey program faulted") }
+// Runs every workload on every candidate. All the runs share the cores, so none waits for the
+// slowest of one workload's.
+pub fn measure(
+  workloads: [Workload],
+  pings: Pings,
+  candidates: [Candidate],
+  cores: Int,
+) -> List<Study> {
+  programs = workloads.map(workload => workload.program(pings))
+  machines = candidates.map(candidate => candidate.machine)
+  agenda = parallel.work_through(
+    Agenda.new(programs.size, machines),
+    at_once: cores,
+    next: (edit agenda) => agenda.take_job(),
+    run: (take job) => job.carry_out(programs, machines),
+    finish: (edit agenda, take done) => agenda.add(done),
+  )
 
-  measurements = parallel.map(candidates, candidate => {
-    simulation = core.run(candidate.machine, program)
-    if simulation.outcome != expected { panic("the core and the interpreter disagree") }
-    Measurement {
-      name: candidate.name,
-      ledger: simulation.ledger,
-      speculation: simulation.speculation,
-    }
+  List.filled_by(workloads.size, program => Study {
+    workload: workloads[program],
+    pings,
+    instructions: agenda.instructions(program),
+    measurements: List.filled_by(candidates.size, machine => {
+      timing = agenda.timing(program, machine)
+      Measurement {
+        name: candidates[machine].name,
+        ledger: timing.ledger,
+        speculation: timing.speculation,
+      }
+    }),
   })
-
-  Study { workload, pings, instructions: expected.instructions, measurements }
 }
