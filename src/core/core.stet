@@ -47,6 +47,7 @@ type Entry<n> {
   right: Physical<n> = 0,
   target: Physical<n> = 0,
 
+  reach: u16 = 0,  // If it's its own dependent, this is how many blocks away the furthest one is.
   row: Row = 0,
   kind: Kind = :halt,
   state: State = :gone,
@@ -128,6 +129,7 @@ pub fn run(
   match slots_needed {
     ..=256 => run_with_slots<256>(machine, program, max_instructions)
     ..=512 => run_with_slots<512>(machine, program, max_instructions)
+    ..=1024 => run_with_slots<1024>(machine, program, max_instructions)
     ..=8192 => run_with_slots<8192>(machine, program, max_instructions)
     else => run_with_slots<131_072>(machine, program, max_instructions)
   }

@@ -67,7 +67,7 @@ fn Core.will_be_woken<n>(self, sequence: Size) -> Bool {
   block = @blocks[@block_index(sequence)]
   var booked = block.need_miss_slot
   if block.has_queue {
-    booked |= block.polled | block.need_alu | block.need_multiplier | block.need_port
+    booked |= block.need_alu | block.need_multiplier | block.need_port
   }
 
   for cycle in 0..horizon {
@@ -76,6 +76,15 @@ fn Core.will_be_woken<n>(self, sequence: Size) -> Bool {
   }
 
   if booked & bit_of(sequence) != 0 { return true }
+
+  if block.distant & bit_of(sequence) != 0 {
+    for older in @retired..sequence {
+      producer = @entries[@slot(older)]
+      reaches = older / block_size + producer.reach >= sequence / block_size
+      is_own_dependent = producer.dependents[0] & bit_of(older) != 0
+      if is_own_dependent and reaches and producer.done_at >= @now() { return true }
+    }
+  }
 
   for older in reverse max(@retired, block_start(sequence) - block_size)..sequence {
     producer = @entries[@slot(older)]
@@ -630,4 +639,21 @@ test "a division by zero on a wrong path ties up its multiplier after it has fin
   code.compute(:divide, 2, isa.zero, isa.zero)
   simulation = checked_run(Machine.of(:medium), code.finish())
   expect simulation.ledger.charged_to(:multipliers) > 0
+}
+
+test "a result and a store's address wake what waits for them, however far away it is" {
+  gap = each(60, 130, 300)
+  var code = Builder.new()
+  _ = code.zeros(100)
+  code.load(1, isa.zero, 0)
+  code.compute_constant(:divide, 2, 1, 3)
+  code.store(2, 2, 16)
+  for _ in 0..gap { code.set(3, 1) }
+  code.load(4, isa.zero, 32)
+  code.increase(1, 1)
+  code.increase(2, 1)
+  code.halt()
+  machine = Machine.parse("large,reorder_buffer=400,registers=500,memory_latency=100")
+  program = code.finish()
+  expect checked_run(machine, program) == plain.run(machine, program)
 }

@@ -34,7 +34,9 @@ inline fn Core.issue<n>(edit self, oldest: Int) {
 inline fn Core.try_issue<n>(edit self, sequence: Int, woken: u64) -> u64 {
   entry = @entries[@slot(sequence)]
   if entry.state is not :waiting {
-    return if entry.state is :blocked { @retry(sequence, woken) } else { woken }
+    if entry.state is :blocked { return @retry(sequence, woken) }
+    @wake_distant(sequence)
+    return woken
   }
 
   left = @registers[entry.left]

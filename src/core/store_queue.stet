@@ -6,8 +6,6 @@ import ../renamer { Physical }
 const unknown_address = -1
 const bad_address = -2
 
-const bucket_count = 256
-
 // `source` is the register that has the value to store, or will have.
 pub data Store<n> { address: Int = unknown_address, sequence: Int = 0, source: Physical<n> = 0 }
 
@@ -22,7 +20,7 @@ pub type StoreQueue<n> {
   // These two spare most loads the search. Every store before `known_end` has its address, and no
   // store from a bucket's end on has an address with the bucket's low bits.
   known_end: Int = 0,
-  bucket_ends: [Int; bucket_count] = [0; bucket_count],
+  bucket_ends: [Int; n] = [0; n],
 }
 
 // Where a load's value has to come from.
@@ -49,7 +47,7 @@ pub inline fn StoreQueue.set_address<n>(edit self, number: Int, address: Int?) {
 
   known = address else bad_address
   @ring[number & (n - 1)].address = known
-  edit bucket_end = @bucket_ends[known & (bucket_count - 1)]
+  edit bucket_end = @bucket_ends[known & (n - 1)]
   bucket_end = max(bucket_end, number + 1)
   @known_end = if number == @known_end { number + 1 } else { @known_end }
 }
@@ -73,7 +71,7 @@ pub inline fn StoreQueue.remove_from<n>(edit self, number: Int) {
 
 // Says that a load's origin is memory, in most cases when it is.
 pub inline fn StoreQueue.is_plainly_clear<n>(self, address: Int, before: Int) -> Bool {
-  before <= @known_end and @bucket_ends[address & (bucket_count - 1)] <= @oldest
+  before <= @known_end and @bucket_ends[address & (n - 1)] <= @oldest
 }
 
 // Looks for the last store to this address, among those whose numbers are less than `before`. A
@@ -86,7 +84,7 @@ pub inline fn StoreQueue.origin_of<n>(edit self, address: Int, before: Int) -> O
 
   @known_end = known_end
 
-  bucket_end = @bucket_ends[address & (bucket_count - 1)]
+  bucket_end = @bucket_ends[address & (n - 1)]
   end = if before <= known_end { min(before, bucket_end) } else { before }
   for number in reverse @oldest..end {
     store = @ring[number & (n - 1)]

@@ -28,7 +28,7 @@ test "a discarded store's address is forgotten" {
 type Address = Int where 0 <= it < 4
 type Step = push | give_address(age: u8, Address) | retire | discard_from(age: u8)
 
-fn spread(address: Address) -> Int { address / 2 * bucket_count + address % 2 }
+fn spread(address: Address) -> Int { address / 2 * 8 + address % 2 }
 
 test "its shortcuts find what a search of every store would" (steps: List<Step>) {
   var queue = StoreQueue<8>.new(6), addresses = List<Int?>(), oldest = 0

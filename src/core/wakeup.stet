@@ -20,16 +20,14 @@ type Dependents = [u64; 2]
 
 // The instructions in a block that wait for something other than a nearby source.
 type Block {
-  has_queue: Bool = false,  // If it's false, the next four are empty.
-
-  // These are too far from their producers to be among their dependents, so they're tried in every
-  // cycle that isn't idle.
-  polled: u64 = 0,
-
-  // These have everything but a unit.
+  // These have everything but a unit. If `has_queue` is false, there are none.
+  has_queue: Bool = false,
   need_alu: u64 = 0,
   need_multiplier: u64 = 0,
   need_port: u64 = 0,
+
+  // These are too far from their producers to be among their dependents.
+  distant: u64 = 0,
 
   // These loads wait for an older store or for a miss slot, and these for the second.
   parked: u64 = 0,
@@ -63,15 +61,33 @@ inline fn Core.wait_for<n>(edit self, sequence: Int, ready_at: Int) {
   if blocks_apart & ~1 == 0 {
     @entries[@slot(producer)].dependents[blocks_apart & 1] |= bit_of(sequence)
   } else {
-    @poll(sequence)
+    @wait_at_distance(sequence, producer)
   }
 }
 
-fn Core.poll<n>(edit self, sequence: Int) {
+// The producer becomes its own dependent, so that it's woken in time to pass that on.
+fn Core.wait_at_distance<n>(edit self, sequence: Int, producer: Int) {
   hint.no_inline()
-  edit block = @blocks[@block_index(sequence)]
-  block.polled |= bit_of(sequence)
-  block.has_queue = true
+  @blocks[@block_index(sequence)].distant |= bit_of(sequence)
+  edit entry = @entries[@slot(producer)]
+  earlier_reach = if entry.dependents[0] & bit_of(producer) != 0 { entry.reach } else { 0 }
+  entry.reach = max(earlier_reach, u16((sequence >> block_bits) - (producer >> block_bits)))
+  entry.dependents[0] |= bit_of(producer)
+}
+
+// Wakes all that wait at a distance, in the blocks where this instruction has any such dependents.
+fn Core.wake_distant<n>(edit self, producer: Int) {
+  hint.no_inline()
+  entry = @entries[@slot(producer)]
+  if entry.dependents[0] & bit_of(producer) == 0 { return }
+
+  // It may have been discarded, so its reach can go past the youngest instruction.
+  start = block_start(producer)
+  end = min(start + (Int(entry.reach) + 1) * block_size, @renamed)
+  for first in start + 2 * block_size..end by block_size {
+    woken = replace(edit @blocks[@block_index(first)].distant, 0)
+    @wake_ups[@booking(first, @now())] |= woken
+  }
 }
 
 inline fn Core.wake_dependents<n>(edit self, sequence: Int, cycle: Int) {
@@ -84,7 +100,7 @@ inline fn Core.wake_dependents<n>(edit self, sequence: Int, cycle: Int) {
 // Returns those in a block's queues that are worth trying with the units that are left.
 inline fn Core.queued_in<n>(edit self, first: Int) -> u64 {
   edit block = @blocks[@block_index(first)]
-  var queued = replace(edit block.polled, 0)
+  var queued: u64 = 0
   block.has_queue = block.need_alu | block.need_multiplier | block.need_port != 0
   if @free.alus > 0 { queued |= block.need_alu }
   if @free.multipliers > 0 { queued |= block.need_multiplier }
