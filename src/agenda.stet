@@ -1,22 +1,23 @@
 // Hands out a study's runs to the host's cores, and checks each against the interpreter.
-import ./core/core { Simulation, Speculation }
+//
+// A study often gives a machine more of a part that it never runs out of. That run would be the
+// same in every cycle, so it takes the smaller machine's timing.
+import ./core/core { Speculation, Trial }
 import ./interpreter
 import ./isa { Outcome, Program }
 import ./ledger { Ledger }
-import ./machine { Machine }
+import ./machine { Machine, Part }
 
 // Programs and machines go by their positions in the study.
 pub type Job = interpret(program: Int) | simulate(program: Int, machine: Int)
 
-pub type Done =
-  | interpreted(program: Int, Outcome)
-  | simulated(program: Int, machine: Int, Simulation)
+pub type Done = interpreted(program: Int, Outcome) | simulated(program: Int, machine: Int, Trial)
 
 pub fn Job.carry_out(self, programs: [Program], machines: [Machine]) -> Done {
   match self {
     :interpret(program) => :interpreted(program, interpreter.run(programs[program]))
     :simulate(program, machine) => {
-      :simulated(program, machine, core.run(machines[machine], programs[program]))
+      :simulated(program, machine, core.try_out(machines[machine], programs[program]))
     }
   }
 }
@@ -28,15 +29,29 @@ type Progress = waiting | running | finished(Timing)
 // One program's runs, which start once the interpreter has said what to expect of them.
 type Batch { expected: Outcome? = none, runs: List<Progress> }
 
-pub type Agenda { machines: List<Machine>, batches: List<Batch>, interpreters_started: Size = 0 }
+pub type Agenda {
+  machines: List<Machine>,
+  leaders: List<Int?>,  // For each machine, one whose run might turn out to stand for its own.
+  is_leader: List<Bool>,
+  batches: List<Batch>,
+  interpreters_started: Size = 0,
+}
 
 pub fn Agenda.new(program_count: Size, machines: [Machine]) -> Agenda {
+  leaders = List.filled_by(machines.size, machine => leader_of(machine, machines))
   Agenda {
     machines: copy machines,
+    is_leader: List.filled_by(machines.size, machine => leaders.has(machine)),
+    leaders,
     batches: List.filled(program_count, Batch {
       runs: List.filled(machines.size, Progress.waiting),
     }),
   }
+}
+
+fn leader_of(machine: Int, machines: [Machine]) -> Int? {
+  limits = Part.all.filter(Part.is_only_a_limit)
+  machines[..machine].find_last_where(earlier => earlier.grows_into(machines[machine], limits))
 }
 
 // Returns none if no job can start until another is done, or if none is left.
@@ -51,16 +66,22 @@ pub fn Agenda.take_job(edit self) -> Job? {
   :simulate(program, machine)
 }
 
+// A leader goes first, and a run waits for its leader while there's anything else to do. So that
+// the cores finish together, long programs go before short ones, and later machines before earlier
+// ones, since they're usually listed from small to large.
 fn Agenda.next_run(self) -> (Int, Int)? {
-  for machine in 0..@machines.size {
+  var best: (Int, Int)? = none, best_rank = (-1, 0)
+  for machine in reverse 0..@machines.size {
     for program, batch in @batches {
-      if batch.expected is not none and batch.runs[machine] is :waiting {
-        return (program, machine)
-      }
+      instructions = batch.expected?.instructions else continue
+      if batch.runs[machine] is not :waiting { continue }
+      is_held = @leaders[machine] is some(leader) and batch.runs[leader] is not :finished(_)
+      rank = if is_held { (0, 0) } else { (1 + Int(@is_leader[machine]), instructions) }
+      if rank > best_rank { (best, best_rank) = ((program, machine), rank) }
     }
   }
 
-  none
+  best
 }
 
 pub fn Agenda.add(edit self, take done: Done) {
@@ -69,11 +90,17 @@ pub fn Agenda.add(edit self, take done: Done) {
       if outcome.ending != :halted { panic("a survey program faulted") }
       @batches[program].expected = outcome
     }
-    :simulated(program, machine, simulation) => {
-      edit batch = @batches[program]
-      if batch.expected != simulation.outcome { panic("the core and the interpreter disagree") }
-      batch.runs[machine] =
-        :finished(Timing { ledger: simulation.ledger, speculation: simulation.speculation })
+    :simulated(program, machine, trial) => {
+      simulation = trial.simulation
+      if @batches[program].expected != simulation.outcome {
+        panic("the core and the interpreter disagree")
+      }
+
+      timing = Timing { ledger: simulation.ledger, speculation: simulation.speculation }
+      for other, edit run in @batches[program].runs {
+        is_same = run is :waiting and @machines[machine].grows_into(@machines[other], trial.ample)
+        if other == machine or is_same { run = :finished(timing) }
+      }
     }
   }
 }

@@ -40,10 +40,23 @@ test "several cores get every run done, in whatever order they finish" (
   expect running.is_empty() and agenda.take_job() is none
   for program in 0..programs.size {
     for machine in 0..machines.size {
-      alone = core.run(machines[machine], programs[program])
+      alone = core.try_out(machines[machine], programs[program]).simulation
       expect agenda.instructions(program) == alone.outcome.instructions
       expect agenda.timing(program, machine)
         == Timing { ledger: alone.ledger, speculation: alone.speculation }
     }
   }
+}
+
+test "a machine isn't run if it only has more of what another never ran out of" {
+  programs = [sample_program(12)]
+  machines = descriptions.map(Machine.parse)
+  var agenda = Agenda.new(programs.size, machines), simulated = List<Text>()
+  while agenda.take_job() is some(job) {
+    if job is :simulate(_, machine) { simulated.push(descriptions[machine]) }
+    agenda.add(job.carry_out(programs, machines))
+  }
+
+  expect simulated.sorted()
+    == ["medium", "medium,store_queue=1", "medium,store_queue=2", "medium,width=8"]
 }

@@ -20,7 +20,7 @@ pub table Cause  | remedy: Part?   | meaning: Str {
   finished       | none            | "the program ended partway through its last cycle"
 }
 
-const cause_count = Cause.all.size
+pub const cause_count = Cause.all.size
 
 pub type Ledger {
   pub readonly width: Size,

@@ -30,6 +30,15 @@ pub table Preset | sizes: [Int; part_count] {
 
 pub fn Part.allows(self, size: Int) -> Bool { @least <= size <= @most }
 
+// Says that the part's size only matters when all of it is in use.
+pub fn Part.is_only_a_limit(self) -> Bool {
+  match self {
+    :reorder_buffer | :stations | :registers | :store_queue | :alus | :multipliers | :memory_ports
+      | :miss_slots => true
+    :width | :cache_kb | :predictor | :memory_latency => false
+  }
+}
+
 pub type Machine { sizes: [Int; part_count] }
   // Every part's size is within its limits.
   claim every part: Part { part.least <= @sizes[Int(part)] <= part.most }
@@ -72,6 +81,13 @@ pub fn Machine.resized(self, part: Part, size: Int) -> Machine {
   var sizes = @sizes
   sizes[Int(part)] = size
   Machine { sizes }
+}
+
+// Says that the other machine is this one, with at least as much of some of these parts.
+pub fn Machine.grows_into(self, other: Machine, parts: [Part]) -> Bool {
+  Part.all.all(
+    part => @size(part) == other.size(part) or @size(part) < other.size(part) and parts.has(part)
+  )
 }
 
 // Reads a preset's name and any changes to it, as in "medium,alus=4,cache_kb=64".

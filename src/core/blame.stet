@@ -65,6 +65,7 @@ inline fn Core.holdup_after_tie<n>(self, entry: Entry<n>) -> Holdup {
 // Notes that an instruction with all its sources can't issue. The cost is added when that ends.
 // `inherited` is only used if it wasn't blocked already.
 inline fn Core.block<n>(edit self, sequence: Int, inherited: Holdup, cause: Cause) {
+  @has_lacked[Int(cause)] = true
   edit entry = @entries[@slot(sequence)]
   if entry.state is :blocked and entry.holdup.cause() == cause { return }
   earlier = if entry.state is :blocked { no_holdup } else { inherited }

@@ -9,8 +9,8 @@ import arrays
 import hint
 import ../cache { Access, Cache }
 import ../isa { Ending, Outcome, Program, Register }
-import ../ledger { Cause, Ledger }
-import ../machine { Machine }
+import ../ledger { Cause, Ledger, cause_count }
+import ../machine { Machine, Part }
 import ../predictor { Checkpoint, CounterIndex, Predictor }
 import ../renamer { Physical, Renamer }
 import ./micro_op { Kind, MicroOp, Row }
@@ -71,6 +71,7 @@ type Core<n> {
   memory: List<Int>,
   retire_limit: Int,  // The run stops once this many have retired.
   ledger: Ledger,
+  has_lacked: [Bool; cause_count] = [false; cause_count],  // For a cause that's a shortage.
   ending: Ending = :reached_limit,
 
   entries: [Entry<n>; n],
@@ -118,12 +119,16 @@ pub data Speculation { recoveries: Int = 0, discarded: Int = 0 }
 
 pub data Simulation { outcome: Outcome, ledger: Ledger, speculation: Speculation }
 
+// A machine that only has more of the `ample` parts would do just the same in every cycle, since
+// nothing ever waited for one of them.
+pub data Trial { simulation: Simulation, ample: List<Part> }
+
 // Runs a program until it halts, faults or has retired `max_instructions`.
-pub fn run(
+pub fn try_out(
   machine: Machine,
   program: Program,
   max_instructions: Int = Int.max_value(),
-) -> Simulation {
+) -> Trial {
   // The oldest and the youngest in the reorder buffer mustn't come round to share a block.
   slots_needed = machine.size(:reorder_buffer) + max(front_end_capacity(machine), block_size)
   match slots_needed {
@@ -135,10 +140,10 @@ pub fn run(
   }
 }
 
-fn run_with_slots<n>(machine: Machine, program: Program, max_instructions: Int) -> Simulation {
+fn run_with_slots<n>(machine: Machine, program: Program, max_instructions: Int) -> Trial {
   var core = Box.of(Core<n>.new(machine, program, max_instructions))
   core.value.run_to_end()
-  core.value.finish()
+  Trial { simulation: core.value.finish(), ample: core.value.ample_parts() }
 }
 
 simd fn Core.run_to_end<n>(edit self) {
@@ -237,6 +242,16 @@ fn Core.finish<n>(edit self) -> Simulation {
     ledger: @ledger,
     speculation: @speculation,
   }
+}
+
+fn Core.ample_parts<n>(self) -> List<Part> {
+  Cause.all.filter_map(cause => {
+    if cause.remedy is some(part) and part.is_only_a_limit() and not @has_lacked[Int(cause)] {
+      part
+    } else {
+      none
+    }
+  })
 }
 
 // The ledger is the only clock, so no cycle can pass without being accounted for.

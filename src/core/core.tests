@@ -8,6 +8,10 @@ import ../workloads/grid
 import ../workloads/sort
 import ./plain
 
+fn run(machine: Machine, program: Program, max_instructions: Int = Int.max_value()) -> Simulation {
+  try_out(machine, program, max_instructions).simulation
+}
+
 // Runs a program, checks the core's bookkeeping in every cycle, and compares the outcome with the
 // interpreter's.
 fn checked_run(machine: Machine, program: Program, max_instructions: Int = 100_000) -> Simulation {
@@ -656,4 +660,28 @@ test "a result and a store's address wake what waits for them, however far away 
   machine = Machine.parse("large,reorder_buffer=400,registers=500,memory_latency=100")
   program = code.finish()
   expect checked_run(machine, program) == plain.run(machine, program)
+}
+
+test "more of the parts that were ample changes nothing" (seed: u64) {
+  var rng = random.new(seed)
+  for round in 0..6 {
+    machine = random_machine(edit rng)
+    program = if round % 2 == 0 { random_program(edit rng) } else { random_long_loop(edit rng) }
+    trial = try_out(machine, program, 200)
+    var larger = machine
+    for part in trial.ample {
+      larger = larger.resized(part, machine.size(part) + rng.below(20))
+    }
+
+    expect plain.run(larger, program, 200) == trial.simulation
+  }
+}
+
+test "a part is ample until something waits for it" {
+  var code = Builder.new()
+  for _ in 0..3 { code.set(1, 1) }
+  code.halt()
+  program = code.finish()
+  expect try_out(Machine.of(:medium), program).ample == Part.all.filter(Part.is_only_a_limit)
+  expect not try_out(Machine.parse("medium,alus=2"), program).ample.has(:alus)
 }

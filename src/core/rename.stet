@@ -32,6 +32,7 @@ inline fn Core.rename<n>(edit self) {
     @hold_up_rename(:fetch, full_width - sequence)
   } else {
     cause: Cause = shortage else if sequence == buffer_end { :reorder_buffer } else { :stations }
+    @has_lacked[Int(cause)] = true
     @hold_up_rename(cause, full_width - sequence)
   }
 }
