@@ -140,10 +140,12 @@ pub fn try_out(
   }
 }
 
+// The core stays on the stack, since it would have to pass through there on its way to a box.
 fn run_with_slots<n>(machine: Machine, program: Program, max_instructions: Int) -> Trial {
-  var core = Box.of(Core<n>.new(machine, program, max_instructions))
-  core.value.run_to_end()
-  Trial { simulation: core.value.finish(), ample: core.value.ample_parts() }
+  hint.no_inline()
+  var core = Core<n>.new(machine, program, max_instructions)
+  core.run_to_end()
+  Trial { simulation: core.finish(), ample: core.ample_parts() }
 }
 
 simd fn Core.run_to_end<n>(edit self) {

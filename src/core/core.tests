@@ -685,3 +685,18 @@ test "a part is ample until something waits for it" {
   expect try_out(Machine.of(:medium), program).ample == Part.all.filter(Part.is_only_a_limit)
   expect not try_out(Machine.parse("medium,alus=2"), program).ample.has(:alus)
 }
+
+test "every size of core has the plain one's timing, up to the largest window that it takes" {
+  window = each(192, 193, 448, 449, 960, 961, 8128, 8129, 65_536)
+  var code = Builder.new()
+  _ = code.zeros(1)
+  code.load(1, isa.zero, 0)
+  again = code.here()
+  for _ in 0..20 { code.increase(2, 1) }
+  code.compute(:add, 3, 3, 1)
+  code.jump(again)
+  program = code.finish()
+  sizes = "reorder_buffer={window},stations={window},registers=65536,memory_latency=200"
+  machine = Machine.parse("large,{sizes}")
+  expect run(machine, program, 2000) == plain.run(machine, program, 2000)
+}
