@@ -15,11 +15,23 @@ pub type Done = interpreted(program: Int, Outcome) | simulated(program: Int, mac
 
 pub fn Job.carry_out(self, programs: [Program], machines: [Machine]) -> Done {
   match self {
-    :interpret(program) => :interpreted(program, interpreter.run(programs[program]))
+    :interpret(program) => :interpreted(program, expected_outcome(programs[program]))
     :simulate(program, machine) => {
       :simulated(program, machine, core.try_out(machines[machine], programs[program]))
     }
   }
+}
+
+// Like the core's, it leaves out the read-only words.
+fn expected_outcome(program: Program) -> Outcome {
+  var outcome = interpreter.run(program)
+  writable = outcome.memory.split_off(program.read_only_words)
+  if outcome.memory != program.memory[..program.read_only_words] {
+    panic("a read-only word was changed")
+  }
+
+  outcome.memory = writable
+  outcome
 }
 
 pub data Timing { ledger: Ledger, speculation: Speculation }

@@ -11,6 +11,7 @@ pub type Builder {
   code: List<Instruction> = [],
   label_addresses: List<Int?> = [],
   memory: List<Int> = [],
+  read_only_words: Size = 0,
 }
 
 pub fn Builder.new() -> Builder { Builder {} }
@@ -22,7 +23,20 @@ pub fn Builder.words(edit self, values: [Int]) -> Int {
   address
 }
 
-pub fn Builder.zeros(edit self, count: Size) -> Int { @words(List.filled(count, 0)) }
+// Starts the program's memory with words that it never stores to, and returns their address.
+pub fn Builder.read_only(edit self, take values: List<Int>) -> Int {
+  require @memory.is_empty()
+
+  @read_only_words = values.size
+  @memory = values
+  0
+}
+
+pub fn Builder.zeros(edit self, count: Size) -> Int {
+  address = @memory.size
+  @memory.grow_by(count, 0)
+  address
+}
 
 // Makes a label that can be jumped to now, and has to be placed later.
 pub fn Builder.label(edit self) -> Label {
@@ -97,7 +111,7 @@ pub fn Builder.halt(edit self) { @code.push(:halt) }
 
 pub fn Builder.finish(take self) -> Program {
   code = @code.map(instruction => @resolved(instruction))
-  Program { code, memory: take @memory }
+  Program { code, memory: take @memory, read_only_words: @read_only_words }
 }
 
 fn Builder.resolved(self, instruction: Instruction) -> Instruction {

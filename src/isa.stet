@@ -38,8 +38,9 @@ pub type Instruction =
   | return_to(link: Register)
   | halt
 
-// A program starts at its first instruction, with this memory, and with 0 in every register.
-pub data Program { code: List<Instruction>, memory: List<Int> }
+// A program starts at its first instruction, with this memory, and with 0 in every register. It
+// promises never to store to the first `read_only_words`, so that many runs can share them.
+pub data Program { code: List<Instruction>, memory: List<Int>, read_only_words: Size = 0 }
 
 pub type Fault = bad_data_address | bad_code_address | division_by_zero
 

@@ -68,7 +68,9 @@ type Core<n> {
   width: u16,
   code: List<MicroOp>,
   instruction_count: Size,
-  memory: List<Int>,
+  read_only: [Int],   // Memory starts with these words, which belong to the program.
+  memory: List<Int>,  // This is the rest of it.
+  memory_size: Size,
   retire_limit: Int,  // The run stops once this many have retired.
   ledger: Ledger,
   has_lacked: [Bool; cause_count] = [false; cause_count],  // For a cause that's a shortage.
@@ -123,7 +125,8 @@ pub data Simulation { outcome: Outcome, ledger: Ledger, speculation: Speculation
 // nothing ever waited for one of them.
 pub data Trial { simulation: Simulation, ample: List<Part> }
 
-// Runs a program until it halts, faults or has retired `max_instructions`.
+// Runs a program until it halts, faults or has retired `max_instructions`. The outcome's memory
+// leaves out the read-only words.
 pub fn try_out(
   machine: Machine,
   program: Program,
@@ -163,7 +166,9 @@ inline fn Core.new<n>(machine: Machine, program: Program, max_instructions: Int)
     width: u16(machine.size(:width)),
     code: micro_op.decode(program.code),
     instruction_count: program.code.size,
-    memory: program.memory,
+    read_only: program.memory[..program.read_only_words],
+    memory: copy program.memory[program.read_only_words..],
+    memory_size: program.memory.size,
     retire_limit: max_instructions,
     ledger: Ledger.new(machine.size(:width)),
     entries: [Entry<n> {}; n],

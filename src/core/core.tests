@@ -9,7 +9,12 @@ import ../workloads/sort
 import ./plain
 
 fn run(machine: Machine, program: Program, max_instructions: Int = Int.max_value()) -> Simulation {
-  try_out(machine, program, max_instructions).simulation
+  with_whole_memory(try_out(machine, program, max_instructions).simulation, program)
+}
+
+fn with_whole_memory(take simulation: Simulation, program: Program) -> Simulation {
+  memory = (copy program.memory[..program.read_only_words]) + simulation.outcome.memory
+  Simulation { ..simulation, outcome: Outcome { ..simulation.outcome, memory } }
 }
 
 // Runs a program, checks the core's bookkeeping in every cycle, and compares the outcome with the
@@ -27,7 +32,7 @@ fn checked_run(machine: Machine, program: Program, max_instructions: Int = 100_0
     expect idle_cycles <= 2 * machine.size(:memory_latency) + 40
   }
 
-  simulation = core.finish()
+  simulation = with_whole_memory(core.finish(), program)
   expected = interpreter.run(program, max_instructions)
   expect simulation.outcome == expected
 
@@ -699,4 +704,16 @@ test "every size of core has the plain one's timing, up to the largest window th
   sizes = "reorder_buffer={window},stations={window},registers=65536,memory_latency=200"
   machine = Machine.parse("large,{sizes}")
   expect run(machine, program, 2000) == plain.run(machine, program, 2000)
+}
+
+test "a run reads the program's own read-only words, and copies only the rest" {
+  var code = Builder.new()
+  _ = code.read_only([3, 4])
+  word = code.words([5])
+  code.load(1, isa.zero, word - 1)
+  code.load(2, isa.zero, word)
+  code.compute(:add, 1, 1, 2)
+  code.store(1, isa.zero, word)
+  code.halt()
+  expect try_out(Machine.of(:small), code.finish()).simulation.outcome.memory == [9]
 }

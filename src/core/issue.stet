@@ -233,7 +233,7 @@ inline fn Core.issue_store<n>(
 
   @take_port(sequence)
   @leave_station(sequence, holdup, alu_latency)
-  if 0 <= address < @memory.size {
+  if 0 <= address < @memory_size {
     @stores.set_address(@entries[@slot(sequence)].older_stores, address)
   } else {
     hint.cold_path()
@@ -264,10 +264,10 @@ inline fn Core.issue_load<n>(
     return @wait_for_unit(sequence, woken, holdup, :memory_ports)
   }
 
-  if 0 <= address < @memory.size
+  if @word_at(address) is some(word)
       and @stores.is_plainly_clear(address, @entries[@slot(sequence)].older_stores)
       and @cache.is_plain_hit(address, @now()) {
-    @complete_load(sequence, holdup, @memory[address])
+    @complete_load(sequence, holdup, word)
   } else {
     @try_any_load(sequence, holdup, address)
   }
@@ -277,7 +277,7 @@ inline fn Core.issue_load<n>(
 
 fn Core.try_any_load<n>(edit self, sequence: Int, holdup: Holdup, address: Int) {
   hint.no_inline()
-  if not 0 <= address < @memory.size {
+  word = @word_at(address) else {
     @take_port(sequence)
     @complete_with_fault(sequence, holdup, :bad_access)
     return
@@ -291,9 +291,18 @@ fn Core.try_any_load<n>(edit self, sequence: Int, holdup: Holdup, address: Int) 
     :register(source) => @complete_load(sequence, holdup, @registers[source].value)
     :memory => match @cache.access(address, @now()) {
       none => @park_for_miss_slot(sequence, holdup)
-      some(access) if access.wait == 0 => @complete_load(sequence, holdup, @memory[address])
-      some(access) => @complete_miss(sequence, holdup, @memory[address], access)
+      some(access) if access.wait == 0 => @complete_load(sequence, holdup, word)
+      some(access) => @complete_miss(sequence, holdup, word, access)
     }
+  }
+}
+
+// Returns none if the address is outside memory.
+inline fn Core.word_at<n>(self, address: Int) -> Int? {
+  if address >= @read_only.size {
+    @memory.get(address - @read_only.size)
+  } else {
+    @read_only.get(address)
   }
 }
 

@@ -59,7 +59,7 @@ inline fn Core.try_write_store<n>(edit self) -> Bool {
     return false
   }
 
-  @memory[store.address] = @registers[store.source].value
+  @memory[store.address - @read_only.size] = @registers[store.source].value
   @stores.remove_oldest()
   true
 }

@@ -23,7 +23,7 @@ const best_position: Register = 7
 // Its memory has the recording, the latest ping's filtered samples, and where each ping's echo is.
 pub fn program(pings: Pings) -> Program {
   var code = Builder.new()
-  recording_at = code.words(recording())
+  recording_at = code.read_only(recording())
   filtered_at = code.zeros(outputs_per_ping)
   echoes_at = code.zeros(survey.recorded_pings)
 

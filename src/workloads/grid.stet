@@ -12,6 +12,7 @@ const sounding_words = 3
 const cell_words = 3
 const cell_centimeters = 50
 const cells_per_side = 128
+const map_words = cells_per_side * cells_per_side * cell_words
 
 const sounding: Register = 1
 const end: Register = 2
@@ -26,8 +27,8 @@ const side: Register = 9
 // Its memory has the recording, and then the map, row by row.
 pub fn program(pings: Pings) -> Program {
   var code = Builder.new()
-  recording_at = code.words(recording())
-  map_at = code.zeros(cells_per_side * cells_per_side * cell_words)
+  recording_at = code.read_only(recording())
+  map_at = code.zeros(map_words)
 
   code.set(side, cells_per_side * cell_centimeters)
   survey.each_ping(edit code, pings, (edit body) => {
@@ -80,6 +81,9 @@ fn add_cell_update(edit code: Builder, map_at: Int) {
 // The vehicle heads north and pitches as it goes, and its outermost beams land off the map.
 fn recording() -> List<Int> {
   var rng = random.new(3), words = List<Int>()
+
+  // The map follows it.
+  words.reserve((survey.recorded_pings * beams * sounding_words) + map_words)
   for ping in 0..survey.recorded_pings {
     for beam in 0..beams {
       east = 26 * beam - 100 + rng.between(-20, 20)

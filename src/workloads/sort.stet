@@ -21,7 +21,7 @@ const frame_words = 3
 // Its memory has the recording, the latest ping's sorted depths, each ping's median, and a stack.
 pub fn program(pings: Pings) -> Program {
   var code = Builder.new()
-  recording_at = code.words(recording())
+  recording_at = code.read_only(recording())
   sorted_at = code.zeros(beams)
   medians_at = code.zeros(survey.recorded_pings)
   stack_at = code.zeros(frame_words * beams)  // Each level of calls sorts at least one depth fewer.
