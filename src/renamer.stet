@@ -23,6 +23,9 @@ pub type Renamer<n> {
 
   // No physical register is lost, and none is in two places.
   claim every physical in 0..=@last { @places[..=@last].count(each => each == physical) == 1 }
+  claim every place in 0..=@last {
+    @places[place] <= @last and every other in 0..place { @places[other] != @places[place] }
+  }
 
 // At first, each register is mapped to the physical one with the same number.
 pub inline fn Renamer.new<n>(physical_count: Int) -> Renamer<n> {

@@ -209,8 +209,8 @@ inline fn Core.advance<n>(edit self) {
 // Simulates one cycle. The stages go last to first, so an instruction moves on by one at most.
 inline fn Core.step<n>(edit self) {
   // The cycle goes in the ledger once, and its useful slots are the instructions that retired.
-  tested claim @ledger.cycles == old @ledger.cycles + 1 and @ledger.width == old @ledger.width
-  tested claim @ledger.useful - old @ledger.useful == @retired - old @retired
+  claim @ledger.cycles == old @ledger.cycles + 1 and @ledger.width == old @ledger.width
+  claim @ledger.useful - old @ledger.useful == @retired - old @retired
 
   if @now() >= @alarm_at { @answer_alarm() }
   retired_before = @retired
