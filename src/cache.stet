@@ -2,7 +2,6 @@
 //
 // It's four-way set associative, with lines of eight words, and evicts the line that was used
 // longest ago. A miss takes one of a few slots until its line arrives.
-import hint
 import ./remainder { remainder }
 
 const ways = 4
@@ -66,7 +65,6 @@ pub inline fn Cache.access(edit self, address: Size, now: Int) -> Access? {
 
 // Makes this line its set's first, evicting the last if need be. Returns false if it can't.
 fn Cache.bring_to_front(edit self, index: Size, number: Size, now: Int) -> Bool {
-  hint.no_inline()
   has_free_slot = @slot_free_at() <= now
   edit set = @sets[index]
   found = set.find_where(line => line.number == number)

@@ -14,7 +14,13 @@ const cause_bits = 4
 const one_slot = 1 << cause_bits
 
 // With a row for every value of the bits, a lookup needs no guard.
-const causes: [Cause; one_slot] = arrays.filled_by(index => Cause.all[index % Cause.all.size])
+const causes = padded_causes()
+
+fn padded_causes() -> [Cause; one_slot] {
+  var rows = [Cause.finished; one_slot]
+  for index, cause in Cause.all { rows[index] = cause }
+  rows
+}
 
 expect Cause.all.size <= one_slot
 

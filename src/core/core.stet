@@ -5,8 +5,6 @@
 // to `fetched` are still in the front end.
 part fetch, rename, wakeup, issue, parking, retire, blame, idle
 
-import arrays
-import hint
 import ../cache { Access, Cache }
 import ../isa { Ending, Outcome, Program, Register }
 import ../ledger { Cause, Ledger, cause_count }
@@ -145,7 +143,6 @@ pub fn try_out(
 
 // The core stays on the stack, since it would have to pass through there on its way to a box.
 fn run_with_slots<n>(machine: Machine, program: Program, max_instructions: Int) -> Trial {
-  hint.no_inline()
   var core = Core<n>.new(machine, program, max_instructions)
   core.run_to_end()
   Trial { simulation: core.finish(), ample: core.ample_parts() }

@@ -68,7 +68,6 @@ fn Core.guess_other<n>(
   kind: Kind,
   destination: Row,
 ) -> Row? {
-  hint.no_inline()
   if kind.ends_program() {
     @is_fetching = false
     return none
@@ -95,7 +94,6 @@ inline fn Core.arrived<n>(self) -> Int { @fetched_by[@now() & (fetch_latency - 1
 // Discards all that came after a branch or a return that was guessed wrong, and fetches from
 // `next`.
 fn Core.recover<n>(edit self, sequence: Int, next: Row) {
-  hint.no_inline()
   @speculation.recoveries += 1
   discarded = @renamed - (sequence + 1)
   @speculation.discarded += discarded

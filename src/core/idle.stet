@@ -7,7 +7,6 @@ fn Core.pass_idle_cycles<n>(edit self) {
   claim @ledger.width == old @ledger.width and @ledger.useful == old @ledger.useful
   claim @retired == old @retired
 
-  hint.no_inline()
   start = @now()
   is_arriving = @rename_holdup.cause() is :fetch | :misprediction and @fetched > @renamed
   if is_arriving or @retired == @renamed or start <= @settled_at { return }

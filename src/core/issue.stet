@@ -75,7 +75,6 @@ inline fn Core.wait_again<n>(edit self, sequence: Int, woken: u64) -> u64 {
 
 // Takes a blocked instruction out of its queue, and tries it again.
 fn Core.retry<n>(edit self, sequence: Int, woken: u64) -> u64 {
-  hint.no_inline()
   if @blocks[@block_index(sequence)].parked & bit_of(sequence) != 0 { @catch_up(sequence) }
   edit block = @blocks[@block_index(sequence)]
   block.parked &= ~bit_of(sequence)
@@ -86,7 +85,6 @@ fn Core.retry<n>(edit self, sequence: Int, woken: u64) -> u64 {
 }
 
 fn Core.issue_rare<n>(edit self, sequence: Int, woken: u64, holdup: Holdup) -> u64 {
-  hint.no_inline()
   @issue_any(sequence, woken, holdup)
 }
 
@@ -121,7 +119,6 @@ fn Core.wait_for_unit<n>(
   holdup: Holdup,
   units: Cause,
 ) -> u64 {
-  hint.no_inline()
   @block(sequence, holdup, units)
   edit block = @blocks[@block_index(sequence)]
   block.has_queue = true
@@ -236,7 +233,6 @@ inline fn Core.issue_store<n>(
   if 0 <= address < @memory_size {
     @stores.set_address(@entries[@slot(sequence)].older_stores, address)
   } else {
-    hint.cold_path()
     @stores.set_address(@entries[@slot(sequence)].older_stores, none)
     @entries[@slot(sequence)].kind = :bad_access
   }
@@ -276,7 +272,6 @@ inline fn Core.issue_load<n>(
 }
 
 fn Core.try_any_load<n>(edit self, sequence: Int, holdup: Holdup, address: Int) {
-  hint.no_inline()
   word = @word_at(address) else {
     @take_port(sequence)
     @complete_with_fault(sequence, holdup, :bad_access)
@@ -335,7 +330,6 @@ inline fn Core.complete_miss<n>(
 // A fault only counts if its instruction comes to retire. Either way its dependents are discarded,
 // but until then they run on a value of 0.
 fn Core.complete_with_fault<n>(edit self, sequence: Int, holdup: Holdup, kind: Kind) {
-  hint.no_inline()
   @entries[@slot(sequence)].kind = kind
   @complete(sequence, holdup, 0, alu_latency)
 }

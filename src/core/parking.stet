@@ -38,7 +38,6 @@ inline fn Core.park<n>(edit self, sequence: Int, holdup: Holdup, cause: Cause) {
 
 // Logs the cycle that has just ended, which charged `stalled_slots` to `stall`.
 fn Core.log_port_shortage<n>(edit self, last_served: Int, stall: Cause, stalled_slots: Int) {
-  hint.no_inline()
   @has_lacked[Int(Cause.memory_ports)] = true
   @shortages[@shortage_count] = PortShortage {
     cycle: @now() - 1,

@@ -65,7 +65,6 @@ inline fn Core.try_write_store<n>(edit self) -> Bool {
 }
 
 fn Core.can_access<n>(edit self, address: Size) -> Bool {
-  hint.no_inline()
   if @cache.access(address, @now()) is not none { return true }
   @has_lacked[Int(Cause.miss_slots)] = true
   false

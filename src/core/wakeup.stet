@@ -67,7 +67,6 @@ inline fn Core.wait_for<n>(edit self, sequence: Int, ready_at: Int) {
 
 // The producer becomes its own dependent, so that it's woken in time to pass that on.
 fn Core.wait_at_distance<n>(edit self, sequence: Int, producer: Int) {
-  hint.no_inline()
   @blocks[@block_index(sequence)].distant |= bit_of(sequence)
   edit entry = @entries[@slot(producer)]
   earlier_reach = if entry.dependents[0] & bit_of(producer) != 0 { entry.reach } else { 0 }
@@ -77,7 +76,6 @@ fn Core.wait_at_distance<n>(edit self, sequence: Int, producer: Int) {
 
 // Wakes all that wait at a distance, in the blocks where this instruction has any such dependents.
 fn Core.wake_distant<n>(edit self, producer: Int) {
-  hint.no_inline()
   entry = @entries[@slot(producer)]
   if entry.dependents[0] & bit_of(producer) == 0 { return }
 
@@ -118,7 +116,6 @@ inline fn Core.announce_later<n>(edit self, sequence: Int, done_at: Int) {
 
 // Wakes what was waiting for memory, and sets the next alarm. It comes first in its cycle.
 fn Core.answer_alarm<n>(edit self) {
-  hint.no_inline()
   now = @now()
   slot_free_at = @cache.slot_free_at()
   var alarm_at = not_yet
