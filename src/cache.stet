@@ -41,6 +41,9 @@ pub fn Cache.new(kilobytes: Size, miss_slots: Size, memory_latency: Int) -> Cach
   }
 }
 
+// A cache of this size never evicts any of these words, so a larger one has just the same timing.
+pub fn kilobytes_to_hold(words: Size) -> Size { 1 << (words * bytes_per_word / 1024).bit_width() }
+
 // Returns the first cycle in which a new miss can start.
 pub fn Cache.slot_free_at(self) -> Int { @slots_free_at[@next_slot] }
 

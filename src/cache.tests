@@ -37,3 +37,10 @@ test "it tells a miss that twice the cache would avoid from one that it wouldn't
     }
   }
 }
+
+test "a cache that's said to hold some words never misses one twice" {
+  words = each(1, 127, 128, 129, 1000)
+  var cache = Cache.new(kilobytes_to_hold(words), miss_slots: 1, memory_latency: 5)
+  for address in 0..words { _ = cache.access(address, now: 10 * address) }
+  for address in 0..words { expect cache.access(address, now: 10 * words)?.wait == 0 }
+}

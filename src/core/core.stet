@@ -185,7 +185,7 @@ inline fn Core.new<n>(machine: Machine, program: Program, max_instructions: Int)
     dividers: Dividers.new(),
     stores: StoreQueue<n>.new(machine.size(:store_queue)),
     cache: Cache.new(
-      machine.size(:cache_kb),
+      min(machine.size(:cache_kb), cache.kilobytes_to_hold(program.memory.size)),
       machine.size(:miss_slots),
       machine.size(:memory_latency),
     ),
