@@ -32,3 +32,13 @@ run(
     "alus=256,multipliers=256,memory_ports=256,cache_kb=65536,miss_slots=65536,predictor=1048576",
 )
 run("compare", "tiny,memory_latency=10000", "--pings", "5")
+
+# Thousands of loads wait at once here. Trying each of them in every cycle takes over a minute.
+_, seconds, _ = run(
+    "compare",
+    "large,reorder_buffer=65536,stations=65536,registers=65536,store_queue=65536,"
+    "memory_latency=10000",
+    "--pings",
+    "3",
+)
+assert seconds < 10, f"the deepest window took {seconds} s"
