@@ -22,6 +22,10 @@ const multiply_latency = 3
 const divide_latency = 12
 const load_latency = 3
 
+// The oldest instruction waits at most for a miss slot, its own miss and a few short latencies, so
+// a core that retires nothing for this long never will.
+const longest_wait = 10 * Part.memory_latency.most
+
 // This stands for a cycle that isn't known yet.
 const not_yet = Int.max_value()
 
@@ -148,8 +152,14 @@ fn run_with_slots<n>(machine: Machine, program: Program, max_instructions: Int) 
   Trial { simulation: core.finish(), ample: core.ample_parts() }
 }
 
+// A lost wake-up would otherwise hang the run, and say nothing.
 simd fn Core.run_to_end<n>(edit self) {
-  while @is_running() { @advance() }
+  while @is_running() {
+    retired_before = @retired
+    deadline = @now() + longest_wait
+    while @is_running() and @now() < deadline { @advance() }
+    if @is_running() and @retired == retired_before { panic("the core is deadlocked") }
+  }
 }
 
 inline fn Core.new<n>(machine: Machine, program: Program, max_instructions: Int) -> Core<n> {

@@ -1,4 +1,7 @@
 import random
+import runtime
+import sim
+import tasks
 import ../builder { Builder }
 import ../interpreter
 import ../isa { Condition, Instruction, Operand, Operation }
@@ -716,4 +719,26 @@ test "a run reads the program's own read-only words, and copies only the rest" {
   code.store(1, isa.zero, word)
   code.halt()
   expect try_out(Machine.of(:small), code.finish()).simulation.outcome.memory == [9]
+}
+
+test "a lost wake-up stops the run, and doesn't hang it" {
+  sim.allow_panics(1)
+  machine = Machine.of(each(Preset.all))
+  program = filter.program(1)
+  tasks.isolated(() => {
+    var core = Core<512>.new(machine, program, 1000)
+    while core.renamed == 0 { core.step() }
+    core.wake_ups.fill(0)
+    core.run_to_end()
+  }) catch _ {
+    expect runtime.last_stop()?.message == "the core is deadlocked"
+    return
+  }
+
+  panic("it ran on without the instructions that were never woken")
+}
+
+test "the slowest machine isn't taken to be deadlocked" {
+  machine = Machine.parse("tiny,memory_latency={Part.memory_latency.most}")
+  expect run(machine, grid.program(1), 500).ledger.cycles > 3 * longest_wait
 }

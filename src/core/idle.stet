@@ -13,7 +13,7 @@ fn Core.pass_idle_cycles<n>(edit self) {
 
   var end = min(@alarm_at, @dividers.first_end)
   if @cache.slot_free_at() >= start { end = min(end, @cache.slot_free_at()) }
-  if end <= start { return }
+  if end <= start or end == not_yet { return }
 
   @rename_holdup =
     @rename_holdup.plus(@rename_holdup.cause(), (end - start) * @ledger.width, @ledger)
