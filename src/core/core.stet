@@ -134,15 +134,18 @@ pub fn try_out(
   program: Program,
   max_instructions: Int = Int.max_value(),
 ) -> Trial {
-  // The oldest and the youngest in the reorder buffer mustn't come round to share a block.
-  slots_needed = machine.size(:reorder_buffer) + max(front_end_capacity(machine), block_size)
-  match slots_needed {
+  match slots_needed(machine) {
     ..=256 => run_with_slots<256>(machine, program, max_instructions)
     ..=512 => run_with_slots<512>(machine, program, max_instructions)
     ..=1024 => run_with_slots<1024>(machine, program, max_instructions)
     ..=8192 => run_with_slots<8192>(machine, program, max_instructions)
     else => run_with_slots<131_072>(machine, program, max_instructions)
   }
+}
+
+// The oldest and the youngest in the reorder buffer mustn't come round to share a block.
+fn slots_needed(machine: Machine) -> Int {
+  machine.size(:reorder_buffer) + max(front_end_capacity(machine), block_size)
 }
 
 // The core stays on the stack, since it would have to pass through there on its way to a box.

@@ -23,33 +23,57 @@ fn with_whole_memory(take simulation: Simulation, program: Program) -> Simulatio
 // Runs a program, checks the core's bookkeeping in every cycle, and compares the outcome with the
 // interpreter's.
 fn checked_run(machine: Machine, program: Program, max_instructions: Int = 100_000) -> Simulation {
-  var core = Core<512>.new(machine, program, max_instructions), cycles = 0, idle_cycles = 0
-  while core.is_running() {
-    retired_before = core.retired
-    core.step()
-    cycles += 1
-    core.audit(machine)
-
-    // The oldest instruction never waits for long, so the machine can't deadlock.
-    idle_cycles = if core.retired == retired_before { idle_cycles + 1 } else { 0 }
-    expect idle_cycles <= 2 * machine.size(:memory_latency) + 40
+  simulation = match slots_needed(machine) {
+    ..=256 => audited_run<256>(machine, program, max_instructions)
+    ..=512 => audited_run<512>(machine, program, max_instructions)
+    ..=1024 => audited_run<1024>(machine, program, max_instructions)
+    ..=8192 => audited_run<8192>(machine, program, max_instructions)
+    else => audited_run<131_072>(machine, program, max_instructions)
   }
 
-  simulation = with_whole_memory(core.finish(), program)
   expected = interpreter.run(program, max_instructions)
   expect simulation.outcome == expected
-
-  // A real run passes over the idle cycles that this one stepped through.
   expect run(machine, program, max_instructions) == simulation
-  stalls = Cause.all.sum(cause => simulation.ledger.charged_to(cause))
   expect simulation.ledger.useful == expected.instructions
-  expect expected.instructions + stalls == cycles * machine.size(:width)
+  expect simulation.ledger.width == machine.size(:width)
   simulation
+}
+
+// One core passes over idle cycles, as a real run's does, and another steps through them all. Both
+// are audited, and they have to be in the same state whenever they're in the same cycle.
+fn audited_run<n>(machine: Machine, program: Program, max_instructions: Int) -> Simulation {
+  var core = Core<n>.new(machine, program, max_instructions)
+  var stepped = Core<n>.new(machine, program, max_instructions), cycles = 0, idle_cycles = 0
+  while core.is_running() {
+    start = core.now()
+    core.advance()
+    while stepped.now() < core.now() {
+      retired_before = stepped.retired
+      stepped.step()
+      cycles += 1
+      stepped.audit(machine)
+
+      // The oldest instruction never waits for long, so the machine can't deadlock.
+      idle_cycles = if stepped.retired == retired_before { idle_cycles + 1 } else { 0 }
+      expect idle_cycles <= 2 * machine.size(:memory_latency) + 40
+    }
+
+    expect core.ledger == stepped.ledger and core.has_lacked == stepped.has_lacked
+    expect (core.retired, core.renamed, core.fetched, core.rename_holdup)
+      == (stepped.retired, stepped.renamed, stepped.fetched, stepped.rename_holdup)
+    if core.now() > start + 1 { core.audit(machine) }
+  }
+
+  simulation = core.finish()
+  expect stepped.finish() == simulation
+  stalls = Cause.all.sum(cause => simulation.ledger.charged_to(cause))
+  expect simulation.outcome.instructions + stalls == cycles * machine.size(:width)
+  with_whole_memory(simulation, program)
 }
 
 // Counts everything again from the reorder buffer.
 fn Core.audit<n>(self, machine: Machine) {
-  var targets = List<Int>(), unissued = 0, stores = 0
+  var targets = Set<Int>(), unissued = 0, stores = 0
   for sequence in @retired..@renamed {
     entry = @entries[@slot(sequence)]
     is_unissued = entry.done_at == not_yet
@@ -59,7 +83,7 @@ fn Core.audit<n>(self, machine: Machine) {
     stores += Int(@code[entry.row].kind is :store)
     if @code[entry.row].target != isa.zero {
       expect not targets.has(entry.target)
-      targets.push(entry.target)
+      targets.add(entry.target)
     }
   }
 
@@ -706,7 +730,7 @@ test "every size of core has the plain one's timing, up to the largest window th
   program = code.finish()
   sizes = "reorder_buffer={window},stations={window},registers=65536,memory_latency=200"
   machine = Machine.parse("large,{sizes}")
-  expect run(machine, program, 2000) == plain.run(machine, program, 2000)
+  expect checked_run(machine, program, 2000) == plain.run(machine, program, 2000)
 }
 
 test "a run reads the program's own read-only words, and copies only the rest" {
