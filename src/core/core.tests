@@ -9,6 +9,7 @@ import ../machine { Part, Preset }
 import ../workloads/filter
 import ../workloads/grid
 import ../workloads/sort
+import ../workloads/survey
 import ./plain
 
 fn run(machine: Machine, program: Program, max_instructions: Int = Int.max_value()) -> Simulation {
@@ -612,12 +613,12 @@ fn random_deep_machine(edit rng: random.Rng) -> Machine {
 
 // A loop that never faults. Some of its registers are seldom written, so results are awaited from
 // far away, and it reads and writes more lines than a small cache holds.
-fn random_long_loop(edit rng: random.Rng) -> Program {
+fn random_long_loop(edit rng: random.Rng, longest: Int = 150) -> Program {
   var code = Builder.new()
   _ = code.words(List.filled_by(1024, _ => rng.below(1024)))
   branch_odds = [8, 40, 400][rng.below(3)]
   again = code.here()
-  for _ in 0..rng.between(5, 150) {
+  for _ in 0..rng.between(5, longest) {
     target = Register(1 + rng.below(1 + rng.below(12)))
     source = Register(rng.below(13))
     match rng.below(10) {
@@ -655,6 +656,94 @@ test "so do the survey programs in a deep window" {
     machine = random_deep_machine(edit rng)
     expect run(machine, program, 4000) == plain.run(machine, program, 4000)
   }
+}
+
+// Each part is at one of its limits, or else anywhere between them, in any order of magnitude.
+fn any_allowed_machine(edit rng: random.Rng) -> Machine {
+  var machine = Machine.of(:large)
+  for part in Part.all {
+    range = part.most - part.least
+    extra = match rng.below(10) {
+      0 => 0
+      1..=3 => range
+      else => rng.between(0, range) >> rng.below(range.bit_width())
+    }
+
+    machine = machine.resized(part, part.least + extra)
+  }
+
+  machine
+}
+
+test "so does any machine that's allowed" (seed: u64) {
+  var rng = random.new(seed)
+  machine = any_allowed_machine(edit rng)
+  program = if rng.below(3) == 0 { random_program(edit rng) } else { random_long_loop(edit rng) }
+  expect run(machine, program, 300) == plain.run(machine, program, 300)
+}
+
+// It renames more than a block of slots in a cycle, and has any number of units.
+fn random_wide_machine(edit rng: random.Rng) -> Machine {
+  var machine = random_deep_machine(edit rng).resized(:width, rng.between(60, 256))
+  for part in [Part.alus, :multipliers, :memory_ports, :miss_slots] {
+    machine = machine.resized(part, rng.between(1, 256 >> rng.below(5)))
+  }
+
+  machine.resized(:memory_latency, rng.between(1, 30))
+}
+
+test "so does a machine that's wider than a block" (seed: u64) {
+  var rng = random.new(seed)
+  machine = random_wide_machine(edit rng)
+  program = random_long_loop(edit rng, longest: 600)
+  expect run(machine, program, 1500) == plain.run(machine, program, 1500)
+}
+
+test "a machine that's wider than a block passes its audit" {
+  var rng = random.new(each(0..8))
+  _ = checked_run(random_wide_machine(edit rng), random_long_loop(edit rng, longest: 600), 600)
+}
+
+const largest = "large,width=256,reorder_buffer=65536,stations=65536,registers=65536,"
+  + "store_queue=65536,alus=256,multipliers=256,memory_ports=256,cache_kb=65536,miss_slots=65536,"
+  + "predictor=1048576"
+
+test "the largest machine keeps all 256 units of a kind busy" {
+  units: [(Instruction, Int); 5] = [
+    (:compute(:add, 1, 2, :constant(3)), 1),
+    (:compute(:multiply, 1, 2, :constant(3)), 1),
+    (:compute(:divide, 1, 2, :constant(3)), divide_latency),
+    (:load(1, 2, 0), 1),
+    (:store(1, 2, 0), 1),
+  ]
+
+  (instruction, cycles_per_group) = each(units)
+  machine = Machine.parse("{largest},memory_latency=1")
+  cycles = [3, 4].map(groups => {
+    program = Program { code: List.filled(256 * groups - 1, instruction) + [:halt], memory: [0] }
+    simulation = checked_run(machine, program)
+    expect simulation == plain.run(machine, program)
+    simulation.ledger.cycles
+  })
+
+  expect cycles[1] - cycles[0] == cycles_per_group
+}
+
+test "the survey programs have the plain core's timing on the largest machine" {
+  program = each(filter.program(1), sort.program(1), grid.program(1))
+  machine = Machine.parse(largest)
+  expect run(machine, program, 4000) == plain.run(machine, program, 4000)
+}
+
+// Only the whole recording could fill the cache, and only playing it again would show an eviction.
+test "so do they past the recording's end, in a cache that the tuned core cuts down" {
+  set_time_limit(120s)
+  pings = survey.recorded_pings + 2
+  program = each(filter.program(pings), sort.program(pings), grid.program(pings))
+  machine = Machine.parse("small,cache_kb=5000")
+  expect cache.kilobytes_to_hold(program.memory.size) < machine.size(:cache_kb)
+  simulation = run(machine, program)
+  expect simulation.outcome.ending == :halted and simulation == plain.run(machine, program)
 }
 
 test "the plain core's own shortcuts change no timing and no blame" (seed: u64) {
