@@ -123,6 +123,11 @@ pub data Speculation { recoveries: Int = 0, discarded: Int = 0 }
 
 pub data Simulation { outcome: Outcome, ledger: Ledger, speculation: Speculation }
 
+// Its ledger has the machine's width, and a useful slot for each instruction that was carried out.
+pub spec fn Simulation.is_accounted_for(self, machine: Machine) -> Bool {
+  @ledger.width == machine.size(:width) and @ledger.useful == @outcome.instructions
+}
+
 // A machine that only has more of the `ample` parts would do just the same in every cycle, since
 // nothing ever waited for one of them.
 pub data Trial { simulation: Simulation, ample: List<Part> }
@@ -134,6 +139,8 @@ pub fn try_out(
   program: Program,
   max_instructions: Int = Int.max_value(),
 ) -> Trial {
+  claim result.simulation.is_accounted_for(machine)
+
   match slots_needed(machine) {
     ..=256 => run_with_slots<256>(machine, program, max_instructions)
     ..=512 => run_with_slots<512>(machine, program, max_instructions)
@@ -150,6 +157,8 @@ fn slots_needed(machine: Machine) -> Int {
 
 // The core stays on the stack, since it would have to pass through there on its way to a box.
 fn run_with_slots<n>(machine: Machine, program: Program, max_instructions: Int) -> Trial {
+  claim result.simulation.is_accounted_for(machine)
+
   var core = Core<n>.new(machine, program, max_instructions)
   core.run_to_end()
   Trial { simulation: core.finish(), ample: core.ample_parts() }
@@ -157,6 +166,9 @@ fn run_with_slots<n>(machine: Machine, program: Program, max_instructions: Int) 
 
 // A lost wake-up would otherwise hang the run, and say nothing.
 simd fn Core.run_to_end<n>(edit self) {
+  claim @ledger.width == old @ledger.width
+  claim @ledger.useful - old @ledger.useful == @retired - old @retired
+
   while @is_running() {
     retired_before = @retired
     deadline = @now() + longest_wait
@@ -211,6 +223,9 @@ fn Core.is_running<n>(self) -> Bool { @retired < @retire_limit }
 inline fn Core.advance<n>(edit self) {
   // However long a run is, it takes no more memory than it started with.
   claim never allocates
+
+  claim @ledger.cycles > old @ledger.cycles and @ledger.width == old @ledger.width
+  claim @ledger.useful - old @ledger.useful == @retired - old @retired
 
   @step()
   if @active_at < @now() - 1 and @is_running() { @pass_idle_cycles() }

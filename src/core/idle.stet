@@ -5,7 +5,7 @@ part of core
 // comes free, or an instruction arrives from the front end. This charges the cycles before that.
 fn Core.pass_idle_cycles<n>(edit self) {
   claim @ledger.width == old @ledger.width and @ledger.useful == old @ledger.useful
-  claim @retired == old @retired
+  claim @ledger.cycles >= old @ledger.cycles and @retired == old @retired
 
   start = @now()
   is_arriving = @rename_holdup.cause() is :fetch | :misprediction and @fetched > @renamed
