@@ -20,6 +20,26 @@ pub table Cause  | remedy: Part?   | meaning: Str {
   finished       | none            | "the program ended partway through its last cycle"
 }
 
+// A cause stands for the part with its own name, apart from these two.
+claim Cause.misprediction.remedy == :predictor and Cause.cache_size.remedy == :cache_kb
+
+claim every cause: Cause {
+  cause is :misprediction | :cache_size
+    or every part: Part { (cause.remedy == part) == (cause.name == part.name) }
+}
+
+// No two causes share a part, so the cause with the most slots also has the part with the most.
+claim every cause: Cause {
+  every other: Cause {
+    cause == other or cause.remedy is none or cause.remedy != other.remedy
+  }
+}
+
+// Every part but the width can be blamed.
+claim every part: Part {
+  (part != :width) == Cause.all.any(cause => cause.remedy == part)
+}
+
 pub const cause_count = Cause.all.size
 
 pub type Ledger {
@@ -96,5 +116,11 @@ pub fn Ledger.most_blamed_part(self) -> Part? {
 }
 
 pub fn Ledger.blamed_on(self, part: Part) -> Int {
+  claim every cause: Cause {
+    if cause.remedy == part { result == @charged_to(cause) }
+  }
+
+  claim if part is :width { result == 0 }
+
   Cause.all.filter(cause => cause.remedy == part).sum(cause => @charged_to(cause))
 }

@@ -32,6 +32,9 @@ pub fn Part.allows(self, size: Int) -> Bool { @least <= size <= @most }
 
 // Says that the part's size only matters when all of it is in use.
 pub fn Part.is_only_a_limit(self) -> Bool {
+  // Each of these changes the timing or the blame, even if nothing ever waits for it.
+  claim result == (self is not :width | :cache_kb | :predictor | :memory_latency)
+
   match self {
     :reorder_buffer | :stations | :registers | :store_queue | :alus | :multipliers | :memory_ports
       | :miss_slots => true
@@ -85,6 +88,10 @@ pub fn Machine.resized(self, part: Part, size: Int) -> Machine {
 
 // Says that the other machine is this one, with at least as much of some of these parts.
 pub fn Machine.grows_into(self, other: Machine, parts: [Part]) -> Bool {
+  claim result == every part: Part {
+    if parts.has(part) { @size(part) <= other.size(part) } else { @size(part) == other.size(part) }
+  }
+
   Part.all.all(
     part => @size(part) == other.size(part) or @size(part) < other.size(part) and parts.has(part)
   )

@@ -140,6 +140,7 @@ pub fn try_out(
   max_instructions: Int = Int.max_value(),
 ) -> Trial {
   claim result.simulation.is_accounted_for(machine)
+  claim every part in result.ample { part.is_only_a_limit() }
 
   match slots_needed(machine) {
     ..=256 => run_with_slots<256>(machine, program, max_instructions)
@@ -158,6 +159,7 @@ fn slots_needed(machine: Machine) -> Int {
 // The core stays on the stack, since it would have to pass through there on its way to a box.
 fn run_with_slots<n>(machine: Machine, program: Program, max_instructions: Int) -> Trial {
   claim result.simulation.is_accounted_for(machine)
+  claim every part in result.ample { part.is_only_a_limit() }
 
   var core = Core<n>.new(machine, program, max_instructions)
   core.run_to_end()
@@ -277,6 +279,13 @@ fn Core.finish<n>(edit self) -> Simulation {
 }
 
 fn Core.ample_parts<n>(self) -> List<Part> {
+  claim every part in result { part.is_only_a_limit() }
+  claim every cause: Cause {
+    if cause.remedy is some(part) and part.is_only_a_limit() {
+      result.has(part) == not @has_lacked[Int(cause)]
+    }
+  }
+
   Cause.all.filter_map(cause => {
     if cause.remedy is some(part) and part.is_only_a_limit() and not @has_lacked[Int(cause)] {
       part
