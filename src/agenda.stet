@@ -14,6 +14,10 @@ pub type Job = interpret(program: Int) | simulate(program: Int, machine: Int)
 pub type Done = interpreted(program: Int, Outcome) | simulated(program: Int, machine: Int, Trial)
 
 pub fn Job.carry_out(self, programs: [Program], machines: [Machine]) -> Done {
+  claim if self is :simulate(program, machine) {
+    result == :simulated(program, machine, core.try_out(machines[machine], programs[program]))
+  }
+
   match self {
     :interpret(program) => :interpreted(program, expected_outcome(programs[program]))
     :simulate(program, machine) => {
@@ -34,7 +38,13 @@ fn expected_outcome(program: Program) -> Outcome {
   outcome
 }
 
-pub data Timing { ledger: Ledger, speculation: Speculation }
+// What a report needs of a trial.
+pub type Timing {
+  pub readonly ledger: Ledger,
+  pub readonly speculation: Speculation,
+  pub readonly trial: ProofOnly<Trial>,
+}
+  claim @ledger == @trial.simulation.ledger and @speculation == @trial.simulation.speculation
 
 type Progress = waiting | running | finished(Timing)
 
@@ -48,6 +58,18 @@ pub type Agenda {
   batches: List<Batch>,
   interpreters_started: Size = 0,
 }
+  claim every batch in @batches { batch.runs.size == @machines.size }
+
+  // Whether or not a machine was run, its timing is from a trial that stands for it, and that
+  // matched the interpreter.
+  claim every batch in @batches {
+    every machine, run in batch.runs {
+      if run is :finished(timing) {
+        timing.trial.stands_for(@machines[machine])
+          and batch.expected == timing.trial.simulation.outcome
+      }
+    }
+  }
 
 pub fn Agenda.new(program_count: Size, machines: [Machine]) -> Agenda {
   leaders = List.filled_by(machines.size, machine => leader_of(machine, machines))
@@ -100,6 +122,7 @@ pub fn Agenda.add(edit self, take done: Done) {
   match take done {
     :interpreted(program, outcome) => {
       if outcome.ending != :halted { panic("a survey program faulted") }
+      if @batches[program].expected is not none { panic("a program was interpreted twice") }
       @batches[program].expected = outcome
     }
     :simulated(program, machine, trial) => {
@@ -108,10 +131,17 @@ pub fn Agenda.add(edit self, take done: Done) {
         panic("the core and the interpreter disagree")
       }
 
-      timing = Timing { ledger: simulation.ledger, speculation: simulation.speculation }
+      timing = Timing {
+        ledger: simulation.ledger,
+        speculation: simulation.speculation,
+        trial: proof_only(trial),
+      }
+
       for other, edit run in @batches[program].runs {
-        is_same = run is :waiting and @machines[machine].grows_into(@machines[other], trial.ample)
-        if other == machine or is_same { run = :finished(timing) }
+        is_wanted = other == machine or run is :waiting
+        if is_wanted and trial.machine.grows_into(@machines[other], trial.ample) {
+          run = :finished(timing)
+        }
       }
     }
   }
@@ -121,7 +151,12 @@ pub fn Agenda.instructions(self, program: Int) -> Int {
   @batches[program].expected?.instructions else panic("a program was never interpreted")
 }
 
-pub fn Agenda.timing(self, program: Int, machine: Int) -> Timing {
-  :finished(timing) = @batches[program].runs[machine] else panic("a run was never finished")
+pub fn Agenda.timing(self, program: Int, machine: Machine) -> Timing {
+  claim result.trial.stands_for(machine)
+  claim result.ledger.width == machine.size(:width)
+  claim result.ledger.useful == @batches[program].expected?.instructions
+
+  position = @machines.find(machine) else panic("that machine isn't in the study")
+  :finished(timing) = @batches[program].runs[position] else panic("a run was never finished")
   timing
 }

@@ -42,8 +42,8 @@ test "several cores get every run done, in whatever order they finish" (
     for machine in 0..machines.size {
       alone = core.try_out(machines[machine], programs[program]).simulation
       expect agenda.instructions(program) == alone.outcome.instructions
-      expect agenda.timing(program, machine)
-        == Timing { ledger: alone.ledger, speculation: alone.speculation }
+      timing = agenda.timing(program, machines[machine])
+      expect timing.ledger == alone.ledger and timing.speculation == alone.speculation
     }
   }
 }

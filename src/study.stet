@@ -1,7 +1,7 @@
 // Runs the survey programs on several machines.
 import parallel
-import ./agenda { Agenda }
-import ./core/core { Speculation }
+import ./agenda { Agenda, Timing }
+import ./core/core { Speculation, Trial }
 import ./isa { Program }
 import ./ledger { Ledger }
 import ./machine { Machine, Part }
@@ -35,7 +35,13 @@ pub fn sweep(machine: Machine, part: Part, sizes: [Int]) -> List<Candidate> {
   sizes.map(size => Candidate { name: "{part.name}={size}", machine: machine.resized(part, size) })
 }
 
-pub data Measurement { name: Text, ledger: Ledger, speculation: Speculation }
+pub type Measurement {
+  pub readonly name: Text,
+  pub readonly ledger: Ledger,
+  pub readonly speculation: Speculation,
+  pub readonly trial: ProofOnly<Trial>,
+}
+  claim @ledger == @trial.simulation.ledger and @speculation == @trial.simulation.speculation
 
 // The measurements are in the order of the candidates.
 pub data Study {
@@ -53,6 +59,23 @@ pub fn measure(
   candidates: [Candidate],
   cores: Int,
 ) -> List<Study> {
+  claim result.size == workloads.size
+  claim every program, study in result {
+    study.workload == workloads[program] and study.measurements.size == candidates.size
+  }
+
+  // Each column has its own machine's name and timing, and its useful slots are the instructions
+  // that the heading counts.
+  claim every study in result {
+    every column, candidate in candidates {
+      measured = study.measurements[column]
+      measured.name == candidate.name
+        and measured.trial.stands_for(candidate.machine)
+        and measured.ledger.width == candidate.machine.size(:width)
+        and measured.ledger.useful == study.instructions
+    }
+  }
+
   programs = workloads.map(workload => workload.program(pings))
   machines = candidates.map(candidate => candidate.machine)
   agenda = parallel.work_through(
@@ -67,13 +90,9 @@ pub fn measure(
     workload: workloads[program],
     pings,
     instructions: agenda.instructions(program),
-    measurements: List.filled_by(candidates.size, machine => {
-      timing = agenda.timing(program, machine)
-      Measurement {
-        name: candidates[machine].name,
-        ledger: timing.ledger,
-        speculation: timing.speculation,
-      }
+    measurements: candidates.map(candidate => {
+      Timing { ledger, speculation, trial } = agenda.timing(program, candidate.machine)
+      Measurement { name: candidate.name, ledger, speculation, trial }
     }),
   })
 }

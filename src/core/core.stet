@@ -123,14 +123,25 @@ pub data Speculation { recoveries: Int = 0, discarded: Int = 0 }
 
 pub data Simulation { outcome: Outcome, ledger: Ledger, speculation: Speculation }
 
-// Its ledger has the machine's width, and a useful slot for each instruction that was carried out.
-pub spec fn Simulation.is_accounted_for(self, machine: Machine) -> Bool {
-  @ledger.width == machine.size(:width) and @ledger.useful == @outcome.instructions
+// One machine's run. A machine that only has more of the `ample` parts would do just the same in
+// every cycle, since nothing ever waited for one of them.
+pub type Trial {
+  pub readonly machine: Machine,
+  pub readonly simulation: Simulation,
+  pub readonly ample: List<Part>,
 }
+  // The ledger has the machine's width, and a useful slot for each instruction that retired.
+  claim @simulation.ledger.width == @machine.size(:width)
+  claim @simulation.ledger.useful == @simulation.outcome.instructions
+  claim every part in @ample { part.is_only_a_limit() }
 
-// A machine that only has more of the `ample` parts would do just the same in every cycle, since
-// nothing ever waited for one of them.
-pub data Trial { simulation: Simulation, ample: List<Part> }
+// The other machine is the one that was run, or differs only in having more of its ample parts.
+pub spec fn Trial.stands_for(self, other: Machine) -> Bool {
+  every part: Part {
+    @machine.size(part) == other.size(part)
+      or @machine.size(part) < other.size(part) and @ample.has(part)
+  }
+}
 
 // Runs a program until it halts, faults or has retired `max_instructions`. The outcome's memory
 // leaves out the read-only words.
@@ -139,8 +150,7 @@ pub fn try_out(
   program: Program,
   max_instructions: Int = Int.max_value(),
 ) -> Trial {
-  claim result.simulation.is_accounted_for(machine)
-  claim every part in result.ample { part.is_only_a_limit() }
+  claim result.machine == machine
 
   match slots_needed(machine) {
     ..=256 => run_with_slots<256>(machine, program, max_instructions)
@@ -158,12 +168,11 @@ fn slots_needed(machine: Machine) -> Int {
 
 // The core stays on the stack, since it would have to pass through there on its way to a box.
 fn run_with_slots<n>(machine: Machine, program: Program, max_instructions: Int) -> Trial {
-  claim result.simulation.is_accounted_for(machine)
-  claim every part in result.ample { part.is_only_a_limit() }
+  claim result.machine == machine
 
   var core = Core<n>.new(machine, program, max_instructions)
   core.run_to_end()
-  Trial { simulation: core.finish(), ample: core.ample_parts() }
+  Trial { machine, simulation: core.finish(), ample: core.ample_parts() }
 }
 
 // A lost wake-up would otherwise hang the run, and say nothing.
