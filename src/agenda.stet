@@ -13,7 +13,15 @@ pub type Job = interpret(program: Int) | simulate(program: Int, machine: Int)
 
 pub type Done = interpreted(program: Int, Outcome) | simulated(program: Int, machine: Int, Trial)
 
+spec fn Done.job(self) -> Job {
+  match self {
+    :interpreted(program, _) => :interpret(program)
+    :simulated(program, machine, _) => :simulate(program, machine)
+  }
+}
+
 pub fn Job.carry_out(self, programs: [Program], machines: [Machine]) -> Done {
+  claim result.job() == self
   claim if self is :simulate(program, machine) {
     result == :simulated(program, machine, core.try_out(machines[machine], programs[program]))
   }
@@ -51,6 +59,10 @@ type Progress = waiting | running | finished(Timing)
 // One program's runs, which start once the interpreter has said what to expect of them.
 type Batch { expected: Outcome? = none, runs: List<Progress> }
 
+spec fn Batch.can_start(self, machine: Int) -> Bool {
+  @expected is not none and @runs.get(machine) is some(:waiting)
+}
+
 pub type Agenda {
   machines: List<Machine>,
   leaders: List<Int?>,  // For each machine, one whose run might turn out to stand for its own.
@@ -58,7 +70,11 @@ pub type Agenda {
   batches: List<Batch>,
   interpreters_started: Size = 0,
 }
+  claim @interpreters_started <= @batches.size
   claim every batch in @batches { batch.runs.size == @machines.size }
+  claim every method {
+    @machines == old @machines and @batches.size == old @batches.size
+  }
 
   // Whether or not a machine was run, its timing is from a trial that stands for it, and that
   // matched the interpreter.
@@ -71,7 +87,35 @@ pub type Agenda {
     }
   }
 
+// Says that the job has been handed out, and its result hasn't been added.
+spec fn Agenda.awaits(self, job: Job) -> Bool {
+  match job {
+    :interpret(program) =>
+      0 <= program < @interpreters_started and @batches[program].expected is none
+    :simulate(program, machine) => {
+      0 <= program < @batches.size
+        and 0 <= machine < @machines.size
+        and @batches[program].runs[machine] is :running
+    }
+  }
+}
+
+// Says that the job has neither been handed out nor been spared.
+spec fn Agenda.is_waiting(self, job: Job) -> Bool {
+  match job {
+    :interpret(program) => @interpreters_started <= program < @batches.size
+    :simulate(program, machine) => {
+      0 <= program < @batches.size
+        and 0 <= machine < @machines.size
+        and @batches[program].runs[machine] is :waiting
+    }
+  }
+}
+
 pub fn Agenda.new(program_count: Size, machines: [Machine]) -> Agenda {
+  claim result.machines == machines and result.batches.size == program_count
+  claim every job: Job { not result.awaits(job) }
+
   leaders = List.filled_by(machines.size, machine => leader_of(machine, machines))
   Agenda {
     machines: copy machines,
@@ -90,6 +134,25 @@ fn leader_of(machine: Int, machines: [Machine]) -> Int? {
 
 // Returns none if no job can start until another is done, or if none is left.
 pub fn Agenda.take_job(edit self) -> Job? {
+  // Each job is handed out at most once, and only then is its result awaited.
+  claim if result is some(job) { (old self).is_waiting(job) }
+  claim every job: Job {
+    @is_waiting(job) == ((old self).is_waiting(job) and result != job)
+  }
+
+  claim every job: Job {
+    if @awaits(job) { (old self).awaits(job) or result == job }
+  }
+
+  // With no job to hand out and none to wait for, every run has been done.
+  claim if result is none {
+    every program, batch in @batches {
+      every machine, run in batch.runs {
+        run is :finished(_) or @awaits(:simulate(program, machine)) or @awaits(:interpret(program))
+      }
+    }
+  }
+
   if @interpreters_started < @batches.size {
     @interpreters_started += 1
     return :interpret(@interpreters_started - 1)
@@ -104,9 +167,27 @@ pub fn Agenda.take_job(edit self) -> Job? {
 // the cores finish together, long programs go before short ones, and later machines before earlier
 // ones, since they're usually listed from small to large.
 fn Agenda.next_run(self) -> (Int, Int)? {
+  claim if result is some((program, machine)) { @is_waiting(:simulate(program, machine)) }
+  claim if result is none {
+    every batch in @batches {
+      every machine in 0..@machines.size { not batch.can_start(machine) }
+    }
+  }
+
   var best: (Int, Int)? = none, best_rank = (-1, 0)
   for machine in reverse 0..@machines.size {
+    invariant if best is none {
+      best_rank.0 == -1 and every batch in @batches {
+        every later in machine..@machines.size { not batch.can_start(later) }
+      }
+    }
+
     for program, batch in @batches {
+      invariant if best is none {
+        best_rank.0 == -1
+          and every earlier in 0..program { not @batches[earlier].can_start(machine) }
+      }
+
       instructions = batch.expected?.instructions else continue
       if batch.runs[machine] is not :waiting { continue }
       is_held = @leaders[machine] is some(leader) and batch.runs[leader] is not :finished(_)
@@ -119,6 +200,15 @@ fn Agenda.next_run(self) -> (Int, Int)? {
 }
 
 pub fn Agenda.add(edit self, take done: Done) {
+  // Whichever job it is, that one is no longer awaited, and none goes back to an earlier stage.
+  claim every job: Job {
+    if @awaits(job) { (old self).awaits(job) and job != (old done).job() }
+  }
+
+  claim every job: Job {
+    if @is_waiting(job) { (old self).is_waiting(job) }
+  }
+
   match take done {
     :interpreted(program, outcome) => {
       if outcome.ending != :halted { panic("a survey program faulted") }
@@ -131,6 +221,7 @@ pub fn Agenda.add(edit self, take done: Done) {
         panic("the core and the interpreter disagree")
       }
 
+      if trial.machine != @machines[machine] { panic("a run was made on the wrong machine") }
       timing = Timing {
         ledger: simulation.ledger,
         speculation: simulation.speculation,
@@ -138,10 +229,10 @@ pub fn Agenda.add(edit self, take done: Done) {
       }
 
       for other, edit run in @batches[program].runs {
-        is_wanted = other == machine or run is :waiting
-        if is_wanted and trial.machine.grows_into(@machines[other], trial.ample) {
-          run = :finished(timing)
-        }
+        invariant other <= machine or @batches[program].runs[machine] is :finished(_)
+
+        is_same = run is :waiting and trial.machine.grows_into(@machines[other], trial.ample)
+        if other == machine or is_same { run = :finished(timing) }
       }
     }
   }
