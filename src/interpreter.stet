@@ -1,6 +1,7 @@
 // The plain interpreter, which runs one instruction at a time and defines what a program means.
 //
-// The out-of-order core is judged against this, so the two must not share any arithmetic.
+// The out-of-order core is judged against this, so the two must not share any arithmetic. Only the
+// core's claims may call `apply` and `holds`.
 import ./isa { Condition, Ending, Fault, Instruction, Operation, Outcome, Program, Register }
 
 type State { next: Int, registers: [Int; isa.register_count], memory: List<Int> }
@@ -66,7 +67,7 @@ fn State.address(self, base: Register, offset: Int) -> Int {
   address
 }
 
-fn apply(operation: Operation, left: Int, right: Int) -> Int {
+pub fn apply(operation: Operation, left: Int, right: Int) -> Int {
   match operation {
     :add => left +% right
     :subtract => left -% right
@@ -82,7 +83,7 @@ fn apply(operation: Operation, left: Int, right: Int) -> Int {
   }
 }
 
-fn holds(condition: Condition, left: Int, right: Int) -> Bool {
+pub fn holds(condition: Condition, left: Int, right: Int) -> Bool {
   match condition {
     :equal => left == right
     :not_equal => left != right

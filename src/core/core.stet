@@ -6,6 +6,7 @@
 part fetch, rename, wakeup, issue, parking, retire, blame, idle
 
 import ../cache { Access, Cache }
+import ../interpreter
 import ../isa { Ending, Outcome, Program, Register }
 import ../ledger { Cause, Ledger, cause_count }
 import ../machine { Machine, Part }
@@ -151,6 +152,8 @@ pub fn try_out(
   max_instructions: Int = Int.max_value(),
 ) -> Trial {
   claim result.machine == machine
+  claim never uses interpreter.apply
+  claim never uses interpreter.holds
 
   match slots_needed(machine) {
     ..=256 => run_with_slots<256>(machine, program, max_instructions)

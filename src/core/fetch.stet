@@ -84,7 +84,7 @@ fn Core.guess_other<n>(
 fn Core.row_for<n>(edit self, address: Int) -> Row {
   if 0 <= address <= @instruction_count { return Row(address) }
   spare = @code.size - 1
-  @code[spare].constant = address
+  @code[spare] = micro_op.outside_code(address)
   Row(spare)
 }
 

@@ -1,4 +1,5 @@
 // Instructions in the one shape that the pipeline handles, and the arithmetic of its units.
+import ../interpreter
 import ../isa { Condition, Instruction, Operation, Register }
 
 // The first four only need their left register in order to issue. `outside_code` is what fetch
@@ -35,6 +36,23 @@ pub inline fn Kind.steers_fetch(self) -> Bool { Int(self) >= Int(Kind.jump) }
 
 pub inline fn Kind.ends_program(self) -> Bool { Int(self) >= Int(Kind.halt) }
 
+// What an instruction of this kind computes, if it's arithmetic.
+pub spec fn Kind.operation(self) -> Operation? {
+  match self {
+    :add | :add_constant => :add
+    :multiply | :multiply_constant => :multiply
+    :divide => :divide
+    :subtract => :subtract
+    :bit_and => :bit_and
+    :bit_or => :bit_or
+    :bit_xor => :bit_xor
+    :shift_left => :shift_left
+    :shift_right => :shift_right
+    :less_than => :less_than
+    else => none
+  }
+}
+
 // A row of the decoded code. An instruction's is its address, and so is that of the address just
 // after the last. Later rows stand for addresses that are further outside the code.
 pub type Row = u32
@@ -42,22 +60,65 @@ pub type Row = u32
 // A register that the instruction doesn't use is register 0. An operation's second operand is the
 // sum of `right` and `constant`. A branch's `constant` has a bit for each order of its operands in
 // which it's taken, a call's is its return address, and that of `outside_code` is its own address.
-pub data MicroOp {
-  constant: Int = 0,
-  kind: Kind,
-  target: Register = isa.zero,
-  left: Register = isa.zero,
-  right: Register = isa.zero,
-  is_unary: Bool = false,  // It has one source and a result, which is rename's commonest case.
+pub type MicroOp {
+  pub readonly constant: Int = 0,
+  pub readonly kind: Kind,
+  pub readonly target: Register = isa.zero,
+  pub readonly left: Register = isa.zero,
+  pub readonly right: Register = isa.zero,
+
+  // It has one source and a result, which is rename's commonest case.
+  pub readonly is_unary: Bool = false,
 
   // Fetch can pass over this many instructions from here on, and then has to look at the next.
-  straight_count: u32 = 0,
-  next_kind: Kind = :outside_code,
-  next_destination: Row = 0,
+  pub readonly straight_count: u32 = 0,
+  pub readonly next_kind: Kind = :outside_code,
+  pub readonly next_destination: Row = 0,
+}
+  // The short cuts in rename and issue rely on these.
+  claim if @is_unary { @kind.has_one_source() and @target != isa.zero }
+  claim if @kind.has_one_source() and @kind is not :store { @right == isa.zero }
+  claim if @kind is :add { @constant == 0 }
+  claim if @kind is :store | :branch | :return_to | :jump | :halt | :outside_code {
+    @target == isa.zero
+  }
+
+// It has the instruction's operation and operands. Where it leads is left out.
+spec fn MicroOp.stands_for(self, instruction: Instruction) -> Bool {
+  registers = (@target, @left, @right)
+  match instruction {
+    :compute(operation, target, left, :register(right)) => {
+      @kind.operation() == operation
+        and registers == (target, left, right)
+        and @constant == 0
+        and not @kind.has_one_source()
+    }
+    :compute(operation, target, left, :constant(constant)) => {
+      @kind.operation() == operation
+        and registers == (target, left, isa.zero)
+        and @constant == constant
+    }
+    :load(target, base, offset) =>
+      @kind is :load and registers == (target, base, isa.zero) and @constant == offset
+    :store(source, base, offset) =>
+      @kind is :store and registers == (isa.zero, base, source) and @constant == offset
+    :branch(condition, left, right, _) => {
+      @kind is :branch
+        and registers == (isa.zero, left, right)
+        and @constant == orders_taken(condition)
+    }
+    :jump(_) => @kind is :jump
+    :call(link, _) => @kind is :call and registers == (link, isa.zero, isa.zero)
+    :return_to(link) => @kind is :return_to and @left == link
+    :halt => @kind is :halt
+  }
 }
 
 // The last row is spare, for a return to an address outside the code.
 pub fn decode(code: [Instruction]) -> List<MicroOp> {
+  claim result.size > code.size
+  claim every address, instruction in code { result[address].stands_for(instruction) }
+
   var ops = code.map(decode_one)
   ops.push(outside_code(code.size))
   for address, instruction in reverse code {
@@ -84,9 +145,11 @@ pub fn decode(code: [Instruction]) -> List<MicroOp> {
   ops
 }
 
-fn outside_code(address: Int) -> MicroOp { MicroOp { kind: :outside_code, constant: address } }
+pub fn outside_code(address: Int) -> MicroOp { MicroOp { kind: :outside_code, constant: address } }
 
 fn decode_one(instruction: Instruction) -> MicroOp {
+  claim result.stands_for(instruction)
+
   match instruction {
     :compute(operation, target, left, :register(right)) => {
       MicroOp { kind: kind_of(operation), target, left, right }
@@ -141,10 +204,16 @@ table orders_taken(condition: Condition) -> Int {
 
 // The host can't guess a comparison of noisy data either, so this takes no branch.
 pub inline fn is_taken(orders: Int, left: Int, right: Int) -> Bool {
+  claim every condition: Condition {
+    if orders == orders_taken(condition) { result == interpreter.holds(condition, left, right) }
+  }
+
   (orders >> (Int(left >= right) + Int(left > right))) & 1 != 0
 }
 
 pub inline fn alu_result(kind: Kind, left: Int, right: Int) -> Int {
+  claim kind.operation() is some(operation) and result == interpreter.apply(operation, left, right)
+
   match kind {
     :add | :add_constant => left +% right
     :subtract => left -% right
@@ -160,5 +229,8 @@ pub inline fn alu_result(kind: Kind, left: Int, right: Int) -> Int {
 
 // Returns none for a division by zero.
 pub inline fn quotient(left: Int, right: Int) -> Int? {
+  claim (result is none) == (interpreter.apply(:divide, left, right) fails)
+  claim if result is some(value) { value == interpreter.apply(:divide, left, right) }
+
   if right == -1 { 0 -% left } else { left.checked_div(right) }
 }
