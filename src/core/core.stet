@@ -3,7 +3,7 @@
 // Instructions get consecutive sequence numbers as they're fetched, and stay in one slot of a ring
 // until they retire. Those from `retired` to `renamed` are the reorder buffer, and those from there
 // to `fetched` are still in the front end.
-part fetch, rename, wakeup, issue, parking, retire, blame, idle
+part fetch, rename, wakeup, issue, parking, retire, blame, idle, window
 
 import ../cache { Access, Cache }
 import ../interpreter
@@ -11,7 +11,7 @@ import ../isa { Ending, Outcome, Program, Register }
 import ../ledger { Cause, Ledger, cause_count }
 import ../machine { Machine, Part }
 import ../predictor { Checkpoint, CounterIndex, Predictor }
-import ../renamer { Physical, Renamer }
+import ../renamer { Physical, Rename, Renamer }
 import ./micro_op { Kind, MicroOp, Row }
 import ./dividers { Dividers }
 import ./store_queue { StoreQueue }
@@ -171,6 +171,7 @@ fn slots_needed(machine: Machine) -> Int {
 
 // The core stays on the stack, since it would have to pass through there on its way to a box.
 fn run_with_slots<n>(machine: Machine, program: Program, max_instructions: Int) -> Trial {
+  proved require slots_needed(machine) <= n
   claim result.machine == machine
 
   var core = Core<n>.new(machine, program, max_instructions)
@@ -180,6 +181,8 @@ fn run_with_slots<n>(machine: Machine, program: Program, max_instructions: Int) 
 
 // A lost wake-up would otherwise hang the run, and say nothing.
 simd fn Core.run_to_end<n>(edit self) {
+  proved require @is_sound()
+  claim @is_sound()
   claim @ledger.width == old @ledger.width
   claim @ledger.useful - old @ledger.useful == @retired - old @retired
 
@@ -192,6 +195,8 @@ simd fn Core.run_to_end<n>(edit self) {
 }
 
 inline fn Core.new<n>(machine: Machine, program: Program, max_instructions: Int) -> Core<n> {
+  claim if slots_needed(machine) <= n { result.is_sound() }
+
   units = Units {
     alus: u16(machine.size(:alus)),
     multipliers: u16(machine.size(:multipliers)),
@@ -235,6 +240,9 @@ fn Core.is_running<n>(self) -> Bool { @retired < @retire_limit }
 
 // Simulates a cycle, and any idle ones that follow it.
 inline fn Core.advance<n>(edit self) {
+  proved require @is_sound()
+  claim @is_sound()
+
   // However long a run is, it takes no more memory than it started with.
   claim never allocates
 
@@ -247,6 +255,18 @@ inline fn Core.advance<n>(edit self) {
 
 // Simulates one cycle. The stages go last to first, so an instruction moves on by one at most.
 inline fn Core.step<n>(edit self) {
+  proved require @is_sound()
+  claim @is_sound()
+
+  // No two instructions in the reorder buffer write the same physical register.
+  claim every younger in @retired..@renamed {
+    every older in @retired..younger {
+      @entry(older).target == 0 or @entry(older).target != @entry(younger).target
+    }
+  } by {
+    results_differ(@renamer.renames, @targets(), @retired, @renamed)
+  }
+
   // The cycle goes in the ledger once, and its useful slots are the instructions that retired.
   claim @ledger.cycles == old @ledger.cycles + 1 and @ledger.width == old @ledger.width
   claim @ledger.useful - old @ledger.useful == @retired - old @retired
@@ -270,11 +290,17 @@ inline fn Core.step<n>(edit self) {
 }
 
 fn Core.finish<n>(edit self) -> Simulation {
+  proved require @is_sound()
+
+  // Every physical register has been given back.
+  claim @renamer.in_flight == 0
+
   for sequence in @retired..@renamed {
+    invariant @renamer.in_flight + results_of(@targets(), @retired, sequence).size
+      == old @renamer.in_flight
+
     if @entries[@slot(sequence)].target != 0 { @renamer.undo_newest() }
   }
-
-  if @renamer.in_flight != 0 { panic("a physical register was never given back") }
 
   var registers = [0; isa.register_count]
   for index, edit value in registers { value = @registers[@renamer.lookup(Register(index))].value }

@@ -94,6 +94,9 @@ inline fn Core.arrived<n>(self) -> Int { @fetched_by[@now() & (fetch_latency - 1
 // Discards all that came after a branch or a return that was guessed wrong, and fetches from
 // `next`.
 fn Core.recover<n>(edit self, sequence: Int, next: Row) {
+  proved require @is_sound() and @retired <= sequence < @renamed
+  claim @is_sound() and @renamed == sequence + 1
+
   @speculation.recoveries += 1
   discarded = @renamed - (sequence + 1)
   @speculation.discarded += discarded

@@ -10,14 +10,22 @@ type Units { alus: u16, multipliers: u16, memory_ports: u16 }
 // A producer that has just retired can still have dependents to wake, so the search starts from the
 // oldest instruction that there was as the cycle began.
 inline fn Core.issue<n>(edit self, oldest: Int) {
+  proved require @is_sound() and 0 <= oldest <= @retired and @renamed <= oldest + @buffer_size
+  claim @is_sound()
+
   if @now() >= @dividers.first_end { @units.multipliers += @dividers.finish(@now()) }
   @free = @units
   var first = block_start(oldest), carried: u64 = 0
   while first < @renamed {
+    invariant @is_sound() and @renamed <= old @renamed
+    invariant first > oldest - block_size and first % block_size == 0
+
     booking = @booking(first, @now())
     var woken = carried | replace(edit @wake_ups[booking], 0)
     if @blocks[@block_index(first)].has_queue { woken |= @queued_in(first) }
     while woken != 0 {
+      invariant @is_sound() and @renamed <= old @renamed
+
       sequence = first | woken.trailing_zeros()
       woken = @try_issue(sequence, woken & (woken - 1))
     }
@@ -32,7 +40,14 @@ inline fn Core.issue<n>(edit self, oldest: Int) {
 // Here and below, `woken` has the younger ones in its block that are still to be tried, and the
 // result is what becomes of that set. The commonest kinds take short cuts round `issue_any`.
 inline fn Core.try_issue<n>(edit self, sequence: Int, woken: u64) -> u64 {
+  proved require @is_sound() and @renamed - n <= sequence < @retired + n
+  claim @is_sound() and @renamed <= old @renamed
+
   entry = @entries[@slot(sequence)]
+  prove entry.state is :gone or @is_in_station(sequence) by {
+    prove @entry(sequence + n) == entry and @entry(sequence) == entry
+  }
+
   if entry.state is not :waiting {
     if entry.state is :blocked { return @retry(sequence, woken) }
     @wake_distant(sequence)
@@ -75,6 +90,9 @@ inline fn Core.wait_again<n>(edit self, sequence: Int, woken: u64) -> u64 {
 
 // Takes a blocked instruction out of its queue, and tries it again.
 fn Core.retry<n>(edit self, sequence: Int, woken: u64) -> u64 {
+  proved require @is_sound() and @is_in_station(sequence)
+  claim @is_sound() and @renamed <= old @renamed
+
   if @blocks[@block_index(sequence)].parked & bit_of(sequence) != 0 { @catch_up(sequence) }
   edit block = @blocks[@block_index(sequence)]
   block.parked &= ~bit_of(sequence)
@@ -85,11 +103,17 @@ fn Core.retry<n>(edit self, sequence: Int, woken: u64) -> u64 {
 }
 
 fn Core.issue_rare<n>(edit self, sequence: Int, woken: u64, holdup: Holdup) -> u64 {
+  proved require @is_sound() and @is_in_station(sequence)
+  claim @is_sound() and @renamed <= old @renamed
+
   @issue_any(sequence, woken, holdup)
 }
 
 // The instruction has its sources, and will have this holdup if it issues now.
 inline fn Core.issue_any<n>(edit self, sequence: Int, woken: u64, holdup: Holdup) -> u64 {
+  proved require @is_sound() and @is_in_station(sequence)
+  claim @is_sound() and @renamed <= old @renamed
+
   entry = @entries[@slot(sequence)]
   left = @registers[entry.left].value
   right = @registers[entry.right].value
@@ -119,6 +143,9 @@ fn Core.wait_for_unit<n>(
   holdup: Holdup,
   units: Cause,
 ) -> u64 {
+  proved require @is_sound() and @is_in_station(sequence)
+  claim @is_sound() and @renamed <= old @renamed
+
   @block(sequence, holdup, units)
   edit block = @blocks[@block_index(sequence)]
   block.has_queue = true
@@ -272,6 +299,9 @@ inline fn Core.issue_load<n>(
 }
 
 fn Core.try_any_load<n>(edit self, sequence: Int, holdup: Holdup, address: Int) {
+  proved require @is_sound() and @is_in_station(sequence)
+  claim @is_sound() and @renamed <= old @renamed
+
   word = @word_at(address) else {
     @take_port(sequence)
     @complete_with_fault(sequence, holdup, :bad_access)

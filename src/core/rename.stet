@@ -3,6 +3,9 @@
 part of core
 
 inline fn Core.rename<n>(edit self) {
+  proved require @is_sound()
+  claim @is_sound()
+
   first = @renamed
   full_width = first + @width
   arrived = @arrived()
@@ -15,6 +18,9 @@ inline fn Core.rename<n>(edit self) {
   end = min(min(full_width, arrived), min(buffer_end, @stations_end))
   var sequence = first, row = @rename_row, shortage: Cause? = none
   while sequence < end {
+    invariant first <= sequence <= buffer_end
+    invariant @is_sound_up_to(sequence)
+
     shortage = @try_rename(sequence, edit row)
     if shortage is not none { break }
     sequence += 1
@@ -43,6 +49,11 @@ inline fn Core.hold_up_rename<n>(edit self, cause: Cause, lost_slots: Int) {
 
 // Renames the instruction in `row` and moves on to the next, or else says what it lacks.
 inline fn Core.try_rename<n>(edit self, sequence: Int, edit row: Row) -> Cause? {
+  proved require sequence < @retired + @buffer_size and @is_sound_up_to(sequence)
+  claim @is_sound_up_to(if result is none { sequence + 1 } else { sequence }) by {
+    results_agree(@targets(), (old self).targets(), @retired, sequence)
+  }
+
   if @code[row].is_unary {
     if not @renamer.has_free() { return :registers }
     left = @renamer.lookup(@code[row].left)
@@ -105,15 +116,29 @@ inline fn Core.enter<n>(
 
 // Discards all that's younger than a branch or a return.
 inline fn Core.discard_after<n>(edit self, sequence: Int) {
+  proved require @is_sound() and @retired <= sequence < @renamed
+  claim @is_sound() and @renamed == sequence + 1
+
   var results = 0, issued = 0
   for younger in sequence + 1..@renamed {
+    invariant @has_window_of(old self) and @is_in_order(@renamed)
+    invariant results == results_of(@targets(), sequence + 1, younger).size
+    invariant every discarded in sequence + 1..younger { @entry(discarded).state is :gone }
+
     edit entry = @entries[@slot(younger)]
     results += Int(entry.target != 0)
     issued += Int(entry.state is :gone)
     entry.state = :gone
   }
 
-  for _ in 0..results { @renamer.undo_newest() }
+  proof results_split(@targets(), @retired, sequence + 1, @renamed)
+  for undone in 0..results {
+    invariant @renamer.renames + (old @renamer.renames).last_items(undone) == old @renamer.renames
+    invariant @renamer.in_flight == old @renamer.in_flight - undone
+
+    @renamer.undo_newest()
+  }
+
   @stations_end -= issued
   @stores.remove_from(@entries[@slot(sequence)].older_stores)
   @clear_queues_from(sequence + 1)

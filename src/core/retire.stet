@@ -3,6 +3,10 @@ part of core
 
 // Returns the cause to charge for any slots that are left over.
 inline fn Core.retire<n>(edit self) -> Cause {
+  proved require @is_sound()
+  claim @is_sound()
+  claim @retired >= old @retired and @renamed == old @renamed and @buffer_size == old @buffer_size
+
   first = @retired
   if first == @renamed { return @rename_holdup.cause() }
   if @entries[@slot(first)].done_at > @now() { return @cause_of_stall() }
@@ -11,6 +15,12 @@ inline fn Core.retire<n>(edit self) -> Cause {
   end = min(full_width, @renamed)
   var sequence = first, results = 0, stall: Cause? = none
   while sequence < end {
+    invariant first <= sequence <= @renamed
+      and @has_window_of(old self)
+      and @entries == old @entries
+    invariant results == results_of(@targets(), first, sequence).size
+    invariant every done in first..sequence { @entry(done).state is :gone }
+
     entry = @entries[@slot(sequence)]
     if entry.done_at > @now() { break }
     if entry.kind is :store {
@@ -34,6 +44,7 @@ inline fn Core.retire<n>(edit self) -> Cause {
     sequence += 1
   }
 
+  proof results_split(@targets(), first, sequence, @renamed)
   @retired = sequence
   @renamer.retire_oldest(results)
   if sequence > first { @active_at = @now() }
