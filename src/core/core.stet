@@ -246,6 +246,7 @@ inline fn Core.advance<n>(edit self) {
   // However long a run is, it takes no more memory than it started with.
   claim never allocates
 
+  claim @has_written_retired_stores(old self, @retired)
   claim @ledger.cycles > old @ledger.cycles and @ledger.width == old @ledger.width
   claim @ledger.useful - old @ledger.useful == @retired - old @retired
 
@@ -266,6 +267,9 @@ inline fn Core.step<n>(edit self) {
   } by {
     results_differ(@renamer.renames, @targets(), @retired, @renamed)
   }
+
+  // Only a store that retires writes memory.
+  claim @has_written_retired_stores(old self, @retired)
 
   // The cycle goes in the ledger once, and its useful slots are the instructions that retired.
   claim @ledger.cycles == old @ledger.cycles + 1 and @ledger.width == old @ledger.width

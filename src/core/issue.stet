@@ -11,7 +11,7 @@ type Units { alus: u16, multipliers: u16, memory_ports: u16 }
 // oldest instruction that there was as the cycle began.
 inline fn Core.issue<n>(edit self, oldest: Int) {
   proved require @is_sound() and 0 <= oldest <= @retired and @renamed <= oldest + @buffer_size
-  claim @is_sound()
+  claim @is_sound() and @stores.oldest == old @stores.oldest
 
   if @now() >= @dividers.first_end { @units.multipliers += @dividers.finish(@now()) }
   @free = @units

@@ -1,11 +1,35 @@
 // Retires finished instructions in order. Only here does anything become permanent.
 part of core
 
+// One store has left the queue for each that came before `end` in the reorder buffer, and memory
+// has their writes and no others.
+spec fn Core.has_written_retired_stores<n>(self, earlier: Core<n>, end: Int) -> Bool {
+  count = range_list(earlier.retired, end).count(sequence => earlier.entry(sequence).kind is :store)
+  @stores.oldest == earlier.stores.oldest + count
+    and @memory == earlier.memory_after(@stores.oldest)
+}
+
+// This is memory once the stores with numbers less than `end` have written it, oldest first.
+spec fn Core.memory_after<n>(self, end: Int) -> [Int] {
+  decreases end - @stores.oldest
+
+  if end <= @stores.oldest { return @memory }
+  memory = @memory_after(end - 1)
+  store = @stores.store(end - 1)
+  at = store.address - @read_only.size
+  if 0 <= at < memory.size {
+    memory.with_item_at(at, @registers[store.source].value)
+  } else {
+    memory
+  }
+}
+
 // Returns the cause to charge for any slots that are left over.
 inline fn Core.retire<n>(edit self) -> Cause {
   proved require @is_sound()
   claim @is_sound()
   claim @retired >= old @retired and @renamed == old @renamed and @buffer_size == old @buffer_size
+  claim @has_written_retired_stores(old self, @retired)
 
   first = @retired
   if first == @renamed { return @rename_holdup.cause() }
@@ -19,6 +43,10 @@ inline fn Core.retire<n>(edit self) -> Cause {
       and @has_window_of(old self)
       and @entries == old @entries
     invariant results == results_of(@targets(), first, sequence).size
+    invariant @has_written_retired_stores(old self, sequence)
+    invariant @registers == old @registers and @read_only.size == old @read_only.size
+    invariant @stores.end == old @stores.end
+      and @stores.keeps(old @stores, @stores.oldest, @stores.end)
     invariant every done in first..sequence { @entry(done).state is :gone }
 
     entry = @entries[@slot(sequence)]
@@ -65,6 +93,9 @@ fn Entry.ending<n>(self) -> Ending {
 // The register still holds the value, since only a younger instruction can free it. A store that
 // misses takes a slot to bring its line in, but doesn't wait for the line.
 inline fn Core.try_write_store<n>(edit self) -> Bool {
+  claim @stores.oldest == old @stores.oldest + Int(result)
+  claim @memory == (old self).memory_after(@stores.oldest)
+
   store = @stores.oldest_store()
   if not @cache.is_plain_hit(store.address, @now()) and not @can_access(store.address) {
     return false

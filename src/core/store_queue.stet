@@ -51,7 +51,7 @@ pub spec fn StoreQueue.forwards<n>(self, source: Int, address: Int, before: Int)
 }
 
 // The stores that it had with these numbers are as they were.
-spec fn StoreQueue.keeps<n>(self, earlier: StoreQueue<n>, from: Int, to: Int) -> Bool {
+pub spec fn StoreQueue.keeps<n>(self, earlier: StoreQueue<n>, from: Int, to: Int) -> Bool {
   every number in from..to { @store(number) == earlier.store(number) }
 }
 
