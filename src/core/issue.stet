@@ -7,6 +7,34 @@ part of core
 // The units that can start an instruction in each cycle.
 type Units { alus: u16, multipliers: u16, memory_ports: u16 }
 
+// If the instruction has now issued, it has written its result.
+spec fn Core.has_tried<n>(self, earlier: Core<n>, sequence: Int) -> Bool {
+  entry = earlier.entry(sequence)
+  @entry(sequence).state is not :gone
+    or entry.target == 0
+    or earlier.is_result(entry, @registers[entry.target].value)
+}
+
+// Arithmetic is the interpreter's. This says nothing of an instruction that faults.
+spec fn Core.is_result<n>(self, entry: Entry<n>, value: Int) -> Bool {
+  left = @registers[entry.left].value
+  right = @registers[entry.right].value +% entry.constant
+  if entry.kind is :load { return @is_loaded(entry, left +% right, value) }
+  operation = entry.kind.operation() else return true
+  value == (interpreter.apply(operation, left, right) catch _ { return true })
+}
+
+// A load gets the last older store to its address, once that's ready, or memory if there's none.
+spec fn Core.is_loaded<n>(self, load: Entry<n>, address: Int, value: Int) -> Bool {
+  word = (@read_only + @memory).get(address) else return true
+  if @stores.is_clear(address, @stores.oldest, load.older_stores) { return value == word }
+  any source, register in @registers {
+    @stores.forwards(source, address, load.older_stores)
+      and register.ready_at <= @now()
+      and register.value == value
+  }
+}
+
 // A producer that has just retired can still have dependents to wake, so the search starts from the
 // oldest instruction that there was as the cycle began.
 inline fn Core.issue<n>(edit self, oldest: Int) {
@@ -42,6 +70,7 @@ inline fn Core.issue<n>(edit self, oldest: Int) {
 inline fn Core.try_issue<n>(edit self, sequence: Int, woken: u64) -> u64 {
   proved require @is_sound() and @renamed - n <= sequence < @retired + n
   claim @is_sound() and @renamed <= old @renamed
+  claim if (old self).is_in_station(sequence) { @has_tried(old self, sequence) }
 
   entry = @entries[@slot(sequence)]
   prove entry.state is :gone or @is_in_station(sequence) by {
@@ -92,6 +121,7 @@ inline fn Core.wait_again<n>(edit self, sequence: Int, woken: u64) -> u64 {
 fn Core.retry<n>(edit self, sequence: Int, woken: u64) -> u64 {
   proved require @is_sound() and @is_in_station(sequence)
   claim @is_sound() and @renamed <= old @renamed
+  claim @has_tried(old self, sequence)
 
   if @blocks[@block_index(sequence)].parked & bit_of(sequence) != 0 { @catch_up(sequence) }
   edit block = @blocks[@block_index(sequence)]
@@ -105,6 +135,7 @@ fn Core.retry<n>(edit self, sequence: Int, woken: u64) -> u64 {
 fn Core.issue_rare<n>(edit self, sequence: Int, woken: u64, holdup: Holdup) -> u64 {
   proved require @is_sound() and @is_in_station(sequence)
   claim @is_sound() and @renamed <= old @renamed
+  claim @has_tried(old self, sequence)
 
   @issue_any(sequence, woken, holdup)
 }
@@ -113,6 +144,7 @@ fn Core.issue_rare<n>(edit self, sequence: Int, woken: u64, holdup: Holdup) -> u
 inline fn Core.issue_any<n>(edit self, sequence: Int, woken: u64, holdup: Holdup) -> u64 {
   proved require @is_sound() and @is_in_station(sequence)
   claim @is_sound() and @renamed <= old @renamed
+  claim @has_tried(old self, sequence)
 
   entry = @entries[@slot(sequence)]
   left = @registers[entry.left].value
@@ -145,6 +177,7 @@ fn Core.wait_for_unit<n>(
 ) -> u64 {
   proved require @is_sound() and @is_in_station(sequence)
   claim @is_sound() and @renamed <= old @renamed
+  claim @entry(sequence).state is :blocked
 
   @block(sequence, holdup, units)
   edit block = @blocks[@block_index(sequence)]
@@ -301,6 +334,10 @@ inline fn Core.issue_load<n>(
 fn Core.try_any_load<n>(edit self, sequence: Int, holdup: Holdup, address: Int) {
   proved require @is_sound() and @is_in_station(sequence)
   claim @is_sound() and @renamed <= old @renamed
+  claim if @entry(sequence).state is :gone and (old self).entry(sequence).target != 0 {
+    load = (old self).entry(sequence)
+    (old self).is_loaded(load, address, @registers[load.target].value)
+  }
 
   word = @word_at(address) else {
     @take_port(sequence)

@@ -54,6 +54,17 @@ inline fn Core.try_rename<n>(edit self, sequence: Int, edit row: Row) -> Cause? 
     results_agree(@targets(), (old self).targets(), @retired, sequence)
   }
 
+  // It gets the row's operation, and the physical registers that the row's are mapped to.
+  claim if result is none {
+    op = @code[old row]
+    entry = @entry(sequence)
+    right = if op.kind is :store { @stores.store(entry.older_stores).source } else { entry.right }
+    (entry.kind, entry.constant) == (op.kind, op.constant)
+      and entry.left == (old @renamer).lookup(op.left)
+      and right == (old @renamer).lookup(op.right)
+      and entry.target == @renamer.lookup(op.target)
+  }
+
   if @code[row].is_unary {
     if not @renamer.has_free() { return :registers }
     left = @renamer.lookup(@code[row].left)

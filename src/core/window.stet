@@ -5,7 +5,7 @@ spec fn Core.is_sound<n>(self) -> Bool { @is_sound_up_to(@renamed) }
 
 // The reorder buffer ends at `end`, which is ahead of `renamed` while rename is at work.
 spec fn Core.is_sound_up_to<n>(self, end: Int) -> Bool {
-  @is_in_order(end) and @holds_its_renames(end)
+  @is_in_order(end) and @holds_its_renames(end) and @registers[0].value == 0
 }
 
 // Only an instruction that's in the reorder buffer can issue, and it can't retire until it has.
@@ -19,6 +19,8 @@ spec fn Core.is_in_order<n>(self, end: Int) -> Bool {
 spec fn Entry.is_well_formed<n>(self) -> Bool {
   (@state is :gone or @done_at == not_yet)
     and (@kind is not :store | :branch | :halt or @target == 0)
+    and (not @kind.has_one_source() or @right == 0)
+    and (@kind is not :add or @constant == 0)
 }
 
 spec fn Core.entry<n>(self, sequence: Int) -> Entry<n> { @entries[sequence.floor_mod(n)] }
