@@ -57,6 +57,8 @@ pub inline fn Cache.is_plain_hit(self, address: Size, now: Int) -> Bool {
 
 // Returns none, and changes nothing, if it would be a new miss and no slot is free.
 pub inline fn Cache.access(edit self, address: Size, now: Int) -> Access? {
+  claim if result is none { @slot_free_at() > now }
+
   number = address / words_per_line
   index = remainder(number, @sets.size)
 

@@ -25,6 +25,8 @@ fn padded_causes() -> [Cause; one_slot] {
 expect Cause.all.size <= one_slot
 
 inline fn Holdup.new(cause: Cause, limit: Size) -> Holdup {
+  claim result.cause() == cause and result.limit() == limit
+
   Holdup { word: limit * one_slot + Int(cause) }
 }
 
@@ -36,6 +38,8 @@ const no_holdup = Holdup.new(:dependency, 0)
 
 // Records a delay. It adds to an earlier one with the same cause, and replaces any other.
 inline fn Holdup.plus(self, cause: Cause, lost_slots: Int, ledger: Ledger) -> Holdup {
+  claim result.cause() == cause
+
   afresh = Holdup.new(cause, ledger.charged_to(cause))
   earlier = if @word & (one_slot - 1) == Int(cause) { @word } else { 0 }
   Holdup { word: max(earlier, afresh.word) }.extended(lost_slots)

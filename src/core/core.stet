@@ -182,7 +182,7 @@ fn run_with_slots<n>(machine: Machine, program: Program, max_instructions: Int) 
 // A lost wake-up would otherwise hang the run, and say nothing.
 simd fn Core.run_to_end<n>(edit self) {
   proved require @is_sound()
-  claim @is_sound()
+  claim @follows(old self)
   claim @ledger.width == old @ledger.width
   claim @ledger.useful - old @ledger.useful == @retired - old @retired
 
@@ -241,7 +241,7 @@ fn Core.is_running<n>(self) -> Bool { @retired < @retire_limit }
 // Simulates a cycle, and any idle ones that follow it.
 inline fn Core.advance<n>(edit self) {
   proved require @is_sound()
-  claim @is_sound()
+  claim @follows(old self)
 
   // However long a run is, it takes no more memory than it started with.
   claim never allocates
@@ -257,7 +257,7 @@ inline fn Core.advance<n>(edit self) {
 // Simulates one cycle. The stages go last to first, so an instruction moves on by one at most.
 inline fn Core.step<n>(edit self) {
   proved require @is_sound()
-  claim @is_sound()
+  claim @follows(old self)
 
   // No two instructions in the reorder buffer write the same physical register.
   claim every younger in @retired..@renamed {
@@ -266,6 +266,11 @@ inline fn Core.step<n>(edit self) {
     }
   } by {
     results_differ(@renamer.renames, @targets(), @retired, @renamed)
+  }
+
+  // A parked load isn't tried, but the ports are still lacking if they ran out before its turn.
+  claim if @is_running() and @free.memory_ports == 0 and @last_served < @youngest_parked {
+    @has_lacked[Int(Cause.memory_ports)]
   }
 
   // Only a store that retires writes memory.

@@ -7,12 +7,28 @@ part of core
 // The units that can start an instruction in each cycle.
 type Units { alus: u16, multipliers: u16, memory_ports: u16 }
 
-// If the instruction has now issued, it has written its result.
+// The instruction has written its result, or still lacks a source, or else was really held up by
+// the cause that it's blocked on, and that shortage is noted.
 spec fn Core.has_tried<n>(self, earlier: Core<n>, sequence: Int) -> Bool {
   entry = earlier.entry(sequence)
-  @entry(sequence).state is not :gone
-    or entry.target == 0
-    or earlier.is_result(entry, @registers[entry.target].value)
+  cause = @entry(sequence).holdup.cause()
+  match @entry(sequence).state {
+    :gone => entry.target == 0 or earlier.is_result(entry, @registers[entry.target].value)
+    :waiting => max(@registers[entry.left].ready_at, @registers[entry.right].ready_at) > @now()
+    :blocked => @is_held_up(entry, cause) and @has_lacked[Int(cause)]
+  }
+}
+
+spec fn Core.is_held_up<n>(self, entry: Entry<n>, cause: Cause) -> Bool {
+  address = @registers[entry.left].value +% entry.constant
+  match (entry.kind, cause) {
+    (:load, :store_order) => not @stores.is_clear(address, @stores.oldest, entry.older_stores)
+    (:load, :miss_slots) => @cache.slot_free_at() > @now()
+    (:load | :store, _) => cause is :memory_ports and @free.memory_ports == 0
+    (:multiply | :multiply_constant | :divide, _) =>
+      cause is :multipliers and @free.multipliers == 0
+    else => cause is :alus and @free.alus == 0
+  }
 }
 
 // Arithmetic is the interpreter's. This says nothing of an instruction that faults.
@@ -39,20 +55,20 @@ spec fn Core.is_loaded<n>(self, load: Entry<n>, address: Int, value: Int) -> Boo
 // oldest instruction that there was as the cycle began.
 inline fn Core.issue<n>(edit self, oldest: Int) {
   proved require @is_sound() and 0 <= oldest <= @retired and @renamed <= oldest + @buffer_size
-  claim @is_sound() and @stores.oldest == old @stores.oldest
+  claim @follows(old self) and @stores.oldest == old @stores.oldest
 
   if @now() >= @dividers.first_end { @units.multipliers += @dividers.finish(@now()) }
   @free = @units
   var first = block_start(oldest), carried: u64 = 0
   while first < @renamed {
-    invariant @is_sound() and @renamed <= old @renamed
+    invariant @follows(old self) and @renamed <= old @renamed
     invariant first > oldest - block_size and first % block_size == 0
 
     booking = @booking(first, @now())
     var woken = carried | replace(edit @wake_ups[booking], 0)
     if @blocks[@block_index(first)].has_queue { woken |= @queued_in(first) }
     while woken != 0 {
-      invariant @is_sound() and @renamed <= old @renamed
+      invariant @follows(old self) and @renamed <= old @renamed
 
       sequence = first | woken.trailing_zeros()
       woken = @try_issue(sequence, woken & (woken - 1))
@@ -69,7 +85,7 @@ inline fn Core.issue<n>(edit self, oldest: Int) {
 // result is what becomes of that set. The commonest kinds take short cuts round `issue_any`.
 inline fn Core.try_issue<n>(edit self, sequence: Int, woken: u64) -> u64 {
   proved require @is_sound() and @renamed - n <= sequence < @retired + n
-  claim @is_sound() and @renamed <= old @renamed
+  claim @follows(old self) and @renamed <= old @renamed
   claim if (old self).is_in_station(sequence) { @has_tried(old self, sequence) }
 
   entry = @entries[@slot(sequence)]
@@ -120,7 +136,7 @@ inline fn Core.wait_again<n>(edit self, sequence: Int, woken: u64) -> u64 {
 // Takes a blocked instruction out of its queue, and tries it again.
 fn Core.retry<n>(edit self, sequence: Int, woken: u64) -> u64 {
   proved require @is_sound() and @is_in_station(sequence)
-  claim @is_sound() and @renamed <= old @renamed
+  claim @follows(old self) and @renamed <= old @renamed
   claim @has_tried(old self, sequence)
 
   if @blocks[@block_index(sequence)].parked & bit_of(sequence) != 0 { @catch_up(sequence) }
@@ -134,7 +150,7 @@ fn Core.retry<n>(edit self, sequence: Int, woken: u64) -> u64 {
 
 fn Core.issue_rare<n>(edit self, sequence: Int, woken: u64, holdup: Holdup) -> u64 {
   proved require @is_sound() and @is_in_station(sequence)
-  claim @is_sound() and @renamed <= old @renamed
+  claim @follows(old self) and @renamed <= old @renamed
   claim @has_tried(old self, sequence)
 
   @issue_any(sequence, woken, holdup)
@@ -143,7 +159,7 @@ fn Core.issue_rare<n>(edit self, sequence: Int, woken: u64, holdup: Holdup) -> u
 // The instruction has its sources, and will have this holdup if it issues now.
 inline fn Core.issue_any<n>(edit self, sequence: Int, woken: u64, holdup: Holdup) -> u64 {
   proved require @is_sound() and @is_in_station(sequence)
-  claim @is_sound() and @renamed <= old @renamed
+  claim @follows(old self) and @renamed <= old @renamed
   claim @has_tried(old self, sequence)
 
   entry = @entries[@slot(sequence)]
@@ -176,8 +192,9 @@ fn Core.wait_for_unit<n>(
   units: Cause,
 ) -> u64 {
   proved require @is_sound() and @is_in_station(sequence)
-  claim @is_sound() and @renamed <= old @renamed
-  claim @entry(sequence).state is :blocked
+  claim @follows(old self) and @renamed <= old @renamed
+  claim @entry(sequence).state is :blocked and @entry(sequence).holdup.cause() == units
+  claim @has_lacked[Int(units)]
 
   @block(sequence, holdup, units)
   edit block = @blocks[@block_index(sequence)]
@@ -332,12 +349,10 @@ inline fn Core.issue_load<n>(
 }
 
 fn Core.try_any_load<n>(edit self, sequence: Int, holdup: Holdup, address: Int) {
-  proved require @is_sound() and @is_in_station(sequence)
-  claim @is_sound() and @renamed <= old @renamed
-  claim if @entry(sequence).state is :gone and (old self).entry(sequence).target != 0 {
-    load = (old self).entry(sequence)
-    (old self).is_loaded(load, address, @registers[load.target].value)
-  }
+  proved require @is_sound() and @is_in_station(sequence) and @entry(sequence).kind is :load
+  proved require address == @registers[@entry(sequence).left].value +% @entry(sequence).constant
+  claim @follows(old self) and @renamed <= old @renamed
+  claim @has_tried(old self, sequence)
 
   word = @word_at(address) else {
     @take_port(sequence)

@@ -4,7 +4,14 @@ part of core
 
 inline fn Core.rename<n>(edit self) {
   proved require @is_sound()
-  claim @is_sound()
+  claim @follows(old self)
+
+  // If it leaves any that have arrived, a part is used up. That part is blamed, and noted as
+  // lacking.
+  claim if @renamed < min(old @renamed + @width, @arrived()) {
+    cause = @rename_holdup.cause()
+    @is_used_up(cause) and @has_lacked[Int(cause)]
+  }
 
   first = @renamed
   full_width = first + @width
@@ -43,6 +50,16 @@ inline fn Core.rename<n>(edit self) {
   }
 }
 
+spec fn Core.is_used_up<n>(self, cause: Cause) -> Bool {
+  match cause {
+    :reorder_buffer => @renamed - @retired >= @buffer_size
+    :stations => @renamed >= @stations_end
+    :registers => not @renamer.has_free()
+    :store_queue => @stores.is_full()
+    else => false
+  }
+}
+
 inline fn Core.hold_up_rename<n>(edit self, cause: Cause, lost_slots: Int) {
   @rename_holdup = @rename_holdup.plus(cause, lost_slots, @ledger)
 }
@@ -53,6 +70,8 @@ inline fn Core.try_rename<n>(edit self, sequence: Int, edit row: Row) -> Cause? 
   claim @is_sound_up_to(if result is none { sequence + 1 } else { sequence }) by {
     results_agree(@targets(), (old self).targets(), @retired, sequence)
   }
+
+  claim if result is some(cause) { cause is :registers | :store_queue and @is_used_up(cause) }
 
   // It gets the row's operation, and the physical registers that the row's are mapped to.
   claim if result is none {

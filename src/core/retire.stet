@@ -27,9 +27,15 @@ spec fn Core.memory_after<n>(self, end: Int) -> [Int] {
 // Returns the cause to charge for any slots that are left over.
 inline fn Core.retire<n>(edit self) -> Cause {
   proved require @is_sound()
-  claim @is_sound()
+  claim @follows(old self)
   claim @retired >= old @retired and @renamed == old @renamed and @buffer_size == old @buffer_size
   claim @has_written_retired_stores(old self, @retired)
+
+  // It only leaves a finished instruction for want of a miss slot, which is then noted as lacking.
+  claim if @is_running() and @retired < min(old @retired + @width, @renamed) {
+    @entry(@retired).done_at > @now()
+      or @cache.slot_free_at() > @now() and @has_lacked[Int(Cause.miss_slots)]
+  }
 
   first = @retired
   if first == @renamed { return @rename_holdup.cause() }
@@ -47,6 +53,7 @@ inline fn Core.retire<n>(edit self) -> Cause {
     invariant @registers == old @registers and @read_only.size == old @read_only.size
     invariant @stores.end == old @stores.end
       and @stores.keeps(old @stores, @stores.oldest, @stores.end)
+    invariant @follows(old self)
     invariant every done in first..sequence { @entry(done).state is :gone }
 
     entry = @entries[@slot(sequence)]
@@ -95,6 +102,7 @@ fn Entry.ending<n>(self) -> Ending {
 inline fn Core.try_write_store<n>(edit self) -> Bool {
   claim @stores.oldest == old @stores.oldest + Int(result)
   claim @memory == (old self).memory_after(@stores.oldest)
+  claim result or @cache.slot_free_at() > @now() and @has_lacked[Int(Cause.miss_slots)]
 
   store = @stores.oldest_store()
   if not @cache.is_plain_hit(store.address, @now()) and not @can_access(store.address) {

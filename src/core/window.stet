@@ -31,6 +31,12 @@ spec fn Core.holds_its_renames<n>(self, end: Int) -> Bool {
   @renamer.renames.map(rename => rename.physical) == results_of(@targets(), @retired, end)
 }
 
+// A stage has left it sound, and has forgotten no shortage.
+spec fn Core.follows<n>(self, earlier: Core<n>) -> Bool {
+  @is_sound()
+    and every cause, was_lacking in earlier.has_lacked { @has_lacked[cause] or not was_lacking }
+}
+
 spec fn Core.is_in_station<n>(self, sequence: Int) -> Bool {
   @retired <= sequence < @renamed and @entry(sequence).state is not :gone
 }
