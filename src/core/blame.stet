@@ -6,6 +6,23 @@
 // slots as it cost, or one early delay would take the blame for a whole long chain.
 part of core
 
+// This is README.md's rule, for the slots that are left once all that can retire has.
+spec fn Core.blame<n>(self) -> Cause {
+  if not @is_running() { return :finished }
+  if @retired == @renamed { return @rename_holdup.cause() }
+  oldest = @entry(@retired)
+  if oldest.done_at <= @now() { return :miss_slots }
+  if oldest.state is :blocked { return @last_obstacle(@retired) }
+  holdup = if oldest.state is :waiting { @inherited_holdup(oldest) } else { oldest.holdup }
+  oldest.blame(holdup, @now(), @ledger.charged_to(holdup.cause()))
+}
+
+// For an instruction that's on its way, when `charged` slots have gone to its holdup's cause.
+spec fn Entry.blame<n>(self, holdup: Holdup, now: Int, charged: Int) -> Cause {
+  if charged < holdup.limit() { return holdup.cause() }
+  if now + load_latency <= @done_at { @miss_cause } else { :dependency }
+}
+
 // A cause and a limit, in one word so that it's cheap to pass on. It's used up once the ledger has
 // charged `limit` slots to its cause.
 type Holdup { word: Int }
@@ -39,6 +56,11 @@ const no_holdup = Holdup.new(:dependency, 0)
 // Records a delay. It adds to an earlier one with the same cause, and replaces any other.
 inline fn Holdup.plus(self, cause: Cause, lost_slots: Int, ledger: Ledger) -> Holdup {
   claim result.cause() == cause
+
+  // The cause can be charged what this delay cost, and what's left of its own earlier delays.
+  claim result.limit()
+    <= lost_slots + max(ledger.charged_to(cause), if @cause() == cause { @limit() } else { 0 })
+  claim result.limit() >= lost_slots + ledger.charged_to(cause)
 
   afresh = Holdup.new(cause, ledger.charged_to(cause))
   earlier = if @word & (one_slot - 1) == Int(cause) { @word } else { 0 }

@@ -280,6 +280,14 @@ inline fn Core.step<n>(edit self) {
   claim @ledger.cycles == old @ledger.cycles + 1 and @ledger.width == old @ledger.width
   claim @ledger.useful - old @ledger.useful == @retired - old @retired
 
+  // The rest of its slots go to the cause that `retire` gave.
+  claim any Core<n>.retire returned stall {
+    every cause: Cause {
+      unused = if cause == stall { @ledger.width - (@retired - old @retired) } else { 0 }
+      @ledger.charged_to(cause) == (old @ledger).charged_to(cause) + unused
+    }
+  }
+
   if @now() >= @alarm_at { @answer_alarm() }
   retired_before = @retired
   stall = @retire()

@@ -31,6 +31,8 @@ inline fn Core.retire<n>(edit self) -> Cause {
   claim @retired >= old @retired and @renamed == old @renamed and @buffer_size == old @buffer_size
   claim @has_written_retired_stores(old self, @retired)
 
+  claim if (old self).is_running() and @retired < old @retired + @width { result == @blame() }
+
   // It only leaves a finished instruction for want of a miss slot, which is then noted as lacking.
   claim if @is_running() and @retired < min(old @retired + @width, @renamed) {
     @entry(@retired).done_at > @now()
@@ -53,7 +55,7 @@ inline fn Core.retire<n>(edit self) -> Cause {
     invariant @registers == old @registers and @read_only.size == old @read_only.size
     invariant @stores.end == old @stores.end
       and @stores.keeps(old @stores, @stores.oldest, @stores.end)
-    invariant @follows(old self)
+    invariant @follows(old self) and sequence <= max(end, first)
     invariant every done in first..sequence { @entry(done).state is :gone }
 
     entry = @entries[@slot(sequence)]
