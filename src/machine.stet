@@ -74,16 +74,19 @@ pub fn Machine.size(self, part: Part) -> Int {
 
 pub fn Machine.resized(self, part: Part, size: Int) -> Machine {
   claim succeeds == (part.least <= size <= part.most)
-  claim if succeeds {
-    every other: Part {
-      result.size(other) == if other == part { size } else { @size(other) }
-    }
-  }
+  claim if succeeds { result.is_resized(self, part, size) }
 
   if not part.allows(size) { fail DescriptionError.bad_size(part) }
   var sizes = @sizes
   sizes[Int(part)] = size
   Machine { sizes }
+}
+
+// It's the other machine, but with this size of one part.
+pub spec fn Machine.is_resized(self, from: Machine, part: Part, size: Int) -> Bool {
+  every other: Part {
+    @size(other) == if other == part { size } else { from.size(other) }
+  }
 }
 
 // Says that the other machine is this one, with at least as much of some of these parts.
@@ -119,6 +122,11 @@ pub data Upgrade { part: Part, from: Int, to: Int, machine: Machine }
 // Doubles each part in turn, or halves it if it's a latency. A part stops at its limit, and one
 // that's already there is left out.
 pub fn Machine.upgrades(self) -> List<Upgrade> {
+  claim every upgrade in result {
+    upgrade.from == @size(upgrade.part)
+      and upgrade.machine.is_resized(self, upgrade.part, upgrade.to)
+  }
+
   Part.all.filter_map(part => {
     from = @size(part)
     to = if part is :memory_latency { from.ceil_div(2) } else { min(2 * from, part.most) }

@@ -32,6 +32,12 @@ pub fn Candidate.parse(description: Str) -> Candidate {
 
 // Makes a copy of the machine for each size of one part.
 pub fn sweep(machine: Machine, part: Part, sizes: [Int]) -> List<Candidate> {
+  claim succeeds == every size in sizes { part.least <= size <= part.most }
+  claim if succeeds {
+    result.size == sizes.size
+      and every at, candidate in result { candidate.machine.is_resized(machine, part, sizes[at]) }
+  }
+
   sizes.map(size => Candidate { name: "{part.name}={size}", machine: machine.resized(part, size) })
 }
 
