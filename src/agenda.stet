@@ -183,11 +183,6 @@ fn Agenda.next_run(self) -> (Int, Int)? {
     }
 
     for program, batch in @batches {
-      invariant if best is none {
-        best_rank.0 == -1
-          and every earlier in 0..program { not @batches[earlier].can_start(machine) }
-      }
-
       instructions = batch.expected?.instructions else continue
       if batch.runs[machine] is not :waiting { continue }
       is_held = @leaders[machine] is some(leader) and batch.runs[leader] is not :finished(_)

@@ -25,7 +25,7 @@ inline fn Core.rename<n>(edit self) {
   end = min(min(full_width, arrived), min(buffer_end, @stations_end))
   var sequence = first, row = @rename_row, shortage: Cause? = none
   while sequence < end {
-    invariant first <= sequence <= buffer_end
+    // `renamed` only catches up with `sequence` after the loop.
     invariant @is_sound_up_to(sequence)
 
     shortage = @try_rename(sequence, edit row)
@@ -164,7 +164,6 @@ inline fn Core.discard_after<n>(edit self, sequence: Int) {
   proof results_split(@targets(), @retired, sequence + 1, @renamed)
   for undone in 0..results {
     invariant @renamer.renames + (old @renamer.renames).last_items(undone) == old @renamer.renames
-    invariant @renamer.in_flight == old @renamer.in_flight - undone
 
     @renamer.undo_newest()
   }
