@@ -14,6 +14,8 @@ None.
    the best buy (README.md has examples).
 5. Every machine that I'm allowed to describe finishes the program, however small it is.
 6. A longer run takes no more memory, and several million cycles take seconds.
+7. Each column of a report has the numbers that its machine would get if I ran it alone, whichever
+   other machines I list and however many cores I have.
 
 ## Other rules that a user would notice
 - Each program's input is a made-up recording of 128 pings, which is the same on every run. A longer
@@ -28,3 +30,5 @@ None.
   out one that's already there.
 - In a report, `-` means no slots at all, and `0.0%` means a few.
 - A bad command line exits with 2 before anything runs, lost output with 3, and a closed pipe with 141.
+- If the simulator finds a bug in itself, it prints no report and exits with 101. That includes a core
+  that has stopped retiring, which it notices after 100,000 to 200,000 cycles.

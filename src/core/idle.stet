@@ -7,8 +7,7 @@ fn Core.pass_idle_cycles<n>(edit self) {
   claim @ledger.width == old @ledger.width and @ledger.useful == old @ledger.useful
   claim @ledger.cycles >= old @ledger.cycles and @retired == old @retired
 
-  // Each cycle is charged as it would be by itself, unless the oldest instruction finishes
-  // meanwhile.
+  // Each cycle is charged as it would be by itself, unless the oldest finishes meanwhile.
   spec done_at = (old self).entry(old @retired).done_at
   claim if done_at <= (old self).now() or @now() <= done_at {
     every cause: Cause {

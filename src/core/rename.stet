@@ -6,8 +6,7 @@ inline fn Core.rename<n>(edit self) {
   proved require @is_sound()
   claim @follows(old self)
 
-  // If it leaves any that have arrived, a part is used up. That part is blamed, and noted as
-  // lacking.
+  // If it leaves any that have arrived, a part is used up, which is blamed and noted as lacking.
   claim if @renamed < min(old @renamed + @width, @arrived()) {
     cause = @rename_holdup.cause()
     @is_used_up(cause) and @has_lacked[Int(cause)]

@@ -1,6 +1,7 @@
 // What's proved of the reorder buffer between one stage and the next. None of this is compiled.
 part of core
 
+// Each stage can rely on this, and has to keep it true.
 spec fn Core.is_sound<n>(self) -> Bool { @is_sound_up_to(@renamed) }
 
 // The reorder buffer ends at `end`, which is ahead of `renamed` while rename is at work.
@@ -16,6 +17,7 @@ spec fn Core.is_in_order<n>(self, end: Int) -> Bool {
     and every unused in end..@retired + n { @entry(unused).state is :gone }
 }
 
+// The last three are what lets retire and issue skip a field that its kind doesn't use.
 spec fn Entry.is_well_formed<n>(self) -> Bool {
   (@state is :gone or @done_at == not_yet)
     and (@kind is not :store | :branch | :halt or @target == 0)
