@@ -581,6 +581,19 @@ test "the cache's size is blamed for lines that nearly fit, and not for a stream
   expect main_cause(stream) == :memory_latency and stream.ledger.charged_to(:cache_size) == 0
 }
 
+test "the cache's size isn't blamed for a line that twice the cache would still be waiting for" {
+  // Five lines compete for a set of four, so the first is evicted before it has arrived.
+  var code = Builder.new()
+  _ = code.zeros(256)
+  for line in [0, 4, 8, 12, 16, 0] { code.load(1, isa.zero, 8 * line) }
+  for _ in 0..100 { code.increase(1, 1) }
+  code.halt()
+  program = code.finish()
+  ledger = checked_run(Machine.parse("large,cache_kb=1"), program).ledger
+  expect checked_run(Machine.parse("large,cache_kb=2"), program).ledger.cycles == ledger.cycles - 1
+  expect ledger.charged_to(:cache_size) == 0
+}
+
 test "a random program has the plain core's timing and blame" (seed: u64) {
   var rng = random.new(seed)
   for _ in 0..10 {
