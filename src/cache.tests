@@ -1,3 +1,5 @@
+import random
+
 test "a miss brings in a whole line, and others on that line wait for the rest of it" {
   var cache = Cache.new(kilobytes: 1, miss_slots: 1, memory_latency: 60)
   expect cache.access(8, now: 100)?.wait == 60
@@ -35,6 +37,22 @@ test "it tells a miss that twice the cache would avoid from one that it wouldn't
       expect cache.access(8 * (step % line_count), now: 10 * step)
         == Access { wait: 5, hits_if_doubled: is_avoidable and step >= line_count }
     }
+  }
+}
+
+test "a miss is said to hit in twice the cache just when it does" (seed: u64) {
+  var rng = random.new(seed)
+  kilobytes = rng.between(1, 3)
+  memory_latency = rng.between(1, 100)
+  var cache = Cache.new(kilobytes, miss_slots: rng.between(1, 100), memory_latency)
+  var doubled = Cache.new(2 * kilobytes, miss_slots: 300, memory_latency), now = 0
+  for _ in 0..300 {
+    // Misses overlap, and there are a few more lines than the doubled cache holds.
+    now += rng.below(3)
+    address = rng.below(kilobytes * 40 * words_per_line)
+    access = cache.access(address, now) else continue
+    is_hit_if_doubled = doubled.access(address, now)?.wait == 0
+    if access.wait > 0 { expect access.hits_if_doubled == is_hit_if_doubled }
   }
 }
 
