@@ -9,14 +9,14 @@ const words_per_line = 8
 const bytes_per_word = 8
 
 // A way that was never filled has no line's number.
-type Line { number: Int = -1, arrives_at: Int = 0, hits_if_doubled: Bool = false }
+type Line { number: Int = -1, arrives_at: Int = 0 }
 
 // In a set, the line that was used last comes first.
 type Ways = [Line; ways]
 
 pub type Cache {
   sets: List<Ways>,
-  doubled_sets: List<[Int; ways]>,  // The numbers of the lines that twice the cache would hold.
+  doubled_sets: List<Ways>,  // This follows what a cache of twice the size would hold.
   memory_latency: Int,
 
   // Every miss takes as long as any other, so the slots come free in the order they were taken.
@@ -25,7 +25,7 @@ pub type Cache {
 }
 
 // `wait` is how many cycles it will be until the word is in the cache, which is 0 for a hit.
-// `hits_if_doubled` says whether a cache of twice the size already had the line that it waits for.
+// `hits_if_doubled` says whether it would be 0 in a cache of twice the size.
 pub data Access { wait: Int, hits_if_doubled: Bool }
 
 pub fn Cache.new(kilobytes: Size, miss_slots: Size, memory_latency: Int) -> Cache {
@@ -34,7 +34,7 @@ pub fn Cache.new(kilobytes: Size, miss_slots: Size, memory_latency: Int) -> Cach
   set_count = kilobytes * 1024 / (ways * words_per_line * bytes_per_word)
   Cache {
     sets: List.filled(set_count, [Line {}; ways]),
-    doubled_sets: List.filled(2 * set_count, [-1; ways]),
+    doubled_sets: List.filled(2 * set_count, [Line {}; ways]),
     memory_latency,
     slots_free_at: List.filled(miss_slots, 0),
     next_slot: 0,
@@ -64,8 +64,10 @@ pub inline fn Cache.access(edit self, address: Size, now: Int) -> Access? {
 
   // The line that's first in its set is first in the doubled cache's too, so nothing has to move.
   if @sets[index][0].number != number and not @bring_to_front(index, number, now) { return none }
-  line = @sets[index][0]
-  Access { wait: max(line.arrives_at - now, 0), hits_if_doubled: line.hits_if_doubled }
+  Access {
+    wait: max(@sets[index][0].arrives_at - now, 0),
+    hits_if_doubled: @doubled_sets[remainder(number, @doubled_sets.size)][0].arrives_at <= now,
+  }
 }
 
 // Makes this line its set's first, evicting the last if need be. Returns false if it can't.
@@ -75,24 +77,20 @@ fn Cache.bring_to_front(edit self, index: Size, number: Size, now: Int) -> Bool 
   found = set.find_where(line => line.number == number)
   if found is none and not has_free_slot { return false }
 
+  fetched = Line { number, arrives_at: now + @memory_latency }
   edit doubled_set = @doubled_sets[remainder(number, @doubled_sets.size)]
-  found_if_doubled = doubled_set.find(number)
-  put_first(edit doubled_set, found_if_doubled else ways - 1, number)
-  if found is some(way) {
-    put_first(edit set, way, set[way])
-    return true
-  }
+  put_first(edit doubled_set, doubled_set.find_where(line => line.number == number), fetched)
+  put_first(edit set, found, fetched)
+  if found is not none { return true }
 
-  arrives_at = now + @memory_latency
-  hits_if_doubled = found_if_doubled is not none
-  put_first(edit set, ways - 1, Line { number, arrives_at, hits_if_doubled })
-  @slots_free_at[@next_slot] = arrives_at
+  @slots_free_at[@next_slot] = fetched.arrives_at
   @next_slot = if @next_slot + 1 == @slots_free_at.size { 0 } else { @next_slot + 1 }
   true
 }
 
-// Moves the ways before `dropped` along by one, to make room at the front.
-inline fn put_first<T: Plain>(edit set: [T; ways], dropped: Int, take first: T) {
+// Moves the way that was found to the front, or else puts `fetched` there and drops the last.
+inline fn put_first(edit set: Ways, found: Int?, fetched: Line) {
+  (dropped, first) = if found is some(way) { (way, set[way]) } else { (ways - 1, fetched) }
   for way in reverse 1..ways {
     if way <= dropped { set[way] = set[way - 1] }
   }

@@ -40,7 +40,7 @@ test "it tells a miss that twice the cache would avoid from one that it wouldn't
   }
 }
 
-test "a miss is said to hit in twice the cache just when it does" (seed: u64) {
+test "an access is said to hit in twice the cache just when it does" (seed: u64) {
   var rng = random.new(seed)
   kilobytes = rng.between(1, 3)
   memory_latency = rng.between(1, 100)
@@ -51,8 +51,7 @@ test "a miss is said to hit in twice the cache just when it does" (seed: u64) {
     now += rng.below(3)
     address = rng.below(kilobytes * 40 * words_per_line)
     access = cache.access(address, now) else continue
-    is_hit_if_doubled = doubled.access(address, now)?.wait == 0
-    if access.wait > 0 { expect access.hits_if_doubled == is_hit_if_doubled }
+    expect access.hits_if_doubled == (doubled.access(address, now)?.wait == 0)
   }
 }
 

@@ -849,7 +849,7 @@ const words_per_line = 8
 const bytes_per_word = 8
 
 // A way that was never filled has no line's number.
-type Line { number: Int = -1, arrives_at: Int = 0, hits_if_doubled: Bool = false }
+type Line { number: Int = -1, arrives_at: Int = 0 }
 
 // In a set, the line that was used last comes first.
 type Ways = [Line; ways]
@@ -865,7 +865,7 @@ type Cache {
 }
 
 // `wait` is how many cycles it will be until the word is in the cache, which is 0 for a hit.
-// `hits_if_doubled` says whether a cache of twice the size already had the line that it waits for.
+// `hits_if_doubled` says whether it would be 0 in a cache of twice the size.
 data Access { wait: Int, hits_if_doubled: Bool }
 
 fn Cache.new(kilobytes: Size, miss_slots: Size, memory_latency: Int) -> Cache {
@@ -892,14 +892,15 @@ fn Cache.access(edit self, address: Size, now: Int) -> Access? {
   is_hit = set.any(line => line.number == number)
   if not is_hit and not has_free_slot { return none }
 
-  hits_if_doubled = move_to_front(edit @doubled_sets[number % @doubled_sets.size], number)
+  edit doubled = @doubled_sets[number % @doubled_sets.size]
+  if not move_to_front(edit doubled, number) { doubled[0].arrives_at = now + @memory_latency }
   if not move_to_front(edit set, number) {
-    set[0] = Line { number, arrives_at: now + @memory_latency, hits_if_doubled }
+    set[0].arrives_at = now + @memory_latency
     @slots_free_at[@next_slot] = set[0].arrives_at
     @next_slot = (@next_slot + 1) % @slots_free_at.size
   }
 
-  Access { wait: max(set[0].arrives_at - now, 0), hits_if_doubled: set[0].hits_if_doubled }
+  Access { wait: max(set[0].arrives_at - now, 0), hits_if_doubled: doubled[0].arrives_at <= now }
 }
 
 // Makes this line the set's first, evicting its last if need be, and says if it was already there.
