@@ -63,13 +63,23 @@ fn print_each(options: Options, candidates: [Candidate], report_on: fn(Study) ->
   }
 }
 
+fn print_help(request: cli.Error) -> u8 {
+  text = request.help.map(line => "{line}\n").join("")
+  io.write_stdout(text) catch e { return report_lost_output(e) }
+  0
+}
+
+fn report_lost_output(e: io.Error) -> u8 {
+  if e.reason is :closed { 141 } else { io.report(3, "seabed: the output is incomplete: {e}") }
+}
+
 fn main() -> u8 {
-  options = cli.read<Options>("seabed") catch e { return cli.report(e) }
-  run(options) catch failure {
+  run(cli.read<Options>("seabed", prints_help: false)) catch failure {
     return match failure {
+      cli.Error(e) if e.reason is :help => print_help(e)
+      cli.Error(e) => cli.report(e)
       machine.DescriptionError(e) => io.report(2, "seabed: {system.unquoted_line(e.text())}")
-      io.Error(e) if e.reason is :closed => 141
-      io.Error(e) => io.report(3, "seabed: the output is incomplete: {e}")
+      io.Error(e) => report_lost_output(e)
     }
   }
 
