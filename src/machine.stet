@@ -119,12 +119,25 @@ pub fn Machine.parse(description: Str) -> Machine {
 // `machine` is the whole machine after the change.
 pub data Upgrade { part: Part, from: Int, to: Int, machine: Machine }
 
+spec fn Part.is_better(self, size: Int, than: Int) -> Bool {
+  if self is :memory_latency { size < than } else { size > than }
+}
+
 // Doubles each part in turn, or halves it if it's a latency. A part stops at its limit, and one
 // that's already there is left out.
 pub fn Machine.upgrades(self) -> List<Upgrade> {
   claim every upgrade in result {
     upgrade.from == @size(upgrade.part)
       and upgrade.machine.is_resized(self, upgrade.part, upgrade.to)
+  }
+
+  // Each is a better part, and no part that could be better is left out.
+  claim every upgrade in result { upgrade.part.is_better(upgrade.to, than: upgrade.from) }
+
+  claim every part: Part {
+    every size in part.least..=part.most {
+      if part.is_better(size, than: @size(part)) { result.any(upgrade => upgrade.part == part) }
+    }
   }
 
   Part.all.filter_map(part => {
