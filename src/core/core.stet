@@ -174,6 +174,10 @@ fn run_with_slots<n>(machine: Machine, program: Program, max_instructions: Int) 
   proved require slots_needed(machine) <= n
   claim result.machine == machine
 
+  // Its ample parts are those that the core found ample, once the whole run was over.
+  claim any Core<n>.ample_parts returned ample { result.ample == ample }
+  claim before Core<n>.ample_parts(finished) { not finished.is_running() }
+
   var core = Core<n>.new(machine, program, max_instructions)
   core.run_to_end()
   Trial { machine, simulation: core.finish(), ample: core.ample_parts() }
@@ -182,7 +186,7 @@ fn run_with_slots<n>(machine: Machine, program: Program, max_instructions: Int) 
 // A lost wake-up would otherwise hang the run, and say nothing.
 simd fn Core.run_to_end<n>(edit self) {
   proved require @is_sound()
-  claim @follows(old self)
+  claim @follows(old self) and not @is_running()
   claim @ledger.width == old @ledger.width
   claim @ledger.useful - old @ledger.useful == @retired - old @retired
 
