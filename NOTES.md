@@ -1,7 +1,17 @@
 # Notes
 
 ## Open questions about the spec
-None.
+1. Should a replayed ping miss the cache, as a fresh one would? Today it can hit. So
+   `compare large,cache_kb=128 --program filter` blames `memory_latency` with `--pings 128`, but
+   `cache_kb` with `--pings 500`, where `upgrades` promises 1.29x from a cache that a vehicle wouldn't
+   gain from. The alternative is to drop a ping's lines from the cache before it's played again,
+   which would change the numbers of long runs on large caches.
+2. Should a report warn when a better part is slower? Today it just gives the cycles. With a window
+   of 4,096, `miss_slots=256` and `memory_latency=300`, `large` grids fastest with a predictor of one
+   counter, and takes 1.8 times as long with 32,768.
+3. Should the most blamed part be the best buy? Today it goes by blame alone (rule 4), so on the sort
+   `small` is told `predictor`, though doubling that gains nothing. The alternative is to run the
+   upgrades for each column, which is up to 13 runs in place of one.
 
 ## Rules that must always hold
 1. My program ends with the same registers and memory as it would on a plain interpreter, on every
@@ -19,13 +29,15 @@ None.
 
 ## Other rules that a user would notice
 - Each program's input is a made-up recording of 128 pings, which is the same on every run. A longer
-  run plays it again, so a cache of 256 KB or more can come to hold what a vehicle would get afresh.
+  run plays it again, so a cache of over 200 KB can come to hold what a vehicle would get afresh, and
+  one of half that size can be blamed for not holding it.
 - Every run starts with an empty cache and an untrained predictor.
 - Each part's size has limits, which a refusal names. They only protect the host's memory.
 - If a description changes a part twice, the later change wins.
 - Speedup is against the first machine in the report.
 - `recoveries` includes those of branches that were themselves on a wrong path.
-- A bigger machine can be slightly slower, since a wrong path may happen to fetch useful cache lines.
+- A bigger machine can be slower, since a wrong path may fetch useful cache lines or evict them. Near
+  the presets that's a few percent, but with a deep window and slow memory it can be several times.
 - `upgrades` halves `memory_latency` and doesn't double it. It stops a part at its limit, and leaves
   out one that's already there.
 - In a report, `-` means no slots at all, and `0.0%` means a few.
