@@ -346,3 +346,41 @@ test "the width is charged no slots, even when it's the best upgrade" with scena
     """
   expect_report("upgrades large,width=1 --program filter --pings 3", expected)
 }
+
+test "a long run doesn't sell a cache that would gain nothing at sea" with scenarios {
+  expected = """
+    Sonar filtering: 500 pings, 5,500,437 instructions
+
+                                     large  large,cache_kb=128  large,cache_kb=256
+    cycles                       1,358,336           1,358,336           1,358,336
+    cycles per ping                  2,717               2,717               2,717
+    instructions per cycle            4.05                4.05                4.05
+    speedup                          1.00x               1.00x               1.00x
+    recoveries                       4,214               4,214               4,214
+    instructions discarded         524,850             524,850             524,850
+
+    retirement slots            10,866,688          10,866,688          10,866,688
+      useful                         50.6%               50.6%               50.6%
+      fetch                           1.1%                1.1%                1.1%
+      misprediction                   0.9%                0.9%                0.9%
+      reorder_buffer                     -                   -                   -
+      stations                           -                   -                   -
+      registers                          -                   -                   -
+      store_queue                        -                   -                   -
+      alus                               -                   -                   -
+      multipliers                        -                   -                   -
+      memory_ports                       -                   -                   -
+      miss_slots                         -                   -                   -
+      cache_size                         -                   -                   -
+      memory_latency                 44.7%               44.7%               44.7%
+      store_order                        -                   -                   -
+      dependency                      2.8%                2.8%                2.8%
+      finished                        0.0%                0.0%                0.0%
+
+    most blamed part        memory_latency      memory_latency      memory_latency
+    """
+  expect_report(
+    "compare large large,cache_kb=128 large,cache_kb=256 --program filter --pings 500",
+    expected,
+  )
+}
