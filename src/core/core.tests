@@ -759,6 +759,62 @@ test "so do they past the recording's end, in a cache that the tuned core cuts d
   expect simulation.outcome.ending == :halted and simulation == plain.run(machine, program)
 }
 
+// A survey of short pings, which reads a table that it seldom comes back to, and writes outputs.
+// With a `lap_words` of 0 it plays its recording again. Otherwise it never hears a ping twice: it
+// has the same code, but each lap reads a copy of the recording that's so many words further on.
+fn random_survey(seed: u64, laps: Int, lap_words: Int) -> Program {
+  var rng = random.new(seed), code = Builder.new()
+  ping_words = 8 * rng.between(1, 3)
+  recording = List.filled_by(survey.recorded_pings * ping_words, _ => rng.below(100))
+  _ = code.read_only(recording)
+  table_lines = 1 << rng.below(9)
+  table_at = code.zeros(8 * table_lines)
+  outputs_at = code.zeros(survey.recorded_pings)
+  if lap_words > 0 {
+    for lap in 1..=laps {
+      _ = code.zeros(lap * lap_words - code.zeros(0))
+      _ = code.words(recording)
+    }
+  }
+
+  [heard, samples, row, word] = [Register(1), Register(2), Register(3), Register(4)]
+  survey.each_ping(edit code, Int.max_value(), (edit body) => {
+    body.compute_constant(:divide, samples, heard, survey.recorded_pings)
+    body.compute_constant(:multiply, samples, samples, lap_words)
+    body.compute_constant(:multiply, word, survey.ping, ping_words)
+    body.compute(:add, samples, samples, word)
+    body.compute_constant(:bit_and, row, heard, table_lines - 1)
+    body.compute_constant(:shift_left, row, row, 3)
+    body.load(word, row, table_at)
+    for _ in 0..rng.between(1, 3) { body.load(word, samples, rng.below(ping_words)) }
+
+    skipped = body.label()
+    body.increase(word, -rng.below(100))
+    body.branch(:less, word, isa.zero, skipped)
+    body.store(word, survey.ping, outputs_at)
+    body.place(skipped)
+    body.increase(heard, 1)
+  })
+
+  code.finish()
+}
+
+test "a ping that's played again has the timing and the blame of a fresh one" (seed: u64) {
+  var rng = random.new(seed)
+  kilobytes = rng.between(1, 256 >> rng.below(5))
+  machine = random_machine(edit rng).resized(:cache_kb, kilobytes)
+
+  // Each copy of a line falls in the same set as the line, in this cache and in twice the cache.
+  lap_words = 8192.round_up(64 * kilobytes)
+
+  // A ping takes 13 to 16 instructions, so this goes round the recording about three times.
+  (laps, instructions) = (4, 6000)
+  replayed = try_out(machine, random_survey(seed, laps, 0), instructions).simulation
+  fresh = try_out(machine, random_survey(seed, laps, lap_words), instructions).simulation
+  expect fresh.outcome.ending == :reached_limit
+  expect replayed.ledger == fresh.ledger and replayed.speculation == fresh.speculation
+}
+
 test "the plain core's own shortcuts change no timing and no blame" (seed: u64) {
   var rng = random.new(seed)
   machine = random_machine(edit rng)
