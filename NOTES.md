@@ -1,15 +1,10 @@
 # Notes
 
 ## Open questions about the spec
-1. Should a replayed ping miss the cache, as a fresh one would? Today it can hit. So
-   `compare large,cache_kb=128 --program filter` blames `memory_latency` with `--pings 128`, but
-   `cache_kb` with `--pings 500`, where `upgrades` promises 1.29x from a cache that a vehicle wouldn't
-   gain from. The alternative is to drop a ping's lines from the cache before it's played again,
-   which would change the numbers of long runs on large caches.
-2. Should a report warn when a better part is slower? Today it just gives the cycles. With a window
+1. Should a report warn when a better part is slower? Today it just gives the cycles. With a window
    of 4,096, `miss_slots=256` and `memory_latency=300`, `large` grids fastest with a predictor of one
    counter, and takes 1.8 times as long with 32,768.
-3. Should the most blamed part be the best buy? Today it goes by blame alone (rule 4), so on the sort
+2. Should the most blamed part be the best buy? Today it goes by blame alone (rule 4), so on the sort
    `small` is told `predictor`, though doubling that gains nothing. The alternative is to run the
    upgrades for each column, which is up to 13 runs in place of one.
 
@@ -26,11 +21,15 @@
 6. A longer run takes no more memory, and several million cycles take seconds.
 7. Each column of a report has the numbers that its machine would get if I ran it alone, whichever
    other machines I list and however many cores I have.
+8. No replayed ping is served by a line left from an earlier playing, however big the cache is, and
+   the cache's size is never blamed for losing such a line. A run of at most 128 pings makes nothing
+   stale.
 
 ## Other rules that a user would notice
-- Each program's input is a made-up recording of 128 pings, which is the same on every run. A longer
-  run plays it again, so a cache of over 200 KB can come to hold what a vehicle would get afresh, and
-  one of half that size can be blamed for not holding it.
+- Each program's input is a made-up recording, which is the same on every run.
+- A line that goes stale on its way holds its miss slot until it arrives.
+- A line that a wrong path brings in after its ping has ended is a new one, so it can serve that
+  ping's next playing.
 - Every run starts with an empty cache and an untrained predictor.
 - Each part's size has limits, which a refusal names. They only protect the host's memory.
 - If a description changes a part twice, the later change wins.

@@ -1,5 +1,5 @@
 // Builds a program by calls, one for each instruction, with labels in place of code addresses.
-import ./isa { Condition, Instruction, Operation, Program, Register }
+import ./isa { Condition, Instruction, Operation, Playback, Program, Register }
 
 // `call` leaves the return address here, so a subroutine that makes calls has to save it.
 pub const link: Register = 31
@@ -12,6 +12,7 @@ pub type Builder {
   label_addresses: List<Int?> = [],
   memory: List<Int> = [],
   read_only_words: Size = 0,
+  playback: Playback? = none,
 }
 
 pub fn Builder.new() -> Builder { Builder {} }
@@ -109,9 +110,17 @@ pub fn Builder.return_to_caller(edit self) { @code.push(:return_to(link)) }
 
 pub fn Builder.halt(edit self) { @code.push(:halt) }
 
+// Says that the read-only words are a recording, and that the next instruction is the branch that
+// ends each of the run's pings.
+pub fn Builder.mark_end_of_ping(edit self, recorded_pings: Size, pings: Int) {
+  require @playback is none, @read_only_words % recorded_pings == 0
+
+  @playback = Playback { recorded_pings, pings, end_branch: @code.size }
+}
+
 pub fn Builder.finish(take self) -> Program {
   code = @code.map(instruction => @resolved(instruction))
-  Program { code, memory: take @memory, read_only_words: @read_only_words }
+  Program { code, memory: take @memory, read_only_words: @read_only_words, playback: @playback }
 }
 
 fn Builder.resolved(self, instruction: Instruction) -> Instruction {

@@ -1,15 +1,18 @@
 // The timing of the data cache. It holds no data, so it can't change what a program computes.
 //
 // It's four-way set associative, with lines of eight words, and evicts the line that was used
-// longest ago. A miss takes one of a few slots until its line arrives.
+// longest ago. A miss takes one of a few slots until its line arrives. A line that has gone stale
+// serves no access, but keeps its way until it's evicted in its turn.
 import ./remainder { remainder }
 
 const ways = 4
 const words_per_line = 8
 const bytes_per_word = 8
 
-// A way that was never filled has no line's number.
-type Line { number: Int = -1, arrives_at: Int = 0 }
+// No address has this number. It's for a way that was never filled, or whose line is stale.
+const no_line = -1
+
+type Line { number: Int = no_line, arrives_at: Int = 0 }
 
 // In a set, the line that was used last comes first.
 type Ways = [Line; ways]
@@ -41,8 +44,11 @@ pub fn Cache.new(kilobytes: Size, miss_slots: Size, memory_latency: Int) -> Cach
   }
 }
 
-// A cache of this size never evicts any of these words, so a larger one has just the same timing.
-pub fn kilobytes_to_hold(words: Size) -> Size { 1 << (words * bytes_per_word / 1024).bit_width() }
+// A cache of this size has a set for each line of these words, so a larger one has just the same
+// timing. A way for each wouldn't do, since one line's stale copies could evict another line.
+pub fn kilobytes_to_hold(words: Size) -> Size {
+  1 << (ways * words * bytes_per_word / 1024).bit_width()
+}
 
 // Returns the first cycle in which a new miss can start.
 pub fn Cache.slot_free_at(self) -> Int { @slots_free_at[@next_slot] }
@@ -67,6 +73,23 @@ pub inline fn Cache.access(edit self, address: Size, now: Int) -> Access? {
   Access {
     wait: max(@sets[index][0].arrives_at - now, 0),
     hits_if_doubled: @doubled_sets[remainder(number, @doubled_sets.size)][0].arrives_at <= now,
+  }
+}
+
+// Makes the lines of the words in `first..end` stale, here and in the doubled cache. One that's
+// still on its way keeps its miss slot.
+pub fn Cache.make_stale(edit self, first: Size, end: Size) {
+  require first % words_per_line == 0, end % words_per_line == 0
+
+  for number in first / words_per_line..end / words_per_line {
+    make_line_stale(edit @sets, number)
+    make_line_stale(edit @doubled_sets, number)
+  }
+}
+
+fn make_line_stale(edit sets: [Ways], number: Size) {
+  for edit line in sets[remainder(number, sets.size)] {
+    if line.number == number { line.number = no_line }
   }
 }
 

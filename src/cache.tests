@@ -61,3 +61,35 @@ test "a cache that's said to hold some words never misses one twice" {
   for address in 0..words { _ = cache.access(address, now: 10 * address) }
   for address in 0..words { expect cache.access(address, now: 10 * words)?.wait == 0 }
 }
+
+test "a stale line misses again, even if it was still on its way, and twice the cache is no help" {
+  now = each(10, 100)
+  var cache = Cache.new(kilobytes: 1, miss_slots: 8, memory_latency: 60)
+  for address in [7, 8, 23, 24] { _ = cache.access(address, now: 0) }
+  cache.make_stale(8, 24)
+  for address in [7, 24] { expect cache.access(address, now)?.wait == max(60 - now, 0) }
+  for address in [8, 23] {
+    expect not cache.is_plain_hit(address, now)
+    expect cache.access(address, now) == Access { wait: 60, hits_if_doubled: false }
+  }
+
+  expect cache.access(8, now + 60) == Access { wait: 0, hits_if_doubled: true }
+}
+
+test "a line that goes stale on its way keeps its miss slot" {
+  var cache = Cache.new(kilobytes: 1, miss_slots: 1, memory_latency: 60)
+  _ = cache.access(0, now: 0)
+  cache.make_stale(0, 8)
+  expect cache.access(0, now: 59) is none
+  expect cache.access(0, now: 60)?.wait == 60
+}
+
+test "a stale line keeps its way, so an older line is evicted before it" {
+  // These lines share a set.
+  var cache = Cache.new(kilobytes: 1, miss_slots: 8, memory_latency: 5)
+  for address in [0, 32, 64, 96] { _ = cache.access(address, now: 0) }
+  cache.make_stale(32, 40)
+  _ = cache.access(128, now: 10)
+  expect cache.access(0, now: 20)?.wait == 5
+  expect [0, 64, 96, 128].all(address => cache.access(address, now: 30)?.wait == 0)
+}

@@ -38,9 +38,19 @@ pub type Instruction =
   | return_to(link: Register)
   | halt
 
+// A program's read-only words are a recording of `recorded_pings` pings, all of one size. It plays
+// them in order, and round again, until it has played `pings`. Each ends with the branch at
+// `end_branch`. This matters to the cache's timing, and not to what the program computes.
+pub data Playback { recorded_pings: Size, pings: Int, end_branch: Size }
+
 // A program starts at its first instruction, with this memory, and with 0 in every register. It
 // promises never to store to the first `read_only_words`, so that many runs can share them.
-pub data Program { code: List<Instruction>, memory: List<Int>, read_only_words: Size = 0 }
+pub data Program {
+  code: List<Instruction>,
+  memory: List<Int>,
+  read_only_words: Size = 0,
+  playback: Playback? = none,
+}
 
 pub type Fault = bad_data_address | bad_code_address | division_by_zero
 

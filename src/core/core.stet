@@ -7,7 +7,7 @@ part fetch, rename, wakeup, issue, parking, retire, blame, idle, window
 
 import ../cache { Access, Cache }
 import ../interpreter
-import ../isa { Ending, Outcome, Program, Register }
+import ../isa { Ending, Outcome, Playback, Program, Register }
 import ../ledger { Cause, Ledger, cause_count }
 import ../machine { Machine, Part }
 import ../predictor { Checkpoint, CounterIndex, Predictor }
@@ -108,6 +108,8 @@ type Core<n> {
   dividers: Dividers,
   stores: StoreQueue<n>,
   cache: Cache,
+  playback: Playback?,
+  pings_ended: Int = 0,
 
   last_served: Int = 0,      // The last instruction to take a memory port.
   youngest_parked: Int = 0,  // No load that's parked is younger than this.
@@ -237,6 +239,7 @@ inline fn Core.new<n>(machine: Machine, program: Program, max_instructions: Int)
       machine.size(:miss_slots),
       machine.size(:memory_latency),
     ),
+    playback: program.playback,
   }
 }
 

@@ -753,7 +753,7 @@ test "so do they past the recording's end, in a cache that the tuned core cuts d
   set_time_limit(120s)
   pings = survey.recorded_pings + 2
   program = each(filter.program(pings), sort.program(pings), grid.program(pings))
-  machine = Machine.parse("small,cache_kb=5000")
+  machine = Machine.parse("small,cache_kb=10000")
   expect cache.kilobytes_to_hold(program.memory.size) < machine.size(:cache_kb)
   simulation = run(machine, program)
   expect simulation.outcome.ending == :halted and simulation == plain.run(machine, program)

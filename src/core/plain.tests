@@ -1,7 +1,9 @@
 // The plain core, which the tests hold the fast one to, cycle for cycle and slot for slot. It's the
 // core as it was before it was tuned, with its own decoder, renamer, cache and predictor. A change
 // to the machine's rules goes here first.
-import ../isa { Condition, Ending, Fault, Instruction, Operation, Outcome, Program, Register }
+import ../isa {
+  Condition, Ending, Fault, Instruction, Operation, Outcome, Playback, Program, Register,
+}
 import ../ledger { Cause, Ledger }
 import ../machine { Machine }
 import ./core { Simulation, Speculation }
@@ -86,6 +88,10 @@ type Core {
   multipliers_free_at: List<Int>,
   stores: StoreQueue,
   cache: Cache,
+
+  playback: Playback?,
+  recording_words: Size,
+  ping: Size = 0,  // The run's ping that the oldest instruction belongs to.
 }
 
 // Runs a program until it halts, faults or has retired `max_instructions`.
@@ -124,6 +130,8 @@ fn Core.new(machine: Machine, program: Program, max_instructions: Int) -> Core {
       machine.size(:miss_slots),
       machine.size(:memory_latency),
     ),
+    playback: program.playback,
+    recording_words: program.read_only_words,
   }
 }
 
@@ -544,9 +552,22 @@ fn Core.try_retire(edit self) -> Cause? {
     :compute(_) | :load | :jump | :call | :return_to | :outside_code => {}
   }
 
+  if @playback is some(playback) and entry.address == playback.end_branch { @end_ping(playback) }
   if entry.op.target != isa.zero { @renamer.retire_oldest() }
   @retired += 1
   none
+}
+
+// If the run will play this ping again, its words of the recording go stale.
+fn Core.end_ping(edit self, playback: Playback) {
+  next_playing = @ping + playback.recorded_pings
+  if next_playing < playback.pings {
+    position = @ping % playback.recorded_pings
+    words = @recording_words / playback.recorded_pings
+    for address in position * words..(position + 1) * words { @cache.make_stale(address) }
+  }
+
+  @ping += 1
 }
 
 // Decides which cause an unused retirement slot is charged to.
@@ -849,7 +870,9 @@ const words_per_line = 8
 const bytes_per_word = 8
 
 // A way that was never filled has no line's number.
-type Line { number: Int = -1, arrives_at: Int = 0 }
+type Line { number: Int = -1, arrives_at: Int = 0, is_stale: Bool = false }
+
+fn Line.serves(self, number: Int) -> Bool { @number == number and not @is_stale }
 
 // In a set, the line that was used last comes first.
 type Ways = [Line; ways]
@@ -889,7 +912,7 @@ fn Cache.access(edit self, address: Size, now: Int) -> Access? {
   number = address / words_per_line
   has_free_slot = @slot_free_at() <= now
   edit set = @sets[number % @sets.size]
-  is_hit = set.any(line => line.number == number)
+  is_hit = set.any(line => line.serves(number))
   if not is_hit and not has_free_slot { return none }
 
   edit doubled = @doubled_sets[number % @doubled_sets.size]
@@ -903,9 +926,21 @@ fn Cache.access(edit self, address: Size, now: Int) -> Access? {
   Access { wait: max(set[0].arrives_at - now, 0), hits_if_doubled: doubled[0].arrives_at <= now }
 }
 
+// The word's line stays where it is, in both caches, whether or not it has arrived.
+fn Cache.make_stale(edit self, address: Size) {
+  number = address / words_per_line
+  for edit line in @sets[number % @sets.size] {
+    if line.number == number { line.is_stale = true }
+  }
+
+  for edit line in @doubled_sets[number % @doubled_sets.size] {
+    if line.number == number { line.is_stale = true }
+  }
+}
+
 // Makes this line the set's first, evicting its last if need be, and says if it was already there.
 fn move_to_front(edit set: Ways, number: Int) -> Bool {
-  found = set.find_where(line => line.number == number)
+  found = set.find_where(line => line.serves(number))
   if found is none { set[ways - 1] = Line { number } }
   for later in reverse 1..(found else ways - 1) + 1 { set.swap(later - 1, later) }
   found is not none

@@ -70,6 +70,7 @@ inline fn Core.retire<n>(edit self) -> Cause {
     } else if entry.kind is :branch {
       guess = @guesses[@slot(sequence)]
       @predictor.train(guess.counter, guess.is_taken)
+      if @playback is some(playback) and entry.row == playback.end_branch { @end_ping(playback) }
     } else {
       sequence += Int(entry.kind is :halt)
       @ending = entry.ending()
@@ -88,6 +89,17 @@ inline fn Core.retire<n>(edit self) -> Cause {
   if stall is some(cause) { return cause }
   if sequence == full_width { return :finished }
   if sequence == @renamed { @rename_holdup.cause() } else { @cause_of_stall() }
+}
+
+// A vehicle never hears the same ping twice, so one that will be played again has to miss then.
+fn Core.end_ping<n>(edit self, playback: Playback) {
+  if @pings_ended < playback.pings - playback.recorded_pings {
+    ping_words = @read_only.size / playback.recorded_pings
+    first = @pings_ended % playback.recorded_pings * ping_words
+    @cache.make_stale(first, first + ping_words)
+  }
+
+  @pings_ended += 1
 }
 
 fn Entry.ending<n>(self) -> Ending {

@@ -14,13 +14,15 @@ pub const ping: Register = 29
 const pings_done: Register = 28
 const pings_wanted: Register = 27
 
-// Adds a loop that runs the body's code once for each ping, and then halts.
+// Adds a loop that runs the body's code once for each ping, and then halts. The program's read-only
+// words have to be its recording and nothing else, with a whole number of cache lines to a ping.
 pub fn each_ping(edit code: Builder, pings: Pings, body: fn(edit Builder)) {
   code.set(pings_wanted, pings)
   next_ping = code.here()
   code.compute_constant(:bit_and, ping, pings_done, recorded_pings - 1)
   body(edit code)
   code.increase(pings_done, 1)
+  code.mark_end_of_ping(recorded_pings, pings)
   code.branch(:less, pings_done, pings_wanted, next_ping)
   code.halt()
 }
