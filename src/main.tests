@@ -384,3 +384,326 @@ test "a long run doesn't sell a cache that would gain nothing at sea" with scena
     expected,
   )
 }
+
+test "nor do its upgrades promise anything from the cache" with scenarios {
+  expected = """
+    Sonar filtering: 200 pings, 2,200,187 instructions
+
+                          from      to   cycles  speedup  slots blamed
+    large,cache_kb=128                  543,219
+      memory_latency        60      30  382,001    1.42x         44.7%
+      width                  8      16  521,121    1.04x             -
+      registers            256     512  533,943    1.02x             -
+      multipliers            3       6  542,502    1.00x             -
+      stations              96     192  542,781    1.00x             -
+      predictor         16,384  32,768  543,111    1.00x          0.9%
+      reorder_buffer       256     512  543,219    1.00x             -
+      store_queue           48      96  543,219    1.00x             -
+      alus                   6      12  543,219    1.00x             -
+      memory_ports           3       6  543,219    1.00x             -
+      cache_kb             128     256  543,219    1.00x             -
+      miss_slots            12      24  543,219    1.00x             -
+    """
+  expect_report("upgrades large,cache_kb=128 --program filter --pings 200", expected)
+}
+
+test "a run of the whole recording makes nothing stale" with scenarios {
+  expected = """
+    Sonar filtering: 128 pings, 1,408,111 instructions
+
+                            large,cache_kb=2048
+    cycles                              347,726
+    cycles per ping                       2,717
+    instructions per cycle                 4.05
+    speedup                               1.00x
+    recoveries                            1,079
+    instructions discarded              134,173
+
+    retirement slots                  2,781,808
+      useful                          1,408,111
+      fetch                              29,859
+      misprediction                      24,247
+      reorder_buffer                          -
+      stations                                -
+      registers                               -
+      store_queue                             -
+      alus                                    -
+      multipliers                             -
+      memory_ports                            -
+      miss_slots                              -
+      cache_size                              -
+      memory_latency                  1,242,868
+      store_order                             -
+      dependency                         76,718
+      finished                                5
+
+    most blamed part             memory_latency
+
+    Depth sorting: 128 pings, 2,668,975 instructions
+
+                            large,cache_kb=2048
+    cycles                            1,474,361
+    cycles per ping                      11,519
+    instructions per cycle                 1.81
+    speedup                               1.00x
+    recoveries                          121,848
+    instructions discarded            1,664,995
+
+    retirement slots                 11,794,888
+      useful                          2,668,975
+      fetch                           1,981,870
+      misprediction                   4,539,515
+      reorder_buffer                          -
+      stations                                -
+      registers                               -
+      store_queue                             -
+      alus                                    -
+      multipliers                             -
+      memory_ports                      221,148
+      miss_slots                            136
+      cache_size                              -
+      memory_latency                    226,700
+      store_order                       234,099
+      dependency                      1,922,438
+      finished                                7
+
+    most blamed part                  predictor
+
+    Map gridding: 128 pings, 725,327 instructions
+
+                            large,cache_kb=2048
+    cycles                            1,470,632
+    cycles per ping                      11,490
+    instructions per cycle                 0.49
+    speedup                               1.00x
+    recoveries                           24,238
+    instructions discarded            2,414,503
+
+    retirement slots                 11,765,056
+      useful                            725,327
+      fetch                             129,591
+      misprediction                     956,075
+      reorder_buffer                          -
+      stations                                -
+      registers                               -
+      store_queue                             -
+      alus                                    -
+      multipliers                           500
+      memory_ports                      152,714
+      miss_slots                              -
+      cache_size                              -
+      memory_latency                  5,011,434
+      store_order                           490
+      dependency                      4,788,921
+      finished                                4
+
+    most blamed part             memory_latency
+    """
+  expect_report("compare large,cache_kb=2048 --pings 128 --counts", expected)
+}
+
+test "the first ping to be played again misses, in every program" with scenarios {
+  expected = """
+    Sonar filtering: 129 pings, 1,419,108 instructions
+
+                            large,cache_kb=2048
+    cycles                              350,403
+    cycles per ping                       2,717
+    instructions per cycle                 4.05
+    speedup                               1.00x
+    recoveries                            1,085
+    instructions discarded              135,026
+
+    retirement slots                  2,803,224
+      useful                          1,419,108
+      fetch                              30,044
+      misprediction                      24,339
+      reorder_buffer                          -
+      stations                                -
+      registers                               -
+      store_queue                             -
+      alus                                    -
+      multipliers                             -
+      memory_ports                            -
+      miss_slots                              -
+      cache_size                              -
+      memory_latency                  1,252,668
+      store_order                             -
+      dependency                         77,060
+      finished                                5
+
+    most blamed part             memory_latency
+
+    Depth sorting: 129 pings, 2,685,640 instructions
+
+                            large,cache_kb=2048
+    cycles                            1,485,353
+    cycles per ping                      11,515
+    instructions per cycle                 1.81
+    speedup                               1.00x
+    recoveries                          122,814
+    instructions discarded            1,676,440
+
+    retirement slots                 11,882,824
+      useful                          2,685,640
+      fetch                           1,998,869
+      misprediction                   4,575,391
+      reorder_buffer                          -
+      stations                                -
+      registers                               -
+      store_queue                             -
+      alus                                    -
+      multipliers                             -
+      memory_ports                      221,628
+      miss_slots                            136
+      cache_size                              -
+      memory_latency                    228,436
+      store_order                       234,997
+      dependency                      1,937,720
+      finished                                7
+
+    most blamed part                  predictor
+
+    Map gridding: 129 pings, 730,721 instructions
+
+                            large,cache_kb=2048
+    cycles                            1,480,542
+    cycles per ping                      11,478
+    instructions per cycle                 0.49
+    speedup                               1.00x
+    recoveries                           24,263
+    instructions discarded            2,416,934
+
+    retirement slots                 11,844,336
+      useful                            730,721
+      fetch                             129,710
+      misprediction                     956,362
+      reorder_buffer                          -
+      stations                                -
+      registers                               -
+      store_queue                             -
+      alus                                    -
+      multipliers                           500
+      memory_ports                      155,894
+      miss_slots                              -
+      cache_size                              -
+      memory_latency                  5,048,410
+      store_order                           490
+      dependency                      4,822,245
+      finished                                4
+
+    most blamed part             memory_latency
+    """
+  expect_report("compare large,cache_kb=2048 --pings 129 --counts", expected)
+}
+
+test "no size of cache serves a replayed ping, even in a deep window" with scenarios {
+  expected = """
+    Sonar filtering: 260 pings, 2,860,211 instructions
+
+                            cache_kb=64  cache_kb=100  cache_kb=300  cache_kb=65536
+    cycles                      525,532       525,532       525,532         525,532
+    cycles per ping               2,022         2,022         2,022           2,022
+    instructions per cycle         5.44          5.44          5.44            5.44
+    speedup                       1.00x         1.00x         1.00x           1.00x
+    recoveries                    2,175         2,175         2,175           2,175
+    instructions discarded      466,814       466,814       466,814         466,814
+
+    retirement slots          4,204,256     4,204,256     4,204,256       4,204,256
+      useful                  2,860,211     2,860,211     2,860,211       2,860,211
+      fetch                     104,211       104,211       104,211         104,211
+      misprediction              53,613        53,613        53,613          53,613
+      reorder_buffer                  -             -             -               -
+      stations                        -             -             -               -
+      registers                       -             -             -               -
+      store_queue                     -             -             -               -
+      alus                            -             -             -               -
+      multipliers                     -             -             -               -
+      memory_ports                    -             -             -               -
+      miss_slots                      -             -             -               -
+      cache_size                      -             -             -               -
+      memory_latency          1,028,751     1,028,751     1,028,751       1,028,751
+      store_order                     -             -             -               -
+      dependency                157,465       157,465       157,465         157,465
+      finished                        5             5             5               5
+
+    most blamed part              width         width         width           width
+    """
+  expect_report(
+    "sweep large,reorder_buffer=1024,stations=256,registers=1024 cache_kb 64 100 300 65536 --program filter --pings 260 --counts",
+    expected,
+  )
+}
+
+test "the sort's stack and outputs stay cached on a long run" with scenarios {
+  expected = """
+    Depth sorting: 260 pings, 5,407,487 instructions
+
+                            cache_kb=32  cache_kb=128  cache_kb=512
+    cycles                    3,501,883     3,501,785     3,501,751
+    cycles per ping              13,469        13,469        13,469
+    instructions per cycle         1.54          1.54          1.54
+    speedup                       1.00x         1.00x         1.00x
+    recoveries                  248,757       248,755       248,755
+    instructions discarded    1,982,329     1,982,247     1,982,231
+
+    retirement slots         14,007,532    14,007,140    14,007,004
+      useful                  5,407,487     5,407,487     5,407,487
+      fetch                   1,465,987     1,466,201     1,466,282
+      misprediction           4,996,210     4,996,982     4,997,240
+      reorder_buffer                  -             -             -
+      stations                        -             -             -
+      registers                       -             -             -
+      store_queue                     -             -             -
+      alus                            -             -             -
+      multipliers                     -             -             -
+      memory_ports               38,978        39,011        39,040
+      miss_slots                  1,618         1,618         1,618
+      cache_size                  1,180           388             -
+      memory_latency            539,757       538,821       538,585
+      store_order                91,258        91,268        91,268
+      dependency              1,465,054     1,465,361     1,465,481
+      finished                        3             3             3
+
+    most blamed part          predictor     predictor     predictor
+    """
+  expect_report("sweep medium cache_kb 32 128 512 --program sort --pings 260 --counts", expected)
+}
+
+test "a big cache can still be charged for not holding the map" with scenarios {
+  expected = """
+    Map gridding: 300 pings, 1,706,709 instructions
+
+                               cache_kb=64    cache_kb=512   cache_kb=1024   cache_kb=2048
+    cycles                       3,229,955       3,225,159       3,225,235       3,225,295
+    cycles per ping                 10,767          10,751          10,751          10,751
+    instructions per cycle            0.53            0.53            0.53            0.53
+    speedup                          1.00x           1.00x           1.00x           1.00x
+    recoveries                      24,930          24,800          24,800          24,800
+    instructions discarded       2,472,674       2,458,031       2,458,252       2,458,324
+
+    retirement slots            25,839,640      25,801,272      25,801,880      25,802,360
+      useful                     1,706,709       1,706,709       1,706,709       1,706,709
+      fetch                        131,103         130,841         131,131         131,231
+      misprediction                984,113         987,755         988,848         989,559
+      reorder_buffer                     -               -               -               -
+      stations                           -               -               -               -
+      registers                          -               -               -               -
+      store_queue                        -               -               -               -
+      alus                               -               -               -               -
+      multipliers                      480             500             500             500
+      memory_ports                 606,684         621,189         716,426         771,864
+      miss_slots                         -               -               -               -
+      cache_size                   433,874       1,705,887       1,015,994               -
+      memory_latency            12,439,101      11,284,565      11,058,310      11,410,414
+      store_order                    2,435           2,282           1,252             490
+      dependency                 9,535,137       9,361,540      10,182,706      10,791,589
+      finished                           4               4               4               4
+
+    most blamed part        memory_latency  memory_latency  memory_latency  memory_latency
+    """
+  expect_report(
+    "sweep large cache_kb 64 512 1024 2048 --program grid --pings 300 --counts",
+    expected,
+  )
+}

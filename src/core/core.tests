@@ -762,7 +762,7 @@ test "so do they past the recording's end, in a cache that the tuned core cuts d
 // A survey of short pings, which reads a table that it seldom comes back to, and writes outputs.
 // With a `lap_words` of 0 it plays its recording again. Otherwise it never hears a ping twice: it
 // has the same code, but each lap reads a copy of the recording that's so many words further on.
-fn random_survey(seed: u64, laps: Int, lap_words: Int) -> Program {
+fn random_survey(seed: u64, pings: survey.Pings, lap_words: Int = 0) -> Program {
   var rng = random.new(seed), code = Builder.new()
   ping_words = 8 * rng.between(1, 3)
   recording = List.filled_by(survey.recorded_pings * ping_words, _ => rng.below(100))
@@ -771,14 +771,14 @@ fn random_survey(seed: u64, laps: Int, lap_words: Int) -> Program {
   table_at = code.zeros(8 * table_lines)
   outputs_at = code.zeros(survey.recorded_pings)
   if lap_words > 0 {
-    for lap in 1..=laps {
+    for lap in 1..=pings / survey.recorded_pings {
       _ = code.zeros(lap * lap_words - code.zeros(0))
       _ = code.words(recording)
     }
   }
 
   [heard, samples, row, word] = [Register(1), Register(2), Register(3), Register(4)]
-  survey.each_ping(edit code, Int.max_value(), (edit body) => {
+  survey.each_ping(edit code, pings, (edit body) => {
     body.compute_constant(:divide, samples, heard, survey.recorded_pings)
     body.compute_constant(:multiply, samples, samples, lap_words)
     body.compute_constant(:multiply, word, survey.ping, ping_words)
@@ -807,12 +807,39 @@ test "a ping that's played again has the timing and the blame of a fresh one" (s
   // Each copy of a line falls in the same set as the line, in this cache and in twice the cache.
   lap_words = 8192.round_up(64 * kilobytes)
 
-  // A ping takes 13 to 16 instructions, so this goes round the recording about three times.
-  (laps, instructions) = (4, 6000)
-  replayed = try_out(machine, random_survey(seed, laps, 0), instructions).simulation
-  fresh = try_out(machine, random_survey(seed, laps, lap_words), instructions).simulation
+  // A ping takes 13 to 16 instructions, so this goes round the recording about three times. It
+  // stops well before the last ping, since a wrong path past that one finds lines that aren't
+  // stale.
+  (pings, instructions) = (600, 6000)
+  replayed = try_out(machine, random_survey(seed, pings), instructions).simulation
+  fresh = try_out(machine, random_survey(seed, pings, lap_words), instructions).simulation
   expect fresh.outcome.ending == :reached_limit
   expect replayed.ledger == fresh.ledger and replayed.speculation == fresh.speculation
+}
+
+test "a survey of any length has the plain core's timing and blame" (seed: u64) {
+  var rng = random.new(seed)
+  machine = if rng.below(4) == 0 { random_wide_machine(edit rng) } else { random_machine(edit rng) }
+  program = random_survey(seed, rng.between(120, 270))
+  expect run(machine, program) == plain.run(machine, program)
+}
+
+test "a ping's last playing leaves its lines in the cache" {
+  var code = Builder.new()
+  recording_at = code.read_only(List.filled(8 * survey.recorded_pings, 0))
+  survey.each_ping(edit code, each(128, 129, 256, 257), (edit body) => {
+    body.compute_constant(:multiply, 1, survey.ping, 8)
+    body.load(1, 1, recording_at)
+  })
+
+  // With a window of one, no wrong path can bring a stale line back.
+  machine = Machine.parse("large,reorder_buffer=1")
+  program = code.finish()
+  var core = Core<256>.new(machine, program, Int.max_value())
+  core.run_to_end()
+  for address in 0..program.read_only_words {
+    expect core.cache.access(address, core.now())?.wait == 0
+  }
 }
 
 test "the plain core's own shortcuts change no timing and no blame" (seed: u64) {
