@@ -61,9 +61,24 @@ pub inline fn Cache.is_plain_hit(self, address: Size, now: Int) -> Bool {
   line.number == number and line.arrives_at <= now
 }
 
+// The word has no line that could serve it, here or in the doubled cache.
+spec fn Cache.lacks(self, address: Int) -> Bool {
+  number = address / words_per_line
+  lacks_line(@sets, number) and lacks_line(@doubled_sets, number)
+}
+
+spec fn lacks_line(sets: [Ways], number: Int) -> Bool {
+  sets.is_empty() or every line in sets[number.floor_mod(sets.size)] { line.number != number }
+}
+
 // Returns none, and changes nothing, if it would be a new miss and no slot is free.
 pub inline fn Cache.access(edit self, address: Size, now: Int) -> Access? {
   claim if result is none { @slot_free_at() > now }
+
+  // Without a line it's a whole miss, and never one that twice the cache would have saved.
+  claim if (old self).lacks(address) and @memory_latency > 0 and result is some(access) {
+    access.wait == @memory_latency and not access.hits_if_doubled
+  }
 
   number = address / words_per_line
   index = remainder(number, @sets.size)
@@ -80,10 +95,26 @@ pub inline fn Cache.access(edit self, address: Size, now: Int) -> Access? {
 // still on its way keeps its miss slot.
 pub fn Cache.make_stale(edit self, first: Size, end: Size) {
   require first % words_per_line == 0, end % words_per_line == 0
+  claim every address in first..end { @lacks(address) }
+  claim only_loses(@sets, old @sets, first / words_per_line, end / words_per_line)
+  claim only_loses(@doubled_sets, old @doubled_sets, first / words_per_line, end / words_per_line)
 
   for number in first / words_per_line..end / words_per_line {
+    invariant every done in first / words_per_line..number {
+      lacks_line(@sets, done) and lacks_line(@doubled_sets, done)
+    }
+
     make_line_stale(edit @sets, number)
     make_line_stale(edit @doubled_sets, number)
+  }
+}
+
+// Every way is as it was, except that those with lines in `first..end` may have gone stale.
+spec fn only_loses(sets: [Ways], earlier: [Ways], first: Int, end: Int) -> Bool {
+  sets.size == earlier.size and every index, set in earlier {
+    every way, line in set {
+      sets[index][way] == line or first <= line.number < end and sets[index][way].number == no_line
+    }
   }
 }
 
