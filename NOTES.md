@@ -1,12 +1,7 @@
 # Notes
 
 ## Open questions about the spec
-1. Should a report warn when a better part is slower? Today it just gives the cycles. With a window
-   of 4,096, `miss_slots=256` and `memory_latency=300`, `large` grids fastest with a predictor of one
-   counter, and takes 1.8 times as long with 32,768.
-2. Should the most blamed part be the best buy? Today it goes by blame alone (rule 4), so on the sort
-   `small` is told `predictor`, though doubling that gains nothing. The alternative is to run the
-   upgrades for each column, which is up to 13 runs in place of one.
+None.
 
 ## Rules that must always hold
 1. My program ends with the same registers and memory as it would on a plain interpreter, on every
@@ -35,8 +30,6 @@
 - If a description changes a part twice, the later change wins.
 - Speedup is against the first machine in the report.
 - `recoveries` includes those of branches that were themselves on a wrong path.
-- A bigger machine can be slower, since a wrong path may fetch useful cache lines or evict them. Near
-  the presets that's a few percent, but with a deep window and slow memory it can be several times.
 - `upgrades` halves `memory_latency` and doesn't double it. It stops a part at its limit, and leaves
   out one that's already there.
 - In a report, `-` means no slots at all, and `0.0%` means a few.
