@@ -19,6 +19,10 @@ None.
 8. No replayed ping is served by a line left from an earlier playing, however big the cache is, and
    the cache's size is never blamed for losing such a line. A run of at most 128 pings makes nothing
    stale.
+9. A machine keeps up just when no ping is late and its exact load is at most 100%. A program's pings
+   add up exactly to the cycles that `compare` gives it.
+10. By `pace` with the same options, `trim`'s result keeps up, and no single cut of it does. Every step
+    lowers the cost.
 
 ## Other rules that a user would notice
 - Each program's input is a made-up recording, which is the same on every run.
@@ -32,7 +36,10 @@ None.
 - `recoveries` includes those of branches that were themselves on a wrong path.
 - `upgrades` halves `memory_latency` and doesn't double it. It stops a part at its limit, and leaves
   out one that's already there.
-- In a report, `-` means no slots at all, and `0.0%` means a few.
+- In a report, `-` means no slots at all, or no late ping, and `0.0%` means a few.
+- `--deadline` and `--price` can come before the command or after it, as the other options can. A bad
+  price is refused even if a later one replaces it.
+- `trim` prints nothing until it has finished.
 - A bad command line exits with 2 before anything runs, lost output with 3, and a closed pipe with 141.
 - If the simulator finds a bug in itself, it prints no report and exits with 101. That includes a core
   that has stopped retiring, which it notices after 100,000 to 200,000 cycles.
