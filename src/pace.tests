@@ -1,0 +1,60 @@
+fn pace_of(period: Interval, deadline: Interval, works: [Size]) -> Pace {
+  var pace = Pace.new(Schedule { period, deadline })
+  for work in works { pace.add_ping(work) }
+  pace
+}
+
+test "a slow ping delays those after it, until the machine has caught up" {
+  pace = pace_of(10, 10, [5, 16, 7, 7, 9])
+  expect (pace.pings, pace.cycles, pace.worst_ping, pace.worst_delay) == (5, 44, 16, 16)
+  expect pace.late_pings == 2 and pace.first_late_ping == 2 and not pace.keeps_up()
+}
+
+test "time that was left over isn't saved for a later ping" {
+  expect pace_of(10, 10, [1, 1, 11]).first_late_ping == 3
+}
+
+test "a ping that finishes on its deadline isn't late" {
+  expect pace_of(10, 14, [12, 12, 1]).keeps_up()
+  expect pace_of(10, 13, [12, 12, 1]).first_late_ping == 2
+}
+
+test "a deadline can be shorter than the period" {
+  expect pace_of(10, 4, [4, 5, 4]).late_pings == 1
+}
+
+test "a machine that's loaded over 100% doesn't keep up, even with no late ping" {
+  expect pace_of(10_000, 50_000, [10_001, 9999]).keeps_up()
+  overloaded = pace_of(10_000, 50_000, [10_001, 10_000])
+  expect overloaded.late_pings == 0 and not overloaded.keeps_up()
+}
+
+test "the longest period doesn't overflow on a long run" {
+  longest = 1_000_000_000_000
+  var pace = Pace.new(Schedule { period: longest, deadline: longest })
+  for _ in 0..10_000_000 { pace.add_ping(30_000) }
+  expect pace.worst_delay == 30_000 and pace.keeps_up()
+}
+
+test "it matches a plain timetable of arrivals and finishes" (
+  period: u8,
+  deadline: u8,
+  works: List<u8>,
+) {
+  schedule = Schedule { period: Int(period) + 1, deadline: 2 * Int(deadline) + 1 }
+  var finish = 0, delays = List<Int>()
+  for ping, work in works {
+    arrival = ping * schedule.period
+    finish = max(arrival, finish) + work
+    delays.push(finish - arrival)
+  }
+
+  pace = pace_of(schedule.period, schedule.deadline, works.map(work => Size(work)))
+  total = works.sum(work => Int(work))
+  first_late = delays.find_where(delay => delay > schedule.deadline)
+  expect pace.cycles == total and pace.worst_ping == (works.max() else 0)
+  expect pace.worst_delay == (delays.max() else 0)
+  expect pace.late_pings == delays.count(delay => delay > schedule.deadline)
+  expect pace.first_late_ping == first_late.map(index => index + 1)
+  expect pace.keeps_up() == (first_late is none and total <= works.size * schedule.period)
+}
