@@ -3,13 +3,14 @@
 // Instructions get consecutive sequence numbers as they're fetched, and stay in one slot of a ring
 // until they retire. Those from `retired` to `renamed` are the reorder buffer, and those from there
 // to `fetched` are still in the front end.
-part fetch, rename, wakeup, issue, parking, retire, blame, idle, window
+part fetch, rename, wakeup, issue, parking, retire, blame, idle, lockstep, window
 
 import ../cache { Access, Cache }
 import ../interpreter
 import ../isa { Ending, Outcome, Playback, Program, Register }
 import ../ledger { Cause, Ledger, cause_count }
 import ../machine { Machine, Part }
+import ../pace { Pace }
 import ../predictor { Checkpoint, CounterIndex, Predictor }
 import ../renamer { Physical, Rename, Renamer }
 import ./micro_op { Kind, MicroOp, Row }
@@ -185,19 +186,27 @@ fn run_with_slots<n>(machine: Machine, program: Program, max_instructions: Int) 
   Trial { machine, simulation: core.finish(), ample: core.ample_parts() }
 }
 
-// A lost wake-up would otherwise hang the run, and say nothing.
-simd fn Core.run_to_end<n>(edit self) {
+fn Core.run_to_end<n>(edit self) {
   proved require @is_sound()
   claim @follows(old self) and not @is_running()
   claim @ledger.width == old @ledger.width
   claim @ledger.useful - old @ledger.useful == @retired - old @retired
 
-  while @is_running() {
-    retired_before = @retired
-    deadline = @now() + longest_wait
-    while @is_running() and @now() < deadline { @advance() }
-    if @is_running() and @retired == retired_before { panic("the core is deadlocked") }
-  }
+  while @is_running() { @run_stretch() }
+}
+
+// Runs until a ping or the program ends, or for `longest_wait`. A lost wake-up would otherwise hang
+// the run, and say nothing.
+simd fn Core.run_stretch<n>(edit self) {
+  proved require @is_sound()
+  claim @follows(old self)
+  claim @ledger.width == old @ledger.width and @ledger.cycles >= old @ledger.cycles
+  claim @ledger.useful - old @ledger.useful == @retired - old @retired
+
+  (retired_before, pings_before) = (@retired, @pings_ended)
+  deadline = @now() + longest_wait
+  while @is_running() and @pings_ended == pings_before and @now() < deadline { @advance() }
+  if @is_running() and @retired == retired_before { panic("the core is deadlocked") }
 }
 
 inline fn Core.new<n>(machine: Machine, program: Program, max_instructions: Int) -> Core<n> {

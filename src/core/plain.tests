@@ -105,6 +105,19 @@ pub fn run(
   core.finish()
 }
 
+// Runs a whole survey, and returns each ping's cycles.
+pub fn ping_cycles(machine: Machine, program: Program) -> List<Int> {
+  pings = program.playback?.pings else panic("that program isn't a survey")
+  var core = Core.new(machine, program, Int.max_value()), cycles = List.filled(pings, 0)
+  while core.is_running() {
+    // A cycle belongs to the first ping that hadn't ended before it, or else to the last ping.
+    cycles[min(core.ping, pings - 1)] += 1
+    core.step()
+  }
+
+  cycles
+}
+
 fn Core.new(machine: Machine, program: Program, max_instructions: Int) -> Core {
   most_in_flight = machine.size(:reorder_buffer) + front_end_capacity(machine)
   slot_count = max(1 << (most_in_flight - 1).bit_width(), 64)
