@@ -35,7 +35,7 @@ pub fn Job.carry_out(self, programs: [Program], machines: [Machine]) -> Done {
 }
 
 // Like the core's, it leaves out the read-only words.
-fn expected_outcome(program: Program) -> Outcome {
+pub fn expected_outcome(program: Program) -> Outcome {
   var outcome = interpreter.run(program)
   writable = outcome.memory.split_off(program.read_only_words)
   if outcome.memory != program.memory[..program.read_only_words] {

@@ -3,7 +3,10 @@ import cli
 import cores
 import io
 import system
+import ./bench { Bench }
 import ./machine { Machine, Part, Preset }
+import ./pace { Interval, Schedule }
+import ./prices { Prices }
 import ./report
 import ./study { Candidate, Study, Workload }
 import ./workloads/survey { Pings }
@@ -13,6 +16,8 @@ data Options {
   programs: List<Workload>,  // run only this program, and any others named this way
   pings: Pings = 50,         // how many sonar pings each program handles
   counts: Bool,              // show slots as exact counts, and not as percentages
+  deadline: Interval?,       // the cycles that a ping may take to finish, if not PERIOD
+  prices: List<Text>,        // the price of one unit of a part, such as alus=9000
   command: Command,
 }
 
@@ -20,23 +25,36 @@ type Command =
   | compare(machines: List<Text>)  // compare machines, such as small or medium,alus=4
   | sweep(machine: Text, part: Text, sizes: Sizes)  // try several sizes of one part
   | upgrades(machine: Text)  // double each part in turn, and rank the gains
+  // say which keep up with a ping every PERIOD cycles
+  | pace(period: Interval, machines: List<Text>)
   | legend  // list the parts, the preset machines and the causes of stalls
 
 type Sizes = List<Int> where it.size > 0
 
-Options is cli.Cli { programs as "--program", command as "COMMAND" }
+Options is cli.Cli {
+  programs as "--program", prices as "--price PART=N", command as "COMMAND"
+}
 
 fn run(options: Options) {
+  if options.command is not :pace(_, _) {
+    if options.deadline is not none { fail cli.invalid("seabed", "--deadline is only for pace") }
+    if not options.prices.is_empty() { fail cli.invalid("seabed", "--price is only for pace") }
+  }
+
   match options.command {
-    :compare([]) =>
-      print_comparisons(options, Preset.all.map(preset => Candidate.parse(preset.name)))
-    :compare(descriptions) => print_comparisons(options, descriptions.map(Candidate.parse))
+    :compare(descriptions) => print_comparisons(options, listed_or_presets(descriptions))
     :sweep(description, part, sizes) => {
       print_comparisons(options, study.sweep(Machine.parse(description), Part.parse(part), sizes))
     }
     :upgrades(description) => print_upgrades(options, Candidate.parse(description))
+    :pace(period, descriptions) => print_pace(options, period, listed_or_presets(descriptions))
     :legend => io.write_stdout(report.legend())
   }
+}
+
+fn listed_or_presets(descriptions: [Text]) -> List<Candidate> {
+  if not descriptions.is_empty() { return descriptions.map(Candidate.parse) }
+  Preset.all.map(preset => Candidate.parse(preset.name))
 }
 
 fn print_comparisons(options: Options, candidates: [Candidate]) {
@@ -50,14 +68,28 @@ fn print_upgrades(options: Options, baseline: Candidate) {
   print_each(options, candidates, each => report.ranking(each, upgrades, options.unit()))
 }
 
+fn print_pace(options: Options, period: Interval, candidates: [Candidate]) {
+  bench = options.bench(period)
+  ratings = bench.rate_each(candidates.map(candidate => candidate.machine))
+  io.write_stdout(report.pacing(bench, candidates, ratings))
+}
+
+fn Options.bench(self, period: Interval) -> Bench {
+  schedule = Schedule { period, deadline: @deadline else period }
+  Bench.new(@workloads(), @pings, schedule, Prices.parse(@prices))
+}
+
+fn Options.workloads(self) -> List<Workload> {
+  Workload.all.filter(each => @programs.is_empty() or @programs.has(each))
+}
+
 fn Options.unit(self) -> report.SlotUnit {
   if @counts { :count } else { :percent }
 }
 
 // Prints each chosen program's report.
 fn print_each(options: Options, candidates: [Candidate], report_on: fn(Study) -> Text) {
-  chosen = Workload.all.filter(each => options.programs.is_empty() or options.programs.has(each))
-  for index, each in study.measure(chosen, options.pings, candidates, cores.count()) {
+  for index, each in study.measure(options.workloads(), options.pings, candidates, cores.count()) {
     if index > 0 { io.write_stdout("\n") }
     io.write_stdout(report_on(each))
   }
@@ -79,6 +111,7 @@ fn main() -> u8 {
       cli.Error(e) if e.reason is :help => print_help(e)
       cli.Error(e) => cli.report(e)
       machine.DescriptionError(e) => io.report(2, "seabed: {system.unquoted_line(e.text())}")
+      prices.PriceError(e) => io.report(2, "seabed: {system.unquoted_line(e.text())}")
       io.Error(e) => report_lost_output(e)
     }
   }

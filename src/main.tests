@@ -707,3 +707,86 @@ test "a big cache can still be charged for not holding the map" with scenarios {
     expected,
   )
 }
+
+test "pace has a column for each preset, and says which keep up" with scenarios {
+  expected = """
+    Pace: filter + sort + grid, 50 pings, period 36,000, deadline 36,000
+
+                          tiny      small     medium      large
+    cost               240,928    386,624    899,592  1,980,768
+    cycles           3,457,672  2,200,402  1,646,653  1,276,570
+      filter           647,951    370,432    221,634    135,684
+      sort           1,315,292    856,745    653,691    564,493
+      grid           1,494,429    973,225    771,328    576,393
+    load                192.1%     122.2%      91.5%      70.9%
+    worst ping          76,112     47,634     34,731     26,968
+    worst delay      1,693,672    436,402     34,731     26,968
+    late pings              50         50          0          0
+    first late ping          1          1          -          -
+    keeps up                no         no        yes        yes
+    """
+  expect_report("pace 36000", expected)
+}
+
+test "a backlog makes a ping late, and one that finishes on its deadline isn't" with scenarios {
+  expected = """
+    Pace: filter + grid, 140 pings, period 14,300, deadline 14,906
+
+                         large  large,cache_kb=256
+    cost             1,980,768           3,900,768
+    cycles           1,977,802           1,972,994
+      filter           380,130             380,130
+      grid           1,597,672           1,592,864
+    load                 98.8%               98.6%
+    worst ping          14,807              14,807
+    worst delay         15,123              14,906
+    late pings               4                   0
+    first late ping          8                   -
+    keeps up                no                 yes
+    """
+  expect_report(
+    "pace 14300 large large,cache_kb=256 --program grid --program filter --pings 140 --deadline 14906",
+    expected,
+  )
+}
+
+test "a load of exactly 100% keeps up, and the later of two prices wins" with scenarios {
+  expected = """
+    Pace: sort, 1 ping, period 16,302, deadline 16,302
+
+                         small  small,memory_latency=61
+    cost             2,226,624                2,226,624
+    cycles              16,302                   16,338
+      sort              16,302                   16,338
+    load                100.0%                   100.2%
+    worst ping          16,302                   16,338
+    worst delay         16,302                   16,338
+    late pings               0                        1
+    first late ping          -                        1
+    keeps up               yes                       no
+    """
+  expect_report(
+    "pace 16302 small small,memory_latency=61 --program sort --pings 1 --price width=7 --price cache_kb=0 --price width=1000000",
+    expected,
+  )
+}
+
+test "a load that only rounds to 100% doesn't keep up, however long the deadline" with scenarios {
+  expected = """
+    Pace: filter + sort + grid, 50 pings, period 32,933, deadline 1,000,000,000,000
+
+                        medium
+    cost               899,592
+    cycles           1,646,653
+      filter           221,634
+      sort             653,691
+      grid             771,328
+    load                100.0%
+    worst ping          34,731
+    worst delay         41,107
+    late pings               0
+    first late ping          -
+    keeps up                no
+    """
+  expect_report("pace 32933 medium --deadline 1000000000000 --counts", expected)
+}

@@ -1,8 +1,9 @@
 // Lays out a study as a table.
 import unicode
+import ./bench { Bench, Rating }
 import ./ledger { Cause, Ledger }
 import ./machine { Machine, Part, Preset, Upgrade }
-import ./study { Measurement, Study }
+import ./study { Candidate, Measurement, Study }
 
 pub type SlotUnit = percent | count
 
@@ -59,6 +60,35 @@ pub fn ranking(study: Study, upgrades: [Upgrade], unit: SlotUnit) -> Text {
   heading(study) + aligned(rows)
 }
 
+// Gives each machine a column, which ends by saying whether it keeps up. The ratings are in the
+// order of the candidates.
+pub fn pacing(bench: Bench, candidates: [Candidate], ratings: [Rating]) -> Text {
+  require ratings.size == candidates.size
+
+  var rows: List<List<Text>> = [
+    row("", candidates, candidate => candidate.name),
+    row("cost", ratings, rating => rating.cost.with_commas()),
+    row("cycles", ratings, rating => rating.pace.cycles.with_commas()),
+  ]
+
+  for program, workload in bench.workloads {
+    rows.push(
+      row("  {workload.name}", ratings, rating => rating.program_cycles[program].with_commas())
+    )
+  }
+
+  cycles_available = F64(bench.pings) * F64(bench.schedule.period)
+  rows.append([
+    row("load", ratings, rating => percentage(F64(rating.pace.cycles), cycles_available)),
+    row("worst ping", ratings, rating => rating.pace.worst_ping.with_commas()),
+    row("worst delay", ratings, rating => rating.pace.worst_delay.with_commas()),
+    row("late pings", ratings, rating => rating.pace.late_pings.with_commas()),
+    row("first late ping", ratings, rating => rating.pace.first_late_ping?.with_commas() else "-"),
+    row("keeps up", ratings, rating => if rating.pace.keeps_up() { "yes" } else { "no" }),
+  ])
+  bench_heading("Pace", bench) + aligned(rows)
+}
+
 // Explains the names that the commands and the other reports use.
 pub fn legend() -> Text {
   var parts: List<List<Text>> = [
@@ -83,7 +113,14 @@ fn heading(study: Study) -> Text {
   "{study.workload.title}: {study.pings.with_noun("ping")}, {instructions}\n\n"
 }
 
-fn row(label: Str, runs: [Measurement], cell: fn(Measurement) -> Text) -> List<Text> {
+fn bench_heading(title: Str, bench: Bench) -> Text {
+  programs = bench.workloads.map(workload => workload.name).join(" + ")
+  period = bench.schedule.period.with_commas()
+  deadline = bench.schedule.deadline.with_commas()
+  "{title}: {programs}, {bench.pings.with_noun("ping")}, period {period}, deadline {deadline}\n\n"
+}
+
+fn row<T: Any>(label: Str, runs: [T], cell: fn(T) -> Text) -> List<Text> {
   var cells: List<Text> = [label]
   for run in runs { cells.push(cell(run)) }
   cells
@@ -100,9 +137,11 @@ fn share(slots: Int, ledger: Ledger, unit: SlotUnit) -> Text {
   match unit {
     _ if slots == 0 => "-"
     :count => slots.with_commas()
-    :percent => "{(100.0 * F64(slots) / F64(ledger.slots())).to_fixed(1)}%"
+    :percent => percentage(F64(slots), F64(ledger.slots()))
   }
 }
+
+fn percentage(part: F64, whole: F64) -> Text { "{(100.0 * part / whole).to_fixed(1)}%" }
 
 fn speedup(baseline: Measurement, run: Measurement) -> Text {
   "{ratio(baseline.ledger.cycles, run.ledger.cycles)}x"

@@ -16,7 +16,7 @@ pub table Workload | title: Str {
   grid             | "Map gridding"
 }
 
-fn Workload.program(self, pings: Pings) -> Program {
+pub fn Workload.program(self, pings: Pings) -> Program {
   match self {
     :filter => filter.program(pings)
     :sort => sort.program(pings)

@@ -1,0 +1,46 @@
+// Paces machines against the sonar, and checks each run against the interpreter.
+import parallel
+import ./agenda
+import ./core/core
+import ./isa { Outcome, Program }
+import ./machine { Machine }
+import ./pace { Pace, Schedule }
+import ./prices { Prices }
+import ./study { Workload }
+import ./workloads/survey { Pings }
+
+// All that `pace` and `trim` judge a machine by. The programs are built and interpreted just once.
+pub type Bench {
+  pub readonly workloads: List<Workload>,
+  pub readonly pings: Pings,
+  pub readonly schedule: Schedule,
+  pub readonly prices: Prices,
+  programs: List<Program>,
+  expected: List<Outcome>,
+}
+
+// `program_cycles` is in the order of the bench's workloads.
+pub data Rating { machine: Machine, cost: Int, pace: Pace, program_cycles: List<Int> }
+
+pub fn Bench.new(workloads: [Workload], pings: Pings, schedule: Schedule, prices: Prices) -> Bench {
+  programs = workloads.map(workload => workload.program(pings))
+  expected = parallel.map(programs, program => agenda.expected_outcome(program))
+  if expected.any(outcome => outcome.ending != :halted) { panic("a survey program faulted") }
+  Bench { workloads, pings, schedule, prices, programs, expected }
+}
+
+pub fn Bench.rate(self, machine: Machine) -> Rating {
+  var pace = Pace.new(@schedule)
+  simulations = core.run_in_lockstep(machine, @programs, @pings, edit pace)
+  for program, expected in @expected {
+    if simulations[program].outcome != expected { panic("the core and the interpreter disagree") }
+  }
+
+  program_cycles = simulations.map(simulation => Int(simulation.ledger.cycles))
+  Rating { machine, cost: @prices.cost(machine), pace, program_cycles }
+}
+
+// The machines share the host's cores.
+pub fn Bench.rate_each(self, machines: [Machine]) -> List<Rating> {
+  parallel.map(machines, machine => @rate(machine))
+}
