@@ -95,10 +95,17 @@ fn print_each(options: Options, candidates: [Candidate], report_on: fn(Study) ->
   }
 }
 
+// A command's help leaves out the options that it refuses.
 fn print_help(request: cli.Error) -> u8 {
-  text = request.help.map(line => "{line}\n").join("")
+  is_pacing_hidden = request.command is not "" | "pace"
+  lines = request.help.map(line => "{line}\n")
+  text = lines.filter(line => not (is_pacing_hidden and is_pacing_option(line))).join("")
   io.write_stdout(text) catch e { return report_lost_output(e) }
   0
+}
+
+fn is_pacing_option(help_line: Str) -> Bool {
+  help_line.words().first() is some("--deadline" | "--price")
 }
 
 fn report_lost_output(e: io.Error) -> u8 {

@@ -790,3 +790,62 @@ test "a load that only rounds to 100% doesn't keep up, however long the deadline
     """
   expect_report("pace 32933 medium --deadline 1000000000000 --counts", expected)
 }
+
+test "a program's pings add up to the cycles that compare gives it" with scenarios {
+  program = each("filter", "sort", "grid")
+  with_tool(() => {
+    machines = "tiny,memory_latency=500 large,width=100 medium,registers=33 --pings 3"
+    paced = run_command("pace 9 {machines}").stdout
+    compared = run_command("compare {machines} --program {program}").stdout
+    expect numbers(paced, program) == numbers(compared, "cycles")
+  })
+}
+
+fn expect_refusal(command: Str, naming: Str) {
+  outcome = run_command(command)
+  expect outcome.exit_code == 2 and outcome.stdout == "" and outcome.stderr.contains(naming)
+}
+
+// With so many pings, the test would never end if anything ran first.
+test "a bad period, deadline, price or machine is refused before anything runs" with scenarios {
+  command = "--pings 1000000000 pace"
+  with_tool(() => {
+    for number in ["0", "-1", "1.5", "soon", "1000000000001", "99999999999999999999"] {
+      expect_refusal("{command} {number} small", naming: "PERIOD")
+      expect_refusal("{command} 9 small --deadline {number}", naming: "--deadline")
+    }
+
+    expect_refusal(command, naming: "PERIOD")
+    expect_refusal("{command} 9 vast", naming: "vast")
+    expect_refusal("{command} 9 small --price fins=1", naming: "fins")
+    expect run_command("{command} 9 small --price alus=1000001")
+      == refused("the --price of alus has to be a whole number from 0 to 1000000")
+    expect run_command("{command} 9 small --price memory_latency=0")
+      == refused("memory_latency has no price, and --price can't give it one")
+  })
+}
+
+test "the other commands refuse a deadline or a price, and don't offer them" with scenarios {
+  command = each("compare", "sweep tiny alus 1", "upgrades tiny", "legend")
+  with_tool(() => {
+    help = run_command("{command} --help").stdout
+    expect help.contains("--pings")
+    for (option, value) in [("--deadline", "9"), ("--price", "alus=9")] {
+      expect_refusal("{command} {option} {value}", naming: option)
+      expect_refusal("{option} {value} {command}", naming: option)
+      expect not help.contains(option)
+    }
+  })
+}
+
+test "a deadline or a price can come before the command, and is in its help" with scenarios {
+  with_tool(() => {
+    options = "--deadline 9 --price alus=9 --pings 1"
+    before = run_command("{options} pace 1 tiny")
+    expect before.exit_code == 0 and before == run_command("pace 1 tiny {options}")
+    for request in ["--help", "pace --help"] {
+      help = run_command(request).stdout
+      expect help.contains("--deadline N") and help.contains("--price PART=N")
+    }
+  })
+}
