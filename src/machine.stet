@@ -1,4 +1,5 @@
 // Describes a machine, by the size of each of its parts.
+import ./isa
 
 // A machine needs a physical register for each of the instruction set's, and one to rename into.
 // The upper limits are far beyond any real processor, and only keep a slip of the finger from
@@ -98,6 +99,14 @@ pub fn Machine.grows_into(self, other: Machine, parts: [Part]) -> Bool {
   Part.all.all(
     part => @size(part) == other.size(part) or @size(part) < other.size(part) and parts.has(part)
   )
+}
+
+// Halves one part, rounding up. Of the registers, it only halves those that aren't always in use.
+pub fn Machine.halved(self, part: Part) -> Machine {
+  kept = if part is :registers { isa.register_count } else { 0 }
+  var sizes = @sizes
+  sizes[Int(part)] = kept + (@size(part) - kept).ceil_div(2)
+  Machine { sizes }
 }
 
 // Reads a preset's name and any changes to it, as in "medium,alus=4,cache_kb=64".

@@ -33,3 +33,13 @@ test "an upgrade doubles one part, or halves the memory's latency, within the li
     expect upgrade.machine == machine.resized(upgrade.part, upgrade.to)
   }
 }
+
+test "halving rounds up, and spares the 32 registers that are always in use" {
+  for (from, to) in [("alus=5", "alus=3"), ("alus=2", "alus=1"), ("alus=1", "alus=1")] {
+    expect Machine.parse("large,{from}").halved(:alus) == Machine.parse("large,{to}")
+  }
+
+  for (from, to) in [(256, 144), (37, 35), (34, 33), (33, 33)] {
+    expect Machine.parse("large,registers={from}").halved(:registers).size(:registers) == to
+  }
+}
