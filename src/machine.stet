@@ -111,10 +111,8 @@ pub fn Machine.halved(self, part: Part) -> Machine {
 
 // Reads a preset's name and any changes to it, as in "medium,alus=4,cache_kb=64".
 pub fn Machine.parse(description: Str) -> Machine {
-  (preset_name, rest) = description.cut(',')
-  preset = Preset.from_name(preset_name) else fail DescriptionError.unknown_preset(preset_name)
-  var machine = Machine.of(preset)
-  changes = rest else return machine
+  var machine = Machine.of(Preset.described_by(description))
+  changes = description.cut(',').1 else return machine
   for change in changes.split(',') {
     (part_name, digits) = change.cut('=')
     part = Part.parse(part_name)
@@ -123,6 +121,18 @@ pub fn Machine.parse(description: Str) -> Machine {
   }
 
   machine
+}
+
+// Finds the preset that a machine's description starts from.
+pub fn Preset.described_by(description: Str) -> Preset {
+  (name, _) = description.cut(',')
+  Preset.from_name(name) else fail DescriptionError.unknown_preset(name)
+}
+
+// Writes it as `parse` reads it: the preset, and then each part that differs from that.
+pub fn Machine.description(self, preset: Preset) -> Text {
+  changed = Part.all.filter(part => @size(part) != Machine.of(preset).size(part))
+  preset.name + changed.map(part => ",{part.name}={@size(part)}").join("")
 }
 
 // `machine` is the whole machine after the change.

@@ -43,3 +43,10 @@ test "halving rounds up, and spares the 32 registers that are always in use" {
     expect Machine.parse("large,registers={from}").halved(:registers).size(:registers) == to
   }
 }
+
+test "a machine's description names just the parts that differ from its preset, in their order" {
+  machine = Machine.parse("small,memory_latency=9,alus=2,predictor=4096,width=1")
+  expect machine.description(:small) == "small,width=1,predictor=4096,memory_latency=9"
+  expect Machine.of(:large).description(:large) == "large"
+  expect Machine.parse(machine.description(each(Preset.all))) == machine
+}

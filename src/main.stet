@@ -9,6 +9,7 @@ import ./pace { Interval, Schedule }
 import ./prices { Prices }
 import ./report
 import ./study { Candidate, Study, Workload }
+import ./trim
 import ./workloads/survey { Pings }
 
 // Simulates out-of-order processors on seabed survey programs, and accounts for every stall.
@@ -27,6 +28,7 @@ type Command =
   | upgrades(machine: Text)  // double each part in turn, and rank the gains
   // say which keep up with a ping every PERIOD cycles
   | pace(period: Interval, machines: List<Text>)
+  | trim(period: Interval, machine: Text)  // cut a machine down for as long as it keeps up
   | legend  // list the parts, the preset machines and the causes of stalls
 
 type Sizes = List<Int> where it.size > 0
@@ -35,10 +37,16 @@ Options is cli.Cli {
   programs as "--program", prices as "--price PART=N", command as "COMMAND"
 }
 
-fn run(options: Options) {
-  if options.command is not :pace(_, _) {
-    if options.deadline is not none { fail cli.invalid("seabed", "--deadline is only for pace") }
-    if not options.prices.is_empty() { fail cli.invalid("seabed", "--price is only for pace") }
+// Returns the exit code.
+fn run(options: Options) -> u8 {
+  if options.command is not :pace(_, _) | :trim(_, _) {
+    if options.deadline is not none {
+      fail cli.invalid("seabed", "--deadline is only for pace and trim")
+    }
+
+    if not options.prices.is_empty() {
+      fail cli.invalid("seabed", "--price is only for pace and trim")
+    }
   }
 
   match options.command {
@@ -48,8 +56,11 @@ fn run(options: Options) {
     }
     :upgrades(description) => print_upgrades(options, Candidate.parse(description))
     :pace(period, descriptions) => print_pace(options, period, listed_or_presets(descriptions))
+    :trim(period, description) => return print_trim(options, period, description)
     :legend => io.write_stdout(report.legend())
   }
+
+  0
 }
 
 fn listed_or_presets(descriptions: [Text]) -> List<Candidate> {
@@ -72,6 +83,14 @@ fn print_pace(options: Options, period: Interval, candidates: [Candidate]) {
   bench = options.bench(period)
   ratings = bench.rate_each(candidates.map(candidate => candidate.machine))
   io.write_stdout(report.pacing(bench, candidates, ratings))
+}
+
+fn print_trim(options: Options, period: Interval, description: Str) -> u8 {
+  (preset, start) = (Preset.described_by(description), Machine.parse(description))
+  bench = options.bench(period)
+  trimming = trim.cut_down(bench, start)
+  io.write_stdout(report.trimming(bench, description, preset, trimming))
+  if trimming.trimmed() is none { 1 } else { 0 }
 }
 
 fn Options.bench(self, period: Interval) -> Bench {
@@ -97,7 +116,7 @@ fn print_each(options: Options, candidates: [Candidate], report_on: fn(Study) ->
 
 // A command's help leaves out the options that it refuses.
 fn print_help(request: cli.Error) -> u8 {
-  is_pacing_hidden = request.command is not "" | "pace"
+  is_pacing_hidden = request.command is not "" | "pace" | "trim"
   lines = request.help.map(line => "{line}\n")
   text = lines.filter(line => not (is_pacing_hidden and is_pacing_option(line))).join("")
   io.write_stdout(text) catch e { return report_lost_output(e) }
@@ -114,7 +133,7 @@ fn report_lost_output(e: io.Error) -> u8 {
 
 fn main() -> u8 {
   run(cli.read<Options>("seabed", prints_help: false)) catch failure {
-    return match failure {
+    match failure {
       cli.Error(e) if e.reason is :help => print_help(e)
       cli.Error(e) => cli.report(e)
       machine.DescriptionError(e) => io.report(2, "seabed: {system.unquoted_line(e.text())}")
@@ -122,6 +141,4 @@ fn main() -> u8 {
       io.Error(e) => report_lost_output(e)
     }
   }
-
-  0
 }

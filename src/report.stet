@@ -4,6 +4,7 @@ import ./bench { Bench, Rating }
 import ./ledger { Cause, Ledger }
 import ./machine { Machine, Part, Preset, Upgrade }
 import ./study { Candidate, Measurement, Study }
+import ./trim { Trimming }
 
 pub type SlotUnit = percent | count
 
@@ -87,6 +88,26 @@ pub fn pacing(bench: Bench, candidates: [Candidate], ratings: [Rating]) -> Text 
     row("keeps up", ratings, rating => if rating.pace.keeps_up() { "yes" } else { "no" }),
   ])
   bench_heading("Pace", bench) + aligned(rows)
+}
+
+// Gives the first machine a row, and then each cut, and describes what's left.
+pub fn trimming(bench: Bench, name: Str, preset: Preset, trimming: Trimming) -> Text {
+  var rows: List<List<Text>> = [
+    ["", "from", "to", "cost", "cycles", "worst delay"],
+    trimming_row([name, "", ""], trimming.start),
+  ]
+
+  for cut in trimming.steps {
+    change: List<Text> = ["  {cut.part.name}", cut.from.with_commas(), cut.to.with_commas()]
+    rows.push(trimming_row(change, cut.rating))
+  }
+
+  trimmed = trimming.trimmed()?.description(preset) else "none"
+  bench_heading("Trim", bench) + aligned(rows) + "\nresult: {trimmed}\n"
+}
+
+fn trimming_row(change: List<Text>, rating: Rating) -> List<Text> {
+  change + [rating.cost, rating.pace.cycles, rating.pace.worst_delay].map(Int.with_commas)
 }
 
 // Explains the names that the commands and the other reports use.

@@ -32,8 +32,8 @@ expect_text out usage
 # Runs the program with an output that's only open for reading.
 unwritable() { "$PROGRAM" "$@" 1< /dev/null; }
 
-for command in 'compare tiny' 'sweep tiny alus 1' 'upgrades tiny' 'pace 9 tiny' legend --help \
-  'sweep --help'; do
+for command in 'compare tiny' 'sweep tiny alus 1' 'upgrades tiny' 'pace 9 tiny' 'trim 9 tiny' \
+  'trim 99000 tiny' legend --help 'sweep --help'; do
   expect_exit 3 unwritable --pings 1 $command
   expect_text err 'the output is incomplete'
 done
