@@ -23,14 +23,19 @@ cycles, _, long_peak = run("compare", "medium", "--pings", "1000")
 assert cycles > 20_000_000, cycles
 assert long_peak < short_peak + 4096, f"memory grew from {short_peak} KB to {long_peak} KB"
 
+_, _, short_peak = run("pace", "36000", "medium", "--pings", "10")
+cycles, _, long_peak = run("pace", "36000", "medium", "--pings", "1000")
+assert cycles > 20_000_000, cycles
+assert long_peak < short_peak + 4096, f"pace's memory grew from {short_peak} KB to {long_peak} KB"
+
 # Every part at its least, and then at its most. Each run is checked against the interpreter.
-run(
-    "compare",
+extremes = [
     "tiny,reorder_buffer=1,stations=1,registers=33,store_queue=1,cache_kb=1,predictor=1,"
     "memory_latency=1",
     "large,width=256,reorder_buffer=65536,stations=65536,registers=65536,store_queue=65536,"
     "alus=256,multipliers=256,memory_ports=256,cache_kb=65536,miss_slots=65536,predictor=1048576",
-)
+]
+assert run("compare", *extremes)[0] == run("pace", "1000000000000", *extremes)[0]
 run("compare", "tiny,memory_latency=10000", "--pings", "5")
 
 # Thousands of loads wait at once here. Trying each of them in every cycle takes over a minute.

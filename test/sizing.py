@@ -1,0 +1,125 @@
+#!/usr/bin/env python3
+# Holds the built program's `trim` to a plain search, written from the ticket's words, that only
+# asks `pace`. And `pace` has to give a machine the same column, whatever else it's doing.
+import os
+import random
+import subprocess
+from fractions import Fraction
+
+PROGRAMS = ["filter", "sort", "grid"]
+PRICES = {
+    "width": 40_000, "reorder_buffer": 600, "stations": 2000, "registers": 400, "store_queue": 1500,
+    "alus": 15_000, "multipliers": 60_000, "memory_ports": 50_000, "cache_kb": 10_000,
+    "miss_slots": 4000, "predictor": 2,
+}
+
+
+def run(*arguments, cores=4):
+    """Returns the exit code, and the cells of each line that isn't blank."""
+    command = [os.environ["PROGRAM"], *map(str, arguments)]
+    environment = {**os.environ, "STET_CORES": str(cores)}
+    done = subprocess.run(command, capture_output=True, text=True, env=environment)
+    assert done.stderr == "", (command, done.stderr)
+    lines = [line for line in done.stdout.splitlines() if line]
+    return done.returncode, [[cell.strip() for cell in line.split("  ") if cell] for line in lines]
+
+
+def pace(options, descriptions, cores=4):
+    """Returns each machine's cells, by their labels."""
+    code, rows = run("pace", *options, *descriptions, cores=cores)
+    assert code == 0
+    return [{row[0]: row[1 + at] for row in rows[2:]} for at in range(len(descriptions))]
+
+
+def number(cell):
+    return int(cell.replace(",", ""))
+
+
+_, legend = run("legend")
+PRESETS = {
+    preset: {row[0]: int(row[1 + at]) for row in legend[1:13]}
+    for at, preset in enumerate(legend[0][1:5])
+}
+
+
+def describe(preset, sizes):
+    changes = [f"{part}={size}" for part, size in sizes.items() if size != PRESETS[preset][part]]
+    return ",".join([preset, *changes])
+
+
+def plain_trim(options, prices, preset, sizes):
+    """Returns the exit code, the rows, and whether it took a cut that had failed before."""
+    def totals(column):
+        return [column["cost"], column["cycles"], column["worst delay"]]
+
+    [current] = pace(options, [describe(preset, sizes)])
+    rows = [[describe(preset, sizes), *totals(current)]]
+    if current["keeps up"] == "no":
+        return 1, rows + [["result: none"]], False
+
+    failed, has_retried = set(), False
+    while True:
+        cuts = []
+        for part, size in sizes.items():
+            to = 32 + (size - 31) // 2 if part == "registers" else (size + 1) // 2
+            if prices.get(part, 0) > 0 and to < size:
+                cuts.append((part, to))
+
+        columns = pace(options, [describe(preset, {**sizes, part: to}) for part, to in cuts])
+        choices = []
+        for at, ((part, to), column) in enumerate(zip(cuts, columns)):
+            saved = number(current["cost"]) - number(column["cost"])
+            assert saved == (sizes[part] - to) * prices[part] > 0
+            added = number(column["cycles"]) - number(current["cycles"])
+            if column["keeps up"] == "yes":
+                choices.append((Fraction(added, saved), -saved, at))
+            else:
+                failed.add(part)
+
+        if not choices:
+            return 0, rows + [[f"result: {describe(preset, sizes)}"]], has_retried
+
+        at = min(choices)[2]
+        (part, to), current = cuts[at], columns[at]
+        has_retried |= part in failed
+        rows.append([part, f"{sizes[part]:,}", f"{to:,}", *totals(current)])
+        sizes = {**sizes, part: to}
+
+
+def check_trim(seed):
+    """Tries a random machine, with a period near its pace. Returns whether a cut was retried."""
+    rng = random.Random(seed)
+    preset = rng.choice(list(PRESETS))
+    sizes = dict(PRESETS[preset])
+    for part in rng.sample(list(sizes), 3):
+        sizes[part] = rng.randint(33, 300) if part == "registers" else rng.randint(1, 40)
+
+    changes = {part: rng.choice([0, 1, 1000, 10**6]) for part in rng.sample(list(PRICES), 4)}
+    options = ["--pings", rng.randint(1, 4)]
+    options += [f"--program={name}" for name in rng.sample(PROGRAMS, 1 + seed % 3)]
+    options += [f"--price={part}={price}" for part, price in changes.items()]
+    worst = number(pace([1, *options], [describe(preset, sizes)])[0]["worst ping"])
+    period, deadline = (worst * rng.choice([98, 100, 100, 101, 110, 200]) // 100 for _ in range(2))
+    options = [period, "--deadline", deadline, *options]
+
+    code, rows, has_retried = plain_trim(options, {**PRICES, **changes}, preset, sizes)
+    actual_code, actual = run("trim", *options, describe(preset, sizes), cores=1 + seed % 4)
+    assert (actual_code, actual[2:]) == (code, rows), (seed, actual, rows)
+    return has_retried
+
+
+retried = [seed for seed in range(24) if check_trim(seed)]
+assert retried, "no case took a cut that had failed before"
+
+machines = ["tiny", "large,reorder_buffer=9000", "medium", "medium,miss_slots=64", "tiny", "small"]
+options = [33_000, "--pings", 131]
+alone = [pace(options, [machine], cores=1)[0] for machine in machines]
+for cores in [1, 3]:
+    assert pace(options, machines, cores) == alone, f"a column is wrong on {cores} cores"
+
+# These runs go past the end of the recording.
+_, rows = run("compare", *options[1:], *machines)
+compared = [row[1:] for row in rows if row[0] == "cycles"]
+assert compared == [[column[name] for column in alone] for name in PROGRAMS]
+for column in alone:
+    assert number(column["cycles"]) == sum(number(column[name]) for name in PROGRAMS)
