@@ -30,6 +30,12 @@ pub fn Bench.new(workloads: [Workload], pings: Pings, schedule: Schedule, prices
 }
 
 pub fn Bench.rate(self, machine: Machine) -> Rating {
+  claim result.machine == machine and result.cost == @prices.cost(machine)
+  claim result.pace.schedule == @schedule and result.pace.pings == @pings
+
+  // The pings add up to the cycles of the programs' runs.
+  claim result.pace.works.sum() == result.program_cycles.sum()
+
   var pace = Pace.new(@schedule)
   simulations = core.run_in_lockstep(machine, @programs, @pings, edit pace)
   for program, expected in @expected {
@@ -42,5 +48,9 @@ pub fn Bench.rate(self, machine: Machine) -> Rating {
 
 // The machines share the host's cores.
 pub fn Bench.rate_each(self, machines: [Machine]) -> List<Rating> {
+  // No machine's rating depends on the others.
+  claim result.size == machines.size
+  claim every at, machine in machines { result[at] == @rate(machine) }
+
   parallel.map(machines, machine => @rate(machine))
 }

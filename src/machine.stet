@@ -103,6 +103,13 @@ pub fn Machine.grows_into(self, other: Machine, parts: [Part]) -> Bool {
 
 // Halves one part, rounding up. Of the registers, it only halves those that aren't always in use.
 pub fn Machine.halved(self, part: Part) -> Machine {
+  claim result.is_resized(self, part, result.size(part))
+  claim result.size(part)
+    == if part is :registers { (@size(part) + 33) / 2 } else { (@size(part) + 1) / 2 }
+
+  // Only a part that's already at its least stays as it is.
+  claim (result.size(part) < @size(part)) == (@size(part) > part.least)
+
   kept = if part is :registers { isa.register_count } else { 0 }
   var sizes = @sizes
   sizes[Int(part)] = kept + (@size(part) - kept).ceil_div(2)

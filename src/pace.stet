@@ -16,13 +16,53 @@ pub type Pace {
   pub readonly late_pings: Size = 0,
   pub readonly first_late_ping: Size? = none,  // Pings are numbered from 1.
   last_delay: Size = 0,
+  pub readonly works: ProofOnly<List<Int>> = proof_only([]),
+}
+  claim @pings == @works.size and @cycles == @works.sum()
+  claim @last_delay == (@delays().last() else 0)
+  claim is_worst(@worst_ping, @works) and is_worst(@worst_delay, @delays())
+  claim @worst_ping <= @worst_delay
+  claim @late_pings == @delays().count(delay => delay > @schedule.deadline)
+  claim (@first_late_ping is none) == (@late_pings == 0)
+  claim if @first_late_ping is some(first) {
+    @delays().find_where(delay => delay > @schedule.deadline) == first - 1
+  }
+
+spec fn is_worst(worst: Int, values: [Int]) -> Bool {
+  (worst == 0 or values.has(worst)) and every value in values { value <= worst }
 }
 
-pub fn Pace.new(schedule: Schedule) -> Pace { Pace { schedule } }
+spec fn Pace.delays(self) -> [Int] { delays_of(@works, @schedule.period) }
+
+// Each ping's delay runs from its arrival to its finish.
+spec fn delays_of(works: [Int], period: Int) -> [Int] {
+  claim result.size == works.size
+
+  if works.is_empty() { return [] }
+  last = works.size - 1
+  delays_of(works[..last], period) + [finish_of(works, period) - last * period]
+}
+
+// The last ping's work starts once it has arrived and the one before it is finished.
+spec fn finish_of(works: [Int], period: Int) -> Int {
+  if works.is_empty() { return 0 }
+  last = works.size - 1
+  max(last * period, finish_of(works[..last], period)) + works[last]
+}
+
+pub fn Pace.new(schedule: Schedule) -> Pace {
+  claim result.schedule == schedule and result.pings == 0 and result.cycles == 0
+
+  Pace { schedule }
+}
 
 // Adds the next ping. Its wait is worked out from the last one's delay, since a time of arrival
 // could overflow.
 pub fn Pace.add_ping(edit self, work: Size) {
+  claim @works == old @works + [work] and @schedule == old @schedule
+  claim @pings == old @pings + 1 and @cycles == old @cycles + work
+
+  @works = proof_only(@works + [work])
   wait = max(@last_delay - @schedule.period, 0)
   @last_delay = wait + work
   @pings += 1
@@ -36,5 +76,14 @@ pub fn Pace.add_ping(edit self, work: Size) {
 }
 
 pub fn Pace.keeps_up(self) -> Bool {
+  claim result
+    == (@works.sum() <= @works.size * @schedule.period
+      and every delay in @delays() { delay <= @schedule.deadline })
+
+  // No ping's own work is more than the deadline allows, and none is counted as late.
+  claim if result {
+    @worst_ping <= @schedule.deadline and @first_late_ping is none
+  }
+
   @late_pings == 0 and @cycles <= i128(@pings) * @schedule.period
 }

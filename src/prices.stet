@@ -22,6 +22,7 @@ table usual_price(part: Part) -> Price {
 }
 
 pub type Prices { by_part: [Price; Part.all.size] }
+  claim @by_part[Int(Part.memory_latency)] == 0
 
 pub type PriceError = has_no_price(Part) | bad_price(Part)
 
@@ -55,4 +56,10 @@ pub fn Prices.of(self, part: Part) -> Int { @by_part[Int(part)] }
 
 pub fn Prices.cost(self, machine: Machine) -> Int {
   Part.all.sum(part => machine.size(part) * @of(part))
+}
+
+pub proof fn less_costs_less(prices: Prices, machine: Machine, part: Part, smaller: Machine) {
+  require smaller.is_resized(machine, part, smaller.size(part))
+  require smaller.size(part) < machine.size(part), prices.of(part) > 0
+  claim prices.cost(smaller) < prices.cost(machine)
 }

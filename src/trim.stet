@@ -15,10 +15,31 @@ pub fn Trimming.trimmed(self) -> Machine? {
 }
 
 pub fn cut_down(bench: Bench, machine: Machine) -> Trimming {
+  claim result.start == bench.rate(machine)
+  claim (result.trimmed() is none) == not bench.rate(machine).pace.keeps_up()
+  claim if result.trimmed() is none { result.steps.is_empty() }
+
+  // The result keeps up, and no single cut of it does.
+  claim if result.trimmed() is some(trimmed) {
+    bench.rate(trimmed).pace.keeps_up() and every part: Part {
+      if has_cut(trimmed, part, bench) { not bench.rate(trimmed.halved(part)).pace.keeps_up() }
+    }
+  }
+
+  // Each step is a cut of the machine before it, which keeps up and lowers the cost.
+  claim every at, step in result.steps {
+    step.follows(rating_after(result.start, result.steps, at), bench)
+  }
+
   start = bench.rate(machine)
   var steps = List<Cut>(), current = start
   if not start.pace.keeps_up() { return Trimming { start, steps } }
-  while best_cut(current, rated_cuts(bench, current.machine)) is some(cut) {
+  while next_cut(bench, current) is some(cut) {
+    invariant current == rating_after(start, steps, steps.size)
+    invariant current == bench.rate(current.machine) and current.pace.keeps_up()
+    invariant current.cost == bench.prices.cost(current.machine)
+    invariant every at, step in steps { step.follows(rating_after(start, steps, at), bench) }
+
     current = cut.rating
     steps.push(cut)
   }
@@ -26,9 +47,56 @@ pub fn cut_down(bench: Bench, machine: Machine) -> Trimming {
   Trimming { start, steps }
 }
 
+spec fn rating_after(start: Rating, steps: [Cut], count: Int) -> Rating {
+  if 1 <= count <= steps.size { steps[count - 1].rating } else { start }
+}
+
+spec fn has_cut(machine: Machine, part: Part, bench: Bench) -> Bool {
+  bench.prices.of(part) > 0 and machine.size(part) > part.least
+}
+
+spec fn Cut.follows(self, before: Rating, bench: Bench) -> Bool {
+  @is_cut_of(before.machine, bench) and @rating.pace.keeps_up() and @rating.cost < before.cost
+}
+
+spec fn Cut.is_cut_of(self, machine: Machine, bench: Bench) -> Bool {
+  has_cut(machine, @part, bench)
+    and @rating.machine == machine.halved(@part)
+    and @from == machine.size(@part)
+    and @to == @rating.machine.size(@part)
+    and @rating.cost == bench.prices.cost(@rating.machine)
+}
+
+fn next_cut(bench: Bench, current: Rating) -> Cut? {
+  proved require current.cost == bench.prices.cost(current.machine)
+  claim if result is some(cut) {
+    cut.follows(current, bench) and cut.rating == bench.rate(cut.rating.machine)
+  }
+
+  claim if result is none {
+    every part: Part {
+      if has_cut(current.machine, part, bench) {
+        not bench.rate(current.machine.halved(part)).pace.keeps_up()
+      }
+    }
+  }
+
+  cut = try best_cut(current, rated_cuts(bench, current.machine))
+  proof prices.less_costs_less(bench.prices, current.machine, cut.part, cut.rating.machine)
+  cut
+}
+
 // They're in the order of the parts. A smaller part can be faster, so a cut that failed on an
 // earlier machine may keep up on this one.
 fn rated_cuts(bench: Bench, machine: Machine) -> List<Cut> {
+  claim every cut in result {
+    cut.is_cut_of(machine, bench) and cut.rating == bench.rate(machine.halved(cut.part))
+  }
+
+  claim every part: Part {
+    if has_cut(machine, part, bench) { result.any(cut => cut.part == part) }
+  }
+
   parts = Part.all.filter(part => can_cut(machine, part, bench.prices))
   ratings = bench.rate_each(parts.map(part => machine.halved(part)))
   List.filled_by(parts.size, at => {
@@ -43,6 +111,9 @@ fn can_cut(machine: Machine, part: Part, prices: Prices) -> Bool {
 
 // Of the cuts that keep up, finds the first that none is better than.
 fn best_cut(current: Rating, cuts: [Cut]) -> Cut? {
+  claim (result is none) == every cut in cuts { not cut.rating.pace.keeps_up() }
+  claim if result is some(cut) { cuts.has(cut) and cut.rating.pace.keeps_up() }
+
   var best: Cut? = none
   for cut in cuts {
     if not cut.rating.pace.keeps_up() { continue }

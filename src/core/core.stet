@@ -211,6 +211,7 @@ simd fn Core.run_stretch<n>(edit self) {
 
 inline fn Core.new<n>(machine: Machine, program: Program, max_instructions: Int) -> Core<n> {
   claim if slots_needed(machine) <= n { result.is_sound() }
+  claim result.ledger.cycles == 0
 
   units = Units {
     alus: u16(machine.size(:alus)),

@@ -836,7 +836,9 @@ fn expect_plain_pace(machine: Machine, programs: [Program], pings: Int, edit rng
   for work in works { expected.add_ping(work) }
 
   simulations = run_in_lockstep(machine, programs, pings, edit pace)
-  expect pace == expected
+  expect (pace.pings, pace.cycles, pace.worst_ping, pace.worst_delay)
+    == (expected.pings, expected.cycles, expected.worst_ping, expected.worst_delay)
+  expect (pace.late_pings, pace.first_late_ping) == (expected.late_pings, expected.first_late_ping)
   expect simulations == programs.map(program => try_out(machine, program).simulation)
 }
 

@@ -10,6 +10,7 @@ pub fn run_in_lockstep(
   edit pace: Pace,
 ) -> List<Simulation> {
   require pings >= 1
+  claim has_paced(pace, old pace, pings, result) and result.size == programs.size
   claim never uses interpreter.apply
   claim never uses interpreter.holds
 
@@ -22,23 +23,76 @@ pub fn run_in_lockstep(
   }
 }
 
+// So many pings have been added, and they have every cycle of these runs and no others.
+pub spec fn has_paced(pace: Pace, earlier: Pace, pings: Int, runs: [Simulation]) -> Bool {
+  pace.schedule == earlier.schedule
+    and pace.pings == earlier.pings + pings
+    and pace.cycles == earlier.cycles + runs.sum(run => run.ledger.cycles)
+}
+
 fn lockstep_with_slots<n>(
   machine: Machine,
   programs: [Program],
   pings: Int,
   edit pace: Pace,
 ) -> List<Simulation> {
-  proved require slots_needed(machine) <= n
+  proved require slots_needed(machine) <= n and pings >= 1
+  claim has_paced(pace, old pace, pings, result) and result.size == programs.size
 
-  var cores = programs.map(program => Core<n>.new(machine, program, Int.max_value()))
-  for ping in 0..pings {
-    var work = 0
-    for edit core in cores { work += core.run_ping(ping, pings) }
-    pace.add_ping(work)
+  var cores = List<Core<n>>()
+  cores.reserve(programs.size)
+  for program in programs {
+    invariant cycles_of(cores) == 0 and every core in cores { core.is_sound() }
+
+    cores.push(Core<n>.new(machine, program, Int.max_value()))
   }
 
+  for ping in 0..pings {
+    invariant cores.size == programs.size and every core in cores { core.is_sound() }
+    invariant pace.schedule == old pace.schedule and pace.pings == old pace.pings + ping
+    invariant pace.cycles == old pace.cycles + cycles_of(cores)
+
+    pace.add_ping(run_ping_on_each(edit cores, ping, pings))
+  }
+
+  finish_each(edit cores)
+}
+
+spec fn cycles_of<n>(cores: [Core<n>]) -> Int { cores.sum(core => core.ledger.cycles) }
+
+// Returns the ping's work.
+fn run_ping_on_each<n>(edit cores: [Core<n>], ping: Int, pings: Int) -> Size {
+  proved require every core in cores { core.is_sound() }
+  claim every core in cores { core.is_sound() }
+  claim result == cycles_of(cores) - cycles_of(old cores)
+
+  var work = 0
+  for at in 0..cores.size {
+    invariant every core in cores { core.is_sound() }
+    invariant work == cycles_of(cores) - cycles_of(old cores)
+
+    work += cores[at].run_ping(ping, pings)
+  }
+
+  work
+}
+
+fn finish_each<n>(edit cores: [Core<n>]) -> List<Simulation> {
+  proved require every core in cores { core.is_sound() }
+  claim result.size == cores.size and result.sum(run => run.ledger.cycles) == cycles_of(old cores)
+
   var simulations = List<Simulation>()
-  for edit core in cores { simulations.push(core.finish()) }
+  for at in 0..cores.size {
+    invariant every later in at..cores.size {
+      cores[later].is_sound() and cores[later].ledger == (old cores)[later].ledger
+    }
+
+    invariant simulations.size == at
+      and simulations.sum(run => run.ledger.cycles) == cycles_of((old cores)[..at])
+
+    simulations.push(cores[at].finish())
+  }
+
   simulations
 }
 
@@ -46,6 +100,8 @@ fn lockstep_with_slots<n>(
 // ping also takes the rest of the run.
 fn Core.run_ping<n>(edit self, ping: Int, pings: Int) -> Int {
   proved require @is_sound()
+  claim @is_sound() and result == @ledger.cycles - old @ledger.cycles
+  claim if ping == pings - 1 { not @is_running() }
 
   start = @now()
   while @is_running() and (@pings_ended <= ping or ping == pings - 1) { @run_stretch() }
