@@ -81,9 +81,12 @@ fn next_cut(bench: Bench, current: Rating) -> Cut? {
     }
   }
 
-  cut = try best_cut(current, rated_cuts(bench, current.machine))
-  proof prices.less_costs_less(bench.prices, current.machine, cut.part, cut.rating.machine)
-  cut
+  cuts = rated_cuts(bench, current.machine)
+  prove every cut in cuts { cut.rating.cost < current.cost } by {
+    prices.less_costs_less(bench.prices, current.machine, cut.part, cut.rating.machine)
+  }
+
+  best_cut(current, cuts)
 }
 
 // They're in the order of the parts. A smaller part can be faster, so a cut that failed on an
@@ -111,17 +114,55 @@ fn can_cut(machine: Machine, part: Part, prices: Prices) -> Bool {
 
 // Of the cuts that keep up, finds the first that none is better than.
 fn best_cut(current: Rating, cuts: [Cut]) -> Cut? {
+  proved require every cut in cuts { cut.rating.cost < current.cost }
   claim (result is none) == every cut in cuts { not cut.rating.pace.keeps_up() }
   claim if result is some(cut) { cuts.has(cut) and cut.rating.pace.keeps_up() }
 
+  // No cut that keeps up adds fewer cycles for its saving, or adds as many and saves more.
+  claim if result is some(best) {
+    every cut in cuts {
+      if cut.rating.pace.keeps_up() { best.is_as_good_as(cut, current) }
+    }
+  }
+
   var best: Cut? = none
-  for cut in cuts {
+  for at, cut in cuts {
+    invariant if best is some(leader) { cuts.has(leader) and leader.rating.pace.keeps_up() }
+    invariant every earlier in cuts[..at] {
+      if earlier.rating.pace.keeps_up() {
+        best is some(leader) and leader.is_as_good_as(earlier, current)
+      }
+    }
+
     if not cut.rating.pace.keeps_up() { continue }
     if best is some(rival) and not is_better(cut.rating, rival.rating, current) { continue }
+    spec beaten = best else cut
+    prove every earlier in cuts {
+      if beaten.is_as_good_as(earlier, current) { cut.is_as_good_as(earlier, current) }
+    } by {
+      ranking_is_transitive(cut, beaten, earlier, current)
+    }
+
     best = cut
   }
 
   best
+}
+
+spec fn Cut.is_as_good_as(self, other: Cut, current: Rating) -> Bool {
+  margin = other.added(current) * @saved(current) - @added(current) * other.saved(current)
+  margin > 0 or margin == 0 and @saved(current) >= other.saved(current)
+}
+
+spec fn Cut.added(self, current: Rating) -> Int { @rating.pace.cycles - current.pace.cycles }
+
+spec fn Cut.saved(self, current: Rating) -> Int { current.cost - @rating.cost }
+
+proof fn ranking_is_transitive(first: Cut, second: Cut, third: Cut, current: Rating) {
+  require first.saved(current) > 0, second.saved(current) > 0, third.saved(current) > 0
+  claim if first.is_as_good_as(second, current) and second.is_as_good_as(third, current) {
+    first.is_as_good_as(third, current)
+  }
 }
 
 // It adds fewer cycles for each unit of cost that it saves, or as many and saves more. The two
