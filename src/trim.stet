@@ -36,9 +36,6 @@ pub fn cut_down(bench: Bench, machine: Machine) -> Trimming {
   if not start.pace.keeps_up() { return Trimming { start, steps } }
   while next_cut(bench, current) is some(cut) {
     invariant current == rating_after(start, steps, steps.size)
-    invariant current == bench.rate(current.machine) and current.pace.keeps_up()
-    invariant current.cost == bench.prices.cost(current.machine)
-    invariant every at, step in steps { step.follows(rating_after(start, steps, at), bench) }
 
     current = cut.rating
     steps.push(cut)

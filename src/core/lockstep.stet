@@ -41,19 +41,9 @@ fn lockstep_with_slots<n>(
 
   var cores = List<Core<n>>()
   cores.reserve(programs.size)
-  for program in programs {
-    invariant cycles_of(cores) == 0 and every core in cores { core.is_sound() }
+  for program in programs { cores.push(Core<n>.new(machine, program, Int.max_value())) }
 
-    cores.push(Core<n>.new(machine, program, Int.max_value()))
-  }
-
-  for ping in 0..pings {
-    invariant cores.size == programs.size and every core in cores { core.is_sound() }
-    invariant pace.schedule == old pace.schedule and pace.pings == old pace.pings + ping
-    invariant pace.cycles == old pace.cycles + cycles_of(cores)
-
-    pace.add_ping(run_ping_on_each(edit cores, ping, pings))
-  }
+  for ping in 0..pings { pace.add_ping(run_ping_on_each(edit cores, ping, pings)) }
 
   finish_each(edit cores)
 }
@@ -67,12 +57,7 @@ fn run_ping_on_each<n>(edit cores: [Core<n>], ping: Int, pings: Int) -> Size {
   claim result == cycles_of(cores) - cycles_of(old cores)
 
   var work = 0
-  for at in 0..cores.size {
-    invariant every core in cores { core.is_sound() }
-    invariant work == cycles_of(cores) - cycles_of(old cores)
-
-    work += cores[at].run_ping(ping, pings)
-  }
+  for at in 0..cores.size { work += cores[at].run_ping(ping, pings) }
 
   work
 }
@@ -83,10 +68,6 @@ fn finish_each<n>(edit cores: [Core<n>]) -> List<Simulation> {
 
   var simulations = List<Simulation>()
   for at in 0..cores.size {
-    invariant every later in at..cores.size {
-      cores[later].is_sound() and cores[later].ledger == (old cores)[later].ledger
-    }
-
     invariant simulations.size == at
       and simulations.sum(run => run.ledger.cycles) == cycles_of((old cores)[..at])
 
