@@ -23,6 +23,9 @@ None.
    add up exactly to the cycles that `compare` gives it.
 10. By `pace` with the same options, `trim`'s result keeps up, and no single cut of it does. Every step
     lowers the cost.
+11. With the same options, `pace` says that a machine keeps up at its shortest period, and at no shorter
+    one. A deadline that I give holds for every period, and if I give none, each period is its own.
+12. The shortest period is `-` only if the machine keeps up at no allowed period.
 
 ## Other rules that a user would notice
 - Each program's input is a made-up recording, which is the same on every run.
@@ -36,7 +39,7 @@ None.
 - `recoveries` includes those of branches that were themselves on a wrong path.
 - `upgrades` halves `memory_latency` and doesn't double it. It stops a part at its limit, and leaves
   out one that's already there.
-- In a report, `-` means no slots at all, or no late ping, and `0.0%` means a few.
+- In a report, `-` means no slots at all, no late ping, or no period that will do. `0.0%` means a few.
 - `--deadline` and `--price` can come before the command or after it, as the other options can. A bad
   price is refused even if a later one replaces it. Of two deadlines, only the later is read.
 - `trim` prints nothing until it has finished.
