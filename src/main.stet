@@ -94,7 +94,7 @@ fn print_trim(options: Options, period: Interval, description: Str) -> u8 {
 }
 
 fn Options.bench(self, period: Interval) -> Bench {
-  schedule = Schedule { period, deadline: @deadline else period }
+  schedule = Schedule { period, fixed_deadline: @deadline }
   Bench.new(@workloads(), @pings, schedule, Prices.parse(@prices))
 }
 

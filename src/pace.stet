@@ -3,8 +3,10 @@
 // In cycles.
 pub type Interval = Int where 1 <= it <= 1_000_000_000_000
 
-// A ping arrives every `period`, and is late if it isn't finished within `deadline` of that.
-pub data Schedule { period: Interval, deadline: Interval }
+// A ping arrives every `period`, and is late if it isn't finished within the deadline of that.
+pub data Schedule { period: Interval, fixed_deadline: Interval? }
+
+pub fn Schedule.deadline(self) -> Interval { @fixed_deadline else @period }
 
 // It keeps no list of the pings, so that a longer run takes no more memory.
 pub type Pace {
@@ -22,10 +24,10 @@ pub type Pace {
   claim @last_delay == (@delays().last() else 0)
   claim is_worst(@worst_ping, @works) and is_worst(@worst_delay, @delays())
   claim @worst_ping <= @worst_delay
-  claim @late_pings == @delays().count(delay => delay > @schedule.deadline)
+  claim @late_pings == @delays().count(delay => delay > @schedule.deadline())
   claim (@first_late_ping is none) == (@late_pings == 0)
   claim if @first_late_ping is some(first) {
-    @delays().find_where(delay => delay > @schedule.deadline) == first - 1
+    @delays().find_where(delay => delay > @schedule.deadline()) == first - 1
   }
 
 spec fn is_worst(worst: Int, values: [Int]) -> Bool {
@@ -69,7 +71,7 @@ pub fn Pace.add_ping(edit self, work: Size) {
   @cycles += work
   @worst_ping = max(@worst_ping, work)
   @worst_delay = max(@worst_delay, @last_delay)
-  if @last_delay > @schedule.deadline {
+  if @last_delay > @schedule.deadline() {
     @late_pings += 1
     if @first_late_ping is none { @first_late_ping = @pings }
   }
@@ -78,11 +80,11 @@ pub fn Pace.add_ping(edit self, work: Size) {
 pub fn Pace.keeps_up(self) -> Bool {
   claim result
     == (@works.sum() <= @works.size * @schedule.period
-      and every delay in @delays() { delay <= @schedule.deadline })
+      and every delay in @delays() { delay <= @schedule.deadline() })
 
   // No ping's own work is more than the deadline allows, and none is counted as late.
   claim if result {
-    @worst_ping <= @schedule.deadline and @first_late_ping is none
+    @worst_ping <= @schedule.deadline() and @first_late_ping is none
   }
 
   @late_pings == 0 and @cycles <= i128(@pings) * @schedule.period

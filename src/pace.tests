@@ -1,5 +1,5 @@
-fn pace_of(period: Interval, deadline: Interval, works: [Size]) -> Pace {
-  var pace = Pace.new(Schedule { period, deadline })
+fn pace_of(period: Interval, fixed_deadline: Interval?, works: [Size]) -> Pace {
+  var pace = Pace.new(Schedule { period, fixed_deadline })
   for work in works { pace.add_ping(work) }
   pace
 }
@@ -23,6 +23,11 @@ test "a deadline can be shorter than the period" {
   expect pace_of(10, 4, [4, 5, 4]).late_pings == 1
 }
 
+test "the deadline is the period, unless it's fixed" {
+  expect pace_of(10, none, [10, 11, 1]).first_late_ping == 2
+  expect pace_of(11, none, [10, 11, 1]).keeps_up()
+}
+
 test "a machine that's loaded over 100% doesn't keep up, even with no late ping" {
   expect pace_of(10_000, 50_000, [10_001, 9999]).keeps_up()
   overloaded = pace_of(10_000, 50_000, [10_001, 10_000])
@@ -31,7 +36,7 @@ test "a machine that's loaded over 100% doesn't keep up, even with no late ping"
 
 test "the longest period doesn't overflow on a long run" {
   longest = 1_000_000_000_000
-  var pace = Pace.new(Schedule { period: longest, deadline: longest })
+  var pace = Pace.new(Schedule { period: longest, fixed_deadline: longest })
   for _ in 0..10_000_000 { pace.add_ping(30_000) }
   expect pace.worst_delay == 30_000 and pace.keeps_up()
 }
@@ -41,7 +46,7 @@ test "it matches a plain timetable of arrivals and finishes" (
   deadline: u8,
   works: List<u8>,
 ) {
-  schedule = Schedule { period: Int(period) + 1, deadline: 2 * Int(deadline) + 1 }
+  schedule = Schedule { period: Int(period) + 1, fixed_deadline: 2 * Int(deadline) + 1 }
   var finish = 0, delays = List<Int>()
   for ping, work in works {
     arrival = ping * schedule.period
@@ -49,12 +54,12 @@ test "it matches a plain timetable of arrivals and finishes" (
     delays.push(finish - arrival)
   }
 
-  pace = pace_of(schedule.period, schedule.deadline, works.map(work => Size(work)))
+  pace = pace_of(schedule.period, schedule.deadline(), works.map(work => Size(work)))
   total = works.sum(work => Int(work))
-  first_late = delays.find_where(delay => delay > schedule.deadline)
+  first_late = delays.find_where(delay => delay > schedule.deadline())
   expect pace.cycles == total and pace.worst_ping == (works.max() else 0)
   expect pace.worst_delay == (delays.max() else 0)
-  expect pace.late_pings == delays.count(delay => delay > schedule.deadline)
+  expect pace.late_pings == delays.count(delay => delay > schedule.deadline())
   expect pace.first_late_ping == first_late.map(index => index + 1)
   expect pace.keeps_up() == (first_late is none and total <= works.size * schedule.period)
 }

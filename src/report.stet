@@ -137,7 +137,7 @@ fn heading(study: Study) -> Text {
 fn bench_heading(title: Str, bench: Bench) -> Text {
   programs = bench.workloads.map(workload => workload.name).join(" + ")
   period = bench.schedule.period.with_commas()
-  deadline = bench.schedule.deadline.with_commas()
+  deadline = bench.schedule.deadline().with_commas()
   "{title}: {programs}, {bench.pings.with_noun("ping")}, period {period}, deadline {deadline}\n\n"
 }
 

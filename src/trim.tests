@@ -2,7 +2,7 @@ import ./pace { Pace, Schedule }
 
 // A made-up rating, which keeps up if it takes at most 10^12 cycles.
 fn rated(cycles: Size, cost: Int) -> Rating {
-  var pace = Pace.new(Schedule { period: 1_000_000_000_000, deadline: 1_000_000_000_000 })
+  var pace = Pace.new(Schedule { period: 1_000_000_000_000, fixed_deadline: 1_000_000_000_000 })
   pace.add_ping(cycles)
   Rating { machine: Machine.of(:tiny), cost, pace, program_cycles: [cycles] }
 }
@@ -41,7 +41,7 @@ test "a cut that doesn't keep up is never taken" {
 }
 
 test "with all the time that it wants, every part with a price ends at its least" {
-  schedule = Schedule { period: 1_000_000_000_000, deadline: 1_000_000_000_000 }
+  schedule = Schedule { period: 1_000_000_000_000, fixed_deadline: 1_000_000_000_000 }
   bench = Bench.new([:grid], 1, schedule, Prices.parse(["stations=0"]))
   least = "tiny,reorder_buffer=1,registers=33,store_queue=1,cache_kb=1,predictor=1"
   expect cut_down(bench, Machine.parse("tiny,width=3")).trimmed() == Machine.parse(least)

@@ -831,7 +831,11 @@ fn expect_plain_pace(machine: Machine, programs: [Program], pings: Int, edit rng
   cycles = programs.map(program => plain.ping_cycles(machine, program))
   works = List.filled_by(pings, ping => cycles.sum(each => each[ping]))
   typical = works[rng.below(pings)] + 1
-  schedule = Schedule { period: rng.between(1, 2 * typical), deadline: rng.between(1, 3 * typical) }
+  schedule = Schedule {
+    period: rng.between(1, 2 * typical),
+    fixed_deadline: rng.between(1, 3 * typical),
+  }
+
   var expected = Pace.new(schedule), pace = Pace.new(schedule)
   for work in works { expected.add_ping(work) }
 
