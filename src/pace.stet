@@ -1,4 +1,5 @@
 // Follows the sonar's pings through a machine, and says whether the machine keeps up.
+import ./backlog { Backlog }
 
 // In cycles.
 pub type Interval = Int where 1 <= it <= 1_000_000_000_000
@@ -18,6 +19,10 @@ pub type Pace {
   pub readonly late_pings: Size = 0,
   pub readonly first_late_ping: Size? = none,  // Pings are numbered from 1.
   last_delay: Size = 0,
+  backlog: Backlog = Backlog.new(),
+
+  // The least period at which no ping misses a fixed deadline, or none if one always does.
+  on_time_period: Int? = 1,
   pub readonly works: ProofOnly<List<Int>> = proof_only([]),
 }
   claim @pings == @works.size and @cycles == @works.sum()
@@ -75,6 +80,13 @@ pub fn Pace.add_ping(edit self, work: Size) {
     @late_pings += 1
     if @first_late_ping is none { @first_late_ping = @pings }
   }
+
+  if @schedule.fixed_deadline is some(deadline) and @on_time_period is some(period) {
+    @on_time_period = Size.of(deadline - work)
+      .map(longest_wait => { max(period, @backlog.period_to_start_within(longest_wait)) })
+  }
+
+  @backlog.add_ping(work)
 }
 
 pub fn Pace.keeps_up(self) -> Bool {
@@ -88,4 +100,14 @@ pub fn Pace.keeps_up(self) -> Bool {
   }
 
   @late_pings == 0 and @cycles <= i128(@pings) * @schedule.period
+}
+
+// Returns the least period at which these pings would be kept up with, or none if no period will
+// do.
+pub fn Pace.shortest_period(self) -> Interval? {
+  if @pings == 0 { return 1 }
+
+  // If the period is the deadline, a ping that's on time never makes the next one wait.
+  on_time = if @schedule.fixed_deadline is none { @worst_ping } else { try @on_time_period }
+  Interval.of(max(max(on_time, @cycles.ceil_div(@pings)), 1))
 }

@@ -63,3 +63,49 @@ test "it matches a plain timetable of arrivals and finishes" (
   expect pace.first_late_ping == first_late.map(index => index + 1)
   expect pace.keeps_up() == (first_late is none and total <= works.size * schedule.period)
 }
+
+fn shortest_period_of(fixed_deadline: Interval?, works: [Size]) -> Interval? {
+  pace_of(10, fixed_deadline, works).shortest_period()
+}
+
+test "with no fixed deadline, the shortest period is the worst ping's work" {
+  expect shortest_period_of(none, [5, 16, 7]) == 16
+}
+
+test "a fixed deadline holds for every period, even if it equals the one that was tried" {
+  expect shortest_period_of(10, [1, 8, 8, 8, 1]) == 7
+  expect shortest_period_of(none, [1, 8, 8, 8, 1]) == 8
+}
+
+test "with a long deadline, the whole run's load sets the shortest period" {
+  expect shortest_period_of(1000, [30, 1, 1]) == 11
+  expect shortest_period_of(1000, [31, 1, 1]) == 11
+}
+
+test "no period will do if one ping's work is more than a fixed deadline" {
+  expect shortest_period_of(16, [5, 16, 7]) == 10
+  expect shortest_period_of(15, [5, 16, 7]) is none
+}
+
+test "the shortest period is an allowed one" {
+  longest = 1_000_000_000_000
+  fixed_deadline: Interval? = if each(false, true) { longest } else { none }
+  expect shortest_period_of(fixed_deadline, []) == 1
+  expect shortest_period_of(fixed_deadline, [0, 0]) == 1
+  expect shortest_period_of(fixed_deadline, [longest, longest]) == longest
+  expect shortest_period_of(fixed_deadline, [1, longest + 1]) is none
+}
+
+test "a machine keeps up at just the periods from its shortest on" (
+  deadline: u8?,
+  works: List<u8>,
+) {
+  fixed_deadline = deadline.map(cycles => Interval(Int(cycles) + 1))
+  narrowed = works.map(work => Size(work % 64))
+  shortest = shortest_period_of(fixed_deadline, narrowed)
+  for period in 1..=65 {
+    pace = pace_of(period, fixed_deadline, narrowed)
+    expect pace.keeps_up() == (shortest is some(least) and period >= least)
+    expect pace.shortest_period() == shortest
+  }
+}
