@@ -61,8 +61,8 @@ pub fn ranking(study: Study, upgrades: [Upgrade], unit: SlotUnit) -> Text {
   heading(study) + aligned(rows)
 }
 
-// Gives each machine a column, which ends by saying whether it keeps up. The ratings are in the
-// order of the candidates.
+// Gives each machine a column, which ends with whether it keeps up and how fast its sonar may go.
+// The ratings are in the order of the candidates.
 pub fn pacing(bench: Bench, candidates: [Candidate], ratings: [Rating]) -> Text {
   require ratings.size == candidates.size
 
@@ -86,6 +86,11 @@ pub fn pacing(bench: Bench, candidates: [Candidate], ratings: [Rating]) -> Text 
     row("late pings", ratings, rating => rating.pace.late_pings.with_commas()),
     row("first late ping", ratings, rating => rating.pace.first_late_ping?.with_commas() else "-"),
     row("keeps up", ratings, rating => if rating.pace.keeps_up() { "yes" } else { "no" }),
+    row(
+      "shortest period",
+      ratings,
+      rating => rating.pace.shortest_period()?.with_commas() else "-",
+    ),
   ])
   bench_heading("Pace", bench) + aligned(rows)
 }
