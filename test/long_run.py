@@ -23,10 +23,11 @@ cycles, _, long_peak = run("compare", "medium", "--pings", "1000")
 assert cycles > 20_000_000, cycles
 assert long_peak < short_peak + 4096, f"memory grew from {short_peak} KB to {long_peak} KB"
 
-_, _, short_peak = run("pace", "36000", "medium", "--pings", "10")
-cycles, _, long_peak = run("pace", "36000", "medium", "--pings", "1000")
-assert cycles > 20_000_000, cycles
-assert long_peak < short_peak + 4096, f"pace's memory grew from {short_peak} KB to {long_peak} KB"
+for deadline in [[], ["--deadline", "40000"]]:
+    _, _, short_peak = run("pace", "36000", "medium", "--pings", "10", *deadline)
+    cycles, _, long_peak = run("pace", "36000", "medium", "--pings", "1000", *deadline)
+    assert cycles > 20_000_000, cycles
+    assert long_peak < short_peak + 4096, f"pace grew from {short_peak} KB to {long_peak} KB"
 
 # Every part at its least, and then at its most. Each run is checked against the interpreter.
 extremes = [

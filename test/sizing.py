@@ -1,6 +1,7 @@
 #!/usr/bin/env python3
 # Holds the built program's `trim` to a plain search, written from the ticket's words, that only
-# asks `pace`. And `pace` has to give a machine the same column, whatever else it's doing.
+# asks `pace`. And `pace` has to give a machine the same column, whatever else it's doing, and
+# agree with its own shortest period.
 import os
 import random
 import subprocess
@@ -110,6 +111,32 @@ def check_trim(seed):
 
 retried = [seed for seed in range(24) if check_trim(seed)]
 assert retried, "no case took a cut that had failed before"
+
+
+def check_shortest_period(seed):
+    """Tries a random machine on each side of its shortest period. Returns what set that period."""
+    rng = random.Random(seed)
+    machine = f"{rng.choice(list(PRESETS))},memory_latency={rng.randint(1, 300)}"
+    pings = rng.choice([2, 5, 20, 40, 140])
+    options = ["--pings", pings, "--program", PROGRAMS[seed % 3]]
+    [column] = pace([1, *options], [machine])
+    worst, cycles = number(column["worst ping"]), number(column["cycles"])
+    assert number(column["shortest period"]) == worst, seed
+
+    options += ["--deadline", worst + rng.choice([-1, 0, 1, 100, 1000, 10**9])]
+    [column] = pace([10**12, *options], [machine])
+    shortest = column["shortest period"]
+    assert (shortest == "-") == (column["keeps up"] == "no"), seed
+    if shortest == "-":
+        return "nothing"
+
+    for period, answer in [(number(shortest), "yes"), (number(shortest) - 1, "no")]:
+        [column] = pace([period, *options], [machine])
+        assert (column["keeps up"], column["shortest period"]) == (answer, shortest), seed
+    return "load" if (number(shortest) - 1) * pings < cycles else "deadline"
+
+
+assert {check_shortest_period(seed) for seed in range(36)} == {"nothing", "load", "deadline"}
 
 machines = ["tiny", "large,reorder_buffer=9000", "medium", "medium,miss_slots=64", "tiny", "small"]
 options = [33_000, "--pings", 131]
