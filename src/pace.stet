@@ -34,12 +34,31 @@ pub type Pace {
   claim if @first_late_ping is some(first) {
     @delays().find_where(delay => delay > @schedule.deadline()) == first - 1
   }
+  claim every period: Interval {
+    @backlog.wait(period) == max(finish_of(@works, period) - @pings * period, 0)
+  }
+  claim @backlog.size() <= @worst_ping + 1
+  claim if @schedule.fixed_deadline is some(deadline) {
+    every period: Interval {
+      is_on_time(@works, period, deadline) == (@on_time_period is some(least) and period >= least)
+    }
+  }
 
 spec fn is_worst(worst: Int, values: [Int]) -> Bool {
   (worst == 0 or values.has(worst)) and every value in values { value <= worst }
 }
 
 spec fn Pace.delays(self) -> [Int] { delays_of(@works, @schedule.period) }
+
+spec fn is_on_time(works: [Int], period: Int, deadline: Int) -> Bool {
+  every delay in delays_of(works, period) { delay <= deadline }
+}
+
+// Whether the machine would keep up with the same pings at another period.
+spec fn Pace.would_keep_up(self, period: Int) -> Bool {
+  deadline = if @schedule.fixed_deadline is some(fixed) { fixed } else { period }
+  @works.sum() <= @works.size * period and is_on_time(@works, period, deadline)
+}
 
 // Each ping's delay runs from its arrival to its finish.
 spec fn delays_of(works: [Int], period: Int) -> [Int] {
@@ -105,9 +124,39 @@ pub fn Pace.keeps_up(self) -> Bool {
 // Returns the least period at which these pings would be kept up with, or none if no period will
 // do.
 pub fn Pace.shortest_period(self) -> Interval? {
+  claim every period: Interval {
+    @would_keep_up(period) == (result is some(shortest) and period >= shortest)
+  }
+
   if @pings == 0 { return 1 }
 
-  // If the period is the deadline, a ping that's on time never makes the next one wait.
+  prove every period: Interval {
+    is_on_time(@works, period, period) == (@worst_ping <= period)
+  } by {
+    no_ping_waits(@works, period)
+  }
+
   on_time = if @schedule.fixed_deadline is none { @worst_ping } else { try @on_time_period }
   Interval.of(max(max(on_time, @cycles.ceil_div(@pings)), 1))
+}
+
+// If the period is the deadline, a ping that's on time never makes the next one wait.
+proof fn no_ping_waits(works: [Int], period: Int) {
+  claim is_on_time(works, period, period) == every work in works { work <= period }
+  claim if is_on_time(works, period, period) { finish_of(works, period) <= works.size * period }
+
+  if not works.is_empty() { no_ping_waits(works[..works.size - 1], period) }
+}
+
+// `shown` and `tried` have the same pings and the same options, at any two periods.
+pub proof fn shortest_period_is_exact(shown: Pace, tried: Pace) {
+  require shown.works == tried.works
+  require shown.schedule.fixed_deadline == tried.schedule.fixed_deadline
+
+  // The machine keeps up at its shortest period and at no shorter one, and at none if it has none.
+  claim tried.keeps_up()
+    == (shown.shortest_period() is some(shortest) and tried.schedule.period >= shortest)
+
+  // The period that was typed makes no difference.
+  claim shown.shortest_period() == tried.shortest_period()
 }
