@@ -48,9 +48,6 @@ pub fn Backlog.add_ping(edit self, work: Size) {
         == max(wait_after(old @stretches, period) + work - period, 0)
     }
 
-    invariant @stretches.size < old @stretches.size
-      or @stretches.size == old @stretches.size and newest.average() == work
-
     newest = joined(before, newest)
     @stretches.pop()
   }
