@@ -1092,3 +1092,19 @@ test "a machine that can't spare any part is its own result" with scenarios {
     expect outcome.exit_code == 0 and outcome.stdout.lines()[4..] == ["", "result: small"]
   })
 }
+
+test "trim sells no machine that's only on time for the recording's first pings" with scenarios {
+  expected = """
+    Trim: filter + sort + grid, 128 pings, period 36,000, deadline 36,000
+
+            from  to     cost     cycles  worst delay
+    medium            899,592  4,282,521       39,002
+
+    result: none
+    """
+  with_tool(() => {
+    expect cells(run_command("pace 36000 medium").stdout, "late pings") == ["12"]
+    expect run_command("trim 36000 medium")
+      == CommandResult { exit_code: 1, stdout: "{expected}\n" }
+  })
+}
