@@ -1,6 +1,7 @@
 // These tests run the real main on a simulated machine.
 import server/scenarios { CommandResult, run_command, start_command }
 import ./ledger { Cause }
+import ./workloads/survey
 
 fn with_tool(scene: fn()) { scenarios.run(main, autostart: false, scene) }
 
@@ -1106,5 +1107,18 @@ test "trim sells no machine that's only on time for the recording's first pings"
     expect cells(run_command("pace 36000 medium").stdout, "late pings") == ["12"]
     expect run_command("trim 36000 medium")
       == CommandResult { exit_code: 1, stdout: "{expected}\n" }
+  })
+}
+
+// The period is just too short for one ping of the recording, wherever that ping comes.
+test "unless I ask for fewer pings, no verdict leaves out any of the recording" with scenarios {
+  options = "{each("tiny", "large")} --program {each(Workload.all).name}"
+  with_tool(() => {
+    whole = "--pings {survey.recorded_pings}"
+    period = numbers(run_command("pace 1 {options} {whole}").stdout, "worst ping")[0] - 1
+    usual = run_command("pace {period} {options}")
+    expect cells(usual.stdout, "keeps up") == ["no"]
+    expect usual == run_command("pace {period} {options} {whole}")
+    expect run_command("trim {period} {options}").stdout.ends_with("result: none\n")
   })
 }
