@@ -1,5 +1,5 @@
 #!/bin/sh
-# Trims `large` at full size, which is about a minute's work for one core. Run it from the project's
+# Trims `large` at full size, which is about two minutes' work for one core. Run it from the project's
 # top, after `stet build`.
 set -e
 program=${PROGRAM:-tmp/main}
@@ -10,4 +10,6 @@ seconds=$(($(date +%s) - start))
 echo "$result, in $seconds s"
 
 "$program" pace 36000 "$result" | grep -q '^keeps up  *yes$'
-[ $((seconds * $(nproc))) -lt 120 ]
+
+# It may take 120 seconds of one core's time for every 50 of its 128 pings.
+[ $((seconds * $(nproc))) -lt $((120 * 128 / 50)) ]

@@ -15,10 +15,11 @@ import ./workloads/survey { Pings }
 // Simulates out-of-order processors on seabed survey programs, and accounts for every stall.
 data Options {
   programs: List<Workload>,  // run only this program, and any others named this way
-  pings: Pings = 50,         // how many sonar pings each program handles
-  counts: Bool,              // show slots as exact counts, and not as percentages
-  deadline: Interval?,       // the cycles that a ping may take to finish, if not PERIOD
-  prices: List<Text>,        // the price of one unit of a part, such as alus=9000
+  // how many sonar pings each program handles: by default 128 in pace and trim, and 50 elsewhere
+  pings: Pings?,
+  counts: Bool,         // show slots as exact counts, and not as percentages
+  deadline: Interval?,  // the cycles that a ping may take to finish, if not PERIOD
+  prices: List<Text>,   // the price of one unit of a part, such as alus=9000
   command: Command,
 }
 
@@ -37,9 +38,11 @@ Options is cli.Cli {
   programs as "--program", prices as "--price PART=N", command as "COMMAND"
 }
 
+fn Command.is_pacing(self) -> Bool { self is :pace(_, _) | :trim(_, _) }
+
 // Returns the exit code.
 fn run(options: Options) -> u8 {
-  if options.command is not :pace(_, _) | :trim(_, _) {
+  if not options.command.is_pacing() {
     if options.deadline is not none {
       fail cli.invalid("seabed", "--deadline is only for pace and trim")
     }
@@ -95,11 +98,16 @@ fn print_trim(options: Options, period: Interval, description: Str) -> u8 {
 
 fn Options.bench(self, period: Interval) -> Bench {
   schedule = Schedule { period, fixed_deadline: @deadline }
-  Bench.new(@workloads(), @pings, schedule, Prices.parse(@prices))
+  Bench.new(@workloads(), @ping_count(), schedule, Prices.parse(@prices))
 }
 
 fn Options.workloads(self) -> List<Workload> {
   Workload.all.filter(each => @programs.is_empty() or @programs.has(each))
+}
+
+// A verdict on keeping up needs the whole recording, since its hardest pings come late.
+fn Options.ping_count(self) -> Pings {
+  @pings else if @command.is_pacing() { survey.recorded_pings } else { 50 }
 }
 
 fn Options.unit(self) -> report.SlotUnit {
@@ -108,7 +116,8 @@ fn Options.unit(self) -> report.SlotUnit {
 
 // Prints each chosen program's report.
 fn print_each(options: Options, candidates: [Candidate], report_on: fn(Study) -> Text) {
-  for index, each in study.measure(options.workloads(), options.pings, candidates, cores.count()) {
+  studies = study.measure(options.workloads(), options.ping_count(), candidates, cores.count())
+  for index, each in studies {
     if index > 0 { io.write_stdout("\n") }
     io.write_stdout(report_on(each))
   }

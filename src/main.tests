@@ -711,21 +711,21 @@ test "a big cache can still be charged for not holding the map" with scenarios {
 
 test "pace has a column for each preset, and says which keep up" with scenarios {
   expected = """
-    Pace: filter + sort + grid, 50 pings, period 36,000, deadline 36,000
+    Pace: filter + sort + grid, 128 pings, period 36,000, deadline 36,000
 
                           tiny      small     medium      large
     cost               240,928    386,624    899,592  1,980,768
-    cycles           3,457,672  2,200,402  1,646,653  1,276,570
-      filter           647,951    370,432    221,634    135,684
-      sort           1,315,292    856,745    653,691    564,493
-      grid           1,494,429    973,225    771,328    576,393
-    load                192.1%     122.2%      91.5%      70.9%
-    worst ping          76,112     47,634     34,731     26,968
-    worst delay      1,693,672    436,402     34,731     26,968
-    late pings              50         50          0          0
-    first late ping          1          1          -          -
-    keeps up                no         no        yes        yes
-    shortest period     76,112     47,634     34,731     26,968
+    cycles           9,124,461  5,768,457  4,282,521  3,297,527
+      filter         1,659,649    948,341    567,760    347,726
+      sort           3,629,853  2,318,714  1,725,351  1,474,361
+      grid           3,834,959  2,501,402  1,989,410  1,475,440
+    load                198.0%     125.2%      92.9%      71.6%
+    worst ping          91,350     54,767     37,907     28,650
+    worst delay      4,552,461  1,196,457     39,002     28,650
+    late pings             128        128         12          0
+    first late ping          1          1         62          -
+    keeps up                no         no         no        yes
+    shortest period     91,350     54,767     37,907     28,650
     """
   expect_report("pace 36000", expected)
 }
@@ -792,6 +792,27 @@ test "a load that only rounds to 100% doesn't keep up, however long the deadline
     first late ping          -
     keeps up                no
     shortest period     32,934
+    """
+  expect_report("pace 32933 medium --pings 50 --deadline 1000000000000 --counts", expected)
+}
+
+test "over the whole recording, that machine's load is higher" with scenarios {
+  expected = """
+    Pace: filter + sort + grid, 128 pings, period 32,933, deadline 1,000,000,000,000
+
+                        medium
+    cost               899,592
+    cycles           4,282,521
+      filter           567,760
+      sort           1,725,351
+      grid           1,989,410
+    load                101.6%
+    worst ping          37,907
+    worst delay        108,622
+    late pings               0
+    first late ping          -
+    keeps up                no
+    shortest period     33,458
     """
   expect_report("pace 32933 medium --deadline 1000000000000 --counts", expected)
 }
@@ -1120,5 +1141,19 @@ test "unless I ask for fewer pings, no verdict leaves out any of the recording" 
     expect cells(usual.stdout, "keeps up") == ["no"]
     expect usual == run_command("pace {period} {options} {whole}")
     expect run_command("trim {period} {options}").stdout.ends_with("result: none\n")
+  })
+}
+
+test "the other commands run 50 pings, and the help gives both numbers" with scenarios {
+  with_tool(() => {
+    for command in ["compare tiny", "sweep tiny alus 1", "upgrades large"] {
+      output = run_command("{command} --program filter").stdout
+      expect output.starts_with("Sonar filtering: 50 pings, ")
+    }
+
+    for command in ["", "compare", "pace", "trim"] {
+      help = run_command("{command} --help").stdout
+      expect help.contains("{survey.recorded_pings} in pace and trim, and 50 elsewhere")
+    }
   })
 }
