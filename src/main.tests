@@ -960,6 +960,46 @@ test "the shortest period of a single ping is its work, however long the deadlin
   expect_report("pace 9000 large --program grid --pings 1 --deadline 1000000", expected)
 }
 
+test "running on over a map that's already filled doesn't turn no into yes" with scenarios {
+  expected = """
+    Pace: filter + sort + grid, 1,000 pings, period 32,000, deadline 400,000
+
+                         medium
+    cost                899,592
+    cycles           31,176,412
+      filter          4,435,839
+      sort           13,483,685
+      grid           13,256,888
+    load                 104.6%
+    worst ping           37,907
+    worst delay         221,874
+    late pings                0
+    first late ping           -
+    keeps up                 no
+    shortest period      33,458
+    """
+  expect_report("pace 32000 medium --deadline 400000 --pings 1000", expected)
+}
+
+test "the whole run's load still counts when it's the larger" with scenarios {
+  expected = """
+    Pace: sort, 200 pings, period 13,500, deadline 1,000,000
+
+                        medium
+    cost               899,592
+    cycles           2,705,550
+      sort           2,705,550
+    load                100.2%
+    worst ping          17,822
+    worst delay         58,384
+    late pings               0
+    first late ping          -
+    keeps up                no
+    shortest period     13,528
+    """
+  expect_report("pace 13500 medium --program sort --pings 200 --deadline 1000000", expected)
+}
+
 test "a program's pings add up to the cycles that compare gives it" with scenarios {
   program = each("filter", "sort", "grid")
   with_tool(() => {
@@ -1082,6 +1122,23 @@ test "trim goes by my prices and deadline, and its result keeps my other changes
     """
   expect_report(
     "trim 3600 large,memory_latency=40,alus=5 --program filter --pings 3 --deadline 3700 --price cache_kb=0 --price store_queue=1024 --price predictor=3",
+    expected,
+  )
+}
+
+test "trim goes by the first lap's load too, and ranks by the whole run's cycles" with scenarios {
+  expected = """
+    Trim: grid, 160 pings, period 16,000, deadline 1,000,000
+
+                from  to     cost     cycles  worst delay
+    medium                384,000  2,402,565       16,330
+      stations    32  16  352,000  2,402,918       16,372
+      stations    16   8  336,000  2,478,885       20,046
+
+    result: medium,stations=8
+    """
+  expect_report(
+    "trim 16000 medium --program grid --pings 160 --deadline 1000000 --price width=0 --price reorder_buffer=0 --price registers=0 --price store_queue=0 --price alus=0 --price multipliers=0 --price memory_ports=0 --price miss_slots=0 --price predictor=0",
     expected,
   )
 }
