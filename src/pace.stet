@@ -1,5 +1,6 @@
 // Follows the sonar's pings through a machine, and says whether the machine keeps up.
 import ./backlog { Backlog }
+import ./workloads/survey { recorded_pings }
 
 // In cycles.
 pub type Interval = Int where 1 <= it <= 1_000_000_000_000
@@ -116,6 +117,11 @@ pub fn Pace.keeps_up(self) -> Bool {
   // No ping's own work is more than the deadline allows, and none is counted as late.
   claim if result {
     @worst_ping <= @schedule.deadline() and @first_late_ping is none
+  }
+
+  // However easy the later pings are, they can't make up for falling behind over new seabed.
+  claim if result {
+    @works.first_items(recorded_pings).sum() <= recorded_pings * @schedule.period
   }
 
   @late_pings == 0 and @cycles <= i128(@pings) * @schedule.period

@@ -109,3 +109,22 @@ test "a machine keeps up at just the periods from its shortest on" (
     expect pace.shortest_period() == shortest
   }
 }
+
+// Each lap has its own level of work, and the deadline is too long to matter.
+test "a longer run is never kept up with at a period that its first lap isn't" (
+  lap_levels: [u8; 3],
+  noise: [u8; 7],
+  later_pings: u8,
+) {
+  works = List.filled_by(recorded_pings + later_pings, ping => {
+    Size(Int(lap_levels[ping / recorded_pings]) + noise[ping % noise.size] + 1)
+  })
+
+  least_for_first_lap = works[..recorded_pings].sum().ceil_div(recorded_pings)
+  least = max(least_for_first_lap, works.sum().ceil_div(works.size))
+  for period in max(least - 1, 1)..=least {
+    pace = pace_of(period, 1_000_000, works)
+    expect pace.keeps_up() == (period == least)
+    expect pace.shortest_period() == least
+  }
+}
