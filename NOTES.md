@@ -19,8 +19,9 @@ None.
 8. No replayed ping is served by a line left from an earlier playing, however big the cache is, and
    the cache's size is never blamed for losing such a line. A run of at most 128 pings makes nothing
    stale.
-9. A machine keeps up just when no ping is late and its exact load is at most 100%. A program's pings
-   add up exactly to the cycles that `compare` gives it.
+9. A machine keeps up just when no ping is late and its exact load is at most 100%, so never if the
+   run's first 128 pings take more than 128 periods. A program's pings add up exactly to the cycles
+   that `compare` gives it.
 10. By `pace` with the same options, `trim`'s result keeps up, and no single cut of it does. Every step
     lowers the cost.
 11. With the same options, `pace` says that a machine keeps up at its shortest period, and at no shorter

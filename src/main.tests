@@ -739,7 +739,7 @@ test "a backlog makes a ping late, and one that finishes on its deadline isn't" 
     cycles           1,977,802           1,972,994
       filter           380,130             380,130
       grid           1,597,672           1,592,864
-    load                 98.8%               98.6%
+    load                 99.6%               99.3%
     worst ping          14,807              14,807
     worst delay         15,123              14,906
     late pings               4                   0

@@ -19,6 +19,7 @@ pub type Pace {
   pub readonly worst_delay: Size = 0,
   pub readonly late_pings: Size = 0,
   pub readonly first_late_ping: Size? = none,  // Pings are numbered from 1.
+  first_lap_cycles: Size = 0,
   last_delay: Size = 0,
   backlog: Backlog = Backlog.new(),
 
@@ -27,6 +28,7 @@ pub type Pace {
   pub readonly works: ProofOnly<List<Int>> = proof_only([]),
 }
   claim @pings == @works.size and @cycles == @works.sum()
+  claim @first_lap_cycles == @works.first_items(recorded_pings).sum()
   claim @last_delay == (@delays().last() else 0)
   claim is_worst(@worst_ping, @works) and is_worst(@worst_delay, @delays())
   claim @worst_ping <= @worst_delay
@@ -55,10 +57,16 @@ spec fn is_on_time(works: [Int], period: Int, deadline: Int) -> Bool {
   every delay in delays_of(works, period) { delay <= deadline }
 }
 
+// The load is at most 100%, both over the whole run and over its first lap of the recording.
+spec fn is_within_load(works: [Int], period: Int) -> Bool {
+  works.sum() <= works.size * period
+    and (works.size <= recorded_pings or works[..recorded_pings].sum() <= recorded_pings * period)
+}
+
 // Whether the machine would keep up with the same pings at another period.
 spec fn Pace.would_keep_up(self, period: Int) -> Bool {
   deadline = if @schedule.fixed_deadline is some(fixed) { fixed } else { period }
-  @works.sum() <= @works.size * period and is_on_time(@works, period, deadline)
+  is_within_load(@works, period) and is_on_time(@works, period, deadline)
 }
 
 // Each ping's delay runs from its arrival to its finish.
@@ -94,6 +102,7 @@ pub fn Pace.add_ping(edit self, work: Size) {
   @last_delay = wait + work
   @pings += 1
   @cycles += work
+  if @pings <= recorded_pings { @first_lap_cycles = @cycles }
   @worst_ping = max(@worst_ping, work)
   @worst_delay = max(@worst_delay, @last_delay)
   if @last_delay > @schedule.deadline() {
@@ -109,9 +118,26 @@ pub fn Pace.add_ping(edit self, work: Size) {
   @backlog.add_ping(work)
 }
 
+// So many pings took so many cycles.
+pub data Load { pings: Size, cycles: Size }
+
+// It's the whole run's, or the first lap's if that's heavier. Later laps survey the same seabed
+// again, which can be less work than the vehicle would meet at sea.
+pub fn Pace.load(self) -> Load {
+  claim every period: Interval {
+    (result.cycles <= result.pings * period) == is_within_load(@works, period)
+  }
+
+  if i128(@first_lap_cycles) * @pings > i128(@cycles) * recorded_pings {
+    Load { pings: recorded_pings, cycles: @first_lap_cycles }
+  } else {
+    Load { pings: @pings, cycles: @cycles }
+  }
+}
+
 pub fn Pace.keeps_up(self) -> Bool {
   claim result
-    == (@works.sum() <= @works.size * @schedule.period
+    == (is_within_load(@works, @schedule.period)
       and every delay in @delays() { delay <= @schedule.deadline() })
 
   // No ping's own work is more than the deadline allows, and none is counted as late.
@@ -124,7 +150,8 @@ pub fn Pace.keeps_up(self) -> Bool {
     @works.first_items(recorded_pings).sum() <= recorded_pings * @schedule.period
   }
 
-  @late_pings == 0 and @cycles <= i128(@pings) * @schedule.period
+  load = @load()
+  @late_pings == 0 and load.cycles <= i128(load.pings) * @schedule.period
 }
 
 // Returns the least period at which these pings would be kept up with, or none if no period will
@@ -143,7 +170,8 @@ pub fn Pace.shortest_period(self) -> Interval? {
   }
 
   on_time = if @schedule.fixed_deadline is none { @worst_ping } else { try @on_time_period }
-  Interval.of(max(max(on_time, @cycles.ceil_div(@pings)), 1))
+  load = @load()
+  Interval.of(max(max(on_time, load.cycles.ceil_div(load.pings)), 1))
 }
 
 // If the period is the deadline, a ping that's on time never makes the next one wait.

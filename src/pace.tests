@@ -34,6 +34,14 @@ test "a machine that's loaded over 100% doesn't keep up, even with no late ping"
   expect overloaded.late_pings == 0 and not overloaded.keeps_up()
 }
 
+test "the first lap's load ends with the 128th ping" {
+  lap = List.filled(127, Size(10))
+  expect pace_of(10, 50, lap + [10, 11, 1]).keeps_up()
+  expect not pace_of(10, 50, lap + [11, 1]).keeps_up()
+  expect pace_of(10, 50, lap + [11, 1]).load() == Load { pings: 128, cycles: 1281 }
+  expect pace_of(10, 50, lap + [11, 11]).load() == Load { pings: 129, cycles: 1292 }
+}
+
 test "the longest period doesn't overflow on a long run" {
   longest = 1_000_000_000_000
   var pace = Pace.new(Schedule { period: longest, fixed_deadline: longest })
@@ -61,7 +69,9 @@ test "it matches a plain timetable of arrivals and finishes" (
   expect pace.worst_delay == (delays.max() else 0)
   expect pace.late_pings == delays.count(delay => delay > schedule.deadline())
   expect pace.first_late_ping == first_late.map(index => index + 1)
-  expect pace.keeps_up() == (first_late is none and total <= works.size * schedule.period)
+  is_overloaded = total > works.size * schedule.period
+    or works.first_items(128).sum(work => Int(work)) > 128 * schedule.period
+  expect pace.keeps_up() == (first_late is none and not is_overloaded)
 }
 
 fn shortest_period_of(fixed_deadline: Interval?, works: [Size]) -> Interval? {

@@ -3,6 +3,7 @@ import unicode
 import ./bench { Bench, Rating }
 import ./ledger { Cause, Ledger }
 import ./machine { Machine, Part, Preset, Upgrade }
+import ./pace { Pace }
 import ./study { Candidate, Measurement, Study }
 import ./trim { Trimming }
 
@@ -78,9 +79,8 @@ pub fn pacing(bench: Bench, candidates: [Candidate], ratings: [Rating]) -> Text 
     )
   }
 
-  cycles_available = F64(bench.pings) * F64(bench.schedule.period)
   rows.append([
-    row("load", ratings, rating => percentage(F64(rating.pace.cycles), cycles_available)),
+    row("load", ratings, rating => load_percentage(rating.pace)),
     row("worst ping", ratings, rating => rating.pace.worst_ping.with_commas()),
     row("worst delay", ratings, rating => rating.pace.worst_delay.with_commas()),
     row("late pings", ratings, rating => rating.pace.late_pings.with_commas()),
@@ -165,6 +165,11 @@ fn share(slots: Int, ledger: Ledger, unit: SlotUnit) -> Text {
     :count => slots.with_commas()
     :percent => percentage(F64(slots), F64(ledger.slots()))
   }
+}
+
+fn load_percentage(pace: Pace) -> Text {
+  load = pace.load()
+  percentage(F64(load.cycles), F64(load.pings) * F64(pace.schedule.period))
 }
 
 fn percentage(part: F64, whole: F64) -> Text { "{(100.0 * part / whole).to_fixed(1)}%" }

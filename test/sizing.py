@@ -133,7 +133,10 @@ def check_shortest_period(seed):
     for period, answer in [(number(shortest), "yes"), (number(shortest) - 1, "no")]:
         [column] = pace([period, *options], [machine])
         assert (column["keeps up"], column["shortest period"]) == (answer, shortest), seed
-    return "load" if (number(shortest) - 1) * pings < cycles else "deadline"
+
+    # If it doesn't keep up and no ping is late, the first lap's load may be why.
+    is_overloaded = period * pings < cycles or column["late pings"] == "0"
+    return "load" if is_overloaded else "deadline"
 
 
 assert {check_shortest_period(seed) for seed in range(36)} == {"nothing", "load", "deadline"}

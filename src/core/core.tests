@@ -843,6 +843,7 @@ fn expect_plain_pace(machine: Machine, programs: [Program], pings: Int, edit rng
   expect (pace.pings, pace.cycles, pace.worst_ping, pace.worst_delay)
     == (expected.pings, expected.cycles, expected.worst_ping, expected.worst_delay)
   expect (pace.late_pings, pace.first_late_ping) == (expected.late_pings, expected.first_late_ping)
+  expect pace.load() == expected.load()
   expect simulations == programs.map(program => try_out(machine, program).simulation)
 }
 
