@@ -709,6 +709,139 @@ test "a big cache can still be charged for not holding the map" with scenarios {
   )
 }
 
+test "a one-cycle miss is charged one cycle's slots, and no more" with scenarios {
+  expected = """
+    Sonar filtering: 1 ping, 11,000 instructions
+
+                            large,memory_latency=1,memory_ports=1  large,memory_latency=1,memory_ports=1,reorder_buffer=1
+    cycles                                                  3,489                                                  34,748
+    cycles per ping                                         3,489                                                  34,748
+    instructions per cycle                                   3.15                                                    0.32
+    speedup                                                 1.00x                                                   0.10x
+    recoveries                                                  7                                                       7
+    instructions discarded                                    587                                                       0
+
+    retirement slots                                       27,912                                                 277,984
+      useful                                               11,000                                                  11,000
+      fetch                                                    55                                                      40
+      misprediction                                           215                                                     224
+      reorder_buffer                                            -                                                 265,792
+      stations                                                  -                                                       -
+      registers                                                 -                                                       -
+      store_queue                                               -                                                       -
+      alus                                                      -                                                       -
+      multipliers                                               -                                                       -
+      memory_ports                                         15,681                                                       -
+      miss_slots                                                -                                                       -
+      cache_size                                                -                                                       -
+      memory_latency                                          256                                                     256
+      store_order                                               -                                                       -
+      dependency                                              705                                                     665
+      finished                                                  -                                                       7
+
+    most blamed part                                 memory_ports                                          reorder_buffer
+    """
+  expect_report(
+    "compare large,memory_latency=1,memory_ports=1 large,memory_latency=1,memory_ports=1,reorder_buffer=1 --program filter --pings 1 --counts",
+    expected,
+  )
+}
+
+test "a wide machine's delays only take what they cost, so the right part is named" with scenarios {
+  expected = """
+    Sonar filtering: 50 pings, 550,053 instructions
+
+                            medium,width=16  large,width=32
+    cycles                          216,185         130,133
+    cycles per ping                   4,324           2,603
+    instructions per cycle             2.54            4.23
+    speedup                           1.00x           1.66x
+    recoveries                          414             414
+    instructions discarded           21,702          75,518
+
+    retirement slots              3,458,960       4,164,256
+      useful                        550,053         550,053
+      fetch                           4,165          10,053
+      misprediction                  28,927          67,648
+      reorder_buffer                      -               -
+      stations                            -               -
+      registers                      77,045         233,953
+      store_queue                         -               -
+      alus                            5,072               -
+      multipliers                 1,269,812         128,820
+      memory_ports                        -         194,661
+      miss_slots                          -               -
+      cache_size                          -               -
+      memory_latency              1,280,596       2,572,959
+      store_order                         -               -
+      dependency                    243,282         406,085
+      finished                            8              24
+
+    most blamed part         memory_latency  memory_latency
+
+    Depth sorting: 50 pings, 936,049 instructions
+
+                            medium,width=16  large,width=32
+    cycles                          614,176         560,671
+    cycles per ping                  12,284          11,214
+    instructions per cycle             1.52            1.67
+    speedup                           1.00x           1.10x
+    recoveries                       50,119          48,837
+    instructions discarded          711,087         694,896
+
+    retirement slots              9,826,816      17,941,472
+      useful                        936,049         936,049
+      fetch                       1,704,224       4,247,263
+      misprediction               3,437,438       6,289,996
+      reorder_buffer                      -               -
+      stations                            -               -
+      registers                           -               -
+      store_queue                        99              98
+      alus                            3,604             744
+      multipliers                         -               -
+      memory_ports                  700,792         489,246
+      miss_slots                      5,676             544
+      cache_size                        960               -
+      memory_latency                572,260         545,808
+      store_order                   112,046         312,464
+      dependency                  2,353,653       5,119,229
+      finished                           15              31
+
+    most blamed part              predictor       predictor
+
+    Map gridding: 50 pings, 282,845 instructions
+
+                            medium,width=16  large,width=32
+    cycles                          770,019         576,366
+    cycles per ping                  15,401          11,528
+    instructions per cycle             0.37            0.49
+    speedup                           1.00x           1.34x
+    recoveries                        9,522           9,376
+    instructions discarded          379,436         950,095
+
+    retirement slots             12,320,304      18,443,712
+      useful                        282,845         282,845
+      fetch                          99,692         218,039
+      misprediction                 703,241       1,533,211
+      reorder_buffer                      -               -
+      stations                            -               -
+      registers                           -               -
+      store_queue                         -               -
+      alus                            9,699               4
+      multipliers                 1,845,622             416
+      memory_ports                  155,436         240,548
+      miss_slots                      2,592               -
+      cache_size                  2,330,729         250,419
+      memory_latency              3,258,830       7,872,607
+      store_order                     2,117           3,021
+      dependency                  3,629,486       8,042,571
+      finished                           15              31
+
+    most blamed part         memory_latency  memory_latency
+    """
+  expect_report("compare medium,width=16 large,width=32 --counts", expected)
+}
+
 test "pace has a column for each preset, and says which keep up" with scenarios {
   expected = """
     Pace: filter + sort + grid, 128 pings, period 36,000, deadline 36,000
