@@ -526,6 +526,24 @@ test "a miss at the start of a chain is only charged what it cost" {
     == 60 * 4
 }
 
+// The cost is worked out from the program, and not from the delays that the core records.
+test "misses are never charged more than the slots that they took" (seed: u64) {
+  var rng = random.new(seed), code = Builder.new()
+  machine = random_machine(edit rng).resized(:memory_latency, rng.between(1, 60 >> rng.below(6)))
+  misses = rng.between(1, 20)
+  for _ in 0..misses {
+    code.load(1, Register(rng.below(2)), code.zeros(8))
+    for _ in 0..rng.below(12) {
+      operation = [Operation.add, :multiply][rng.below(2)]
+      code.compute(operation, Register(rng.between(1, 3)), Register(rng.below(4)), isa.zero)
+    }
+  }
+
+  code.halt()
+  ledger = run(machine, code.finish()).ledger
+  expect ledger.charged_to(:memory_latency) <= misses * machine.size(:memory_latency) * ledger.width
+}
+
 test "misses are blamed on the miss slots if they had to wait for one" {
   expect main_cause(repeated("large,miss_slots=1", 100, load_next_line)) == :miss_slots
   expect main_cause(repeated("large,miss_slots=100", 10, load_next_line)) == :memory_latency

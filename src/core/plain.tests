@@ -155,6 +155,7 @@ fn Core.step(edit self) {
   retired_before = @retired
   stall = @retire()
   retired_now = @retired - retired_before
+  allowance = @allowance()
   if @is_running() {
     @issue()
     @rename()
@@ -162,6 +163,18 @@ fn Core.step(edit self) {
   }
 
   @ledger.record_cycle(retired_now, stall)
+  if allowance is some(delay) { expect @ledger.charged_to(delay.cause) <= delay.limit }
+}
+
+// What's left of the oldest instruction's delay is all that its cause can be charged in this cycle,
+// unless another rule of blame has a claim on that cause.
+fn Core.allowance(self) -> Holdup? {
+  oldest = @entries[@slot(@retired)]
+  cause = oldest.holdup.cause
+  is_on_its_way = @retired < @renamed and oldest.done_at > @now() and oldest.blocked_since is none
+  is_missing = oldest.miss is some(miss) and miss.cause == cause and @now() <= miss.last_cycle
+  if not @is_running() or not is_on_its_way or is_missing or cause is :dependency { return none }
+  Holdup { cause, limit: max(oldest.holdup.limit, @ledger.charged_to(cause)) }
 }
 
 fn Core.finish(take self) -> Simulation {
