@@ -7,7 +7,8 @@ None.
 1. My program ends with the same registers and memory as it would on a plain interpreter, on every
    machine. Work down a wrongly guessed path leaves no trace in them, not even a fault.
 2. No physical register is ever lost or handed out twice, even across a recovery.
-3. Useful slots and charged stalls add up exactly to the slots available: width times cycles.
+3. Useful slots and charged stalls add up exactly to the slots available: width times cycles. No
+   delay is charged more slots than it cost.
 4. A machine that fills at least two thirds of its slots, by the exact counts, is told that its width
    holds it back, and no other machine is. Any other is told the part that was charged the most
    slots, if any was. The part that's named isn't always the one that the machine was starved of, or

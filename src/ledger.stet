@@ -42,6 +42,18 @@ claim every part: Part {
 
 pub const cause_count = Cause.all.size
 
+// Who is charged for some unused slots: `first` takes up to `most` of them, and `rest` the others.
+pub data Blame { first: Cause, most: Slots, rest: Cause }
+
+pub type Slots = Int where it >= 0
+
+pub inline fn Blame.all_on(cause: Cause) -> Blame { Blame { first: cause, most: 0, rest: cause } }
+
+pub spec fn Blame.share(self, cause: Cause, unused: Int) -> Int {
+  taken = min(@most, unused)
+  (if cause == @first { taken } else { 0 }) + (if cause == @rest { unused - taken } else { 0 })
+}
+
 pub type Ledger {
   pub readonly width: Size,
   pub readonly cycles: Size,
@@ -65,28 +77,34 @@ pub fn Ledger.slots(self) -> Int {
 
 pub fn Ledger.charged_to(self, cause: Cause) -> Size { @stalls[Int(cause)] }
 
-// Ends a cycle, and charges the slots that it didn't use to `cause`.
-pub inline fn Ledger.record_cycle(edit self, retired: Size, cause: Cause) {
+// Ends a cycle, and charges the slots that it didn't use.
+pub inline fn Ledger.record_cycle(edit self, retired: Size, blame: Blame) {
   require retired <= @width
   claim @cycles == old @cycles + 1 and @useful == old @useful + retired and @width == old @width
-  claim every other: Cause {
-    other == cause or @charged_to(other) == (old self).charged_to(other)
+  claim every cause: Cause {
+    @charged_to(cause) == (old self).charged_to(cause) + blame.share(cause, @width - retired)
   }
 
   @cycles += 1
   @useful += retired
-  @stalls[Int(cause)] += @width - retired
+  charge(edit @stalls, @width - retired, blame)
 }
 
-// Ends several cycles in which nothing retired, and charges all their slots to `cause`.
-pub fn Ledger.record_idle(edit self, cycles: Size, cause: Cause) {
+// Ends several cycles in which nothing retired, and charges all their slots as one lot.
+pub fn Ledger.record_idle(edit self, cycles: Size, blame: Blame) {
   claim @cycles == old @cycles + cycles and @useful == old @useful and @width == old @width
-  claim every other: Cause {
-    other == cause or @charged_to(other) == (old self).charged_to(other)
+  claim every cause: Cause {
+    @charged_to(cause) == (old self).charged_to(cause) + blame.share(cause, @width * cycles)
   }
 
   @cycles += cycles
-  @stalls[Int(cause)] += @width * cycles
+  charge(edit @stalls, @width * cycles, blame)
+}
+
+inline fn charge(edit stalls: [Size; cause_count], unused: Size, blame: Blame) {
+  taken = min(blame.most, unused)
+  stalls[Int(blame.first)] += taken
+  stalls[Int(blame.rest)] += unused - taken
 }
 
 // A machine that's too narrow hardly stalls, so the width is blamed if at least two thirds of the

@@ -162,7 +162,7 @@ test "a sweep blames the width until the machine is wide enough" with scenarios 
 
     retirement slots         55,672   57,856   64,120         106,568
       useful                  98.8%    95.0%    85.8%           51.6%
-      fetch                    0.0%     0.1%     0.3%            0.9%
+      fetch                    0.0%     0.1%     0.3%            0.8%
       misprediction            0.1%     0.1%     0.3%            0.5%
       reorder_buffer              -        -        -               -
       stations                    -        -        -               -
@@ -362,7 +362,7 @@ test "a long run doesn't sell a cache that would gain nothing at sea" with scena
 
     retirement slots            10,866,688          10,866,688          10,866,688
       useful                         50.6%               50.6%               50.6%
-      fetch                           1.1%                1.1%                1.1%
+      fetch                           1.0%                1.0%                1.0%
       misprediction                   0.9%                0.9%                0.9%
       reorder_buffer                     -                   -                   -
       stations                           -                   -                   -
@@ -422,7 +422,7 @@ test "a run of the whole recording makes nothing stale" with scenarios {
 
     retirement slots                  2,781,808
       useful                          1,408,111
-      fetch                              29,859
+      fetch                              27,439
       misprediction                      24,247
       reorder_buffer                          -
       stations                                -
@@ -435,7 +435,7 @@ test "a run of the whole recording makes nothing stale" with scenarios {
       cache_size                              -
       memory_latency                  1,242,868
       store_order                             -
-      dependency                         76,718
+      dependency                         79,138
       finished                                5
 
     most blamed part             memory_latency
@@ -452,20 +452,20 @@ test "a run of the whole recording makes nothing stale" with scenarios {
 
     retirement slots                 11,794,888
       useful                          2,668,975
-      fetch                           1,981,870
-      misprediction                   4,539,515
+      fetch                           1,882,911
+      misprediction                   4,404,283
       reorder_buffer                          -
       stations                                -
       registers                               -
       store_queue                             -
       alus                                    -
       multipliers                             -
-      memory_ports                      221,148
+      memory_ports                      221,100
       miss_slots                            136
       cache_size                              -
-      memory_latency                    226,700
-      store_order                       234,099
-      dependency                      1,922,438
+      memory_latency                    226,680
+      store_order                       233,464
+      dependency                      2,157,332
       finished                                7
 
     most blamed part                  predictor
@@ -482,20 +482,20 @@ test "a run of the whole recording makes nothing stale" with scenarios {
 
     retirement slots                 11,765,056
       useful                            725,327
-      fetch                             129,591
-      misprediction                     956,075
+      fetch                             102,590
+      misprediction                     953,574
       reorder_buffer                          -
       stations                                -
       registers                               -
       store_queue                             -
       alus                                    -
-      multipliers                           500
-      memory_ports                      152,714
+      multipliers                           400
+      memory_ports                      125,888
       miss_slots                              -
       cache_size                              -
-      memory_latency                  5,011,434
+      memory_latency                  4,990,240
       store_order                           490
-      dependency                      4,788,921
+      dependency                      4,866,543
       finished                                4
 
     most blamed part             memory_latency
@@ -517,7 +517,7 @@ test "the first ping to be played again misses, in every program" with scenarios
 
     retirement slots                  2,803,224
       useful                          1,419,108
-      fetch                              30,044
+      fetch                              27,608
       misprediction                      24,339
       reorder_buffer                          -
       stations                                -
@@ -530,7 +530,7 @@ test "the first ping to be played again misses, in every program" with scenarios
       cache_size                              -
       memory_latency                  1,252,668
       store_order                             -
-      dependency                         77,060
+      dependency                         79,496
       finished                                5
 
     most blamed part             memory_latency
@@ -547,20 +547,20 @@ test "the first ping to be played again misses, in every program" with scenarios
 
     retirement slots                 11,882,824
       useful                          2,685,640
-      fetch                           1,998,869
-      misprediction                   4,575,391
+      fetch                           1,899,159
+      misprediction                   4,438,969
       reorder_buffer                          -
       stations                                -
       registers                               -
       store_queue                             -
       alus                                    -
       multipliers                             -
-      memory_ports                      221,628
+      memory_ports                      221,580
       miss_slots                            136
       cache_size                              -
-      memory_latency                    228,436
-      store_order                       234,997
-      dependency                      1,937,720
+      memory_latency                    228,416
+      store_order                       234,350
+      dependency                      2,174,567
       finished                                7
 
     most blamed part                  predictor
@@ -577,20 +577,20 @@ test "the first ping to be played again misses, in every program" with scenarios
 
     retirement slots                 11,844,336
       useful                            730,721
-      fetch                             129,710
-      misprediction                     956,362
+      fetch                             102,680
+      misprediction                     953,861
       reorder_buffer                          -
       stations                                -
       registers                               -
       store_queue                             -
       alus                                    -
-      multipliers                           500
-      memory_ports                      155,894
+      multipliers                           400
+      memory_ports                      128,313
       miss_slots                              -
       cache_size                              -
-      memory_latency                  5,048,410
+      memory_latency                  5,027,067
       store_order                           490
-      dependency                      4,822,245
+      dependency                      4,900,800
       finished                                4
 
     most blamed part             memory_latency
@@ -612,7 +612,7 @@ test "no size of cache serves a replayed ping, even in a deep window" with scena
 
     retirement slots          4,204,256     4,204,256     4,204,256       4,204,256
       useful                  2,860,211     2,860,211     2,860,211       2,860,211
-      fetch                     104,211       104,211       104,211         104,211
+      fetch                      99,435        99,435        99,435          99,435
       misprediction              53,613        53,613        53,613          53,613
       reorder_buffer                  -             -             -               -
       stations                        -             -             -               -
@@ -625,7 +625,7 @@ test "no size of cache serves a replayed ping, even in a deep window" with scena
       cache_size                      -             -             -               -
       memory_latency          1,028,751     1,028,751     1,028,751       1,028,751
       store_order                     -             -             -               -
-      dependency                157,465       157,465       157,465         157,465
+      dependency                162,241       162,241       162,241         162,241
       finished                        5             5             5               5
 
     most blamed part              width         width         width           width
@@ -650,20 +650,20 @@ test "the sort's stack and outputs stay cached on a long run" with scenarios {
 
     retirement slots         14,007,532    14,007,140    14,007,004
       useful                  5,407,487     5,407,487     5,407,487
-      fetch                   1,465,987     1,466,201     1,466,282
-      misprediction           4,996,210     4,996,982     4,997,240
+      fetch                   1,363,069     1,363,283     1,363,361
+      misprediction           4,869,556     4,870,308     4,870,561
       reorder_buffer                  -             -             -
       stations                        -             -             -
       registers                       -             -             -
       store_queue                     -             -             -
       alus                            -             -             -
       multipliers                     -             -             -
-      memory_ports               38,978        39,011        39,040
+      memory_ports               35,072        35,102        35,128
       miss_slots                  1,618         1,618         1,618
       cache_size                  1,180           388             -
-      memory_latency            539,757       538,821       538,585
-      store_order                91,258        91,268        91,268
-      dependency              1,465,054     1,465,361     1,465,481
+      memory_latency            539,010       538,074       537,838
+      store_order                91,174        91,184        91,184
+      dependency              1,699,363     1,699,693     1,699,824
       finished                        3             3             3
 
     most blamed part          predictor     predictor     predictor
@@ -685,20 +685,20 @@ test "a big cache can still be charged for not holding the map" with scenarios {
 
     retirement slots            25,839,640      25,801,272      25,801,880      25,802,360
       useful                     1,706,709       1,706,709       1,706,709       1,706,709
-      fetch                        131,103         130,841         131,131         131,231
-      misprediction                984,113         987,755         988,848         989,559
+      fetch                        103,979         103,750         103,999         104,091
+      misprediction                981,610         985,254         986,347         987,058
       reorder_buffer                     -               -               -               -
       stations                           -               -               -               -
       registers                          -               -               -               -
       store_queue                        -               -               -               -
       alus                               -               -               -               -
-      multipliers                      480             500             500             500
-      memory_ports                 606,684         621,189         716,426         771,864
+      multipliers                      384             400             400             400
+      memory_ports                 475,205         486,231         557,988         599,657
       miss_slots                         -               -               -               -
-      cache_size                   433,874       1,705,887       1,015,994               -
-      memory_latency            12,439,101      11,284,565      11,058,310      11,410,414
+      cache_size                   433,842       1,705,507       1,015,808               -
+      memory_latency            12,384,259      11,235,501      11,010,465      11,360,577
       store_order                    2,435           2,282           1,252             490
-      dependency                 9,535,137       9,361,540      10,182,706      10,791,589
+      dependency                 9,751,213       9,575,634      10,418,908      11,043,374
       finished                           4               4               4               4
 
     most blamed part        memory_latency  memory_latency  memory_latency  memory_latency

@@ -6,21 +6,34 @@
 // slots as it cost, or one early delay would take the blame for a whole long chain.
 part of core
 
-// This is README.md's rule, for the slots that are left once all that can retire has.
-spec fn Core.blame<n>(self) -> Cause {
-  if not @is_running() { return :finished }
-  if @retired == @renamed { return @rename_holdup.cause() }
+// This is README.md's rule, for a cause's share of the slots that are left once all that can retire
+// has.
+spec fn Core.share<n>(self, cause: Cause, unused: Int) -> Int {
+  if not @is_running() { return all_to(:finished, cause, unused) }
+  if @retired == @renamed { return all_to(@rename_holdup.cause(), cause, unused) }
   oldest = @entry(@retired)
-  if oldest.done_at <= @now() { return :miss_slots }
-  if oldest.state is :blocked { return @last_obstacle(@retired) }
+  if oldest.done_at <= @now() { return all_to(:miss_slots, cause, unused) }
+  if oldest.state is :blocked { return all_to(@last_obstacle(@retired), cause, unused) }
   holdup = if oldest.state is :waiting { @inherited_holdup(oldest) } else { oldest.holdup }
-  oldest.blame(holdup, @now(), @ledger.charged_to(holdup.cause()))
+  oldest.share(cause, unused, holdup, @now(), @ledger.charged_to(holdup.cause()))
 }
 
 // For an instruction that's on its way, when `charged` slots have gone to its holdup's cause.
-spec fn Entry.blame<n>(self, holdup: Holdup, now: Int, charged: Int) -> Cause {
-  if charged < holdup.limit() { return holdup.cause() }
-  if now + load_latency <= @done_at { @miss_cause } else { :dependency }
+spec fn Entry.share<n>(
+  self,
+  cause: Cause,
+  unused: Int,
+  holdup: Holdup,
+  now: Int,
+  charged: Int,
+) -> Int {
+  for_delay = min(max(holdup.limit() - charged, 0), unused)
+  own: Cause = if now + load_latency <= @done_at { @miss_cause } else { :dependency }
+  all_to(holdup.cause(), cause, for_delay) + all_to(own, cause, unused - for_delay)
+}
+
+spec fn all_to(blamed: Cause, cause: Cause, slots: Int) -> Int {
+  if cause == blamed { slots } else { 0 }
 }
 
 // A cause and a limit, in one word so that it's cheap to pass on. It's used up once the ledger has
@@ -124,12 +137,28 @@ inline fn Core.delay_by_miss<n>(
 }
 
 // Says why the oldest instruction hasn't finished.
-inline fn Core.cause_of_stall<n>(self) -> Cause {
+inline fn Core.blame_for_stall<n>(self) -> Blame {
   oldest = @entries[@slot(@retired)]
-  if oldest.state is :blocked { return @last_obstacle(@retired) }
+  if oldest.state is :blocked { return Blame.all_on(@last_obstacle(@retired)) }
 
   // Its producers have all retired, so if it hasn't been tried yet, it will be in this cycle.
   holdup = if oldest.state is :waiting { @inherited_holdup(oldest) } else { oldest.holdup }
-  if @ledger.charged_to(holdup.cause()) < holdup.limit() { return holdup.cause() }
-  if @now() <= oldest.done_at - load_latency { oldest.miss_cause } else { :dependency }
+  oldest.blame(holdup, @ledger)
+}
+
+// For an instruction that's on its way.
+inline fn Entry.blame<n>(self, holdup: Holdup, ledger: Ledger) -> Blame {
+  // However many slots go unused, a delay is charged no more than is left of its cost. Its cause
+  // only gets more if the fourth rule names it too.
+  claim every unused: Size {
+    cause = holdup.cause()
+    left = max(holdup.limit() - ledger.charged_to(cause), 0)
+    cause == @miss_cause or cause is :dependency or result.share(cause, unused) <= left
+  }
+
+  Blame {
+    first: holdup.cause(),
+    most: max(holdup.limit() - ledger.charged_to(holdup.cause()), 0),
+    rest: if ledger.cycles <= @done_at - load_latency { @miss_cause } else { :dependency },
+  }
 }

@@ -8,7 +8,7 @@ part fetch, rename, wakeup, issue, parking, retire, blame, idle, lockstep, windo
 import ../cache { Access, Cache }
 import ../interpreter
 import ../isa { Ending, Outcome, Playback, Program, Register }
-import ../ledger { Cause, Ledger, cause_count }
+import ../ledger { Blame, Cause, Ledger, cause_count }
 import ../machine { Machine, Part }
 import ../pace { Pace }
 import ../predictor { Checkpoint, CounterIndex, Predictor }
@@ -297,29 +297,30 @@ inline fn Core.step<n>(edit self) {
   claim @ledger.cycles == old @ledger.cycles + 1 and @ledger.width == old @ledger.width
   claim @ledger.useful - old @ledger.useful == @retired - old @retired
 
-  // The rest of its slots go to the cause that `retire` gave.
-  claim any Core<n>.retire returned stall {
+  // The rest of its slots are shared out as `retire` said.
+  claim any Core<n>.retire returned blame {
     every cause: Cause {
-      unused = if cause == stall { @ledger.width - (@retired - old @retired) } else { 0 }
-      @ledger.charged_to(cause) == (old @ledger).charged_to(cause) + unused
+      unused = @ledger.width - (@retired - old @retired)
+      @ledger.charged_to(cause) == (old @ledger).charged_to(cause) + blame.share(cause, unused)
     }
   }
 
   if @now() >= @alarm_at { @answer_alarm() }
   retired_before = @retired
-  stall = @retire()
+  blame = @retire()
   retired_now = @retired - retired_before
   if not @is_running() {
-    @ledger.record_cycle(retired_now, stall)
+    @ledger.record_cycle(retired_now, blame)
     return
   }
 
   @issue(retired_before)
   @rename()
   @fetch()
-  @ledger.record_cycle(retired_now, stall)
+  charged_to_ports = @ledger.charged_to(:memory_ports)
+  @ledger.record_cycle(retired_now, blame)
   if @last_served < @youngest_parked and @free.memory_ports == 0 {
-    @log_port_shortage(@last_served, stall, @ledger.width - retired_now)
+    @log_port_shortage(@last_served, charged_to_ports)
   }
 }
 

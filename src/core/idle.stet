@@ -37,31 +37,26 @@ fn Core.pass_idle_cycles<n>(edit self) {
       }
     }
 
-    (cause, cycles) = @lasting_stall()
+    (blame, cycles) = @lasting_stall()
     proof if done_at <= start or end <= done_at {
-      stall_lasts(old self, @now() - start, min(cycles, end - @now()), cause)
+      stall_lasts(old self, @now() - start, min(cycles, end - @now()), blame)
     }
 
-    @ledger.record_idle(min(cycles, end - @now()), cause)
+    @ledger.record_idle(min(cycles, end - @now()), blame)
   }
 }
 
-// Says why the oldest instruction doesn't retire, and for how many idle cycles that will be the
-// cause.
-inline fn Core.lasting_stall<n>(self) -> (Cause, Int) {
+// Says why the oldest instruction doesn't retire, and for how many idle cycles that will hold.
+inline fn Core.lasting_stall<n>(self) -> (Blame, Int) {
   claim result.1 >= 1
 
   oldest = @entries[@slot(@retired)]
-  if oldest.done_at <= @now() { return (:miss_slots, not_yet) }
-  if oldest.done_at == not_yet { return (oldest.holdup.cause(), not_yet) }
-
-  slots_left = oldest.holdup.limit() - @ledger.charged_to(oldest.holdup.cause())
-  if slots_left > 0 {
-    return (oldest.holdup.cause(), slots_left.ceil_div(@ledger.width))
-  }
+  if oldest.done_at <= @now() { return (Blame.all_on(:miss_slots), not_yet) }
+  if oldest.done_at == not_yet { return (Blame.all_on(oldest.holdup.cause()), not_yet) }
 
   miss_cycles_left = oldest.done_at - load_latency + 1 - @now()
-  if miss_cycles_left > 0 { (oldest.miss_cause, miss_cycles_left) } else { (:dependency, not_yet) }
+  cycles = if miss_cycles_left > 0 { miss_cycles_left } else { not_yet }
+  (oldest.blame(oldest.holdup, @ledger), cycles)
 }
 
 // What a cause would have been charged in all, after this many idle cycles taken one at a time.
@@ -70,33 +65,38 @@ spec fn Core.charged_after<n>(self, cycles: Int, cause: Cause) -> Int {
 
   if cycles <= 0 { return @ledger.charged_to(cause) }
   oldest = @entry(@retired)
-  blamed = oldest.idle_blame(@now() + cycles - 1, @charged_after(cycles - 1, oldest.holdup.cause()))
-  @charged_after(cycles - 1, cause) + if blamed == cause { @ledger.width } else { 0 }
+  charged = @charged_after(cycles - 1, oldest.holdup.cause())
+  @charged_after(cycles - 1, cause)
+    + oldest.idle_share(cause, @ledger.width, @now() + cycles - 1, charged)
 }
 
 // In an idle cycle nothing is tried or takes a port, so one that hasn't issued keeps its cause.
-spec fn Entry.idle_blame<n>(self, now: Int, charged: Int) -> Cause {
-  if @done_at <= now { return :miss_slots }
-  if @done_at == not_yet { @holdup.cause() } else { @blame(@holdup, now, charged) }
+spec fn Entry.idle_share<n>(self, cause: Cause, unused: Int, now: Int, charged: Int) -> Int {
+  if @done_at <= now { return all_to(:miss_slots, cause, unused) }
+  if @done_at == not_yet { return all_to(@holdup.cause(), cause, unused) }
+  @share(cause, unused, @holdup, now, charged)
 }
 
-proof fn stall_lasts<n>(core: Core<n>, passed: Int, cycles: Int, stall: Cause) {
+proof fn stall_lasts<n>(core: Core<n>, passed: Int, cycles: Int, blame: Blame) {
   spec oldest = core.entry(core.retired)
   spec charged = core.charged_after(passed, oldest.holdup.cause())
-  spec per_cycle = if stall == oldest.holdup.cause() { core.ledger.width } else { 0 }
 
   require passed >= 0, cycles >= 0
   require every cycle in 0..cycles {
-    oldest.idle_blame(core.now() + passed + cycle, charged + cycle * per_cycle) == stall
+    every cause: Cause {
+      spent = cycle * core.ledger.width
+      so_far = charged + blame.share(oldest.holdup.cause(), spent)
+      oldest.idle_share(cause, core.ledger.width, core.now() + passed + cycle, so_far)
+        == blame.share(cause, spent + core.ledger.width) - blame.share(cause, spent)
+    }
   }
 
   decreases cycles
 
   claim every cause: Cause {
     core.charged_after(passed + cycles, cause)
-      == core.charged_after(passed, cause)
-        + if cause == stall { cycles * core.ledger.width } else { 0 }
+      == core.charged_after(passed, cause) + blame.share(cause, cycles * core.ledger.width)
   }
 
-  if cycles > 0 { stall_lasts(core, passed, cycles - 1, stall) }
+  if cycles > 0 { stall_lasts(core, passed, cycles - 1, blame) }
 }

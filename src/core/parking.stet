@@ -36,14 +36,13 @@ inline fn Core.park<n>(edit self, sequence: Int, holdup: Holdup, cause: Cause) {
   @youngest_parked = max(@youngest_parked, sequence)
 }
 
-// Logs the cycle that has just ended, which charged `stalled_slots` to `stall`.
-fn Core.log_port_shortage<n>(edit self, last_served: Int, stall: Cause, stalled_slots: Int) {
+// Logs the cycle that has just ended, given what the ports had been charged as it began.
+fn Core.log_port_shortage<n>(edit self, last_served: Int, charged_to_ports: Size) {
   @has_lacked[Int(Cause.memory_ports)] = true
   @shortages[@shortage_count] = PortShortage {
     cycle: @now() - 1,
     last_served,
-    memory_ports: @ledger.charged_to(:memory_ports)
-      - if stall is :memory_ports { stalled_slots } else { 0 },
+    memory_ports: charged_to_ports,
     store_order: @ledger.charged_to(:store_order),
     miss_slots: @ledger.charged_to(:miss_slots),
   }

@@ -4,7 +4,7 @@
 import ../isa {
   Condition, Ending, Fault, Instruction, Operation, Outcome, Playback, Program, Register,
 }
-import ../ledger { Cause, Ledger }
+import ../ledger { Blame, Cause, Ledger }
 import ../machine { Machine }
 import ./core { Simulation, Speculation }
 
@@ -153,7 +153,7 @@ fn Core.is_running(self) -> Bool { @ending is none and @retired < @max_instructi
 // Simulates one cycle. The stages go last to first, so an instruction moves on by one at most.
 fn Core.step(edit self) {
   retired_before = @retired
-  stall = @retire()
+  blame = @retire()
   retired_now = @retired - retired_before
   allowance = @allowance()
   if @is_running() {
@@ -162,7 +162,7 @@ fn Core.step(edit self) {
     @fetch()
   }
 
-  @ledger.record_cycle(retired_now, stall)
+  @ledger.record_cycle(retired_now, blame)
   if allowance is some(delay) { expect @ledger.charged_to(delay.cause) <= delay.limit }
 }
 
@@ -545,23 +545,23 @@ fn Core.complete(edit self, sequence: Size, value: Int, latency: Int) {
 
 // Retires finished instructions in order. Only here does anything become permanent.
 
-// Returns the cause to charge for any slots that are left over.
-fn Core.retire(edit self) -> Cause {
+// Returns the blame for any slots that are left over.
+fn Core.retire(edit self) -> Blame {
   for _ in 0..@machine.size(:width) {
     if not @is_running() { break }
-    if @try_retire() is some(cause) { return cause }
+    if @try_retire() is some(blame) { return blame }
   }
 
-  :finished
+  Blame.all_on(:finished)
 }
 
 // Retires the oldest instruction, or else returns why it can't.
-fn Core.try_retire(edit self) -> Cause? {
+fn Core.try_retire(edit self) -> Blame? {
   entry = @entries[@slot(@retired)]
-  if @retired == @renamed or entry.done_at > @now() { return @cause_of_stall() }
+  if @retired == @renamed or entry.done_at > @now() { return @blame_for_stall() }
   if entry.fault is some(fault) {
     @ending = :faulted(fault, entry.address)
-    return :finished
+    return Blame.all_on(:finished)
   }
 
   match entry.op.kind {
@@ -569,7 +569,7 @@ fn Core.try_retire(edit self) -> Cause? {
       // Its sources still hold their values, since only a younger instruction can free them. A
       // store that misses takes a slot to bring its line in, but doesn't wait for the line.
       address = @data_address(entry)
-      if @cache.access(address, @now()) is none { return :miss_slots }
+      if @cache.access(address, @now()) is none { return Blame.all_on(:miss_slots) }
       @memory[address] = @source_value(entry, 1)
       @stores.remove_oldest()
     }
@@ -645,14 +645,16 @@ fn Core.delay_by_miss(edit self, sequence: Size, access: Access) {
 }
 
 // Says why the oldest instruction hasn't finished, or why there's none.
-fn Core.cause_of_stall(self) -> Cause {
-  if @retired == @renamed { return @rename_holdup.cause }
+fn Core.blame_for_stall(self) -> Blame {
+  if @retired == @renamed { return Blame.all_on(@rename_holdup.cause) }
   oldest = @entries[@slot(@retired)]
-  if oldest.blocked_since is not none or not oldest.holdup.is_used_up(@ledger) {
-    return oldest.holdup.cause
-  }
+  if oldest.blocked_since is not none { return Blame.all_on(oldest.holdup.cause) }
 
-  if oldest.miss is some(miss) and @now() <= miss.last_cycle { miss.cause } else { :dependency }
+  var rest = Cause.dependency
+  if oldest.miss is some(miss) and @now() <= miss.last_cycle { rest = miss.cause }
+  if oldest.holdup.is_used_up(@ledger) { return Blame.all_on(rest) }
+  cost_left = oldest.holdup.limit - @ledger.charged_to(oldest.holdup.cause)
+  Blame { first: oldest.holdup.cause, most: cost_left, rest }
 }
 
 // Instructions in the one shape that the pipeline handles, and the arithmetic of its units.

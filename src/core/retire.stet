@@ -24,14 +24,17 @@ spec fn Core.memory_after<n>(self, end: Int) -> [Int] {
   }
 }
 
-// Returns the cause to charge for any slots that are left over.
-inline fn Core.retire<n>(edit self) -> Cause {
+// Returns the blame for any slots that are left over.
+inline fn Core.retire<n>(edit self) -> Blame {
   proved require @is_sound()
   claim @follows(old self)
   claim @retired >= old @retired and @renamed == old @renamed and @buffer_size == old @buffer_size
   claim @has_written_retired_stores(old self, @retired)
 
-  claim if (old self).is_running() and @retired < old @retired + @width { result == @blame() }
+  claim if (old self).is_running() and @retired < old @retired + @width {
+    unused = old @retired + @width - @retired
+    every cause: Cause { result.share(cause, unused) == @share(cause, unused) }
+  }
 
   // It only leaves a finished instruction for want of a miss slot, which is then noted as lacking.
   claim if @is_running() and @retired < min(old @retired + @width, @renamed) {
@@ -40,8 +43,8 @@ inline fn Core.retire<n>(edit self) -> Cause {
   }
 
   first = @retired
-  if first == @renamed { return @rename_holdup.cause() }
-  if @entries[@slot(first)].done_at > @now() { return @cause_of_stall() }
+  if first == @renamed { return Blame.all_on(@rename_holdup.cause()) }
+  if @entries[@slot(first)].done_at > @now() { return @blame_for_stall() }
 
   full_width = min(first + @width, @retire_limit)
   end = min(full_width, @renamed)
@@ -86,9 +89,9 @@ inline fn Core.retire<n>(edit self) -> Cause {
   @retired = sequence
   @renamer.retire_oldest(results)
   if sequence > first { @active_at = @now() }
-  if stall is some(cause) { return cause }
-  if sequence == full_width { return :finished }
-  if sequence == @renamed { @rename_holdup.cause() } else { @cause_of_stall() }
+  if stall is some(cause) { return Blame.all_on(cause) }
+  if sequence == full_width { return Blame.all_on(:finished) }
+  if sequence == @renamed { Blame.all_on(@rename_holdup.cause()) } else { @blame_for_stall() }
 }
 
 // A vehicle never hears the same ping twice, so one that will be played again has to miss then.
