@@ -1167,6 +1167,13 @@ test "a bad period, deadline, price or machine is refused before anything runs" 
   })
 }
 
+test "a bad deadline or number of pings is refused even if a good one follows" with scenarios {
+  with_tool(() => {
+    expect_refusal("pace 5 tiny --deadline x --deadline 7", naming: "--deadline")
+    expect_refusal("pace 5 tiny --pings x --pings 1", naming: "--pings")
+  })
+}
+
 test "the other commands refuse a deadline or a price, and don't offer them" with scenarios {
   command = each("compare", "sweep tiny alus 1", "upgrades tiny", "legend")
   with_tool(() => {
