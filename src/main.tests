@@ -1174,6 +1174,37 @@ test "a bad deadline or number of pings is refused even if a good one follows" w
   })
 }
 
+fn good_and_bad_values(option: Str) -> (Str, List<Text>) {
+  match option {
+    "--program" => ("grid", ["swim", ""])
+    "--pings" => ("1", ["x", "", "1.5", "0", "-1", "99999999999999999999"])
+    "--deadline" => ("7", ["x", "", "1.5", "0", "-1", "1000000000001"])
+    "--price" => ("alus=9", ["alus=x", "alus", "alus=-1", "alus=1000001"])
+    else => panic("this test needs some values for {option}")
+  }
+}
+
+// The options come from the help, so that a new one can't be left out.
+test "every option refuses a bad value among good ones, just as it does alone" with scenarios {
+  command = each("pace 5 tiny", "trim 5 tiny", "compare tiny", "sweep tiny alus 1", "legend")
+  with_tool(() => {
+    for line in run_command("{command} --help").stdout.lines() {
+      [option, value_name, ..] = line.words().list() else continue
+      if not option.starts_with("--") or value_name != value_name.upper_ascii() { continue }
+      (good_value, bad_values) = good_and_bad_values(option)
+      good = "{option}={good_value}"
+      for bad in bad_values.map(value => "{option}={value}") {
+        expect_refusal("{command} {bad}", naming: option)
+        alone = run_command("{command} {bad}")
+        expect run_command("{command} {bad} {good}") == alone
+        expect run_command("{bad} {command} {good}") == alone
+        expect run_command("{good} {bad} {good} {command}") == alone
+        expect run_command("{good} {command} {bad}") == alone
+      }
+    }
+  })
+}
+
 test "the other commands refuse a deadline or a price, and don't offer them" with scenarios {
   command = each("compare", "sweep tiny alus 1", "upgrades tiny", "legend")
   with_tool(() => {
