@@ -42,8 +42,9 @@ None.
 - `upgrades` halves `memory_latency` and doesn't double it. It stops a part at its limit, and leaves
   out one that's already there.
 - In a report, `-` means no slots at all, no late ping, or no period that will do. `0.0%` means a few.
-- `--deadline` and `--price` can come before the command or after it, as the other options can. A bad
-  price is refused even if a later one replaces it. Of two deadlines, only the later is read.
+- `--deadline` and `--price` can come before the command or after it, as the other options can.
+- A bad value is refused even if a later one replaces it. Of two good values of `--pings` or
+  `--deadline`, the later wins.
 - `trim` prints nothing until it has finished.
 - A bad command line exits with 2 before anything runs, lost output with 3, and a closed pipe with 141.
 - If the simulator finds a bug in itself, it prints no report and exits with 101. That includes a core

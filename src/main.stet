@@ -16,10 +16,10 @@ import ./workloads/survey { Pings }
 data Options {
   programs: List<Workload>,  // run only this program, and any others named this way
   // how many sonar pings each program handles: by default 128 in pace and trim, and 50 elsewhere
-  pings: Pings?,
-  counts: Bool,         // show slots as exact counts, and not as percentages
-  deadline: Interval?,  // the cycles that a ping may take to finish, if not PERIOD
-  prices: List<Text>,   // the price of one unit of a part, such as alus=9000
+  pings: List<Pings>,
+  counts: Bool,               // show slots as exact counts, and not as percentages
+  deadlines: List<Interval>,  // the cycles that a ping may take to finish, if not PERIOD
+  prices: List<Text>,         // the price of one unit of a part, such as alus=9000
   command: Command,
 }
 
@@ -34,8 +34,13 @@ type Command =
 
 type Sizes = List<Int> where it.size > 0
 
+// Each option that takes a value is a List, even where the last one wins, since cli would otherwise
+// pass over the earlier values without checking them.
 Options is cli.Cli {
-  programs as "--program", prices as "--price PART=N", command as "COMMAND"
+  programs as "--program",
+  deadlines as "--deadline",
+  prices as "--price PART=N",
+  command as "COMMAND"
 }
 
 fn Command.is_pacing(self) -> Bool { self is :pace(_, _) | :trim(_, _) }
@@ -43,7 +48,7 @@ fn Command.is_pacing(self) -> Bool { self is :pace(_, _) | :trim(_, _) }
 // Returns the exit code.
 fn run(options: Options) -> u8 {
   if not options.command.is_pacing() {
-    if options.deadline is not none {
+    if not options.deadlines.is_empty() {
       fail cli.invalid("seabed", "--deadline is only for pace and trim")
     }
 
@@ -97,7 +102,7 @@ fn print_trim(options: Options, period: Interval, description: Str) -> u8 {
 }
 
 fn Options.bench(self, period: Interval) -> Bench {
-  schedule = Schedule { period, fixed_deadline: @deadline }
+  schedule = Schedule { period, fixed_deadline: @deadlines.last() }
   Bench.new(@workloads(), @ping_count(), schedule, Prices.parse(@prices))
 }
 
@@ -107,7 +112,7 @@ fn Options.workloads(self) -> List<Workload> {
 
 // A verdict on keeping up needs the whole recording, since its hardest pings come late.
 fn Options.ping_count(self) -> Pings {
-  @pings else if @command.is_pacing() { survey.recorded_pings } else { 50 }
+  @pings.last() else if @command.is_pacing() { survey.recorded_pings } else { 50 }
 }
 
 fn Options.unit(self) -> report.SlotUnit {

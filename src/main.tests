@@ -1174,6 +1174,19 @@ test "a bad deadline or number of pings is refused even if a good one follows" w
   })
 }
 
+test "of two good values, the later wins" with scenarios {
+  with_tool(() => {
+    later = run_command("pace 32933 medium --pings 50 --deadline 1000000000000")
+    expect later.exit_code == 0
+    for command in [
+      "pace 32933 medium --pings 3 --pings 50 --deadline 5 --deadline 1000000000000",
+      "--pings 3 --deadline 5 pace 32933 medium --pings 50 --deadline 1000000000000",
+    ] {
+      expect run_command(command) == later
+    }
+  })
+}
+
 fn good_and_bad_values(option: Str) -> (Str, List<Text>) {
   match option {
     "--program" => ("grid", ["swim", ""])
