@@ -836,6 +836,56 @@ test "a ping that's played again has the timing and the blame of a fresh one" (s
   expect replayed.ledger == fresh.ledger and replayed.speculation == fresh.speculation
 }
 
+// Each ping has `length` instructions, and reads a line at its start. It may also read one at its
+// end, whose miss keeps it from ending while the window fills with later pings.
+fn survey_of_length(length: Int, pings: survey.Pings, lines: Int) -> Program {
+  var code = Builder.new()
+  ping_words = 8 * lines
+  recording_words = survey.recorded_pings * ping_words
+  _ = code.read_only(List.filled(recording_words, 0))
+  [next_samples, samples] = [Register(1), Register(2)]
+  survey.each_ping(edit code, pings, (edit body) => {
+    body.load(isa.zero, next_samples, 0)
+    body.move(samples, next_samples)
+    body.increase(next_samples, ping_words)
+    body.compute_constant(:bit_and, next_samples, next_samples, recording_words - 1)
+
+    // The loop itself has three instructions, and these take no physical register.
+    for _ in 6 + lines..length { body.set(isa.zero, 0) }
+    if lines == 2 { body.load(isa.zero, samples, 8) }
+  })
+
+  code.finish()
+}
+
+// With one miss slot, new lines can only come one after another.
+fn is_faster_than_new_lines(
+  description: Str,
+  length: Int,
+  pings: survey.Pings,
+  lines: Int,
+) -> Bool {
+  machine = Machine.parse("{description},miss_slots=1")
+  ledger = run(machine, survey_of_length(length, pings, lines)).ledger
+  expect ledger.useful == pings * length + 2
+  ledger.cycles < pings * lines * machine.size(:memory_latency)
+}
+
+test "a short ping is served by its earlier playing, once the window holds them both" {
+  window = each(1024, 4096)
+  sizes = "reorder_buffer={window},stations={window},registers={window},store_queue={window}"
+  is_served = is_faster_than_new_lines("large,cache_kb=256,{sizes}", 15, pings: 12_800, lines: 1)
+  expect is_served == (window > survey.recorded_pings * 15)
+}
+
+// At a width of one, a ping's last instructions retire slowly enough for one more load to get in.
+test "the deepest window can do that to a ping of 516 instructions, but not of 517" {
+  set_time_limit(120s)
+  length = each(516, 517)
+  machine = "{largest},width=1,memory_latency={Part.memory_latency.most}"
+  expect is_faster_than_new_lines(machine, length, pings: 140, lines: 2) == (length == 516)
+}
+
 test "a survey of any length has the plain core's timing and blame" (seed: u64) {
   var rng = random.new(seed)
   machine = if rng.below(4) == 0 { random_wide_machine(edit rng) } else { random_machine(edit rng) }
