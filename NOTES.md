@@ -19,7 +19,7 @@ None.
    other machines I list and however many cores I have.
 8. No replayed ping is served by a line left from an earlier playing, however big the cache is, and
    the cache's size is never blamed for losing such a line. A run of at most 128 pings makes nothing
-   stale.
+   stale. This needs every ping of a listed program to run at least 517 instructions.
 9. A machine keeps up just when no ping is late and its exact load is at most 100%, so never if the
    run's first 128 pings take more than 128 periods. A program's pings add up exactly to the cycles
    that `compare` gives it.

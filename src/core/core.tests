@@ -879,11 +879,12 @@ test "a short ping is served by its earlier playing, once the window holds them 
 }
 
 // At a width of one, a ping's last instructions retire slowly enough for one more load to get in.
-test "the deepest window can do that to a ping of 516 instructions, but not of 517" {
+test "the deepest window can do that to a ping only if it's under the least length" {
   set_time_limit(120s)
-  length = each(516, 517)
+  length = survey.least_ping_length - each(1, 0)
   machine = "{largest},width=1,memory_latency={Part.memory_latency.most}"
-  expect is_faster_than_new_lines(machine, length, pings: 140, lines: 2) == (length == 516)
+  is_served = is_faster_than_new_lines(machine, length, pings: 140, lines: 2)
+  expect is_served == (length < survey.least_ping_length)
 }
 
 test "a survey of any length has the plain core's timing and blame" (seed: u64) {

@@ -118,6 +118,25 @@ pub fn ping_cycles(machine: Machine, program: Program) -> List<Int> {
   cycles
 }
 
+// Runs a whole survey, and returns how many instructions each ping has. The first also has those
+// that come before the loop.
+pub fn ping_lengths(program: Program) -> List<Int> {
+  if program.playback is none { panic("that program isn't a survey") }
+
+  // At a width of one, nothing retires after a ping's last instruction in the same cycle.
+  var core = Core.new(Machine.parse("tiny,memory_latency=1"), program, Int.max_value())
+  var lengths = List<Int>(), start = 0
+  while core.is_running() {
+    core.step()
+    if core.ping > lengths.size {
+      lengths.push(core.retired - start)
+      start = core.retired
+    }
+  }
+
+  lengths
+}
+
 fn Core.new(machine: Machine, program: Program, max_instructions: Int) -> Core {
   most_in_flight = machine.size(:reorder_buffer) + front_end_capacity(machine)
   slot_count = max(1 << (most_in_flight - 1).bit_width(), 64)

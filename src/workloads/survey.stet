@@ -3,9 +3,17 @@
 // A recording has a fixed size, and a longer run plays it again, so that it takes no more memory.
 import ../builder { Builder }
 import ../isa { Register }
+import ../machine { Part }
 
 pub const recorded_pings = 128
 pub const beams = 256
+
+// This counts instructions. A ping's lines only go stale as its last instruction retires, so its
+// next playing mustn't have a load in the reorder buffer before that.
+pub const least_ping_length = 517
+
+// No reorder buffer holds that last instruction, all the recording's other pings, and such a load.
+claim 1 + (recorded_pings - 1) * least_ping_length + 1 > Part.reorder_buffer.most
 
 pub type Pings = Int where it >= 1
 
@@ -16,6 +24,7 @@ const pings_wanted: Register = 27
 
 // Adds a loop that runs the body's code once for each ping, and then halts. The program's read-only
 // words have to be its recording and nothing else, with a whole number of cache lines to a ping.
+// Each ping has to run at least `least_ping_length` instructions, counting the loop's own three.
 pub fn each_ping(edit code: Builder, pings: Pings, body: fn(edit Builder)) {
   code.set(pings_wanted, pings)
   next_ping = code.here()
