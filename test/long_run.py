@@ -36,7 +36,7 @@ extremes = [
     "large,width=256,reorder_buffer=65536,stations=65536,registers=65536,store_queue=65536,"
     "alus=256,multipliers=256,memory_ports=256,cache_kb=65536,miss_slots=65536,predictor=1048576",
 ]
-assert run("compare", *extremes)[0] == run("pace", "1000000000000", *extremes)[0]
+assert run("compare", *extremes, "--pings", "128")[0] == run("pace", "1000000000000", *extremes)[0]
 run("compare", "tiny,memory_latency=10000", "--pings", "5")
 
 # Thousands of loads wait at once here. Trying each of them in every cycle takes over a minute.
