@@ -4,47 +4,44 @@
 None.
 
 ## Rules that must always hold
-1. My program ends with the same registers and memory as it would on a plain interpreter, on every
-   machine. Work down a wrongly guessed path leaves no trace in them, not even a fault.
+1. On every machine that I'm allowed to describe, however small, my program finishes with the same
+   registers and memory as it would on a plain interpreter. Work down a wrongly guessed path leaves no
+   trace in them, not even a fault.
 2. No physical register is ever lost or handed out twice, even across a recovery.
 3. Useful slots and charged stalls add up exactly to the slots available: width times cycles. No
    delay is charged more slots than it cost.
 4. A machine that fills at least two thirds of its slots, by the exact counts, is told that its width
    holds it back, and no other machine is. Any other is told the part that was charged the most
-   slots, if any was. The part that's named isn't always the one that the machine was starved of, or
-   the best buy (README.md has examples).
-5. Every machine that I'm allowed to describe finishes the program, however small it is.
-6. A longer run takes no more memory, and several million cycles take seconds.
-7. Each column of a report has the numbers that its machine would get if I ran it alone, whichever
-   other machines I list and however many cores I have.
-8. No replayed ping is served by a line left from an earlier playing, however big the cache is, and
-   the cache's size is never blamed for losing such a line. A run of at most 128 pings makes nothing
-   stale. This needs every ping of a listed program to run at least 517 instructions.
-9. A machine keeps up just when no ping is late and its exact load is at most 100%, so never if the
-   run's first 128 pings take more than 128 periods. A program's pings add up exactly to the cycles
-   that `compare` gives it.
+   slots, if any was.
+5. A longer run takes no more memory, and several million cycles take seconds.
+6. Each column of a report has the numbers that its machine would get if I ran it alone, whichever
+   other machines I list and however many cores I have. A program's pings in `pace` add up exactly to
+   the cycles that `compare` gives it.
+7. No replayed ping is served by a line left from an earlier playing, however big the cache is, and
+   the cache's size is never blamed for losing such a line. This needs every ping of a listed program
+   to run at least 517 instructions. Only the lines of a ping that will be played again go stale.
+8. A machine keeps up just when no ping is late and its exact load is at most 100%, so never if the
+   run's first 128 pings take more than 128 periods.
+9. With the same options, `pace` says that a machine keeps up at its shortest period and at no shorter
+   one, and that period is `-` only if it keeps up at no allowed period. A deadline that I give holds
+   for every period, and if I give none, each period is its own.
 10. By `pace` with the same options, `trim`'s result keeps up, and no single cut of it does. Every step
     lowers the cost.
-11. With the same options, `pace` says that a machine keeps up at its shortest period, and at no shorter
-    one. A deadline that I give holds for every period, and if I give none, each period is its own.
-12. The shortest period is `-` only if the machine keeps up at no allowed period.
 
 ## Other rules that a user would notice
-- Each program's input is a made-up recording, which is the same on every run.
+- Every run starts with an empty cache, an untrained predictor and the same made-up recording.
 - A line that goes stale on its way holds its miss slot until it arrives.
 - A line that a wrong path brings in after its ping has ended is a new one, so it can serve that
   ping's next playing.
-- Every run starts with an empty cache and an untrained predictor.
 - Each part's size has limits, which a refusal names. They only protect the host's memory.
-- If a description changes a part twice, the later change wins.
+- An option can come before the command or after it.
+- If I give a part's size, `--pings` or `--deadline` twice, the later value wins. A bad value of any
+  kind is refused even if a later one replaces it.
 - Speedup is against the first machine in the report.
 - `recoveries` includes those of branches that were themselves on a wrong path.
 - `upgrades` halves `memory_latency` and doesn't double it. It stops a part at its limit, and leaves
   out one that's already there.
-- In a report, `-` means no slots at all, no late ping, or no period that will do. `0.0%` means a few.
-- `--deadline` and `--price` can come before the command or after it, as the other options can.
-- A bad value is refused even if a later one replaces it. Of two good values of `--pings` or
-  `--deadline`, the later wins.
+- In a report, `-` means no slots at all or no late ping, and `0.0%` means a few slots.
 - `trim` prints nothing until it has finished.
 - A bad command line exits with 2 before anything runs, lost output with 3, and a closed pipe with 141.
 - If the simulator finds a bug in itself, it prints no report and exits with 101. That includes a core
