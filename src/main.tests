@@ -1,26 +1,10 @@
 // These tests run the real main on a simulated machine.
-import server/scenarios { CommandResult, run_command, start_command }
+import server/scenarios { run_command, start_command }
+import ./commands/helpers { cells, expect_report, numbers, refusal }
 import ./ledger { Cause }
 import ./workloads/survey
 
-fn with_tool(scene: fn()) { scenarios.run(main, autostart: false, scene) }
-
-// Returns the cells that follow a label, in the first row of a report that has it.
-fn cells(output: Str, label: Str) -> List<Text> {
-  line = output.lines().first_where(line => line.trim().starts_with("{label}  "))
-    else panic("the report has no such row")
-  line.trim()[label.size..].words().map(word => Text(word))
-}
-
-fn numbers(output: Str, label: Str) -> List<Int> {
-  cells(output, label).map(cell => {
-    if cell == "-" {
-      0
-    } else {
-      cell.replace(",", "").to_int() else panic("that isn't a number")
-    }
-  })
-}
+pub fn with_tool(scene: fn()) { scenarios.run(main, autostart: false, scene) }
 
 test "the printed slots add up to width times cycles" with scenarios {
   program = each("filter", "sort", "grid")
@@ -44,19 +28,15 @@ test "every program is run unless some are named" with scenarios {
   })
 }
 
-fn refused(message: Str) -> CommandResult {
-  CommandResult { exit_code: 2, stderr: "seabed: {message}\n" }
-}
-
 test "a bad machine is refused before anything runs" with scenarios {
   with_tool(() => {
-    expect run_command("compare small vast")
-      == refused("a machine starts with tiny, small, medium, large, and not \"vast\"")
-    expect run_command("compare small,fins=2") == refused("there's no part called \"fins\"")
-    expect run_command("compare small,registers=32")
-      == refused("registers has to be a whole number from 33 to 65536")
-    expect run_command("compare --pings 0").exit_code == 2
-    expect run_command("compare --program swim").exit_code == 2
+    expect refusal("compare small vast")
+      == "a machine starts with tiny, small, medium, large, and not \"vast\""
+    expect refusal("compare small,fins=2") == "there's no part called \"fins\""
+    expect refusal("compare small,registers=32")
+      == "registers has to be a whole number from 33 to 65536"
+    expect refusal("compare --pings 0").contains("--pings")
+    expect refusal("compare --program swim").contains("--program")
   })
 }
 
@@ -79,10 +59,9 @@ test "a sweep changes one part, and leaves the rest of the machine as it was" wi
     expect numbers(swept, "cycles")[0] > numbers(swept, "cycles")[1]
     expect cells(swept, "most blamed part")[0] == "alus"
 
-    expect run_command("sweep small alus 1 0")
-      == refused("alus has to be a whole number from 1 to 256")
-    expect run_command("sweep small fins 1") == refused("there's no part called \"fins\"")
-    expect run_command("sweep small alus").exit_code == 2
+    expect refusal("sweep small alus 1 0") == "alus has to be a whole number from 1 to 256"
+    expect refusal("sweep small fins 1") == "there's no part called \"fins\""
+    expect refusal("sweep small alus").contains("SIZES")
   })
 }
 
@@ -104,12 +83,6 @@ test "the legend has the presets' sizes, and explains every cause" with scenario
     output = run_command("legend").stdout
     expect cells(output, "width")[..4] == ["1", "2", "4", "8"]
     expect Cause.all.all(cause => output.contains(cause.meaning))
-  })
-}
-
-fn expect_report(command: Str, expected: Str) {
-  with_tool(() => {
-    expect run_command(command) == CommandResult { exit_code: 0, stdout: "{expected}\n" }
   })
 }
 
@@ -1143,34 +1116,31 @@ test "a program's pings add up to the cycles that compare gives it" with scenari
   })
 }
 
-fn expect_refusal(command: Str, naming: Str) {
-  outcome = run_command(command)
-  expect outcome.exit_code == 2 and outcome.stdout == "" and outcome.stderr.contains(naming)
-}
-
 // With so many pings, the test would never end if anything ran first.
 test "a bad period, deadline, price or machine is refused before anything runs" with scenarios {
   command = "--pings 1000000000 {each("pace", "trim")}"
   with_tool(() => {
     for number in ["0", "-1", "1.5", "soon", "1000000000001", "99999999999999999999"] {
-      expect_refusal("{command} {number} small", naming: "PERIOD")
-      expect_refusal("{command} 9 small --deadline {number}", naming: "--deadline")
+      expect refusal("{command} {number} small").contains("PERIOD")
+      expect refusal("{command} 9 small --deadline {number}").contains("--deadline")
     }
 
-    expect_refusal(command, naming: "PERIOD")
-    expect_refusal("{command} 9 vast", naming: "vast")
-    expect_refusal("{command} 9 small --price fins=1", naming: "fins")
-    expect run_command("{command} 9 small --price alus=1000001")
-      == refused("the --price of alus has to be a whole number from 0 to 1000000")
-    expect run_command("{command} 9 small --price memory_latency=0")
-      == refused("memory_latency has no price, and --price can't give it one")
+    expect refusal(command).contains("PERIOD")
+    expect refusal("{command} 9 vast").contains("vast")
+    expect refusal("{command} 9 small --price fins=1").contains("fins")
+    expect refusal("{command} 9 small --price alus=1000001")
+      == "the --price of alus has to be a whole number from 0 to 1000000"
+    for price in [0, 5] {
+      expect refusal("{command} 9 small --price memory_latency={price}")
+        == "memory_latency has no price, and --price can't give it one"
+    }
   })
 }
 
 test "a bad deadline or number of pings is refused even if a good one follows" with scenarios {
   with_tool(() => {
-    expect_refusal("pace 5 tiny --deadline x --deadline 7", naming: "--deadline")
-    expect_refusal("pace 5 tiny --pings x --pings 1", naming: "--pings")
+    expect refusal("pace 5 tiny --deadline x --deadline 7").contains("--deadline")
+    expect refusal("pace 5 tiny --pings x --pings 1").contains("--pings")
   })
 }
 
@@ -1207,12 +1177,12 @@ test "every option refuses a bad value among good ones, just as it does alone" w
       (good_value, bad_values) = good_and_bad_values(option)
       good = "{option}={good_value}"
       for bad in bad_values.map(value => "{option}={value}") {
-        expect_refusal("{command} {bad}", naming: option)
-        alone = run_command("{command} {bad}")
-        expect run_command("{command} {bad} {good}") == alone
-        expect run_command("{bad} {command} {good}") == alone
-        expect run_command("{good} {bad} {good} {command}") == alone
-        expect run_command("{good} {command} {bad}") == alone
+        alone = refusal("{command} {bad}")
+        expect alone.contains(option)
+        expect refusal("{command} {bad} {good}") == alone
+        expect refusal("{bad} {command} {good}") == alone
+        expect refusal("{good} {bad} {good} {command}") == alone
+        expect refusal("{good} {command} {bad}") == alone
       }
     }
   })
@@ -1224,8 +1194,8 @@ test "the other commands refuse a deadline or a price, and don't offer them" wit
     help = run_command("{command} --help").stdout
     expect help.contains("--pings")
     for (option, value) in [("--deadline", "9"), ("--price", "alus=9")] {
-      expect_refusal("{command} {option} {value}", naming: option)
-      expect_refusal("{option} {value} {command}", naming: option)
+      expect refusal("{command} {option} {value}").contains(option)
+      expect refusal("{option} {value} {command}").contains(option)
       expect not help.contains(option)
     }
   })
@@ -1336,14 +1306,7 @@ test "trim makes no cut of a machine that doesn't keep up, and exits with 1" wit
 
     result: none
     """
-  with_tool(() => {
-    expect run_command("trim 36000 small --pings 2")
-      == CommandResult { exit_code: 1, stdout: "{expected}\n" }
-  })
-}
-
-test "trim refuses a price for the memory's latency" with scenarios {
-  with_tool(() => expect_refusal("trim 36000 large --price memory_latency=5", "memory_latency"))
+  expect_report("trim 36000 small --pings 2", expected, exit_code: 1)
 }
 
 test "a machine that can't spare any part is its own result" with scenarios {
@@ -1365,10 +1328,9 @@ test "trim sells no machine that's only on time for the recording's first pings"
 
     result: none
     """
+  expect_report("trim 36000 medium", expected, exit_code: 1)
   with_tool(() => {
     expect cells(run_command("pace 36000 medium").stdout, "late pings") == ["12"]
-    expect run_command("trim 36000 medium")
-      == CommandResult { exit_code: 1, stdout: "{expected}\n" }
   })
 }
 
