@@ -1,7 +1,7 @@
 // Tests what the commands share: their options, their help and their output. Each command's own
 // tests are in commands/.
 import server/scenarios { run_command, start_command }
-import ./commands/helpers { cells, numbers, refusal }
+import ./commands/helpers { cells, expect_report, numbers, refusal }
 import ./workloads/survey
 
 // Inside the scene, a command runs the real main on a simulated machine.
@@ -60,13 +60,14 @@ test "a deadline or a price can come before the command, and is in its help" wit
 }
 
 test "only pace and trim take a deadline or a price, or offer one in their help" with scenarios {
-  command = each("compare", "sweep tiny alus 1", "upgrades tiny", "legend")
+  command = each("compare", "sweep tiny alus 1", "upgrades medium", "legend")
   with_tool(() => {
     help = run_command("{command} --help").stdout
     expect help.contains("--pings")
-    for (option, value) in [("--deadline", "9"), ("--price", "alus=9")] {
-      expect refusal("{command} {option} {value}").contains(option)
-      expect refusal("{option} {value} {command}").contains(option)
+    for (option, value) in [("--deadline", "9"), ("--price", "alus=9000")] {
+      reason = "{option} is only for pace and trim (see --help)"
+      expect refusal("{command} {option} {value}") == reason
+      expect refusal("{option} {value} {command}") == reason
       expect not help.contains(option)
     }
   })
@@ -144,6 +145,40 @@ test "every option refuses a bad value among good ones, just as it does alone" w
       }
     }
   })
+}
+
+// The help.
+
+test "the help lists every option and every command" with scenarios {
+  expected = """
+    usage: seabed [options] COMMAND
+    Simulates out-of-order processors on seabed survey programs, and accounts for every stall.
+      --program NAME               run only this program, and any others named this way (one of filter, sort, grid) (can be repeated)
+      --pings N                    how many sonar pings each program handles: by default 128 in pace and trim, and 50 elsewhere (at least 1) (can be repeated)
+      --counts                     show slots as exact counts, and not as percentages
+      --deadline N                 the cycles that a ping may take to finish, if not PERIOD (1 to 1000000000000) (can be repeated)
+      --price PART=N               the price of one unit of a part, such as alus=9000 (can be repeated)
+      compare [MACHINES...]        compare machines, such as small or medium,alus=4
+      sweep MACHINE PART SIZES...  try several sizes of one part
+      upgrades MACHINE             double each part in turn, and rank the gains
+      pace PERIOD [MACHINES...]    say which keep up with a ping every PERIOD cycles
+      trim PERIOD MACHINE          cut a machine down for as long as it keeps up
+      legend                       list the parts, the preset machines and the causes of stalls
+      -h, --help
+    """
+  expect_report("--help", expected)
+}
+
+test "a command's help lists just the options that it takes" with scenarios {
+  expected = """
+    usage: seabed sweep [options] MACHINE PART SIZES...
+    try several sizes of one part
+      --program NAME  run only this program, and any others named this way (one of filter, sort, grid) (can be repeated)
+      --pings N       how many sonar pings each program handles: by default 128 in pace and trim, and 50 elsewhere (at least 1) (can be repeated)
+      --counts        show slots as exact counts, and not as percentages
+      -h, --help
+    """
+  expect_report("sweep --help", expected)
 }
 
 // The output.

@@ -59,6 +59,27 @@ test "a backlog makes a ping late, and one that finishes on its deadline isn't" 
   )
 }
 
+test "deeper windows, each in another size of ring, make fewer pings late" with scenarios {
+  expected = """
+    Pace: filter, 3 pings, period 30,000, deadline 60,000
+
+                     large,stations=9000,registers=9000,store_queue=512,miss_slots=256,memory_latency=1500,reorder_buffer=192  large,stations=9000,registers=9000,store_queue=512,miss_slots=256,memory_latency=1500,reorder_buffer=961  large,stations=9000,registers=9000,store_queue=512,miss_slots=256,memory_latency=1500,reorder_buffer=8129
+    cost                                                                                                           24,919,968                                                                                                25,381,368                                                                                                 29,682,168
+    cycles                                                                                                            142,530                                                                                                    47,071                                                                                                     11,690
+      filter                                                                                                          142,530                                                                                                    47,071                                                                                                     11,690
+    load                                                                                                               158.4%                                                                                                     52.3%                                                                                                      13.0%
+    worst ping                                                                                                         47,528                                                                                                    15,857                                                                                                      4,804
+    worst delay                                                                                                        82,530                                                                                                    15,857                                                                                                      4,804
+    late pings                                                                                                              2                                                                                                         0                                                                                                          0
+    first late ping                                                                                                         2                                                                                                         -                                                                                                          -
+    keeps up                                                                                                               no                                                                                                       yes                                                                                                        yes
+    shortest period                                                                                                    47,510                                                                                                    15,691                                                                                                      3,897
+    """
+  deep = "large,stations=9000,registers=9000,store_queue=512,miss_slots=256,memory_latency=1500"
+  machines = [192, 961, 8129].map(window => "{deep},reorder_buffer={window}").join(" ")
+  expect_report("pace 30000 {machines} --program filter --pings 3 --deadline 60000", expected)
+}
+
 // The load.
 
 test "a load of exactly 100% keeps up, and the later of two prices wins" with scenarios {

@@ -59,6 +59,46 @@ test "a sweep blames the width until the machine is wide enough" with scenarios 
   expect_report("sweep large width 1 2 4 8 --program filter --pings 5", expected)
 }
 
+test "a sweep's numbers don't jump where a window needs the next size of ring" with scenarios {
+  expected = """
+    Sonar filtering: 2 pings, 21,997 instructions
+
+                            reorder_buffer=192  reorder_buffer=193  reorder_buffer=448  reorder_buffer=449  reorder_buffer=960  reorder_buffer=961  reorder_buffer=8128  reorder_buffer=8129
+    cycles                              95,040              95,040              48,528              48,528              31,541              31,540                8,252                8,252
+    cycles per ping                     47,520              47,520              24,264              24,264              15,771              15,770                4,126                4,126
+    instructions per cycle                0.23                0.23                0.45                0.45                0.70                0.70                 2.67                 2.67
+    speedup                              1.00x               1.00x               1.96x               1.96x               3.01x               3.01x               11.52x               11.52x
+    recoveries                              13                  13                  13                  13                  13                  13                   13                   13
+    instructions discarded               1,473               1,480               3,789               3,797               8,918               8,926               17,894               17,896
+
+    retirement slots                   760,320             760,320             388,224             388,224             252,328             252,320               66,016               66,016
+      useful                            21,997              21,997              21,997              21,997              21,997              21,997               21,997               21,997
+      fetch                                411                 411                 514                 514                 845                 845                3,878                3,886
+      misprediction                        184                 184                 184                 184                 184                 184                  387                  387
+      reorder_buffer                         -                   -                   -                   -                   -                   -                    -                    -
+      stations                               -                   -                   -                   -                   -                   -                    -                    -
+      registers                              -                   -                   -                   -                   -                   -                    -                    -
+      store_queue                            -                   -                   -                   -                   -                   -                    -                    -
+      alus                                   -                   -                   -                   -                   -                   -                    -                    -
+      multipliers                            -                   -                   -                   -                   -                   -                    -                    -
+      memory_ports                           -                   -                   -                   -                   -                   -                    -                    -
+      miss_slots                             -                   -                   -                   -                   -                   -                    -                    -
+      cache_size                             -                   -                   -                   -                   -                   -                    -                    -
+      memory_latency                   736,606             736,606             364,648             364,648             228,421             228,413               38,557               38,549
+      store_order                            -                   -                   -                   -                   -                   -                    -                    -
+      dependency                         1,117               1,117                 876                 876                 876                 876                1,192                1,192
+      finished                               5                   5                   5                   5                   5                   5                    5                    5
+
+    most blamed part            memory_latency      memory_latency      memory_latency      memory_latency      memory_latency      memory_latency       memory_latency       memory_latency
+    """
+  machine = "large,stations=9000,registers=9000,store_queue=512,miss_slots=256,memory_latency=1500"
+  sizes = "192 193 448 449 960 961 8128 8129"
+  expect_report(
+    "sweep {machine} reorder_buffer {sizes} --program filter --pings 2 --counts",
+    expected,
+  )
+}
+
 // Runs that go past the end of the recording.
 
 test "no size of cache serves a replayed ping, even in a deep window" with scenarios {

@@ -100,6 +100,21 @@ test "trim goes by the first lap's load too, and ranks by the whole run's cycles
   )
 }
 
+test "a machine with no cut to spare gets its own row, and no others" with scenarios {
+  expected = """
+    Trim: sort, 1 ping, period 16,302, deadline 16,302
+
+           from  to     cost  cycles  worst delay
+    small            228,000  16,302       16,302
+
+    result: small
+    """
+  expect_report(
+    "trim 16302 small --program sort --pings 1 --price reorder_buffer=0 --price stations=0 --price registers=0 --price store_queue=0 --price cache_kb=0 --price predictor=0",
+    expected,
+  )
+}
+
 // Machines that don't keep up.
 
 test "trim makes no cut of a machine that doesn't keep up, and exits with 1" with scenarios {

@@ -16,6 +16,30 @@ test "the best upgrade for a starved machine is the part that it lacks" with sce
   })
 }
 
+test "an upgrade stops at its part's limit, and a part that's already there is left out"
+    with scenarios {
+  expected = """
+    Map gridding: 2 pings, 10,715 instructions
+
+                                              from   to  cycles  speedup  slots blamed
+    tiny,width=256,alus=200,memory_latency=1             20,157
+      multipliers                                1    2  15,161    1.33x     1,278,976
+      store_queue                                2    4  19,765    1.02x       160,249
+      reorder_buffer                             8   16  20,131    1.00x        36,771
+      miss_slots                                 1    2  20,150    1.00x         1,792
+      memory_ports                               1    2  20,151    1.00x       140,312
+      cache_kb                                   4    8  20,152    1.00x         1,280
+      stations                                   4    8  20,157    1.00x        31,372
+      registers                                 40   80  20,157    1.00x             -
+      alus                                     200  256  20,157    1.00x             -
+      predictor                                 64  128  20,163    1.00x       130,769
+    """
+  expect_report(
+    "upgrades tiny,width=256,alus=200,memory_latency=1 --program grid --pings 2 --counts",
+    expected,
+  )
+}
+
 test "the width is charged no slots, even when it's the best upgrade" with scenarios {
   expected = """
     Sonar filtering: 3 pings, 32,998 instructions
