@@ -43,20 +43,52 @@ Options is cli.Cli {
   command as "COMMAND"
 }
 
-fn Command.is_pacing(self) -> Bool { self is :pace(_, _) | :trim(_, _) }
+// A pacing command judges machines against the sonar's period. The help knows a command only by the
+// word that was typed, so each case here is named as its command is.
+table Verb | is_pacing: Bool {
+  compare  | false
+  sweep    | false
+  upgrades | false
+  pace     | true
+  trim     | true
+  legend   | false
+}
+
+table verb_of(command: Command) -> Verb {
+  :compare(_)     => :compare
+  :sweep(_, _, _) => :sweep
+  :upgrades(_)    => :upgrades
+  :pace(_, _)     => :pace
+  :trim(_, _)     => :trim
+  :legend         => :legend
+}
+
+// Only the pacing commands take these. The others refuse them, and leave them out of their help.
+// They're still fields of `Options`, since cli only lets those come before the command.
+table PacingOption | flag: Str {
+  deadline         | "--deadline"
+  price            | "--price"
+}
+
+fn Options.has(self, option: PacingOption) -> Bool {
+  match option {
+    :deadline => not @deadlines.is_empty()
+    :price => not @prices.is_empty()
+  }
+}
+
+fn Verb.refused_options(self) -> List<PacingOption> { PacingOption.all.filter(_ => not @is_pacing) }
+
+fn Options.refuse_misplaced(self) {
+  refused = verb_of(@command).refused_options()
+  option = refused.first_where(each => @has(each)) else return
+  takers = Verb.all.filter(verb => verb.is_pacing).map(verb => verb.name).join(" and ")
+  fail cli.invalid("seabed", system.unquoted_line("{option.flag} is only for {takers}"))
+}
 
 // Returns the exit code.
 fn run(options: Options) -> u8 {
-  if not options.command.is_pacing() {
-    if not options.deadlines.is_empty() {
-      fail cli.invalid("seabed", "--deadline is only for pace and trim")
-    }
-
-    if not options.prices.is_empty() {
-      fail cli.invalid("seabed", "--price is only for pace and trim")
-    }
-  }
-
+  options.refuse_misplaced()
   match options.command {
     :compare(descriptions) => print_comparisons(options, listed_or_presets(descriptions))
     :sweep(description, part, sizes) => {
@@ -112,7 +144,7 @@ fn Options.workloads(self) -> List<Workload> {
 
 // A verdict on keeping up needs the whole recording, since its hardest pings come late.
 fn Options.ping_count(self) -> Pings {
-  @pings.last() else if @command.is_pacing() { survey.recorded_pings } else { 50 }
+  @pings.last() else if verb_of(@command).is_pacing { survey.recorded_pings } else { 50 }
 }
 
 fn Options.unit(self) -> report.SlotUnit {
@@ -130,15 +162,15 @@ fn print_each(options: Options, candidates: [Candidate], report_on: fn(Study) ->
 
 // A command's help leaves out the options that it refuses.
 fn print_help(request: cli.Error) -> u8 {
-  is_pacing_hidden = request.command is not "" | "pace" | "trim"
-  lines = request.help.map(line => "{line}\n")
-  text = lines.filter(line => not (is_pacing_hidden and is_pacing_option(line))).join("")
-  io.write_stdout(text) catch e { return report_lost_output(e) }
-  0
-}
+  var lines = request.help.map(line => "{line}\n")
+  if Verb.from_name(request.command) is some(verb) {
+    for option in verb.refused_options() {
+      lines.retain(line => not line.trim_start().starts_with("{option.flag} "))
+    }
+  }
 
-fn is_pacing_option(help_line: Str) -> Bool {
-  help_line.words().first() is some("--deadline" | "--price")
+  io.write_stdout(lines.join("")) catch e { return report_lost_output(e) }
+  0
 }
 
 fn report_lost_output(e: io.Error) -> u8 {
