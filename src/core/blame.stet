@@ -100,8 +100,8 @@ inline fn Core.holdup_after_tie<n>(self, entry: Entry<n>) -> Holdup {
   if @now() == entry.since { return entry.holdup }
   left = @registers[entry.left]
   right = @registers[entry.right]
-  left_issued_at = @entries[@slot(left.producer)].since
-  right_issued_at = @entries[@slot(right.producer)].since
+  left_issued_at = @entries[@place(left.producer)].since
+  right_issued_at = @entries[@place(right.producer)].since
   is_left_first = left_issued_at < entry.since
     or (left_issued_at, left.producer) < (right_issued_at, right.producer)
   if is_left_first { left.holdup } else { right.holdup }
@@ -111,7 +111,7 @@ inline fn Core.holdup_after_tie<n>(self, entry: Entry<n>) -> Holdup {
 // `inherited` is only used if it wasn't blocked already.
 inline fn Core.block<n>(edit self, sequence: Int, inherited: Holdup, cause: Cause) {
   @has_lacked[Int(cause)] = true
-  edit entry = @entries[@slot(sequence)]
+  edit entry = @entries[@place(sequence)]
   if entry.state is :blocked and entry.holdup.cause() == cause { return }
   earlier = if entry.state is :blocked { no_holdup } else { inherited }
   entry.holdup = earlier.plus(cause, 0, @ledger)
@@ -131,14 +131,14 @@ inline fn Core.delay_by_miss<n>(
   access: Access,
 ) -> Holdup {
   cause: Cause = if access.hits_if_doubled { :cache_size } else { :memory_latency }
-  @entries[@slot(sequence)].miss_cause = cause
+  @entries[@place(sequence)].miss_cause = cause
   if holdup.cause() is :miss_slots { return holdup }
   holdup.plus(cause, access.wait * @ledger.width, @ledger)
 }
 
 // Says why the oldest instruction hasn't finished.
 inline fn Core.blame_for_stall<n>(self) -> Blame {
-  oldest = @entries[@slot(@retired)]
+  oldest = @entries[@place(@retired)]
   if oldest.state is :blocked { return Blame.all_on(@last_obstacle(@retired)) }
 
   // Its producers have all retired, so if it hasn't been tried yet, it will be in this cycle.

@@ -1,6 +1,6 @@
 // The out-of-order core. Each of its stages is in a part of its own.
 //
-// Instructions get consecutive sequence numbers as they're fetched, and stay in one slot of a ring
+// Instructions get consecutive sequence numbers as they're fetched, and stay in one place in a ring
 // until they retire. Those from `retired` to `renamed` are the reorder buffer, and those from there
 // to `fetched` are still in the front end.
 part fetch, rename, wakeup, issue, parking, retire, blame, idle, lockstep, window
@@ -66,8 +66,8 @@ type PhysicalRegister {
   producer: Int = 0,
 }
 
-// It has `n` slots, which is a power of two. With its tables inside it, one pointer reaches them
-// all.
+// Its ring has `n` places, which is a power of two. With its tables inside it, one pointer reaches
+// them all.
 type Core<n> {
   width: u16,
   code: List<MicroOp>,
@@ -158,23 +158,23 @@ pub fn try_out(
   claim never uses interpreter.apply
   claim never uses interpreter.holds
 
-  match slots_needed(machine) {
-    ..=256 => run_with_slots<256>(machine, program, max_instructions)
-    ..=512 => run_with_slots<512>(machine, program, max_instructions)
-    ..=1024 => run_with_slots<1024>(machine, program, max_instructions)
-    ..=8192 => run_with_slots<8192>(machine, program, max_instructions)
-    else => run_with_slots<131_072>(machine, program, max_instructions)
+  match places_needed(machine) {
+    ..=256 => run_on_ring<256>(machine, program, max_instructions)
+    ..=512 => run_on_ring<512>(machine, program, max_instructions)
+    ..=1024 => run_on_ring<1024>(machine, program, max_instructions)
+    ..=8192 => run_on_ring<8192>(machine, program, max_instructions)
+    else => run_on_ring<131_072>(machine, program, max_instructions)
   }
 }
 
 // The oldest and the youngest in the reorder buffer mustn't come round to share a block.
-fn slots_needed(machine: Machine) -> Int {
+fn places_needed(machine: Machine) -> Int {
   machine.size(:reorder_buffer) + max(front_end_capacity(machine), block_size)
 }
 
 // The core stays on the stack, since it would have to pass through there on its way to a box.
-fn run_with_slots<n>(machine: Machine, program: Program, max_instructions: Int) -> Trial {
-  proved require slots_needed(machine) <= n
+fn run_on_ring<n>(machine: Machine, program: Program, max_instructions: Int) -> Trial {
+  proved require places_needed(machine) <= n
   claim result.machine == machine
 
   // Its ample parts are those that the core found ample, once the whole run was over.
@@ -204,13 +204,13 @@ simd fn Core.run_stretch<n>(edit self) {
   claim @ledger.useful - old @ledger.useful == @retired - old @retired
 
   (retired_before, pings_before) = (@retired, @pings_ended)
-  deadline = @now() + longest_wait
-  while @is_running() and @pings_ended == pings_before and @now() < deadline { @advance() }
+  check_at = @now() + longest_wait
+  while @is_running() and @pings_ended == pings_before and @now() < check_at { @advance() }
   if @is_running() and @retired == retired_before { panic("the core is deadlocked") }
 }
 
 inline fn Core.new<n>(machine: Machine, program: Program, max_instructions: Int) -> Core<n> {
-  claim if slots_needed(machine) <= n { result.is_sound() }
+  claim if places_needed(machine) <= n { result.is_sound() }
   claim result.ledger.cycles == 0
 
   units = Units {
@@ -334,7 +334,7 @@ fn Core.finish<n>(edit self) -> Simulation {
     invariant @renamer.in_flight + results_of(@targets(), @retired, sequence).size
       == old @renamer.in_flight
 
-    if @entries[@slot(sequence)].target != 0 { @renamer.undo_newest() }
+    if @entries[@place(sequence)].target != 0 { @renamer.undo_newest() }
   }
 
   var registers = [0; isa.register_count]
@@ -371,4 +371,4 @@ fn Core.ample_parts<n>(self) -> List<Part> {
 // The ledger is the only clock, so no cycle can pass without being accounted for.
 fn Core.now<n>(self) -> Size { @ledger.cycles }
 
-fn Core.slot<n>(self, sequence: Int) -> Int { sequence & (n - 1) }
+fn Core.place<n>(self, sequence: Int) -> Int { sequence & (n - 1) }

@@ -25,7 +25,7 @@ fn with_whole_memory(take simulation: Simulation, program: Program) -> Simulatio
 // Runs a program, checks the core's bookkeeping in every cycle, and compares the outcome with the
 // interpreter's.
 fn checked_run(machine: Machine, program: Program, max_instructions: Int = 100_000) -> Simulation {
-  simulation = match slots_needed(machine) {
+  simulation = match places_needed(machine) {
     ..=256 => audited_run<256>(machine, program, max_instructions)
     ..=512 => audited_run<512>(machine, program, max_instructions)
     ..=1024 => audited_run<1024>(machine, program, max_instructions)
@@ -77,7 +77,7 @@ fn audited_run<n>(machine: Machine, program: Program, max_instructions: Int) -> 
 fn Core.audit<n>(self, machine: Machine) {
   var targets = Set<Int>(), unissued = 0, stores = 0
   for sequence in @retired..@renamed {
-    entry = @entries[@slot(sequence)]
+    entry = @entries[@place(sequence)]
     is_unissued = entry.done_at == not_yet
     expect is_unissued == (entry.state is not :gone)
     expect not is_unissued or @will_be_woken(sequence)
@@ -91,7 +91,7 @@ fn Core.audit<n>(self, machine: Machine) {
 
   expect @renamer.in_flight == targets.size
   for unused in @renamed..block_start(@renamed) + block_size {
-    expect @entries[@slot(unused)].state is :gone
+    expect @entries[@place(unused)].state is :gone
   }
 
   expect @stations_end - @renamed == machine.size(:stations) - unissued
@@ -117,7 +117,7 @@ fn Core.will_be_woken<n>(self, sequence: Size) -> Bool {
 
   if block.distant & bit_of(sequence) != 0 {
     for older in @retired..sequence {
-      producer = @entries[@slot(older)]
+      producer = @entries[@place(older)]
       reaches = older / block_size + producer.reach >= sequence / block_size
       is_own_dependent = producer.dependents[0] & bit_of(older) != 0
       if is_own_dependent and reaches and producer.done_at >= @now() { return true }
@@ -125,7 +125,7 @@ fn Core.will_be_woken<n>(self, sequence: Size) -> Bool {
   }
 
   for older in reverse max(@retired, block_start(sequence) - block_size)..sequence {
-    producer = @entries[@slot(older)]
+    producer = @entries[@place(older)]
     dependents = producer.dependents[sequence / block_size - older / block_size]
     if dependents & bit_of(sequence) != 0 and producer.done_at >= @now() { return true }
   }
@@ -714,7 +714,7 @@ test "so does any machine that's allowed" (seed: u64) {
   expect run(machine, program, 300) == plain.run(machine, program, 300)
 }
 
-// It renames more than a block of slots in a cycle, and has any number of units.
+// It renames more than a block of instructions in a cycle, and has any number of units.
 fn random_wide_machine(edit rng: random.Rng) -> Machine {
   var machine = random_deep_machine(edit rng).resized(:width, rng.between(60, 256))
   for part in [Part.alus, :multipliers, :memory_ports, :miss_slots] {

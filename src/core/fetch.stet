@@ -56,7 +56,7 @@ inline fn Core.guess_branch<n>(edit self, sequence: Int, address: Row, destinati
   @predictor.follow_branch(is_taken)
   next = if is_taken { destination } else { after }
   other = if is_taken { after } else { destination }
-  @guesses[@slot(sequence)] = Guess { next, other, checkpoint, counter, is_taken }
+  @guesses[@place(sequence)] = Guess { next, other, checkpoint, counter, is_taken }
   next
 }
 
@@ -76,7 +76,7 @@ fn Core.guess_other<n>(
   checkpoint = @predictor.checkpoint
   if kind is :call { @predictor.follow_call(address + 1) }
   next = if kind is :return_to { Row(@predictor.follow_return()) } else { destination }
-  @guesses[@slot(sequence)] = Guess { next, checkpoint }
+  @guesses[@place(sequence)] = Guess { next, checkpoint }
   next
 }
 
@@ -108,9 +108,9 @@ fn Core.recover<n>(edit self, sequence: Int, next: Row) {
   @is_fetching = true
   @front_end_cause = :misprediction
 
-  guess = @guesses[@slot(sequence)]
+  guess = @guesses[@place(sequence)]
   @predictor.rewind(guess.checkpoint)
-  if @entries[@slot(sequence)].kind is :return_to {
+  if @entries[@place(sequence)].kind is :return_to {
     _ = @predictor.follow_return()
   } else {
     @predictor.follow_branch(guess.is_taken)

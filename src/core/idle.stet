@@ -50,7 +50,7 @@ fn Core.pass_idle_cycles<n>(edit self) {
 inline fn Core.lasting_stall<n>(self) -> (Blame, Int) {
   claim result.1 >= 1
 
-  oldest = @entries[@slot(@retired)]
+  oldest = @entries[@place(@retired)]
   if oldest.done_at <= @now() { return (Blame.all_on(:miss_slots), not_yet) }
   if oldest.done_at == not_yet { return (Blame.all_on(oldest.holdup.cause()), not_yet) }
 

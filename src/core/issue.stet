@@ -86,7 +86,7 @@ inline fn Core.try_issue<n>(edit self, sequence: Int, woken: u64) -> u64 {
   claim @follows(old self) and @renamed <= old @renamed
   claim if (old self).is_in_station(sequence) { @has_tried(old self, sequence) }
 
-  entry = @entries[@slot(sequence)]
+  entry = @entries[@place(sequence)]
   prove entry.state is :gone or @is_in_station(sequence) by {
     prove @entry(sequence + n) == entry and @entry(sequence) == entry
   }
@@ -126,7 +126,7 @@ inline fn Core.try_issue<n>(edit self, sequence: Int, woken: u64) -> u64 {
 }
 
 inline fn Core.wait_again<n>(edit self, sequence: Int, woken: u64) -> u64 {
-  entry = @entries[@slot(sequence)]
+  entry = @entries[@place(sequence)]
   @wait_for(sequence, max(@registers[entry.left].ready_at, @registers[entry.right].ready_at))
   woken
 }
@@ -143,7 +143,7 @@ fn Core.retry<n>(edit self, sequence: Int, woken: u64) -> u64 {
   block.need_alu &= ~bit_of(sequence)
   block.need_multiplier &= ~bit_of(sequence)
   block.need_port &= ~bit_of(sequence)
-  @issue_any(sequence, woken, @entries[@slot(sequence)].holdup_if_unblocked(@ledger))
+  @issue_any(sequence, woken, @entries[@place(sequence)].holdup_if_unblocked(@ledger))
 }
 
 fn Core.issue_rare<n>(edit self, sequence: Int, woken: u64, holdup: Holdup) -> u64 {
@@ -160,7 +160,7 @@ inline fn Core.issue_any<n>(edit self, sequence: Int, woken: u64, holdup: Holdup
   claim @follows(old self) and @renamed <= old @renamed
   claim @has_tried(old self, sequence)
 
-  entry = @entries[@slot(sequence)]
+  entry = @entries[@place(sequence)]
   left = @registers[entry.left].value
   right = @registers[entry.right].value
   operand = right +% entry.constant
@@ -265,8 +265,8 @@ inline fn Core.issue_branch<n>(
   if @free.alus == 0 { return @wait_for_unit(sequence, woken, holdup, :alus) }
   @free.alus -= 1
   @leave_station(sequence, holdup, alu_latency)
-  is_taken = micro_op.is_taken(@entries[@slot(sequence)].constant, left, right)
-  edit guess = @guesses[@slot(sequence)]
+  is_taken = micro_op.is_taken(@entries[@place(sequence)].constant, left, right)
+  edit guess = @guesses[@place(sequence)]
   if is_taken == guess.is_taken { return woken }
 
   guess.is_taken = is_taken
@@ -286,7 +286,7 @@ inline fn Core.issue_return<n>(
   if @free.alus == 0 { return @wait_for_unit(sequence, woken, holdup, :alus) }
   @free.alus -= 1
   @leave_station(sequence, holdup, alu_latency)
-  if address == @guesses[@slot(sequence)].next { return woken }
+  if address == @guesses[@place(sequence)].next { return woken }
   next = @row_for(address)
   @recover(sequence, next)
   0
@@ -306,14 +306,14 @@ inline fn Core.issue_store<n>(
   @take_port(sequence)
   @leave_station(sequence, holdup, alu_latency)
   if 0 <= address < @memory_size {
-    @stores.set_address(@entries[@slot(sequence)].older_stores, address)
+    @stores.set_address(@entries[@place(sequence)].older_stores, address)
   } else {
-    @stores.set_address(@entries[@slot(sequence)].older_stores, none)
-    @entries[@slot(sequence)].kind = :bad_access
+    @stores.set_address(@entries[@place(sequence)].older_stores, none)
+    @entries[@place(sequence)].kind = :bad_access
   }
 
   // The loads that were waiting for its address can issue in the same cycle.
-  [near, next] = @entries[@slot(sequence)].dependents
+  [near, next] = @entries[@place(sequence)].dependents
   @wake_ups_ahead[@booking(sequence, @now())] |= next
   woken | near
 }
@@ -336,7 +336,7 @@ inline fn Core.issue_load<n>(
   }
 
   if @word_at(address) is some(word)
-      and @stores.is_plainly_clear(address, @entries[@slot(sequence)].older_stores)
+      and @stores.is_plainly_clear(address, @entries[@place(sequence)].older_stores)
       and @cache.is_plain_hit(address, @now()) {
     @complete_load(sequence, holdup, word)
   } else {
@@ -358,7 +358,7 @@ fn Core.try_any_load<n>(edit self, sequence: Int, holdup: Holdup, address: Int) 
     return
   }
 
-  match @stores.origin_of(address, before: @entries[@slot(sequence)].older_stores) {
+  match @stores.origin_of(address, before: @entries[@place(sequence)].older_stores) {
     :not_known_yet(store) => @park_behind_store(sequence, holdup, unannounced + store)
     :register(source) if @registers[source].ready_at > @now() => {
       @park_behind_store(sequence, holdup, @registers[source].ready_at)
@@ -400,7 +400,7 @@ inline fn Core.complete_miss<n>(
   @take_port(sequence)
   @leave_station(sequence, delayed, latency)
   @announce_later(sequence, @now() + latency)
-  target = @entries[@slot(sequence)].target
+  target = @entries[@place(sequence)].target
   if target == 0 { return }
 
   edit register = @registers[target]
@@ -410,7 +410,7 @@ inline fn Core.complete_miss<n>(
 // A fault only counts if its instruction comes to retire. Either way its dependents are discarded,
 // but until then they run on a value of 0.
 fn Core.complete_with_fault<n>(edit self, sequence: Int, holdup: Holdup, kind: Kind) {
-  @entries[@slot(sequence)].kind = kind
+  @entries[@place(sequence)].kind = kind
   @complete(sequence, holdup, 0, alu_latency)
 }
 
@@ -418,7 +418,7 @@ fn Core.complete_with_fault<n>(edit self, sequence: Int, holdup: Holdup, kind: K
 inline fn Core.complete<n>(edit self, sequence: Int, holdup: Holdup, value: Int, latency: Int) {
   ready_at = @now() + latency
   @leave_station(sequence, holdup, latency)
-  target = @entries[@slot(sequence)].target
+  target = @entries[@place(sequence)].target
   if target == 0 { return }
 
   @registers[target] = PhysicalRegister { value, ready_at, holdup, producer: sequence }
@@ -429,7 +429,7 @@ inline fn Core.leave_station<n>(edit self, sequence: Int, holdup: Holdup, latenc
   now = @now()
   @stations_end += 1
   @active_at = now
-  edit entry = @entries[@slot(sequence)]
+  edit entry = @entries[@place(sequence)]
   entry.state = :gone
   entry.holdup = holdup
   entry.since = now

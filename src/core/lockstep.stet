@@ -14,12 +14,12 @@ pub fn run_in_lockstep(
   claim never uses interpreter.apply
   claim never uses interpreter.holds
 
-  match slots_needed(machine) {
-    ..=256 => lockstep_with_slots<256>(machine, programs, pings, edit pace)
-    ..=512 => lockstep_with_slots<512>(machine, programs, pings, edit pace)
-    ..=1024 => lockstep_with_slots<1024>(machine, programs, pings, edit pace)
-    ..=8192 => lockstep_with_slots<8192>(machine, programs, pings, edit pace)
-    else => lockstep_with_slots<131_072>(machine, programs, pings, edit pace)
+  match places_needed(machine) {
+    ..=256 => lockstep_on_ring<256>(machine, programs, pings, edit pace)
+    ..=512 => lockstep_on_ring<512>(machine, programs, pings, edit pace)
+    ..=1024 => lockstep_on_ring<1024>(machine, programs, pings, edit pace)
+    ..=8192 => lockstep_on_ring<8192>(machine, programs, pings, edit pace)
+    else => lockstep_on_ring<131_072>(machine, programs, pings, edit pace)
   }
 }
 
@@ -30,13 +30,13 @@ pub spec fn has_paced(pace: Pace, earlier: Pace, pings: Int, runs: [Simulation])
     and pace.cycles == earlier.cycles + runs.sum(run => run.ledger.cycles)
 }
 
-fn lockstep_with_slots<n>(
+fn lockstep_on_ring<n>(
   machine: Machine,
   programs: [Program],
   pings: Int,
   edit pace: Pace,
 ) -> List<Simulation> {
-  proved require slots_needed(machine) <= n and pings >= 1
+  proved require places_needed(machine) <= n and pings >= 1
   claim has_paced(pace, old pace, pings, result) and result.size == programs.size
 
   var cores = List<Core<n>>()

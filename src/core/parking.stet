@@ -58,7 +58,7 @@ fn Core.empty_shortage_log<n>(edit self) {
       sequence = first + rest.trailing_zeros()
       rest &= rest - 1
       @catch_up(sequence)
-      if @entries[@slot(sequence)].holdup.cause() is :memory_ports { @wait_for(sequence, @now()) }
+      if @entries[@place(sequence)].holdup.cause() is :memory_ports { @wait_for(sequence, @now()) }
     }
   }
 
@@ -69,7 +69,7 @@ fn Core.empty_shortage_log<n>(edit self) {
 // one. A change of cause starts a holdup afresh, so only the last change matters.
 inline fn Core.catch_up<n>(edit self, sequence: Int) {
   now = @now()
-  edit entry = @entries[@slot(sequence)]
+  edit entry = @entries[@place(sequence)]
   var index = @shortage_count - 1
   while index >= 0
       and @shortages[index].cycle >= entry.since
@@ -108,5 +108,5 @@ inline fn Core.last_obstacle<n>(self, sequence: Int) -> Cause {
     return :memory_ports
   }
 
-  @entries[@slot(sequence)].holdup.cause()
+  @entries[@place(sequence)].holdup.cause()
 }

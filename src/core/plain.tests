@@ -10,7 +10,7 @@ import ./core { Simulation, Speculation }
 
 // The out-of-order core.
 //
-// Instructions get consecutive sequence numbers as they're fetched, and stay in one slot of a ring
+// Instructions get consecutive sequence numbers as they're fetched, and stay in one place in a ring
 // until they retire. Those from `retired` to `renamed` are the reorder buffer, and those from there
 // to `fetched` are still in the front end.
 
@@ -139,14 +139,14 @@ pub fn ping_lengths(program: Program) -> List<Int> {
 
 fn Core.new(machine: Machine, program: Program, max_instructions: Int) -> Core {
   most_in_flight = machine.size(:reorder_buffer) + front_end_capacity(machine)
-  slot_count = max(1 << (most_in_flight - 1).bit_width(), 64)
+  place_count = max(1 << (most_in_flight - 1).bit_width(), 64)
   Core {
     machine,
     code: program.code.map(decode),
     memory: program.memory,
     max_instructions,
     ledger: Ledger.new(machine.size(:width)),
-    entries: List.filled(slot_count, Entry {
+    entries: List.filled(place_count, Entry {
       op: MicroOp { kind: :halt },
       address: 0,
       ready_at: 0,
@@ -154,7 +154,7 @@ fn Core.new(machine: Machine, program: Program, max_instructions: Int) -> Core {
     predictor: Predictor.new(machine.size(:predictor)),
     renamer: Renamer.new(machine.size(:registers)),
     registers: List.filled(machine.size(:registers), PhysicalRegister {}),
-    ready: ReadySet.new(slot_count),
+    ready: ReadySet.new(place_count),
     multipliers_free_at: List.filled(machine.size(:multipliers), 0),
     stores: StoreQueue.new(machine.size(:store_queue)),
     cache: Cache.new(
@@ -188,7 +188,7 @@ fn Core.step(edit self) {
 // What's left of the oldest instruction's delay is all that its cause can be charged in this cycle,
 // unless another rule of blame has a claim on that cause.
 fn Core.allowance(self) -> Holdup? {
-  oldest = @entries[@slot(@retired)]
+  oldest = @entries[@place(@retired)]
   cause = oldest.holdup.cause
   is_on_its_way = @retired < @renamed and oldest.done_at > @now() and oldest.blocked_since is none
   is_missing = oldest.miss is some(miss) and miss.cause == cause and @now() <= miss.last_cycle
@@ -213,7 +213,7 @@ fn Core.finish(take self) -> Simulation {
 // The ledger is the only clock, so no cycle can pass without being accounted for.
 fn Core.now(self) -> Size { @ledger.cycles }
 
-fn Core.slot(self, sequence: Size) -> Int { sequence & (@entries.size - 1) }
+fn Core.place(self, sequence: Size) -> Int { sequence & (@entries.size - 1) }
 
 // The front end, which fetches along the guessed path, and starts again after a wrong guess.
 
@@ -228,7 +228,7 @@ fn Core.fetch(edit self) {
     checkpoint = @predictor.checkpoint
     guessed_next = @guess_next(op, address)
     ready_at = @now() + fetch_latency
-    @entries[@slot(@fetched)] = Entry { op, address, guessed_next, checkpoint, ready_at }
+    @entries[@place(@fetched)] = Entry { op, address, guessed_next, checkpoint, ready_at }
     @fetched += 1
     @fetch_address = guessed_next
 
@@ -266,7 +266,7 @@ fn Core.recover(edit self, sequence: Size, next: Int) {
   @fetch_address = next
   @is_refilling = true
 
-  entry = @entries[@slot(sequence)]
+  entry = @entries[@place(sequence)]
   @predictor.rewind(entry.checkpoint)
   if entry.op.kind is :return_to {
     _ = @predictor.follow_return()
@@ -297,7 +297,7 @@ fn Core.rename(edit self) {
 
 // Says why the next instruction can't be renamed in this cycle, if it can't.
 fn Core.rename_obstacle(self) -> Cause? {
-  entry = @entries[@slot(@renamed)]
+  entry = @entries[@place(@renamed)]
   if @renamed == @fetched or entry.ready_at > @now() { return @front_end_cause() }
   if @renamed - @retired == @machine.size(:reorder_buffer) { return :reorder_buffer }
   if @stations_used == @machine.size(:stations) { return :stations }
@@ -309,7 +309,7 @@ fn Core.rename_obstacle(self) -> Cause? {
 fn Core.rename_next(edit self) {
   sequence = @renamed
   next_cycle = @now() + 1
-  edit entry = @entries[@slot(sequence)]
+  edit entry = @entries[@place(sequence)]
   entry.ready_at = next_cycle
   entry.holdup = @rename_holdup
   entry.sources = [@renamer.lookup(entry.op.left), @renamer.lookup(entry.op.right)]
@@ -358,7 +358,7 @@ fn Core.discard_from(edit self, first: Size) {
 // The youngest instruction is at the head of each list that it waits in, so it's easy to take out.
 fn Core.undo_rename(edit self) {
   @renamed -= 1
-  entry = @entries[@slot(@renamed)]
+  entry = @entries[@place(@renamed)]
   if entry.op.target != isa.zero { @renamer.undo_newest() }
   if entry.op.kind is :store { @stores.remove_newest() }
   if entry.done_at != not_yet { return }
@@ -391,11 +391,11 @@ fn Core.issue(edit self) {
   var from = @retired
   while @ready.first_in(from, @renamed) is some(sequence) {
     from = sequence + 1
-    slot = @slot(sequence)
-    if @entries[slot].ready_at > @now() {
-      @next_issue_at = min(@next_issue_at, @entries[slot].ready_at)
+    place = @place(sequence)
+    if @entries[place].ready_at > @now() {
+      @next_issue_at = min(@next_issue_at, @entries[place].ready_at)
     } else if @try_issue(sequence, edit free) is some(obstacle) {
-      @entries[slot].block(obstacle.cause, @ledger)
+      @entries[place].block(obstacle.cause, @ledger)
       @next_issue_at = min(@next_issue_at, obstacle.until)
     }
   }
@@ -405,7 +405,7 @@ fn Core.busy(self, units: Cause) -> Obstacle { Obstacle { cause: units, until: @
 
 // Issues an instruction whose sources are ready, or else returns what's in its way.
 fn Core.try_issue(edit self, sequence: Size, edit free: FreeUnits) -> Obstacle? {
-  match @entries[@slot(sequence)].op.kind {
+  match @entries[@place(sequence)].op.kind {
     :compute(:multiply) => {
       if not @take_multiplier(1) { return @busy(:multipliers) }
       @issue_compute(sequence, :multiply, multiply_latency)
@@ -434,11 +434,11 @@ fn Core.try_issue(edit self, sequence: Size, edit free: FreeUnits) -> Obstacle? 
     }
     :return_to => {
       if not free.take_alu() { return @busy(:alus) }
-      @resolve(sequence, @source_value(@entries[@slot(sequence)], 0))
+      @resolve(sequence, @source_value(@entries[@place(sequence)], 0))
     }
 
     // The front end has already done all that these need, so they take no unit.
-    :call => @complete(sequence, @entries[@slot(sequence)].address + 1, alu_latency)
+    :call => @complete(sequence, @entries[@place(sequence)].address + 1, alu_latency)
     :jump | :halt => @complete(sequence, 0, alu_latency)
     :outside_code => @complete_with_fault(sequence, :bad_code_address)
   }
@@ -460,7 +460,7 @@ fn Core.take_multiplier(edit self, cycles: Int) -> Bool {
 }
 
 fn Core.issue_compute(edit self, sequence: Size, operation: Operation, latency: Int) {
-  entry = @entries[@slot(sequence)]
+  entry = @entries[@place(sequence)]
   right = @source_value(entry, 1) +% entry.op.constant
   match compute(operation, @source_value(entry, 0), right) {
     some(value) => @complete(sequence, value, latency)
@@ -469,7 +469,7 @@ fn Core.issue_compute(edit self, sequence: Size, operation: Operation, latency: 
 }
 
 fn Core.try_issue_load(edit self, sequence: Size) -> Obstacle? {
-  entry = @entries[@slot(sequence)]
+  entry = @entries[@place(sequence)]
   address = @data_address(entry)
   if not 0 <= address < @memory.size {
     @complete_with_fault(sequence, :bad_data_address)
@@ -491,7 +491,7 @@ fn Core.try_issue_load(edit self, sequence: Size) -> Obstacle? {
     }
     :memory => {
       access = @cache.access(address, @now()) else {
-        @entries[@slot(sequence)].is_clear_of_stores = true
+        @entries[@place(sequence)].is_clear_of_stores = true
         return Obstacle { cause: :miss_slots, until: @cache.slot_free_at() }
       }
 
@@ -504,7 +504,7 @@ fn Core.try_issue_load(edit self, sequence: Size) -> Obstacle? {
 }
 
 fn Core.issue_store(edit self, sequence: Size) {
-  entry = @entries[@slot(sequence)]
+  entry = @entries[@place(sequence)]
   address = @data_address(entry)
   @stores.set_address(entry.older_stores, address)
   if 0 <= address < @memory.size {
@@ -517,17 +517,17 @@ fn Core.issue_store(edit self, sequence: Size) {
 fn Core.data_address(self, entry: Entry) -> Int { @source_value(entry, 0) +% entry.op.constant }
 
 fn Core.issue_branch(edit self, sequence: Size, condition: Condition) {
-  entry = @entries[@slot(sequence)]
+  entry = @entries[@place(sequence)]
   is_taken = is_taken(condition, @source_value(entry, 0), @source_value(entry, 1))
   next = if is_taken { entry.op.constant } else { entry.address + 1 }
-  @entries[@slot(sequence)].is_taken = is_taken
+  @entries[@place(sequence)].is_taken = is_taken
   @resolve(sequence, next)
 }
 
 // Completes a branch or a return, now that the next instruction's address is known.
 fn Core.resolve(edit self, sequence: Size, next: Int) {
   @complete(sequence, 0, alu_latency)
-  if @entries[@slot(sequence)].guessed_next != next { @recover(sequence, next) }
+  if @entries[@place(sequence)].guessed_next != next { @recover(sequence, next) }
 }
 
 fn Core.source_value(self, entry: Entry, source: Int) -> Int {
@@ -537,7 +537,7 @@ fn Core.source_value(self, entry: Entry, source: Int) -> Int {
 // A fault only counts if its instruction comes to retire. Either way its dependents are discarded,
 // so it doesn't matter what value they get.
 fn Core.complete_with_fault(edit self, sequence: Size, fault: Fault) {
-  @entries[@slot(sequence)].fault = fault
+  @entries[@place(sequence)].fault = fault
   @complete(sequence, 0, alu_latency)
 }
 
@@ -546,7 +546,7 @@ fn Core.complete(edit self, sequence: Size, value: Int, latency: Int) {
   done_at = @now() + latency
   @ready.remove(sequence)
   @stations_used -= 1
-  edit entry = @entries[@slot(sequence)]
+  edit entry = @entries[@place(sequence)]
   entry.done_at = done_at
   entry.unblock(@ledger)
   if entry.op.target == isa.zero { return }
@@ -554,7 +554,7 @@ fn Core.complete(edit self, sequence: Size, value: Int, latency: Int) {
   written = PhysicalRegister { value, ready_at: done_at, holdup: entry.holdup }
   var next = replace(edit @registers[entry.target], written).first_waiter
   while next is some(waiter) {
-    edit dependent = @entries[@slot(waiter.sequence)]
+    edit dependent = @entries[@place(waiter.sequence)]
     dependent.wait_for(written)
     dependent.unknown_sources -= 1
     if dependent.unknown_sources == 0 { @ready.add(waiter.sequence) }
@@ -576,7 +576,7 @@ fn Core.retire(edit self) -> Blame {
 
 // Retires the oldest instruction, or else returns why it can't.
 fn Core.try_retire(edit self) -> Blame? {
-  entry = @entries[@slot(@retired)]
+  entry = @entries[@place(@retired)]
   if @retired == @renamed or entry.done_at > @now() { return @blame_for_stall() }
   if entry.fault is some(fault) {
     @ending = :faulted(fault, entry.address)
@@ -655,7 +655,7 @@ fn Entry.unblock(edit self, ledger: Ledger) {
 fn Core.delay_by_miss(edit self, sequence: Size, access: Access) {
   cause: Cause = if access.hits_if_doubled { :cache_size } else { :memory_latency }
   miss = Miss { cause, last_cycle: @now() + access.wait }
-  edit entry = @entries[@slot(sequence)]
+  edit entry = @entries[@place(sequence)]
   entry.miss = miss
   entry.unblock(@ledger)
   if entry.holdup.cause != :miss_slots {
@@ -666,7 +666,7 @@ fn Core.delay_by_miss(edit self, sequence: Size, access: Access) {
 // Says why the oldest instruction hasn't finished, or why there's none.
 fn Core.blame_for_stall(self) -> Blame {
   if @retired == @renamed { return Blame.all_on(@rename_holdup.cause) }
-  oldest = @entries[@slot(@retired)]
+  oldest = @entries[@place(@retired)]
   if oldest.blocked_since is not none { return Blame.all_on(oldest.holdup.cause) }
 
   var rest = Cause.dependency
@@ -811,14 +811,14 @@ fn StoreQueue.is_full(self) -> Bool { @size() == @capacity }
 fn StoreQueue.push(edit self, source: Physical) {
   require not @is_full()
 
-  @ring[@slot(@end)] = Store { source }
+  @ring[@place(@end)] = Store { source }
   @end += 1
 }
 
 fn StoreQueue.set_address(edit self, number: Size, address: Int) {
   require @oldest <= number < @end
 
-  @ring[@slot(number)].address = address
+  @ring[@place(number)].address = address
 }
 
 fn StoreQueue.remove_oldest(edit self) {
@@ -837,7 +837,7 @@ fn StoreQueue.remove_newest(edit self) {
 // load never guesses, so a store whose address isn't known yet stops the search.
 fn StoreQueue.origin_of(self, address: Int, before: Size) -> Origin {
   for number in reverse @oldest..before {
-    store = @ring[@slot(number)]
+    store = @ring[@place(number)]
     if store.address is none { return :not_known_yet }
     if store.address == address { return :register(store.source) }
   }
@@ -845,7 +845,7 @@ fn StoreQueue.origin_of(self, address: Int, before: Size) -> Origin {
   :memory
 }
 
-fn StoreQueue.slot(self, number: Size) -> Int { number & (@ring.size - 1) }
+fn StoreQueue.place(self, number: Size) -> Int { number & (@ring.size - 1) }
 
 type Physical = Int where 0 <= it < 1 << 16
 
@@ -1071,7 +1071,7 @@ pub fn run_without_shortcuts(
   while core.is_running() {
     core.next_issue_at = 0
     for sequence in core.retired..core.renamed {
-      core.entries[core.slot(sequence)].is_clear_of_stores = false
+      core.entries[core.place(sequence)].is_clear_of_stores = false
     }
 
     core.step()

@@ -109,7 +109,7 @@ inline fn Core.try_rename<n>(edit self, sequence: Int, edit row: Row) -> Cause? 
 
     @enter(sequence, row, left, right, target)
     @wait_for(sequence, max(@now() + 1, max(@registers[left].ready_at, @registers[right].ready_at)))
-    row = if @code[row].kind.steers_fetch() { @guesses[@slot(sequence)].next } else { row + 1 }
+    row = if @code[row].kind.steers_fetch() { @guesses[@place(sequence)].next } else { row + 1 }
   }
 
   none
@@ -129,7 +129,7 @@ inline fn Core.enter<n>(
   right: Physical<n>,
   target: Physical<n>,
 ) {
-  @entries[@slot(sequence)] = Entry {
+  @entries[@place(sequence)] = Entry {
     constant: @code[row].constant,
     kind: @code[row].kind,
     row,
@@ -154,7 +154,7 @@ inline fn Core.discard_after<n>(edit self, sequence: Int) {
     invariant results == results_of(@targets(), sequence + 1, younger).size
     invariant every discarded in sequence + 1..younger { @entry(discarded).state is :gone }
 
-    edit entry = @entries[@slot(younger)]
+    edit entry = @entries[@place(younger)]
     results += Int(entry.target != 0)
     issued += Int(entry.state is :gone)
     entry.state = :gone
@@ -168,7 +168,7 @@ inline fn Core.discard_after<n>(edit self, sequence: Int) {
   }
 
   @stations_end -= issued
-  @stores.remove_from(@entries[@slot(sequence)].older_stores)
+  @stores.remove_from(@entries[@place(sequence)].older_stores)
   @clear_queues_from(sequence + 1)
   @renamed = sequence + 1
   @fetched = sequence + 1

@@ -44,7 +44,7 @@ inline fn Core.retire<n>(edit self) -> Blame {
 
   first = @retired
   if first == @renamed { return Blame.all_on(@rename_holdup.cause()) }
-  if @entries[@slot(first)].done_at > @now() { return @blame_for_stall() }
+  if @entries[@place(first)].done_at > @now() { return @blame_for_stall() }
 
   full_width = min(first + @width, @retire_limit)
   end = min(full_width, @renamed)
@@ -61,7 +61,7 @@ inline fn Core.retire<n>(edit self) -> Blame {
     invariant @follows(old self) and sequence <= max(end, first)
     invariant every done in first..sequence { @entry(done).state is :gone }
 
-    entry = @entries[@slot(sequence)]
+    entry = @entries[@place(sequence)]
     if entry.done_at > @now() { break }
     if entry.kind is :store {
       if not @try_write_store() {
@@ -71,7 +71,7 @@ inline fn Core.retire<n>(edit self) -> Blame {
     } else if Int(entry.kind) < Int(Kind.branch) {
       results += Int(entry.target != 0)
     } else if entry.kind is :branch {
-      guess = @guesses[@slot(sequence)]
+      guess = @guesses[@place(sequence)]
       @predictor.train(guess.counter, guess.is_taken)
       if @playback is some(playback) and entry.row == playback.end_branch { @end_ping(playback) }
     } else {
@@ -122,7 +122,7 @@ inline fn Core.try_write_store<n>(edit self) -> Bool {
   claim result or @cache.slot_free_at() > @now() and @has_lacked[Int(Cause.miss_slots)]
 
   store = @stores.oldest_store()
-  if not @cache.is_plain_hit(store.address, @now()) and not @can_access(store.address) {
+  if not @cache.is_plain_hit(store.address, @now()) and not @try_access(store.address) {
     return false
   }
 
@@ -131,7 +131,8 @@ inline fn Core.try_write_store<n>(edit self) -> Bool {
   true
 }
 
-fn Core.can_access<n>(edit self, address: Size) -> Bool {
+// Makes the access, or else returns false and notes that it lacked a miss slot.
+fn Core.try_access<n>(edit self, address: Size) -> Bool {
   if @cache.access(address, @now()) is not none { return true }
   @has_lacked[Int(Cause.miss_slots)] = true
   false

@@ -1,8 +1,8 @@
 // Tells the issue stage which instructions to look at in each cycle.
 //
-// Sets of instructions are masks, with a bit for each slot of a block. An instruction waits for one
-// thing at a time, and issue checks its sources when it's woken. So waking one too often does no
-// harm, and a recovery needn't take discarded instructions out of the masks that wake them.
+// Sets of instructions are masks, with a bit for each place in a block. An instruction waits for
+// one thing at a time, and issue checks its sources when it's woken. So waking one too often does
+// no harm, and a recovery needn't take discarded instructions out of the masks that wake them.
 part of core
 
 const block_bits = 6
@@ -42,7 +42,7 @@ inline fn block_start(sequence: Int) -> Int { sequence & ~(block_size - 1) }
 
 inline fn bit_of(sequence: Int) -> u64 { u64(1) << (sequence & (block_size - 1)) }
 
-inline fn Core.block_index<n>(self, sequence: Int) -> Int { @slot(sequence) / block_size }
+inline fn Core.block_index<n>(self, sequence: Int) -> Int { @place(sequence) / block_size }
 
 // Each block has a ring of masks, by cycle, in `wake_ups` and in `wake_ups_ahead`.
 inline fn Core.booking<n>(self, sequence: Int, cycle: Int) -> Int {
@@ -59,7 +59,7 @@ inline fn Core.wait_for<n>(edit self, sequence: Int, ready_at: Int) {
   producer = ready_at - unannounced
   blocks_apart = (sequence >> block_bits) - (producer >> block_bits)
   if blocks_apart & ~1 == 0 {
-    @entries[@slot(producer)].dependents[blocks_apart & 1] |= bit_of(sequence)
+    @entries[@place(producer)].dependents[blocks_apart & 1] |= bit_of(sequence)
   } else {
     @wait_at_distance(sequence, producer)
   }
@@ -68,7 +68,7 @@ inline fn Core.wait_for<n>(edit self, sequence: Int, ready_at: Int) {
 // The producer becomes its own dependent, so that it's woken in time to pass that on.
 fn Core.wait_at_distance<n>(edit self, sequence: Int, producer: Int) {
   @blocks[@block_index(sequence)].distant |= bit_of(sequence)
-  edit entry = @entries[@slot(producer)]
+  edit entry = @entries[@place(producer)]
   earlier_reach = if entry.dependents[0] & bit_of(producer) != 0 { entry.reach } else { 0 }
   entry.reach = max(earlier_reach, u16((sequence >> block_bits) - (producer >> block_bits)))
   entry.dependents[0] |= bit_of(producer)
@@ -76,7 +76,7 @@ fn Core.wait_at_distance<n>(edit self, sequence: Int, producer: Int) {
 
 // Wakes all that wait at a distance, in the blocks where this instruction has any such dependents.
 fn Core.wake_distant<n>(edit self, producer: Int) {
-  entry = @entries[@slot(producer)]
+  entry = @entries[@place(producer)]
   if entry.dependents[0] & bit_of(producer) == 0 { return }
 
   // It may have been discarded, so its reach can go past the youngest instruction.
@@ -89,7 +89,7 @@ fn Core.wake_distant<n>(edit self, producer: Int) {
 }
 
 inline fn Core.wake_dependents<n>(edit self, sequence: Int, cycle: Int) {
-  [near, next] = @entries[@slot(sequence)].dependents
+  [near, next] = @entries[@place(sequence)].dependents
   booking = @booking(sequence, cycle)
   @wake_ups[booking] |= near
   @wake_ups_ahead[booking] |= next
@@ -143,7 +143,7 @@ inline fn Core.announce_late_loads<n>(edit self, first: Int) {
   while rest != 0 {
     sequence = first + rest.trailing_zeros()
     rest &= rest - 1
-    entry = @entries[@slot(sequence)]
+    entry = @entries[@place(sequence)]
     if entry.done_at > now {
       first_late_at = min(first_late_at, entry.done_at)
     } else {
