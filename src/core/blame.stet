@@ -37,22 +37,23 @@ spec fn all_to(blamed: Cause, cause: Cause, slots: Int) -> Int {
 }
 
 // A cause and a limit, in one word so that it's cheap to pass on. It's used up once the ledger has
-// charged `limit` slots to its cause.
+// charged `limit` slots to its cause. The cause is in the low bits, and the limit is above them.
 type Holdup { word: Int }
 
 const cause_bits = 4
-const one_slot = 1 << cause_bits
+const cause_codes = 1 << cause_bits  // The low bits have this many values.
+const one_slot = 1 << cause_bits     // Adding this to a word raises its limit by one.
 
 // With a row for every value of the bits, a lookup needs no guard.
 const causes = padded_causes()
 
-fn padded_causes() -> [Cause; one_slot] {
-  var rows = [Cause.finished; one_slot]
+fn padded_causes() -> [Cause; cause_codes] {
+  var rows = [Cause.finished; cause_codes]
   for index, cause in Cause.all { rows[index] = cause }
   rows
 }
 
-expect Cause.all.size <= one_slot
+expect Cause.all.size <= cause_codes
 
 inline fn Holdup.new(cause: Cause, limit: Size) -> Holdup {
   claim result.cause() == cause and result.limit() == limit
@@ -60,7 +61,7 @@ inline fn Holdup.new(cause: Cause, limit: Size) -> Holdup {
   Holdup { word: limit * one_slot + Int(cause) }
 }
 
-inline fn Holdup.cause(self) -> Cause { causes[@word & (one_slot - 1)] }
+inline fn Holdup.cause(self) -> Cause { causes[@word & (cause_codes - 1)] }
 
 inline fn Holdup.limit(self) -> Int { @word >> cause_bits }
 
@@ -75,8 +76,10 @@ inline fn Holdup.plus(self, cause: Cause, lost_slots: Int, ledger: Ledger) -> Ho
     <= lost_slots + max(ledger.charged_to(cause), if @cause() == cause { @limit() } else { 0 })
   claim result.limit() >= lost_slots + ledger.charged_to(cause)
 
+  // Two words with the same cause compare as their limits do, and no word is less than 0. So this
+  // starts from the higher limit without unpacking either.
   afresh = Holdup.new(cause, ledger.charged_to(cause))
-  earlier = if @word & (one_slot - 1) == Int(cause) { @word } else { 0 }
+  earlier = if @word & (cause_codes - 1) == Int(cause) { @word } else { 0 }
   Holdup { word: max(earlier, afresh.word) }.extended(lost_slots)
 }
 

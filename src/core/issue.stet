@@ -122,7 +122,7 @@ inline fn Core.try_issue<n>(edit self, sequence: Int, woken: u64) -> u64 {
     return @issue_simple(sequence, woken, holdup, left.value +% right.value)
   }
 
-  @issue_rare(sequence, woken, holdup)
+  @issue_out_of_line(sequence, woken, holdup)
 }
 
 inline fn Core.wait_again<n>(edit self, sequence: Int, woken: u64) -> u64 {
@@ -146,7 +146,9 @@ fn Core.retry<n>(edit self, sequence: Int, woken: u64) -> u64 {
   @issue_any(sequence, woken, @entries[@place(sequence)].holdup_if_unblocked(@ledger))
 }
 
-fn Core.issue_rare<n>(edit self, sequence: Int, woken: u64, holdup: Holdup) -> u64 {
+// `issue_any` is inlined where it's called. This keeps its bulk out of the issue loop, which seldom
+// needs it.
+fn Core.issue_out_of_line<n>(edit self, sequence: Int, woken: u64, holdup: Holdup) -> u64 {
   proved require @is_sound() and @is_in_station(sequence)
   claim @follows(old self) and @renamed <= old @renamed
   claim @has_tried(old self, sequence)

@@ -2,9 +2,11 @@
 import ../interpreter
 import ../isa { Condition, Instruction, Operation, Register }
 
-// The first four only need their left register in order to issue. `outside_code` is what fetch
-// finds at an address that has no instruction. An instruction that faults as it issues becomes a
-// `bad_access` or a `bad_division`.
+// `outside_code` is what fetch finds at an address that has no instruction. An instruction that
+// faults as it issues becomes a `bad_access` or a `bad_division`.
+//
+// The order matters. The stages ask the four questions below of nearly every instruction, so the
+// kinds are arranged to let one comparison answer each. The claims say where a new kind can go.
 pub type Kind =
   | store
   | load
@@ -29,12 +31,25 @@ pub type Kind =
   | bad_access
   | bad_division
 
+// Says that it only needs its left register in order to issue.
 pub inline fn Kind.has_one_source(self) -> Bool { Int(self) <= Int(Kind.multiply_constant) }
 
 // Says whether fetch has to choose what comes after it.
 pub inline fn Kind.steers_fetch(self) -> Bool { Int(self) >= Int(Kind.jump) }
 
+// Says that retiring it trains the predictor or stops the run.
+pub inline fn Kind.is_branch_or_end(self) -> Bool { Int(self) >= Int(Kind.branch) }
+
 pub inline fn Kind.ends_program(self) -> Bool { Int(self) >= Int(Kind.halt) }
+
+// Each comparison picks out just these kinds.
+claim every kind: Kind {
+  is_end = kind is :halt | :outside_code | :bad_access | :bad_division
+  kind.has_one_source() == (kind is :store | :load | :add_constant | :multiply_constant)
+    and kind.steers_fetch() == (is_end or kind is :jump | :call | :return_to | :branch)
+    and kind.is_branch_or_end() == (is_end or kind is :branch)
+    and kind.ends_program() == is_end
+}
 
 // What an instruction of this kind computes, if it's arithmetic.
 pub spec fn Kind.operation(self) -> Operation? {

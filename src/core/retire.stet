@@ -68,7 +68,7 @@ inline fn Core.retire<n>(edit self) -> Blame {
         stall = :miss_slots
         break
       }
-    } else if Int(entry.kind) < Int(Kind.branch) {
+    } else if not entry.kind.is_branch_or_end() {
       results += Int(entry.target != 0)
     } else if entry.kind is :branch {
       guess = @guesses[@place(sequence)]
