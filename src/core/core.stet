@@ -3,7 +3,7 @@
 // Instructions get consecutive sequence numbers as they're fetched, and stay in one place in a ring
 // until they retire. Those from `retired` to `renamed` are the reorder buffer, and those from there
 // to `fetched` are still in the front end.
-part fetch, rename, wakeup, issue, parking, retire, blame, idle, lockstep, window
+part fetch, rename, wakeup, issue, parking, retire, blame, idle, lockstep, ring, window
 
 import ../cache { Access, Cache }
 import ../interpreter
@@ -158,32 +158,27 @@ pub fn try_out(
   claim never uses interpreter.apply
   claim never uses interpreter.holds
 
-  match places_needed(machine) {
-    ..=256 => run_on_ring<256>(machine, program, max_instructions)
-    ..=512 => run_on_ring<512>(machine, program, max_instructions)
-    ..=1024 => run_on_ring<1024>(machine, program, max_instructions)
-    ..=8192 => run_on_ring<8192>(machine, program, max_instructions)
-    else => run_on_ring<131_072>(machine, program, max_instructions)
+  on_smallest_ring(machine, SingleRun { program, max_instructions })
+}
+
+type SingleRun { program: read Program, max_instructions: Int }
+
+SingleRun is Task {
+  Result = Trial
+
+  // The core stays on the stack, since it would have to pass through there on its way to a box.
+  fn on_ring<n>(self, fitted: Fitted<n>) -> Trial {
+    claim result.machine == fitted.machine
+
+    // Its ample parts are those that the core found ample, once the whole run was over.
+    claim any Core<n>.ample_parts returned ample { result.ample == ample }
+    claim before Core<n>.ample_parts(finished) { not finished.is_running() }
+
+    machine = fitted.machine
+    var core = Core<n>.new(machine, @program, @max_instructions)
+    core.run_to_end()
+    Trial { machine, simulation: core.finish(), ample: core.ample_parts() }
   }
-}
-
-// The oldest and the youngest in the reorder buffer mustn't come round to share a block.
-fn places_needed(machine: Machine) -> Int {
-  machine.size(:reorder_buffer) + max(front_end_capacity(machine), block_size)
-}
-
-// The core stays on the stack, since it would have to pass through there on its way to a box.
-fn run_on_ring<n>(machine: Machine, program: Program, max_instructions: Int) -> Trial {
-  proved require places_needed(machine) <= n
-  claim result.machine == machine
-
-  // Its ample parts are those that the core found ample, once the whole run was over.
-  claim any Core<n>.ample_parts returned ample { result.ample == ample }
-  claim before Core<n>.ample_parts(finished) { not finished.is_running() }
-
-  var core = Core<n>.new(machine, program, max_instructions)
-  core.run_to_end()
-  Trial { machine, simulation: core.finish(), ample: core.ample_parts() }
 }
 
 fn Core.run_to_end<n>(edit self) {

@@ -25,13 +25,7 @@ fn with_whole_memory(take simulation: Simulation, program: Program) -> Simulatio
 // Runs a program, checks the core's bookkeeping in every cycle, and compares the outcome with the
 // interpreter's.
 fn checked_run(machine: Machine, program: Program, max_instructions: Int = 100_000) -> Simulation {
-  simulation = match places_needed(machine) {
-    ..=256 => audited_run<256>(machine, program, max_instructions)
-    ..=512 => audited_run<512>(machine, program, max_instructions)
-    ..=1024 => audited_run<1024>(machine, program, max_instructions)
-    ..=8192 => audited_run<8192>(machine, program, max_instructions)
-    else => audited_run<131_072>(machine, program, max_instructions)
-  }
+  simulation = on_smallest_ring(machine, AuditedRun { program, max_instructions })
 
   expected = interpreter.run(program, max_instructions)
   expect simulation.outcome == expected
@@ -39,6 +33,16 @@ fn checked_run(machine: Machine, program: Program, max_instructions: Int = 100_0
   expect simulation.ledger.useful == expected.instructions
   expect simulation.ledger.width == machine.size(:width)
   simulation
+}
+
+type AuditedRun { program: read Program, max_instructions: Int }
+
+AuditedRun is Task {
+  Result = Simulation
+
+  fn on_ring<n>(self, fitted: Fitted<n>) -> Simulation {
+    audited_run<n>(fitted.machine, @program, @max_instructions)
+  }
 }
 
 // One core passes over idle cycles, as a real run's does, and another steps through them all. Both

@@ -14,12 +14,28 @@ pub fn run_in_lockstep(
   claim never uses interpreter.apply
   claim never uses interpreter.holds
 
-  match places_needed(machine) {
-    ..=256 => lockstep_on_ring<256>(machine, programs, pings, edit pace)
-    ..=512 => lockstep_on_ring<512>(machine, programs, pings, edit pace)
-    ..=1024 => lockstep_on_ring<1024>(machine, programs, pings, edit pace)
-    ..=8192 => lockstep_on_ring<8192>(machine, programs, pings, edit pace)
-    else => lockstep_on_ring<131_072>(machine, programs, pings, edit pace)
+  (paced, simulations) = on_smallest_ring(machine, Lockstep { programs, pings, pace })
+  pace = paced
+  simulations
+}
+
+type Lockstep { programs: [Program], pings: Int, pace: Pace } where pings >= 1
+
+Lockstep is Task {
+  Result = (Pace, List<Simulation>)
+
+  fn on_ring<n>(self, fitted: Fitted<n>) -> (Pace, List<Simulation>) {
+    claim has_paced(result.0, @pace, @pings, result.1) and result.1.size == @programs.size
+
+    var cores = List<Core<n>>(), pace = @pace
+    cores.reserve(@programs.size)
+    for program in @programs {
+      cores.push(Core<n>.new(fitted.machine, program, Int.max_value()))
+    }
+
+    for ping in 0..@pings { pace.add_ping(run_ping_on_each(edit cores, ping, @pings)) }
+
+    (pace, finish_each(edit cores))
   }
 }
 
@@ -28,24 +44,6 @@ pub spec fn has_paced(pace: Pace, earlier: Pace, pings: Int, runs: [Simulation])
   pace.schedule == earlier.schedule
     and pace.pings == earlier.pings + pings
     and pace.cycles == earlier.cycles + runs.sum(run => run.ledger.cycles)
-}
-
-fn lockstep_on_ring<n>(
-  machine: Machine,
-  programs: [Program],
-  pings: Int,
-  edit pace: Pace,
-) -> List<Simulation> {
-  proved require places_needed(machine) <= n and pings >= 1
-  claim has_paced(pace, old pace, pings, result) and result.size == programs.size
-
-  var cores = List<Core<n>>()
-  cores.reserve(programs.size)
-  for program in programs { cores.push(Core<n>.new(machine, program, Int.max_value())) }
-
-  for ping in 0..pings { pace.add_ping(run_ping_on_each(edit cores, ping, pings)) }
-
-  finish_each(edit cores)
 }
 
 spec fn cycles_of<n>(cores: [Core<n>]) -> Int { cores.sum(core => core.ledger.cycles) }
