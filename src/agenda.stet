@@ -3,7 +3,7 @@
 // A study often gives a machine more of a part that it never runs out of. That run would be the
 // same in every cycle, so it takes the smaller machine's timing.
 import ./core/core { Speculation, Trial }
-import ./interpreter
+import ./expected
 import ./isa { Outcome, Program }
 import ./ledger { Ledger }
 import ./machine { Machine, Part }
@@ -27,23 +27,11 @@ pub fn Job.carry_out(self, programs: [Program], machines: [Machine]) -> Done {
   }
 
   match self {
-    :interpret(program) => :interpreted(program, expected_outcome(programs[program]))
+    :interpret(program) => :interpreted(program, expected.outcome_of(programs[program]))
     :simulate(program, machine) => {
       :simulated(program, machine, core.try_out(machines[machine], programs[program]))
     }
   }
-}
-
-// Like the core's, it leaves out the read-only words.
-pub fn expected_outcome(program: Program) -> Outcome {
-  var outcome = interpreter.run(program)
-  writable = outcome.memory.split_off(program.read_only_words)
-  if outcome.memory != program.memory[..program.read_only_words] {
-    panic("a read-only word was changed")
-  }
-
-  outcome.memory = writable
-  outcome
 }
 
 // What a report needs of a trial.
@@ -206,16 +194,13 @@ pub fn Agenda.add(edit self, take done: Done) {
 
   match take done {
     :interpreted(program, outcome) => {
-      if outcome.ending != :halted { panic("a survey program faulted") }
       if @batches[program].expected is not none { panic("a program was interpreted twice") }
       @batches[program].expected = outcome
     }
     :simulated(program, machine, trial) => {
       simulation = trial.simulation
-      if @batches[program].expected != simulation.outcome {
-        panic("the core and the interpreter disagree")
-      }
-
+      outcome = @batches[program].expected else panic("a program was never interpreted")
+      expected.check_match(outcome, simulation.outcome)
       if trial.machine != @machines[machine] { panic("a run was made on the wrong machine") }
       timing = Timing {
         ledger: simulation.ledger,

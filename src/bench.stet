@@ -1,7 +1,7 @@
 // Paces machines against the sonar, and checks each run against the interpreter.
 import parallel
-import ./agenda
 import ./core/core
+import ./expected
 import ./isa { Outcome, Program }
 import ./machine { Machine }
 import ./pace { Pace, Schedule }
@@ -16,7 +16,7 @@ pub type Bench {
   pub readonly schedule: Schedule,
   pub readonly prices: Prices,
   programs: List<Program>,
-  expected: List<Outcome>,
+  outcomes: List<Outcome>,  // These are the interpreter's.
 }
 
 // `program_cycles` is in the order of the bench's workloads.
@@ -24,9 +24,8 @@ pub data Rating { machine: Machine, cost: Int, pace: Pace, program_cycles: List<
 
 pub fn Bench.new(workloads: [Workload], pings: Pings, schedule: Schedule, prices: Prices) -> Bench {
   programs = workloads.map(workload => workload.program(pings))
-  expected = parallel.map(programs, program => agenda.expected_outcome(program))
-  if expected.any(outcome => outcome.ending != :halted) { panic("a survey program faulted") }
-  Bench { workloads, pings, schedule, prices, programs, expected }
+  outcomes = parallel.map(programs, expected.outcome_of)
+  Bench { workloads, pings, schedule, prices, programs, outcomes }
 }
 
 pub fn Bench.rate(self, machine: Machine) -> Rating {
@@ -38,9 +37,7 @@ pub fn Bench.rate(self, machine: Machine) -> Rating {
 
   var pace = Pace.new(@schedule)
   simulations = core.run_in_lockstep(machine, @programs, @pings, edit pace)
-  for program, expected in @expected {
-    if simulations[program].outcome != expected { panic("the core and the interpreter disagree") }
-  }
+  for program, outcome in @outcomes { expected.check_match(outcome, simulations[program].outcome) }
 
   program_cycles = simulations.map(simulation => Int(simulation.ledger.cycles))
   Rating { machine, cost: @prices.cost(machine), pace, program_cycles }
