@@ -1,19 +1,20 @@
 // Lays out a study as a table.
 import unicode
+import ./agenda { Timing }
 import ./bench { Bench, Rating }
 import ./ledger { Cause, Ledger }
 import ./machine { Machine, Part, Preset, Upgrade }
 import ./pace { Pace }
-import ./study { Candidate, Measurement, Study }
+import ./study { Candidate, Study }
 import ./trim { Trimming }
 
 pub type SlotUnit = percent | count
 
 // Gives each machine a column, with its speed and then where its retirement slots went.
 pub fn comparison(study: Study, unit: SlotUnit) -> Text {
-  runs = study.measurements
+  runs = study.measurements.map(measured => measured.timing)
   var rows: List<List<Text>> = [
-    row("", runs, run => run.name),
+    row("", study.measurements, measured => measured.name),
     row("cycles", runs, run => run.ledger.cycles.with_commas()),
     row("cycles per ping", runs, run => run.ledger.cycles.ceil_div(study.pings).with_commas()),
     row("instructions per cycle", runs, run => ratio(run.ledger.useful, run.ledger.cycles)),
@@ -41,13 +42,13 @@ pub fn comparison(study: Study, unit: SlotUnit) -> Text {
 pub fn ranking(study: Study, upgrades: [Upgrade], unit: SlotUnit) -> Text {
   require study.measurements.size == upgrades.size + 1
 
-  baseline = study.measurements[0]
+  baseline = study.measurements[0].timing
   var rows: List<List<Text>> = [
     ["", "from", "to", "cycles", "speedup", "slots blamed"],
-    [baseline.name, "", "", baseline.ledger.cycles.with_commas()],
+    [study.measurements[0].name, "", "", baseline.ledger.cycles.with_commas()],
   ]
 
-  results = List.filled_by(upgrades.size, at => (upgrades[at], study.measurements[at + 1]))
+  results = List.filled_by(upgrades.size, at => (upgrades[at], study.measurements[at + 1].timing))
   for (upgrade, run) in results.sorted_by(((_, each)) => each.ledger.cycles) {
     rows.push([
       "  {upgrade.part.name}",
@@ -174,7 +175,7 @@ fn load_percentage(pace: Pace) -> Text {
 
 fn percentage(part: F64, whole: F64) -> Text { "{(100.0 * part / whole).to_fixed(1)}%" }
 
-fn speedup(baseline: Measurement, run: Measurement) -> Text {
+fn speedup(baseline: Timing, run: Timing) -> Text {
   "{ratio(baseline.ledger.cycles, run.ledger.cycles)}x"
 }
 

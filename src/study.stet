@@ -1,9 +1,7 @@
 // Runs the survey programs on several machines.
 import parallel
 import ./agenda { Agenda, Timing }
-import ./core/core { Speculation, Trial }
 import ./isa { Program }
-import ./ledger { Ledger }
 import ./machine { Machine, Part }
 import ./workloads/filter
 import ./workloads/grid
@@ -41,13 +39,7 @@ pub fn sweep(machine: Machine, part: Part, sizes: [Int]) -> List<Candidate> {
   sizes.map(size => Candidate { name: "{part.name}={size}", machine: machine.resized(part, size) })
 }
 
-pub type Measurement {
-  pub readonly name: Text,
-  pub readonly ledger: Ledger,
-  pub readonly speculation: Speculation,
-  pub readonly trial: ProofOnly<Trial>,
-}
-  claim @ledger == @trial.simulation.ledger and @speculation == @trial.simulation.speculation
+pub data Measurement { name: Text, timing: Timing }
 
 // The measurements are in the order of the candidates.
 pub data Study {
@@ -76,9 +68,9 @@ pub fn measure(
     every column, candidate in candidates {
       measured = study.measurements[column]
       measured.name == candidate.name
-        and measured.trial.stands_for(candidate.machine)
-        and measured.ledger.width == candidate.machine.size(:width)
-        and measured.ledger.useful == study.instructions
+        and measured.timing.trial.stands_for(candidate.machine)
+        and measured.timing.ledger.width == candidate.machine.size(:width)
+        and measured.timing.ledger.useful == study.instructions
     }
   }
 
@@ -96,9 +88,9 @@ pub fn measure(
     workload: workloads[program],
     pings,
     instructions: agenda.instructions(program),
-    measurements: candidates.map(candidate => {
-      Timing { ledger, speculation, trial } = agenda.timing(program, candidate.machine)
-      Measurement { name: candidate.name, ledger, speculation, trial }
+    measurements: candidates.map(candidate => Measurement {
+      name: candidate.name,
+      timing: agenda.timing(program, candidate.machine),
     }),
   })
 }
