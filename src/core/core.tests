@@ -3,17 +3,24 @@ import runtime
 import sim
 import tasks
 import ../builder { Builder }
-import ../interpreter
-import ../isa { Condition, Instruction, Operand, Operation }
-import ../machine { Part, Preset }
+import ../isa { Instruction, Operation }
+import ../machine { Preset }
 import ../pace { Schedule }
 import ../workloads/filter
 import ../workloads/grid
 import ../workloads/sort
 import ../workloads/survey
+import ./machines {
+  any_allowed_machine, largest, random_deep_machine, random_machine, random_wide_machine,
+}
 import ./plain
+import ./programs { load_next_line, random_long_loop, random_program, random_survey, repeated }
 
-fn run(machine: Machine, program: Program, max_instructions: Int = Int.max_value()) -> Simulation {
+pub fn run(
+  machine: Machine,
+  program: Program,
+  max_instructions: Int = Int.max_value(),
+) -> Simulation {
   with_whole_memory(try_out(machine, program, max_instructions).simulation, program)
 }
 
@@ -24,7 +31,11 @@ fn with_whole_memory(take simulation: Simulation, program: Program) -> Simulatio
 
 // Runs a program, checks the core's bookkeeping in every cycle, and compares the outcome with the
 // interpreter's.
-fn checked_run(machine: Machine, program: Program, max_instructions: Int = 100_000) -> Simulation {
+pub fn checked_run(
+  machine: Machine,
+  program: Program,
+  max_instructions: Int = 100_000,
+) -> Simulation {
   simulation = on_smallest_ring(machine, AuditedRun { program, max_instructions })
 
   expected = interpreter.run(program, max_instructions)
@@ -137,73 +148,6 @@ fn Core.will_be_woken<n>(self, sequence: Size) -> Bool {
   false
 }
 
-// Each part is often at its smallest, and otherwise any size up to the large preset's.
-fn random_machine(edit rng: random.Rng) -> Machine {
-  var machine = Machine.of(:large)
-  for part in Part.all {
-    extra = if rng.below(4) == 0 {
-      rng.below(2)
-    } else {
-      rng.below(machine.size(part) - part.least + 1)
-    }
-
-    machine = machine.resized(part, part.least + extra)
-  }
-
-  machine
-}
-
-// With so few registers, most instructions depend on others.
-fn random_register(edit rng: random.Rng) -> Register { Register(rng.below(6)) }
-
-fn random_operand(edit rng: random.Rng) -> Operand {
-  match rng.below(8) {
-    0 => :constant([Int.min_value(), Int.max_value(), -1, 64][rng.below(4)])
-    1..=3 => :constant(rng.between(-3, 9))
-    else => :register(random_register(edit rng))
-  }
-}
-
-const random_program_size = 40
-
-fn random_instruction(edit rng: random.Rng, address: Int) -> Instruction {
-  first = random_register(edit rng)
-  second = random_register(edit rng)
-  nearby = max(address + rng.between(-4, 8), 0)
-
-  // Most accesses share a few words, in lines that compete for one set of a small cache.
-  base = if rng.below(4) == 0 { second } else { isa.zero }
-  offset = 32 * rng.below(1 + rng.below(6)) + rng.below(2)
-  match rng.below(40) {
-    0 => :jump(nearby)
-    1..=2 => :call(builder.link, nearby)
-    3 => :return_to(if rng.below(3) == 0 { first } else { builder.link })
-    4..=11 => :branch(Condition.all[rng.below(Condition.all.size)], first, second, nearby)
-    12..=15 => :compute(:add, first, first, :constant(1))
-    16..=21 => :load(first, base, offset)
-    22..=27 => :store(first, base, offset)
-    else => {
-      operation = Operation.all[rng.below(Operation.all.size)]
-      :compute(operation, first, second, random_operand(edit rng))
-    }
-  }
-}
-
-// It may loop forever, or fault in any way.
-fn random_program(edit rng: random.Rng) -> Program {
-  var code = List<Instruction>()
-  for index in 1..6 {
-    code.push(:compute(:add, Register(index), 0, :constant(rng.between(1, 9))))
-  }
-
-  while code.size < random_program_size { code.push(random_instruction(edit rng, code.size)) }
-  for _ in 0..rng.below(9) {
-    code.push(if rng.below(4) == 0 { :halt } else { :jump(5) })
-  }
-
-  Program { code, memory: List.filled_by(200, _ => rng.between(0, 33)) }
-}
-
 test "a random program on a random machine matches the interpreter" (seed: u64) {
   var rng = random.new(seed)
   for _ in 0..10 {
@@ -223,15 +167,6 @@ test "each operation matches the interpreter at the ends of its range" {
       }
     }
   }
-}
-
-// Runs some code that's written out many times, and then halts.
-fn repeated(machine: Str, times: Int, body: fn(edit Builder)) -> Simulation {
-  var code = Builder.new()
-  _ = code.zeros(1000)
-  for _ in 0..times { body(edit code) }
-  code.halt()
-  checked_run(Machine.parse(machine), code.finish())
 }
 
 // Returns how many cycles 12 more copies of some code take, once the pipeline is full.
@@ -418,11 +353,6 @@ test "a store's value can't be forwarded before it's ready" {
   expect cycles == 12 * (3 + 12)
 }
 
-fn load_next_line(edit code: Builder) {
-  code.increase(1, 8)
-  code.load(2, 1, 0)
-}
-
 test "a hit takes three cycles, and misses overlap as far as the miss slots allow" {
   expect cycles_for_12("large", (edit code) => code.load(1, 1, 0)) == 12 * 3
   expect cycles_for_12("large,miss_slots=1", load_next_line) == 12 * 60
@@ -437,22 +367,6 @@ test "the survey programs match the interpreter on every preset" {
       expect simulation.outcome.ending == :halted and simulation.speculation.recoveries > 0
     }
   }
-}
-
-test "the random programs reach every ending, and recover often" {
-  var rng = random.new(1), endings = Set<Text>(), recoveries = 0, instructions = 0
-  for _ in 0..300 {
-    simulation = checked_run(random_machine(edit rng), random_program(edit rng), 300)
-    recoveries += simulation.speculation.recoveries
-    instructions += simulation.outcome.instructions
-    endings.add(match simulation.outcome.ending {
-      :faulted(fault, _) => fault.name
-      :halted => "halted"
-      :reached_limit => "reached_limit"
-    })
-  }
-
-  expect endings.size == 5 and recoveries > 1000 and instructions > 30_000
 }
 
 fn main_cause(simulation: Simulation) -> Cause? {
@@ -636,47 +550,6 @@ test "so do the survey programs" {
   }
 }
 
-// Hundreds of instructions wait at once in it, and its units are still few enough to run out.
-fn random_deep_machine(edit rng: random.Rng) -> Machine {
-  var machine = random_machine(edit rng).resized(:width, rng.between(2, 20))
-  window = [60, 130, 450, 1100][rng.below(4)]
-  for part in [Part.reorder_buffer, :stations, :registers, :store_queue] {
-    machine = machine.resized(part, window + rng.below(window))
-  }
-
-  machine.resized(:memory_latency, rng.between(1, 300)).resized(:cache_kb, rng.between(1, 3))
-}
-
-// A loop that never faults. Some of its registers are seldom written, so results are awaited from
-// far away, and it reads and writes more lines than a small cache holds.
-fn random_long_loop(edit rng: random.Rng, longest: Int = 150) -> Program {
-  var code = Builder.new()
-  _ = code.words(List.filled_by(1024, _ => rng.below(1024)))
-  branch_odds = [8, 40, 400][rng.below(3)]
-  again = code.here()
-  for _ in 0..rng.between(5, longest) {
-    target = Register(1 + rng.below(1 + rng.below(12)))
-    source = Register(rng.below(13))
-    match rng.below(10) {
-      0..=2 => code.load(target, Register(20 + rng.below(4)), rng.below(1 + rng.below(512)))
-      3 => code.store(source, Register(20 + rng.below(4)), rng.below(1 + rng.below(512)))
-      4 => code.compute_constant(:bit_and, Register(21 + rng.below(3)), source, 511)
-      5 => code.compute_constant([Operation.multiply, :divide][rng.below(2)], target, source, 3)
-      else => code.compute(:add, target, source, Register(rng.below(13)))
-    }
-
-    if rng.below(branch_odds) == 0 {
-      skipped = code.label()
-      code.branch(:less, target, source, skipped)
-      code.increase(target, 1)
-      code.place(skipped)
-    }
-  }
-
-  code.jump(again)
-  code.finish()
-}
-
 test "so does a long loop that fills a deep window" (seed: u64) {
   var rng = random.new(seed)
   machine = random_deep_machine(edit rng)
@@ -694,38 +567,11 @@ test "so do the survey programs in a deep window" {
   }
 }
 
-// Each part is at one of its limits, or else anywhere between them, in any order of magnitude.
-fn any_allowed_machine(edit rng: random.Rng) -> Machine {
-  var machine = Machine.of(:large)
-  for part in Part.all {
-    range = part.most - part.least
-    extra = match rng.below(10) {
-      0 => 0
-      1..=3 => range
-      else => rng.between(0, range) >> rng.below(range.bit_width())
-    }
-
-    machine = machine.resized(part, part.least + extra)
-  }
-
-  machine
-}
-
 test "so does any machine that's allowed" (seed: u64) {
   var rng = random.new(seed)
   machine = any_allowed_machine(edit rng)
   program = if rng.below(3) == 0 { random_program(edit rng) } else { random_long_loop(edit rng) }
   expect run(machine, program, 300) == plain.run(machine, program, 300)
-}
-
-// It renames more than a block of instructions in a cycle, and has any number of units.
-fn random_wide_machine(edit rng: random.Rng) -> Machine {
-  var machine = random_deep_machine(edit rng).resized(:width, rng.between(60, 256))
-  for part in [Part.alus, :multipliers, :memory_ports, :miss_slots] {
-    machine = machine.resized(part, rng.between(1, 256 >> rng.below(5)))
-  }
-
-  machine.resized(:memory_latency, rng.between(1, 30))
 }
 
 test "so does a machine that's wider than a block" (seed: u64) {
@@ -739,10 +585,6 @@ test "a machine that's wider than a block passes its audit" {
   var rng = random.new(each(0..8))
   _ = checked_run(random_wide_machine(edit rng), random_long_loop(edit rng, longest: 600), 600)
 }
-
-const largest = "large,width=256,reorder_buffer=65536,stations=65536,registers=65536,"
-  + "store_queue=65536,alus=256,multipliers=256,memory_ports=256,cache_kb=65536,miss_slots=65536,"
-  + "predictor=1048576"
 
 test "the largest machine keeps all 256 units of a kind busy" {
   units: [(Instruction, Int); 5] = [
@@ -780,46 +622,6 @@ test "so do they past the recording's end, in a cache that the tuned core cuts d
   expect cache.kilobytes_to_hold(program.memory.size) < machine.size(:cache_kb)
   simulation = run(machine, program)
   expect simulation.outcome.ending == :halted and simulation == plain.run(machine, program)
-}
-
-// A survey of short pings, which reads a table that it seldom comes back to, and writes outputs.
-// With a `lap_words` of 0 it plays its recording again. Otherwise it never hears a ping twice: it
-// has the same code, but each lap reads a copy of the recording that's so many words further on.
-fn random_survey(seed: u64, pings: survey.Pings, lap_words: Int = 0) -> Program {
-  var rng = random.new(seed), code = Builder.new()
-  ping_words = 8 * rng.between(1, 3)
-  recording = List.filled_by(survey.recorded_pings * ping_words, _ => rng.below(100))
-  _ = code.read_only(recording)
-  table_lines = 1 << rng.below(9)
-  table_at = code.zeros(8 * table_lines)
-  outputs_at = code.zeros(survey.recorded_pings)
-  if lap_words > 0 {
-    for lap in 1..=pings / survey.recorded_pings {
-      _ = code.zeros(lap * lap_words - code.zeros(0))
-      _ = code.words(recording)
-    }
-  }
-
-  [heard, samples, row, word] = [Register(1), Register(2), Register(3), Register(4)]
-  survey.each_ping(edit code, pings, (edit body) => {
-    body.compute_constant(:divide, samples, heard, survey.recorded_pings)
-    body.compute_constant(:multiply, samples, samples, lap_words)
-    body.compute_constant(:multiply, word, survey.ping, ping_words)
-    body.compute(:add, samples, samples, word)
-    body.compute_constant(:bit_and, row, heard, table_lines - 1)
-    body.compute_constant(:shift_left, row, row, 3)
-    body.load(word, row, table_at)
-    for _ in 0..rng.between(1, 3) { body.load(word, samples, rng.below(ping_words)) }
-
-    skipped = body.label()
-    body.increase(word, -rng.below(100))
-    body.branch(:less, word, isa.zero, skipped)
-    body.store(word, survey.ping, outputs_at)
-    body.place(skipped)
-    body.increase(heard, 1)
-  })
-
-  code.finish()
 }
 
 test "a ping that's played again has the timing and the blame of a fresh one" (seed: u64) {
