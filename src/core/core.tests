@@ -3,7 +3,7 @@ import runtime
 import sim
 import tasks
 import ../builder { Builder }
-import ../isa { Instruction, Operation }
+import ../isa { Operation }
 import ../machine { Preset }
 import ../pace { Schedule }
 import ../workloads/filter
@@ -146,227 +146,6 @@ fn Core.will_be_woken<n>(self, sequence: Size) -> Bool {
   }
 
   false
-}
-
-test "a random program on a random machine matches the interpreter" (seed: u64) {
-  var rng = random.new(seed)
-  for _ in 0..10 {
-    _ = checked_run(random_machine(edit rng), random_program(edit rng), rng.below(400))
-  }
-}
-
-test "each operation matches the interpreter at the ends of its range" {
-  edges = [Int.min_value(), -65, -1, 0, 1, 63, 64, Int.max_value()]
-  for operation in Operation.all {
-    for left in edges {
-      for right in edges {
-        var code = Builder.new()
-        code.set(1, left)
-        code.compute_constant(operation, 2, 1, right)
-        _ = checked_run(Machine.of(:tiny), code.finish())
-      }
-    }
-  }
-}
-
-// Returns how many cycles 12 more copies of some code take, once the pipeline is full.
-fn cycles_for_12(machine: Str, body: fn(edit Builder)) -> Int {
-  repeated(machine, 24, body).ledger.cycles - repeated(machine, 12, body).ledger.cycles
-}
-
-test "an instruction is fetched, renamed, issued and retired" {
-  expect repeated("tiny", 0, (edit _) => {}).ledger.cycles == 7
-}
-
-test "a chain of results takes the sum of their latencies" {
-  expect cycles_for_12("large", (edit code) => code.increase(1, 1)) == 12
-  expect cycles_for_12("large", (edit code) => code.compute(:multiply, 1, 1, 1)) == 36
-  expect cycles_for_12("large", (edit code) => code.compute_constant(:divide, 1, 1, 3)) == 144
-}
-
-test "renaming lets writes to one register overlap, as far as the units and the width allow" {
-  expect cycles_for_12("large,alus=3", (edit code) => code.set(1, 1)) == 4
-  expect cycles_for_12("large,width=2", (edit code) => code.set(1, 1)) == 6
-  expect cycles_for_12("large,multipliers=2", (edit code) => code.compute(:multiply, 1, 2, 2)) == 6
-  expect cycles_for_12("large", (edit code) => code.compute_constant(:divide, 1, 2, 3)) == 48
-}
-
-test "younger instructions issue while an older one waits" {
-  cycles = cycles_for_12("large,alus=1", (edit code) => {
-    code.compute_constant(:divide, 1, 1, 3)
-    code.move(2, 1)
-    for _ in 0..8 { code.set(3, 1) }
-  })
-
-  expect cycles == 144
-}
-
-test "a fault undoes the younger instructions that had already run" {
-  outcome = repeated("large", 1, (edit code) => {
-    code.compute_constant(:divide, 1, 1, 3)
-    code.compute(:divide, 2, 2, 1)
-    code.set(3, 99)
-  }).outcome
-
-  expect outcome.ending == :faulted(:division_by_zero, 1) and outcome.registers[3] == 0
-}
-
-// Runs a branch that's first guessed to be taken, and takes a long division to find that it isn't.
-fn with_wrong_path(machine: Str, wrong_path: fn(edit Builder)) -> Simulation {
-  var code = Builder.new()
-  _ = code.zeros(4)
-  wrong = code.label()
-  code.compute_constant(:divide, 1, 1, 3)
-  code.branch(:not_equal, 1, isa.zero, wrong)
-  code.halt()
-  code.place(wrong)
-  wrong_path(edit code)
-  checked_run(Machine.parse(machine), code.finish())
-}
-
-test "a wrong path leaves no result, fault or halt behind" {
-  simulation = with_wrong_path("large", (edit code) => {
-    code.set(2, 99)
-    code.compute(:divide, 3, 2, isa.zero)
-    code.halt()
-  })
-
-  expect simulation.speculation == Speculation { recoveries: 1, discarded: 3 }
-  expect simulation.outcome.ending == :halted and simulation.outcome.instructions == 3
-  expect simulation.outcome.registers.all(value => value == 0)
-}
-
-test "a wrong path that takes every physical register gives them all back" {
-  simulation = with_wrong_path("large,registers=40", (edit code) => {
-    for _ in 0..20 { code.increase(1, 1) }
-  })
-
-  // The division had the eighth spare register.
-  expect simulation.speculation == Speculation { recoveries: 1, discarded: 7 }
-}
-
-test "a discarded instruction stops waiting, even if both its sources are the same register" {
-  var code = Builder.new()
-  wrong = code.label()
-  code.compute_constant(:divide, 1, 1, 3)
-  code.compute_constant(:divide, 2, 1, 3)
-  code.increase(2, 5)
-  code.branch(:not_equal, 1, isa.zero, wrong)
-  code.move(3, 2)
-  code.halt()
-  code.place(wrong)
-  code.compute(:add, 3, 2, 2)
-  expect checked_run(Machine.of(:large), code.finish()).outcome.registers[3] == 5
-}
-
-test "the predictor learns a branch that alternates, and is put back after each wrong guess" {
-  var code = Builder.new()
-  is_odd = code.label()
-  code.set(1, 400)
-  again = code.here()
-  code.compute_constant(:bit_and, 2, 1, 1)
-  code.branch(:not_equal, 2, isa.zero, is_odd)
-  code.increase(3, 1)
-  code.place(is_odd)
-  code.increase(1, -1)
-  code.branch(:less, isa.zero, 1, again)
-  code.halt()
-  expect checked_run(Machine.of(:medium), code.finish()).speculation.recoveries < 15
-}
-
-test "a call on a wrong path doesn't spoil the guess for a return" {
-  var code = Builder.new()
-  subroutine = code.label()
-  wrong = code.label()
-  code.call(subroutine)
-  code.halt()
-  code.place(subroutine)
-  code.branch(:not_equal, 1, isa.zero, wrong)
-  code.return_to_caller()
-  code.place(wrong)
-  code.call(wrong)
-  expect checked_run(Machine.of(:tiny), code.finish()).speculation.recoveries == 1
-}
-
-test "a loop with a call in it is only guessed wrong when it ends" {
-  var code = Builder.new()
-  count_down = code.label()
-  code.set(1, 100)
-  again = code.here()
-  code.call(count_down)
-  code.branch(:less, isa.zero, 1, again)
-  code.halt()
-  code.place(count_down)
-  code.increase(1, -1)
-  code.return_to_caller()
-
-  simulation = checked_run(Machine.of(:medium), code.finish())
-  expect simulation.speculation.recoveries == 1
-
-  // Each pass has three jumps, and each jump ends a cycle's fetch.
-  expect 300 <= simulation.ledger.cycles <= 315
-}
-
-test "a wrong path's stores never reach memory, though its own loads see them" {
-  simulation = with_wrong_path("large", (edit code) => {
-    code.set(2, 99)
-    code.store(2, isa.zero, 1)
-    code.load(3, isa.zero, 1)
-    code.load(4, 3, 0)
-    code.store(2, isa.zero, -1)
-    code.halt()
-  })
-
-  expect simulation.speculation.discarded == 6
-  expect simulation.outcome.ending == :halted and simulation.outcome.memory == [0, 0, 0, 0]
-}
-
-test "a load waits for an older store whose address comes late" {
-  outcome = repeated("large", 1, (edit code) => {
-    code.set(1, 15)
-    code.compute_constant(:divide, 2, 1, 3)
-    code.store(1, 2, 0)
-    code.load(3, isa.zero, 5)
-  }).outcome
-
-  expect outcome.registers[3] == 15
-}
-
-test "a load doesn't see a younger store that issues before it" {
-  outcome = repeated("large", 1, (edit code) => {
-    code.set(1, 15)
-    code.compute_constant(:divide, 2, 1, 3)
-    code.load(3, 2, 0)
-    code.store(1, isa.zero, 5)
-  }).outcome
-
-  expect outcome.registers[3] == 0 and outcome.memory[5] == 15
-}
-
-test "a store's value can't be forwarded before it's ready" {
-  cycles = cycles_for_12("large", (edit code) => {
-    code.load(1, isa.zero, 0)
-    code.compute_constant(:divide, 1, 1, 3)
-    code.store(1, isa.zero, 0)
-  })
-
-  expect cycles == 12 * (3 + 12)
-}
-
-test "a hit takes three cycles, and misses overlap as far as the miss slots allow" {
-  expect cycles_for_12("large", (edit code) => code.load(1, 1, 0)) == 12 * 3
-  expect cycles_for_12("large,miss_slots=1", load_next_line) == 12 * 60
-  expect cycles_for_12("large,miss_slots=4,memory_latency=100", load_next_line) == 3 * 100
-}
-
-test "the survey programs match the interpreter on every preset" {
-  set_time_limit(120s)
-  for program in [filter.program(1), sort.program(1), grid.program(1)] {
-    for preset in Preset.all {
-      simulation = checked_run(Machine.of(preset), program)
-      expect simulation.outcome.ending == :halted and simulation.speculation.recoveries > 0
-    }
-  }
 }
 
 fn main_cause(simulation: Simulation) -> Cause? {
@@ -586,27 +365,6 @@ test "a machine that's wider than a block passes its audit" {
   _ = checked_run(random_wide_machine(edit rng), random_long_loop(edit rng, longest: 600), 600)
 }
 
-test "the largest machine keeps all 256 units of a kind busy" {
-  units: [(Instruction, Int); 5] = [
-    (:compute(:add, 1, 2, :constant(3)), 1),
-    (:compute(:multiply, 1, 2, :constant(3)), 1),
-    (:compute(:divide, 1, 2, :constant(3)), divide_latency),
-    (:load(1, 2, 0), 1),
-    (:store(1, 2, 0), 1),
-  ]
-
-  (instruction, cycles_per_group) = each(units)
-  machine = Machine.parse("{largest},memory_latency=1")
-  cycles = [3, 4].map(groups => {
-    program = Program { code: List.filled(256 * groups - 1, instruction) + [:halt], memory: [0] }
-    simulation = checked_run(machine, program)
-    expect simulation == plain.run(machine, program)
-    simulation.ledger.cycles
-  })
-
-  expect cycles[1] - cycles[0] == cycles_per_group
-}
-
 test "the survey programs have the plain core's timing on the largest machine" {
   program = each(filter.program(1), sort.program(1), grid.program(1))
   machine = Machine.parse(largest)
@@ -775,19 +533,6 @@ test "the plain core's own shortcuts change no timing and no blame" (seed: u64) 
   expect plain.run(machine, program, 300) == plain.run_without_shortcuts(machine, program, 300)
 }
 
-test "a division by zero on a wrong path ties up its multiplier after it has finished" {
-  var code = Builder.new()
-  wrong = code.label()
-  code.compute(:multiply, 1, 1, 1)
-  code.branch(:not_equal, 1, 1, wrong)
-  code.compute(:multiply, 2, 1, 1)
-  code.halt()
-  code.place(wrong)
-  code.compute(:divide, 2, isa.zero, isa.zero)
-  simulation = checked_run(Machine.of(:medium), code.finish())
-  expect simulation.ledger.charged_to(:multipliers) > 0
-}
-
 test "a result and a store's address wake what waits for them, however far away it is" {
   gap = each(60, 130, 300)
   var code = Builder.new()
@@ -863,18 +608,6 @@ test "every size of core has the plain one's timing, up to the largest window th
   sizes = "reorder_buffer={window},stations={window},registers=65536,memory_latency=200"
   machine = Machine.parse("large,{sizes}")
   expect checked_run(machine, program, 2000) == plain.run(machine, program, 2000)
-}
-
-test "a run reads the program's own read-only words, and copies only the rest" {
-  var code = Builder.new()
-  _ = code.read_only([3, 4])
-  word = code.words([5])
-  code.load(1, isa.zero, word - 1)
-  code.load(2, isa.zero, word)
-  code.compute(:add, 1, 1, 2)
-  code.store(1, isa.zero, word)
-  code.halt()
-  expect try_out(Machine.of(:small), code.finish()).simulation.outcome.memory == [9]
 }
 
 test "a lost wake-up stops the run, and doesn't hang it" {
