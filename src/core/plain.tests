@@ -1,6 +1,9 @@
-// The plain core, which the tests hold the fast one to, cycle for cycle and slot for slot. It's the
-// core as it was before it was tuned, with its own decoder, renamer, cache and predictor. A change
-// to the machine's rules goes here first.
+// The plain core, which the tests hold the tuned one to, cycle for cycle and slot for slot. It's a
+// slow, direct model of all the machine's rules, including stale lines, the end of a ping and how a
+// cycle's blame is split. A change to those rules goes here first.
+//
+// It has its own decoder, renamer, cache and predictor. Keep them apart from the tuned core's,
+// however alike they look, or one slip would change both.
 import ../isa {
   Condition, Ending, Fault, Instruction, Operation, Outcome, Playback, Program, Register,
 }
