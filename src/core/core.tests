@@ -1,17 +1,13 @@
-import random
+// How the core's tests run a program, and the audit of its bookkeeping. The tests themselves are in
+// the files beside this one, by subject, apart from the last few here.
 import runtime
 import sim
 import tasks
 import ../builder { Builder }
 import ../machine { Preset }
-import ../pace { Schedule }
 import ../workloads/filter
 import ../workloads/grid
-import ../workloads/sort
 import ../workloads/survey
-import ./machines { largest, random_machine, random_wide_machine }
-import ./plain
-import ./programs { random_survey }
 
 pub fn run(
   machine: Machine,
@@ -145,124 +141,7 @@ fn Core.will_be_woken<n>(self, sequence: Size) -> Bool {
   false
 }
 
-test "a ping that's played again has the timing and the blame of a fresh one" (seed: u64) {
-  var rng = random.new(seed)
-  kilobytes = rng.between(1, 256 >> rng.below(5))
-  machine = random_machine(edit rng).resized(:cache_kb, kilobytes)
-
-  // Each copy of a line falls in the same set as the line, in this cache and in twice the cache.
-  lap_words = 8192.round_up(64 * kilobytes)
-
-  // A ping takes 13 to 16 instructions, so this goes round the recording about three times. It
-  // stops well before the last ping, since a wrong path past that one finds lines that aren't
-  // stale.
-  (pings, instructions) = (600, 6000)
-  replayed = try_out(machine, random_survey(seed, pings), instructions).simulation
-  fresh = try_out(machine, random_survey(seed, pings, lap_words), instructions).simulation
-  expect fresh.outcome.ending == :reached_limit
-  expect replayed.ledger == fresh.ledger and replayed.speculation == fresh.speculation
-}
-
-// Each ping has `length` instructions, and reads a line at its start. It may also read one at its
-// end, whose miss keeps it from ending while the window fills with later pings.
-fn survey_of_length(length: Int, pings: survey.Pings, lines: Int) -> Program {
-  var code = Builder.new()
-  ping_words = 8 * lines
-  recording_words = survey.recorded_pings * ping_words
-  _ = code.read_only(List.filled(recording_words, 0))
-  [next_samples, samples] = [Register(1), Register(2)]
-  survey.each_ping(edit code, pings, (edit body) => {
-    body.load(isa.zero, next_samples, 0)
-    body.move(samples, next_samples)
-    body.increase(next_samples, ping_words)
-    body.compute_constant(:bit_and, next_samples, next_samples, recording_words - 1)
-
-    // The loop itself has three instructions, and these take no physical register.
-    for _ in 6 + lines..length { body.set(isa.zero, 0) }
-    if lines == 2 { body.load(isa.zero, samples, 8) }
-  })
-
-  code.finish()
-}
-
-// With one miss slot, new lines can only come one after another.
-fn is_faster_than_new_lines(
-  description: Str,
-  length: Int,
-  pings: survey.Pings,
-  lines: Int,
-) -> Bool {
-  machine = Machine.parse("{description},miss_slots=1")
-  ledger = run(machine, survey_of_length(length, pings, lines)).ledger
-  expect ledger.useful == pings * length + 2
-  ledger.cycles < pings * lines * machine.size(:memory_latency)
-}
-
-test "a short ping is served by its earlier playing, once the window holds them both" {
-  window = each(1024, 4096)
-  sizes = "reorder_buffer={window},stations={window},registers={window},store_queue={window}"
-  is_served = is_faster_than_new_lines("large,cache_kb=256,{sizes}", 15, pings: 12_800, lines: 1)
-  expect is_served == (window > survey.recorded_pings * 15)
-}
-
-// At a width of one, a ping's last instructions retire slowly enough for one more load to get in.
-test "the deepest window can do that to a ping only if it's under the least length" {
-  set_time_limit(120s)
-  length = survey.least_ping_length - each(1, 0)
-  machine = "{largest},width=1,memory_latency={Part.memory_latency.most}"
-  is_served = is_faster_than_new_lines(machine, length, pings: 140, lines: 2)
-  expect is_served == (length < survey.least_ping_length)
-}
-
-// Each ping's work has to be what the plain core gives it when it runs each program alone, and
-// pausing between pings mustn't change a run.
-fn expect_plain_pace(machine: Machine, programs: [Program], pings: Int, edit rng: random.Rng) {
-  cycles = programs.map(program => plain.ping_cycles(machine, program))
-  works = List.filled_by(pings, ping => cycles.sum(each => each[ping]))
-  typical = works[rng.below(pings)] + 1
-  schedule = Schedule {
-    period: rng.between(1, 2 * typical),
-    fixed_deadline: rng.between(1, 3 * typical),
-  }
-
-  var expected = Pace.new(schedule), pace = Pace.new(schedule)
-  for work in works { expected.add_ping(work) }
-
-  simulations = run_in_lockstep(machine, programs, pings, edit pace)
-  expect (pace.pings, pace.cycles, pace.worst_ping, pace.worst_delay)
-    == (expected.pings, expected.cycles, expected.worst_ping, expected.worst_delay)
-  expect (pace.late_pings, pace.first_late_ping) == (expected.late_pings, expected.first_late_ping)
-  expect pace.load() == expected.load()
-  expect simulations == programs.map(program => try_out(machine, program).simulation)
-}
-
-test "surveys in lockstep have the plain core's pings, and the runs that they have alone" (
-  seed: u64,
-) {
-  var rng = random.new(seed)
-  machine = if rng.below(4) == 0 { random_wide_machine(edit rng) } else { random_machine(edit rng) }
-  pings = rng.between(1, 140 >> rng.below(6))
-  programs = List.filled_by(rng.between(1, 3), _ => random_survey(u64(rng.below(1000)), pings))
-  expect_plain_pace(machine, programs, pings, edit rng)
-}
-
-test "so do the survey programs, in every size of core" {
-  var rng = random.new(4)
-  machine = Machine.parse("large,reorder_buffer={each(64, 256, 900, 8000, 65_536)}")
-  expect_plain_pace(machine, [filter.program(2), sort.program(2), grid.program(2)], 2, edit rng)
-}
-
-test "a ping takes no cycles if it ends in the same one as the ping before" {
-  var code = Builder.new(), rng = random.new(5)
-
-  // The first pings are all done by the time that this load is, and so they retire together.
-  code.load(1, isa.zero, code.zeros(1))
-  survey.each_ping(edit code, 40, (edit _body) => {})
-  program = code.finish()
-  machine = Machine.parse("large,width=16")
-  expect plain.ping_cycles(machine, program).has(0)
-  expect_plain_pace(machine, [program], 40, edit rng)
-}
+// The tests that need the core's private names.
 
 test "a ping's last playing leaves its lines in the cache" {
   var code = Builder.new()
