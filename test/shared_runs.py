@@ -1,16 +1,12 @@
 #!/usr/bin/env python3
 # In the built program, runs finish in any order, and some machines take another's timing. Each
 # column still has to be what its machine gives when it's run alone.
-import os
-import subprocess
+from seabed import run
 
 
 def columns(*arguments):
     """Returns each machine's cells, from all the programs' reports, without their speedups."""
-    command = [os.environ["PROGRAM"], *arguments, "--counts", "--pings", "3"]
-    output = subprocess.run(command, capture_output=True, text=True, check=True).stdout
-    rows = [[cell for cell in line.split("  ") if cell] for line in output.splitlines()]
-    rows = [[cell.strip() for cell in row] for row in rows if len(row) > 1]
+    rows = [row for row in run(*arguments, "--counts", "--pings", 3).rows if len(row) > 1]
     return list(zip(*(row[1:] for row in rows if "=" not in row[0] and row[0] != "speedup")))
 
 
@@ -32,5 +28,5 @@ for preset in ["small", "large"]:
         assert all(len(column) == 3 * 23 for column in alone), alone
 
         # They're listed from small to large, then back again, so each is there twice.
-        swept = columns("sweep", preset, part, *map(str, sizes + sizes[::-1]))
+        swept = columns("sweep", preset, part, *sizes, *sizes[::-1])
         assert swept == alone + alone[::-1], f"a sweep of {part} on {preset} has a wrong column"

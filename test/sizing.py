@@ -2,49 +2,27 @@
 # Holds the built program's `trim` to a plain search, written from the ticket's words, that only
 # asks `pace`. And `pace` has to give a machine the same column, whatever else it's doing, and
 # agree with its own shortest period.
-import os
 import random
-import subprocess
 from fractions import Fraction
 
-PROGRAMS = ["filter", "sort", "grid"]
+from seabed import PRESETS, PROGRAMS, cycle_rows, number, pace, run
+
 PRICES = {
     "width": 40_000, "reorder_buffer": 600, "stations": 2000, "registers": 400, "store_queue": 1500,
     "alus": 15_000, "multipliers": 60_000, "memory_ports": 50_000, "cache_kb": 10_000,
     "miss_slots": 4000, "predictor": 2,
 }
 
-
-def run(*arguments, cores=4):
-    """Returns the exit code, and the cells of each line that isn't blank."""
-    command = [os.environ["PROGRAM"], *map(str, arguments)]
-    environment = {**os.environ, "STET_CORES": str(cores)}
-    done = subprocess.run(command, capture_output=True, text=True, env=environment)
-    assert done.stderr == "", (command, done.stderr)
-    lines = [line for line in done.stdout.splitlines() if line]
-    return done.returncode, [[cell.strip() for cell in line.split("  ") if cell] for line in lines]
-
-
-def pace(options, descriptions, cores=4):
-    """Returns each machine's cells, by their labels."""
-    code, rows = run("pace", *options, *descriptions, cores=cores)
-    assert code == 0
-    return [{row[0]: row[1 + at] for row in rows[2:]} for at in range(len(descriptions))]
-
-
-def number(cell):
-    return int(cell.replace(",", ""))
-
-
-_, legend = run("legend")
-PRESETS = {
-    preset: {row[0]: int(row[1 + at]) for row in legend[1:13]}
-    for at, preset in enumerate(legend[0][1:5])
+LEGEND = run("legend").rows
+PRESET_SIZES = {
+    preset: {row[0]: int(row[1 + at]) for row in LEGEND[1:13]}
+    for at, preset in enumerate(LEGEND[0][1:5])
 }
 
 
 def describe(preset, sizes):
-    changes = [f"{part}={size}" for part, size in sizes.items() if size != PRESETS[preset][part]]
+    usual = PRESET_SIZES[preset]
+    changes = [f"{part}={size}" for part, size in sizes.items() if size != usual[part]]
     return ",".join([preset, *changes])
 
 
@@ -90,8 +68,8 @@ def plain_trim(options, prices, preset, sizes):
 def check_trim(seed):
     """Tries a random machine, with a period near its pace. Returns whether a cut was retried."""
     rng = random.Random(seed)
-    preset = rng.choice(list(PRESETS))
-    sizes = dict(PRESETS[preset])
+    preset = rng.choice(PRESETS)
+    sizes = dict(PRESET_SIZES[preset])
     for part in rng.sample(list(sizes), 3):
         sizes[part] = rng.randint(33, 300) if part == "registers" else rng.randint(1, 40)
 
@@ -104,8 +82,8 @@ def check_trim(seed):
     options = [period, "--deadline", deadline, *options]
 
     code, rows, has_retried = plain_trim(options, {**PRICES, **changes}, preset, sizes)
-    actual_code, actual = run("trim", *options, describe(preset, sizes), cores=1 + seed % 4)
-    assert (actual_code, actual[2:]) == (code, rows), (seed, actual, rows)
+    actual = run("trim", *options, describe(preset, sizes), cores=1 + seed % 4, exit_code=code).rows
+    assert actual[2:] == rows, (seed, actual, rows)
     return has_retried
 
 
@@ -116,7 +94,7 @@ assert retried, "no case took a cut that had failed before"
 def check_shortest_period(seed):
     """Tries a random machine on each side of its shortest period. Returns what set that period."""
     rng = random.Random(seed)
-    machine = f"{rng.choice(list(PRESETS))},memory_latency={rng.randint(1, 300)}"
+    machine = f"{rng.choice(PRESETS)},memory_latency={rng.randint(1, 300)}"
     pings = rng.choice([2, 5, 20, 40, 140])
     options = ["--pings", pings, "--program", PROGRAMS[seed % 3]]
     [column] = pace([1, *options], [machine])
@@ -148,8 +126,7 @@ for cores in [1, 3]:
     assert pace(options, machines, cores) == alone, f"a column is wrong on {cores} cores"
 
 # These runs go past the end of the recording.
-_, rows = run("compare", *options[1:], *machines)
-compared = [row[1:] for row in rows if row[0] == "cycles"]
+compared = cycle_rows(run("compare", *options[1:], *machines, cores=4))
 assert compared == [[column[name] for column in alone] for name in PROGRAMS]
 for column in alone:
     assert number(column["cycles"]) == sum(number(column[name]) for name in PROGRAMS)
