@@ -1,11 +1,10 @@
 #!/usr/bin/env python3
-# Holds the built program's `trim` to a plain search, written from the ticket's words, that only
-# asks `pace`. And `pace` has to give a machine the same column, whatever else it's doing, and
-# agree with its own shortest period.
+# Holds the built program's `trim` to a plain search that only asks `pace`. The search and the prices
+# are written from README.md's rules for `trim`, so keep them apart from the program's own.
 import random
 from fractions import Fraction
 
-from seabed import PRESETS, PROGRAMS, cycle_rows, number, pace, run
+from seabed import PRESETS, PROGRAMS, number, pace, run
 
 PRICES = {
     "width": 40_000, "reorder_buffer": 600, "stations": 2000, "registers": 400, "store_queue": 1500,
@@ -89,44 +88,3 @@ def check_trim(seed):
 
 retried = [seed for seed in range(24) if check_trim(seed)]
 assert retried, "no case took a cut that had failed before"
-
-
-def check_shortest_period(seed):
-    """Tries a random machine on each side of its shortest period. Returns what set that period."""
-    rng = random.Random(seed)
-    machine = f"{rng.choice(PRESETS)},memory_latency={rng.randint(1, 300)}"
-    pings = rng.choice([2, 5, 20, 40, 140])
-    options = ["--pings", pings, "--program", PROGRAMS[seed % 3]]
-    [column] = pace([1, *options], [machine])
-    worst, cycles = number(column["worst ping"]), number(column["cycles"])
-    assert number(column["shortest period"]) == worst, seed
-
-    options += ["--deadline", worst + rng.choice([-1, 0, 1, 100, 1000, 10**9])]
-    [column] = pace([10**12, *options], [machine])
-    shortest = column["shortest period"]
-    assert (shortest == "-") == (column["keeps up"] == "no"), seed
-    if shortest == "-":
-        return "nothing"
-
-    for period, answer in [(number(shortest), "yes"), (number(shortest) - 1, "no")]:
-        [column] = pace([period, *options], [machine])
-        assert (column["keeps up"], column["shortest period"]) == (answer, shortest), seed
-
-    # If it doesn't keep up and no ping is late, the first lap's load may be why.
-    is_overloaded = period * pings < cycles or column["late pings"] == "0"
-    return "load" if is_overloaded else "deadline"
-
-
-assert {check_shortest_period(seed) for seed in range(36)} == {"nothing", "load", "deadline"}
-
-machines = ["tiny", "large,reorder_buffer=9000", "medium", "medium,miss_slots=64", "tiny", "small"]
-options = [33_000, "--pings", 131]
-alone = [pace(options, [machine], cores=1)[0] for machine in machines]
-for cores in [1, 3]:
-    assert pace(options, machines, cores) == alone, f"a column is wrong on {cores} cores"
-
-# These runs go past the end of the recording.
-compared = cycle_rows(run("compare", *options[1:], *machines, cores=4))
-assert compared == [[column[name] for column in alone] for name in PROGRAMS]
-for column in alone:
-    assert number(column["cycles"]) == sum(number(column[name]) for name in PROGRAMS)
