@@ -9,7 +9,8 @@ type Fitted<n> { machine: Machine }
   claim places_needed(@machine) <= n
 
 // Something to do on a core, whatever the size of its ring. It's a trait because a closure can't be
-// generic in `n`.
+// generic in `n`. Keep clauses off its member, since the prover would then try the core at sizes
+// that aren't powers of two. `Fitted` has the precondition, and each task has its own claims.
 trait Task {
   type Result: Owned
   on_ring<n>(self, fitted: Fitted<n>) -> Self.Result
